@@ -1,0 +1,14 @@
+# Notes
+## Open questions about the spec
+- **What if a nested request's minimum can't be met?** The spec only says that it never waits for its ancestors' threads. Here it's refused, and never given fewer than its minimum. A routine that asks with a minimum of 1 is never refused and never waits.
+- **May a nested request pass the queue with no declared length?** Here it may when the oldest waiting team needs its ancestors' threads, and so couldn't start before the nested team ends anyway. Otherwise each would wait for the other.
+- **How long does a running team take if it declared no length?** Here it might end at any moment, so no job jumps the queue on the strength of it. The same goes for one that has overrun.
+- **What does "start together" promise?** Here, that no member starts until every member has a thread of its own. A member whose thread was asleep begins some microseconds later, and a barrier removes that gap.
+
+## Rules that must always hold
+1. No more threads work at once than the pool's size, and no thread is lent to two teams.
+2. My team has between my minimum and my preferred number of members, and their ranks are 0, 1, 2 and so on, each once. A subteam's ranks are too.
+3. Nobody gets past a barrier until the whole team has reached it, and other teams have no effect on it.
+4. My nested request never waits for threads that its ancestors hold.
+5. A job jumps the queue only if its declared length won't delay the oldest waiting team.
+6. Nothing hangs. Every request is served or refused, and a member that fails doesn't leave the others at a barrier.

@@ -1,0 +1,2 @@
+# teams
+A shared pool that lends whole teams of threads to nested numerical routines.

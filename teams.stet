@@ -1,0 +1,3 @@
+// A shared pool that lends whole teams of threads to nested numerical routines.
+
+pub module
