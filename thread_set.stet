@@ -1,0 +1,63 @@
+// Sets of a pool's threads, as bit masks, so that forming a team allocates nothing.
+
+// The runtime starts at most 256 threads, and the program keeps one for its own tasks.
+pub const max_threads = 255
+
+pub type Thread = Int where 0 <= it < max_threads
+pub type ThreadCount = Int where 0 <= it <= max_threads
+
+// Thread t is bit t % 64 of word t / 64.
+pub type ThreadSet { words: [u64; 4] = [0; 4] }
+
+pub const no_threads = ThreadSet {}
+
+// Returns the threads from 0 up to but not including `count`.
+pub fn ThreadSet.below(count: ThreadCount) -> ThreadSet {
+  var set = no_threads
+  for thread in 0..count { set.add(thread) }
+  set
+}
+
+pub fn ThreadSet.add(edit self, thread: Thread) { @words[thread / 64] |= u64(1) << (thread % 64) }
+
+pub fn ThreadSet.has(self, thread: Thread) -> Bool {
+  (@words[thread / 64] >> (thread % 64)) & 1 == 1
+}
+
+pub fn ThreadSet.count(self) -> Int {
+  @words[0].count_ones() + @words[1].count_ones() + @words[2].count_ones() + @words[3].count_ones()
+}
+
+pub fn ThreadSet.union(self, other: ThreadSet) -> ThreadSet {
+  (a, b) = (@words, other.words)
+  ThreadSet { words: [a[0] | b[0], a[1] | b[1], a[2] | b[2], a[3] | b[3]] }
+}
+
+pub fn ThreadSet.without(self, other: ThreadSet) -> ThreadSet {
+  (a, b) = (@words, other.words)
+  ThreadSet { words: [a[0] & ~b[0], a[1] & ~b[1], a[2] & ~b[2], a[3] & ~b[3]] }
+}
+
+// Returns the `count` lowest threads, or all of them if there are fewer.
+pub fn ThreadSet.lowest(self, count: Size) -> ThreadSet {
+  var rest = self
+  for _ in 0..count { _ = rest.pop_lowest() else break }
+  @without(rest)
+}
+
+pub fn ThreadSet.pop_lowest(edit self) -> Thread? {
+  for index in 0..4 {
+    word = @words[index]
+    if word != 0 {
+      @words[index] = word & (word - 1)
+      return index * 64 + word.trailing_zeros()
+    }
+  }
+
+  none
+}
+
+// A `for` visits the threads in ascending order.
+pub ThreadSet is Iterator {
+  fn next(edit self) -> Thread? { @pop_lowest() }
+}
