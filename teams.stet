@@ -1,3 +1,116 @@
 // A shared pool that lends whole teams of threads to nested numerical routines.
+//
+// A closure can't be handed to another thread, so a team's work is a value: a `Job`. Each member
+// gets a copy of it, and calls its `run`. Keep large data in a `Frozen`, which copies share.
 
 pub module
+
+part desk, stations, workers
+
+import tasks
+import ./meetings { Meetings, Team }
+import ./scheduler { Ask, Grant, Scheduler, Ticket }
+import ./thread_set { Thread, ThreadSet }
+
+// What a team does. All the routines that share a pool are cases of one type that has this trait.
+pub trait Job: Owned + Copy {
+  // What each member returns.
+  type Value: Owned + Copy
+
+  // The job's own failure, if it has one.
+  type Problem: Owned + Copy = ()
+
+  concurrent run(self, edit member: Member<Self>) -> Self.Value fails Error | Failed<Self.Problem>
+}
+
+// A team gets `preferred` members if there are threads for them, and never fewer than `minimum`.
+pub data Request { minimum: Size = 1, preferred: Size } where 1 <= minimum <= preferred
+
+pub type Error =
+  | too_large  // The minimum is more than the pool has.
+
+Error is Shown {
+  fn text(self) -> Text {
+    match self {
+      :too_large => "the team's minimum is more than the pool can lend"
+    }
+  }
+}
+
+// A job reports its own failure with `fail teams.Failed { problem }`.
+pub data Failed<Problem: Owned> { problem: Problem }
+
+pub type PoolSize = Int where 1 <= it <= thread_set.max_threads
+
+// Returns a pool of `size` threads, for `with teams.Pool = teams.new<MyJob>(size) { … }`.
+pub fn new<J: Job>(size: PoolSize) -> List<Station<J>> uses tasks {
+  List.filled_by(size + 1, _ => Station<J>.new(size))
+}
+
+// Runs the pool for as long as `body` runs, and returns what `body` returns.
+//
+// A package isn't allowed to start threads, so the program does that, from main's own task:
+//
+//     teams.serve<MyJob>(count => cores.each(count, teams.work<MyJob>), caller => …)
+pub fn serve<J: Job, R: Owned, E>(
+  start_threads: fn(Int),
+  body: concurrent fn(Caller<J>) -> R fails E,
+) -> R fails E uses Pool, tasks {
+  size = Pool<J>.open(front_desk)
+  (_, result) = tasks.all(
+    () => start_threads(size + 1),
+    () => {
+      value = body(Caller<J> {}) catch e {
+        close<J>()
+        fail e
+      }
+
+      close<J>()
+      value
+    },
+  )
+
+  result
+}
+
+// Asks for teams from outside the pool. Any number of tasks can use one at the same time.
+pub unique type Caller<J: Job> {}
+
+// Waits for a team, has each member run the job, and returns their values in order of rank. If any
+// of them fail, this fails too, once they have all ended.
+pub fn Caller.run(self, request: Request, take job: J) -> List<J.Value>
+    fails Error | Failed<J.Problem> uses Pool, tasks {
+  bell = tasks.Notify.new()
+  ask = Ask { needed: request.minimum, wanted: request.preferred }
+  (ticket, orders) = Pool<J>.submit(front_desk, ask, Pending { job, bell })
+  carry_out(orders)
+
+  :ok(report) = bell.wait_for_item(() => Pool<J>.collect(front_desk, ticket)) else {
+    panic("the caller was canceled")
+  }
+
+  values_of<J>(report)
+}
+
+// One thread's place in a team. The ranks of a team are 0 up to but not including its size.
+pub unique type Member<J: Job> { pub readonly rank: Size, pub readonly size: Size }
+  where rank < size
+
+// How one member's run of the job ended.
+type Outcome<J: Job> = returned(J.Value) | failed(J.Problem) | stopped(Error)
+
+// Returns the members' values, or fails as the lowest rank that failed did.
+fn values_of<J: Job>(take outcomes: List<Outcome<J>>) -> List<J.Value>
+    fails Error | Failed<J.Problem> {
+  var values = List<J.Value>()
+  values.reserve(outcomes.size)
+  for outcome in take outcomes {
+    match take outcome {
+      :returned(value) => values.push(value)
+      :failed(problem) => fail Failed { problem }
+      :stopped(error) => fail error
+    }
+  }
+
+  values
+}

@@ -1,0 +1,95 @@
+// All that the threads share is in a list of stations, each with its own lock, so that teams don't
+// contend with each other. The first argument of each operation picks the station.
+
+part of teams
+
+// Station 0 is the front desk, and each thread has one of the rest. `cores.each` numbers its calls
+// in the same way.
+const front_desk = 0
+
+fn station_of(thread: Thread) -> Int { thread + 1 }
+
+// The state of a pool. A program provides it with `new`, and never calls it directly.
+pub port Pool<J: Job> {
+  internal open(station: Int) -> PoolSize
+  internal close(station: Int) -> ThreadSet
+
+  internal submit(station: Int, ask: Ask, take pending: Pending<J>) -> (Ticket, List<Order<J>>)
+    fails Error
+
+  internal finish(station: Int, ticket: Ticket, take report: List<Outcome<J>>) -> List<Order<J>>
+  internal collect(station: Int, ticket: Ticket) -> List<Outcome<J>>?
+
+  internal bell(station: Int) -> tasks.Notify
+  internal post(station: Int, take letter: Letter<J>)
+  internal take_letter(station: Int) -> Letter<J>?
+
+  internal leave(
+    station: Int,
+    team: Team,
+    rank: Size,
+    take outcome: Outcome<J>,
+  ) -> List<Outcome<J>>?
+}
+
+// A thread waits for one thing at a time, so it's never sent a second letter before it has taken
+// the first.
+type Letter<J: Job> = start(Team, rank: Size, J) | stop
+
+pub locked type Station<J: Job> {
+  desk: Desk<J>,  // Only the front desk's is used.
+  bell: tasks.Notify,
+  letter: Letter<J>? = none,
+  meetings: Meetings<Outcome<J>> = Meetings.new(),
+}
+
+fn Station.new(size: PoolSize) -> Station<J> {
+  Station { desk: Desk { scheduler: Scheduler.new(size) }, bell: tasks.Notify.new() }
+}
+
+pub Station<J> is Pool<J> {
+  fn open(edit self, _station: Int) -> PoolSize { @desk.open() }
+  fn close(edit self, _station: Int) -> ThreadSet { @desk.close() }
+
+  fn submit(
+    edit self,
+    _station: Int,
+    ask: Ask,
+    take pending: Pending<J>,
+  ) -> (Ticket, List<Order<J>>) fails Error {
+    @desk.submit(ask, pending)
+  }
+
+  fn finish(
+    edit self,
+    _station: Int,
+    ticket: Ticket,
+    take report: List<Outcome<J>>,
+  ) -> List<Order<J>> uses tasks {
+    @desk.finish(ticket, report)
+  }
+
+  fn collect(edit self, _station: Int, ticket: Ticket) -> List<Outcome<J>>? {
+    @desk.collect(ticket)
+  }
+
+  fn bell(self, _station: Int) -> tasks.Notify { @bell }
+
+  fn post(edit self, _station: Int, take letter: Letter<J>) uses tasks {
+    if @letter is not none { panic("a thread was sent two letters at once") }
+    @letter = letter
+    @bell.wake_all()
+  }
+
+  fn take_letter(edit self, _station: Int) -> Letter<J>? { @letter.take() }
+
+  fn leave(
+    edit self,
+    _station: Int,
+    team: Team,
+    rank: Size,
+    take outcome: Outcome<J>,
+  ) -> List<Outcome<J>>? {
+    @meetings.leave(team, rank, outcome)
+  }
+}

@@ -1,0 +1,69 @@
+// What each of the pool's threads does.
+
+part of teams
+
+// Runs one of the threads that `serve` asks for, until the pool closes. Call it once for each
+// number below the count. Number 0 returns at once, which leaves that thread to `serve`'s body.
+pub fn work<J: Job>(number: Size) uses Pool, tasks {
+  if number == front_desk { return }
+  mailbox = Mailbox { thread: number - 1, bell: Pool<J>.bell(number) }
+  while receive<J>(mailbox) is :start(team, rank, job) {
+    var member = Member<J> { rank, size: team.size }
+    outcome = run_job(edit member, job)
+    if Pool<J>.leave(station_of(team.home), team, rank, outcome) is some(report) {
+      carry_out(Pool<J>.finish(front_desk, team.ticket, report))
+    }
+  }
+}
+
+type Mailbox { thread: Thread, bell: tasks.Notify }
+
+// Waits for the thread's next letter, or returns none if the wait is canceled. The runtime spins
+// for a few microseconds before it sleeps, which measured faster than polling the station's lock.
+fn receive_unless_canceled<J: Job>(mailbox: Mailbox) -> Letter<J>? {
+  var letter: Letter<J>? = none
+  _ = mailbox.bell.wait_until(() => {
+    letter = Pool<J>.take_letter(station_of(mailbox.thread))
+    letter is not none
+  })
+
+  letter
+}
+
+// Waits for a letter that's sure to come, even if the task is canceled, since one that was left
+// unread would be taken for the answer to a later wait. A canceled task may sleep for only 5 s
+// more, and has to poll after that.
+fn receive<J: Job>(mailbox: Mailbox) -> Letter<J> {
+  var letter =
+    receive_unless_canceled<J>(mailbox) else as_cleanup(() => receive_unless_canceled<J>(mailbox))
+  loop {
+    if take letter is some(arrived) { return arrived }
+    letter = Pool<J>.take_letter(station_of(mailbox.thread))
+  }
+}
+
+fn run_job<J: Job>(edit member: Member<J>, job: J) -> Outcome<J> {
+  value = job.run(edit member) catch failure {
+    return match take failure {
+      Error(error) => :stopped(error)
+      Failed(failed) => :failed(failed.problem)
+    }
+  }
+
+  :returned(value)
+}
+
+// Sends each member of a new team its rank and the job.
+fn carry_out<J: Job>(take orders: List<Order<J>>) {
+  for order in take orders {
+    var rank = 0
+    for thread in copy order.threads {
+      Pool<J>.post(station_of(thread), :start(order.team, rank, copy order.job))
+      rank += 1
+    }
+  }
+}
+
+fn close<J: Job>() {
+  for thread in Pool<J>.close(front_desk) { Pool<J>.post(station_of(thread), :stop) }
+}
