@@ -1,31 +1,77 @@
-// Where a team's members meet. It's plain data, kept at the station of the team's rank 0.
+// Where a team's members meet, at each barrier and when they leave. It's plain data, kept at the
+// station of the team's rank 0. The member that completes or breaks a round is told whom to wake.
 
 import ./scheduler { Ticket }
-import ./thread_set { Thread }
+import ./thread_set { Thread, ThreadSet, no_threads }
 
 // What the members need to know of their team. `home` is the thread of rank 0.
 pub data Team { ticket: Ticket, home: Thread, size: Size }
 
+pub data Attendee { team: Team, rank: Size, thread: Thread }
+
+// What a member brings to a round. All of a round's offers have to be of one kind.
+pub type Offer<Value: Owned> = barrier | share(Value)
+
+// Why a team can have no more rounds.
+pub type Breakdown = member_left | mismatch
+
+// How a round ended. Its lists are in order of rank.
+pub type Verdict<Value: Owned> = passed | shared(Frozen<List<Value>>) | broken(Breakdown)
+
+// The end of a round, and the other members that are waiting to hear of it.
+pub data Release<Value: Owned> { verdict: Verdict<Value>, waiting: ThreadSet }
+
+// A member that leaves strands those who are waiting for it. The last gets all the outcomes.
+pub data Departure<Outcome: Owned> { stranded: ThreadSet, outcomes: List<Outcome>? }
+
 // A meeting is opened by the first member that needs it, and closed by the last to leave.
-type Meeting<Outcome: Owned> {
+type Meeting<Value: Owned, Outcome: Owned> {
   team: Team,
+  breakdown: Breakdown? = none,
+  waiting: ThreadSet = no_threads,
+  values: List<(Size, Value)> = [],
   departed: Size = 0,
   outcomes: List<(Size, Outcome)> = [],
 }
 
 // A thread leads at most one team at each level of nesting, so this list is short.
-pub type Meetings<Outcome: Owned> { open: List<Meeting<Outcome>> }
+pub type Meetings<Value: Owned, Outcome: Owned> { open: List<Meeting<Value, Outcome>> }
 
-pub fn Meetings.new() -> Meetings<Outcome> { Meetings { open: [] } }
+pub fn Meetings.new() -> Meetings<Value, Outcome> { Meetings { open: [] } }
 
-// Records how a member ended. The last to leave gets all the outcomes, in order of rank.
-pub fn Meetings.leave(edit self, team: Team, rank: Size, take outcome: Outcome) -> List<Outcome>? {
-  at = @position_of(team)
+// Joins the team's current round. Returns none if the member has to wait for the others.
+pub fn Meetings.arrive(edit self, who: Attendee, take offer: Offer<Value>) -> Release<Value>? {
+  at = @position_of(who.team)
   edit meeting = @open[at]
-  meeting.outcomes.push((rank, outcome))
+  if meeting.breakdown is some(cause) { return meeting.break_up(cause) }
+
+  arrived = meeting.waiting.count() + 1
+  match take offer {
+    :barrier => {}
+    :share(value) => meeting.values.push((who.rank, value))
+  }
+
+  if not (meeting.values.size == 0 or meeting.values.size == arrived) {
+    return meeting.break_up(:mismatch)
+  }
+
+  if arrived < who.team.size {
+    meeting.waiting.add(who.thread)
+    return none
+  }
+
+  Release { verdict: meeting.take_verdict(), waiting: replace(edit meeting.waiting, no_threads) }
+}
+
+// Records how a member ended.
+pub fn Meetings.leave(edit self, who: Attendee, take outcome: Outcome) -> Departure<Outcome> {
+  at = @position_of(who.team)
+  edit meeting = @open[at]
+  stranded = meeting.break_up(:member_left).waiting
+  meeting.outcomes.push((who.rank, outcome))
   meeting.departed += 1
-  if meeting.departed < team.size { return none }
-  in_rank_order(@open.swap_remove(at).outcomes)
+  if meeting.departed < who.team.size { return Departure { stranded, outcomes: none } }
+  Departure { stranded, outcomes: in_rank_order(@open.swap_remove(at).outcomes) }
 }
 
 fn Meetings.position_of(edit self, team: Team) -> Size {
@@ -33,6 +79,18 @@ fn Meetings.position_of(edit self, team: Team) -> Size {
     @open.push(Meeting { team })
     @open.size - 1
   }
+}
+
+fn Meeting.take_verdict(edit self) -> Verdict<Value> {
+  if @values.is_empty() { return :passed }
+  :shared(Frozen.of(in_rank_order(replace(edit @values, []))))
+}
+
+// Ends this round and all later ones. The first cause is the one that's reported.
+fn Meeting.break_up(edit self, cause: Breakdown) -> Release<Value> {
+  first_cause = @breakdown else cause
+  @breakdown = first_cause
+  Release { verdict: :broken(first_cause), waiting: replace(edit @waiting, no_threads) }
 }
 
 // The ranks are consecutive, so each swap puts one item in its place.

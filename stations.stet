@@ -24,23 +24,19 @@ pub port Pool<J: Job> {
   internal post(station: Int, take letter: Letter<J>)
   internal take_letter(station: Int) -> Letter<J>?
 
-  internal leave(
-    station: Int,
-    team: Team,
-    rank: Size,
-    take outcome: Outcome<J>,
-  ) -> List<Outcome<J>>?
+  internal arrive(station: Int, who: Attendee, take offer: Offer<J.Value>) -> Release<J.Value>?
+  internal leave(station: Int, who: Attendee, take outcome: Outcome<J>) -> Departure<Outcome<J>>
 }
 
 // A thread waits for one thing at a time, so it's never sent a second letter before it has taken
 // the first.
-type Letter<J: Job> = start(Team, rank: Size, J) | stop
+type Letter<J: Job> = start(Team, rank: Size, J) | verdict(Verdict<J.Value>) | stop
 
 pub locked type Station<J: Job> {
   desk: Desk<J>,  // Only the front desk's is used.
   bell: tasks.Notify,
   letter: Letter<J>? = none,
-  meetings: Meetings<Outcome<J>> = Meetings.new(),
+  meetings: Meetings<J.Value, Outcome<J>> = Meetings.new(),
 }
 
 fn Station.new(size: PoolSize) -> Station<J> {
@@ -83,13 +79,21 @@ pub Station<J> is Pool<J> {
 
   fn take_letter(edit self, _station: Int) -> Letter<J>? { @letter.take() }
 
+  fn arrive(
+    edit self,
+    _station: Int,
+    who: Attendee,
+    take offer: Offer<J.Value>,
+  ) -> Release<J.Value>? {
+    @meetings.arrive(who, offer)
+  }
+
   fn leave(
     edit self,
     _station: Int,
-    team: Team,
-    rank: Size,
+    who: Attendee,
     take outcome: Outcome<J>,
-  ) -> List<Outcome<J>>? {
-    @meetings.leave(team, rank, outcome)
+  ) -> Departure<Outcome<J>> {
+    @meetings.leave(who, outcome)
   }
 }

@@ -8,7 +8,7 @@ pub module
 part desk, stations, workers
 
 import tasks
-import ./meetings { Meetings, Team }
+import ./meetings { Attendee, Departure, Meetings, Offer, Release, Team, Verdict }
 import ./scheduler { Ask, Grant, Scheduler, Ticket }
 import ./thread_set { Thread, ThreadSet }
 
@@ -27,12 +27,16 @@ pub trait Job: Owned + Copy {
 pub data Request { minimum: Size = 1, preferred: Size } where 1 <= minimum <= preferred
 
 pub type Error =
-  | too_large  // The minimum is more than the pool has.
+  | too_large    // The minimum is more than the pool has.
+  | member_left  // A member has ended, so the team can't meet again.
+  | mismatch     // The members made different calls, such as `barrier` and `share`, in one round.
 
 Error is Shown {
   fn text(self) -> Text {
     match self {
       :too_large => "the team's minimum is more than the pool can lend"
+      :member_left => "a member left while its team still had to meet"
+      :mismatch => "a team's members didn't make the same calls in the same order"
     }
   }
 }
@@ -93,24 +97,46 @@ pub fn Caller.run(self, request: Request, take job: J) -> List<J.Value>
 }
 
 // One thread's place in a team. The ranks of a team are 0 up to but not including its size.
-pub unique type Member<J: Job> { pub readonly rank: Size, pub readonly size: Size }
-  where rank < size
+pub unique type Member<J: Job> {
+  pub readonly rank: Size,
+  pub readonly size: Size,
+  team: Team,
+  mailbox: Mailbox,
+} where rank < size
+
+// Waits until every member of the team has called this. It fails, and doesn't hang, if one never
+// will because it has ended.
+pub fn Member.barrier(edit self) fails Error uses Pool, tasks {
+  if @size > 1 { _ = @meet(:barrier) }
+}
+
+// A barrier to which each member brings a value. Returns all of them, in order of rank.
+pub fn Member.share(edit self, take value: J.Value) -> Frozen<List<J.Value>> fails Error
+    uses Pool, tasks {
+  if @size == 1 { return Frozen.of([value]) }
+  :shared(values) = @meet(:share(value)) else panic("a round's offers are of one kind")
+  values
+}
 
 // How one member's run of the job ended.
 type Outcome<J: Job> = returned(J.Value) | failed(J.Problem) | stopped(Error)
 
-// Returns the members' values, or fails as the lowest rank that failed did.
+// Returns the members' values, or fails as the lowest rank that failed did. A member that was only
+// stranded by another's failure doesn't hide that failure.
 fn values_of<J: Job>(take outcomes: List<Outcome<J>>) -> List<J.Value>
     fails Error | Failed<J.Problem> {
   var values = List<J.Value>()
-  values.reserve(outcomes.size)
+  size = outcomes.size
+  values.reserve(size)
   for outcome in take outcomes {
     match take outcome {
       :returned(value) => values.push(value)
       :failed(problem) => fail Failed { problem }
+      :stopped(:member_left) => {}
       :stopped(error) => fail error
     }
   }
 
+  if values.size < size { fail Error.member_left }
   values
 }

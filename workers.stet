@@ -8,9 +8,9 @@ pub fn work<J: Job>(number: Size) uses Pool, tasks {
   if number == front_desk { return }
   mailbox = Mailbox { thread: number - 1, bell: Pool<J>.bell(number) }
   while receive<J>(mailbox) is :start(team, rank, job) {
-    var member = Member<J> { rank, size: team.size }
+    var member = Member<J> { rank, size: team.size, team, mailbox }
     outcome = run_job(edit member, job)
-    if Pool<J>.leave(station_of(team.home), team, rank, outcome) is some(report) {
+    if member.leave(outcome) is some(report) {
       carry_out(Pool<J>.finish(front_desk, team.ticket, report))
     }
   }
@@ -51,6 +51,46 @@ fn run_job<J: Job>(edit member: Member<J>, job: J) -> Outcome<J> {
   }
 
   :returned(value)
+}
+
+fn Member.attendee(self) -> Attendee {
+  Attendee { team: @team, rank: @rank, thread: @mailbox.thread }
+}
+
+// Takes part in one round of the team's meeting. The last to arrive wakes the others.
+fn Member.meet(edit self, take offer: Offer<J.Value>) -> Verdict<J.Value> fails Error {
+  verdict = match Pool<J>.arrive(station_of(@team.home), @attendee(), offer) {
+    some(release) => {
+      announce<J>(release.verdict, release.waiting)
+      release.verdict
+    }
+    none => @await_verdict()
+  }
+
+  if verdict is :broken(cause) {
+    fail match cause {
+      :member_left => Error.member_left
+      :mismatch => Error.mismatch
+    }
+  }
+
+  verdict
+}
+
+fn Member.await_verdict(self) -> Verdict<J.Value> {
+  :verdict(verdict) = receive<J>(@mailbox) else panic("a member at a barrier gets only its verdict")
+  verdict
+}
+
+// Leaves the team. Returns all the members' outcomes if this was the last of them.
+fn Member.leave(take self, take outcome: Outcome<J>) -> List<Outcome<J>>? {
+  departure = Pool<J>.leave(station_of(@team.home), @attendee(), outcome)
+  announce<J>(:broken(:member_left), departure.stranded)
+  departure.outcomes
+}
+
+fn announce<J: Job>(verdict: Verdict<J.Value>, waiting: ThreadSet) {
+  for thread in copy waiting { Pool<J>.post(station_of(thread), :verdict(copy verdict)) }
 }
 
 // Sends each member of a new team its rank and the job.
