@@ -5,18 +5,28 @@ import ./scheduler { Ticket }
 import ./thread_set { Thread, ThreadSet, no_threads }
 
 // What the members need to know of their team. `home` is the thread of rank 0.
-pub data Team { ticket: Ticket, home: Thread, size: Size }
+//
+// A subteam has its parent's ticket, and is one split deeper. That and its home identify it, since
+// its members have all left by the time that their parent can split again.
+pub data Team { ticket: Ticket, splits: Size = 0, home: Thread, size: Size }
+
+// The subteam that a member asked to join.
+pub data Choice { color: Int, thread: Thread }
 
 pub data Attendee { team: Team, rank: Size, thread: Thread }
 
 // What a member brings to a round. All of a round's offers have to be of one kind.
-pub type Offer<Value: Owned> = barrier | share(Value)
+pub type Offer<Value: Owned> = barrier | share(Value) | split(Int)
 
 // Why a team can have no more rounds.
 pub type Breakdown = member_left | mismatch
 
 // How a round ended. Its lists are in order of rank.
-pub type Verdict<Value: Owned> = passed | shared(Frozen<List<Value>>) | broken(Breakdown)
+pub type Verdict<Value: Owned> =
+  | passed
+  | shared(Frozen<List<Value>>)
+  | split(Frozen<List<Choice>>)
+  | broken(Breakdown)
 
 // The end of a round, and the other members that are waiting to hear of it.
 pub data Release<Value: Owned> { verdict: Verdict<Value>, waiting: ThreadSet }
@@ -30,6 +40,7 @@ type Meeting<Value: Owned, Outcome: Owned> {
   breakdown: Breakdown? = none,
   waiting: ThreadSet = no_threads,
   values: List<(Size, Value)> = [],
+  choices: List<(Size, Choice)> = [],
   departed: Size = 0,
   outcomes: List<(Size, Outcome)> = [],
 }
@@ -49,9 +60,10 @@ pub fn Meetings.arrive(edit self, who: Attendee, take offer: Offer<Value>) -> Re
   match take offer {
     :barrier => {}
     :share(value) => meeting.values.push((who.rank, value))
+    :split(color) => meeting.choices.push((who.rank, Choice { color, thread: who.thread }))
   }
 
-  if not (meeting.values.size == 0 or meeting.values.size == arrived) {
+  if 0 < meeting.values.size < arrived or 0 < meeting.choices.size < arrived {
     return meeting.break_up(:mismatch)
   }
 
@@ -63,15 +75,25 @@ pub fn Meetings.arrive(edit self, who: Attendee, take offer: Offer<Value>) -> Re
   Release { verdict: meeting.take_verdict(), waiting: replace(edit meeting.waiting, no_threads) }
 }
 
-// Records how a member ended.
-pub fn Meetings.leave(edit self, who: Attendee, take outcome: Outcome) -> Departure<Outcome> {
+// Records how a member ended. A subteam's members have no outcome.
+pub fn Meetings.leave(edit self, who: Attendee, take outcome: Outcome?) -> Departure<Outcome> {
   at = @position_of(who.team)
   edit meeting = @open[at]
   stranded = meeting.break_up(:member_left).waiting
-  meeting.outcomes.push((who.rank, outcome))
+  if take outcome is some(ended) { meeting.outcomes.push((who.rank, ended)) }
   meeting.departed += 1
   if meeting.departed < who.team.size { return Departure { stranded, outcomes: none } }
   Departure { stranded, outcomes: in_rank_order(@open.swap_remove(at).outcomes) }
+}
+
+// Returns a member's place among those that chose its color, who keep the order of their ranks.
+pub fn Attendee.in_subteam(self, choices: [Choice]) -> Attendee {
+  color = choices[@rank].color
+  rank = choices[..@rank].count(choice => choice.color == color)
+  size = choices.count(choice => choice.color == color)
+  leader = choices.first_where(choice => choice.color == color) else panic("it chose that color")
+  team = Team { ticket: @team.ticket, splits: @team.splits + 1, home: leader.thread, size }
+  Attendee { team, rank, thread: @thread }
 }
 
 fn Meetings.position_of(edit self, team: Team) -> Size {
@@ -82,8 +104,15 @@ fn Meetings.position_of(edit self, team: Team) -> Size {
 }
 
 fn Meeting.take_verdict(edit self) -> Verdict<Value> {
-  if @values.is_empty() { return :passed }
-  :shared(Frozen.of(in_rank_order(replace(edit @values, []))))
+  if not @values.is_empty() {
+    return :shared(Frozen.of(in_rank_order(replace(edit @values, []))))
+  }
+
+  if not @choices.is_empty() {
+    return :split(Frozen.of(in_rank_order(replace(edit @choices, []))))
+  }
+
+  :passed
 }
 
 // Ends this round and all later ones. The first cause is the one that's reported.

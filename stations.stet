@@ -25,7 +25,7 @@ pub port Pool<J: Job> {
   internal take_letter(station: Int) -> Letter<J>?
 
   internal arrive(station: Int, who: Attendee, take offer: Offer<J.Value>) -> Release<J.Value>?
-  internal leave(station: Int, who: Attendee, take outcome: Outcome<J>) -> Departure<Outcome<J>>
+  internal leave(station: Int, who: Attendee, take outcome: Outcome<J>?) -> Departure<Outcome<J>>
 }
 
 // A thread waits for one thing at a time, so it's never sent a second letter before it has taken
@@ -92,7 +92,7 @@ pub Station<J> is Pool<J> {
     edit self,
     _station: Int,
     who: Attendee,
-    take outcome: Outcome<J>,
+    take outcome: Outcome<J>?,
   ) -> Departure<Outcome<J>> {
     @meetings.leave(who, outcome)
   }

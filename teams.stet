@@ -118,6 +118,33 @@ pub fn Member.share(edit self, take value: J.Value) -> Frozen<List<J.Value>> fai
   values
 }
 
+// Divides the team into a subteam for each `color` that its members pass, and runs `body` in this
+// member's. Every member has to call it. A subteam has its own ranks, in the same order as the
+// team's, and its own barrier. This returns when `body` does, without waiting for the others.
+pub fn Member.split<J: Job, R: Owned, E>(
+  edit self,
+  color: Int,
+  body: fn(edit Member<J>) -> R fails E,
+) -> R fails Error | E uses Pool, tasks {
+  if @size == 1 { return body(edit self) }
+  :split(choices) = @meet(:split(color)) else panic("a round's offers are of one kind")
+  place = @attendee().in_subteam(choices.value)
+  var member = Member<J> {
+    rank: place.rank,
+    size: place.team.size,
+    team: place.team,
+    mailbox: @mailbox,
+  }
+
+  value = body(edit member) catch e {
+    _ = member.leave(none)
+    fail e
+  }
+
+  _ = member.leave(none)
+  value
+}
+
 // How one member's run of the job ended.
 type Outcome<J: Job> = returned(J.Value) | failed(J.Problem) | stopped(Error)
 

@@ -83,7 +83,7 @@ fn Member.await_verdict(self) -> Verdict<J.Value> {
 }
 
 // Leaves the team. Returns all the members' outcomes if this was the last of them.
-fn Member.leave(take self, take outcome: Outcome<J>) -> List<Outcome<J>>? {
+fn Member.leave(take self, take outcome: Outcome<J>?) -> List<Outcome<J>>? {
   departure = Pool<J>.leave(station_of(@team.home), @attendee(), outcome)
   announce<J>(:broken(:member_left), departure.stranded)
   departure.outcomes
