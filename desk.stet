@@ -4,11 +4,17 @@
 
 part of teams
 
-// A job that's waiting for its team. The bell wakes its caller.
-type Pending<J: Job> { job: J, bell: tasks.Notify }
+type Asker = caller(bell: tasks.Notify) | member(Thread)
 
-type Order<J: Job> { team: Team, threads: ThreadSet, job: J }
+// A job that's waiting for its team. If it's nested, `requester` is the thread that asked.
+type Pending<J: Job> { job: J, requester: Thread? }
 
+// What each member is told of a new team. `family` is its threads, and those of its ancestors.
+type Charter { team: Team, is_nested: Bool, family: ThreadSet, pool_size: PoolSize }
+
+type Order<J: Job> = start(Charter, lent: ThreadSet, J) | refuse(requester: Thread, Error)
+
+// What an outside caller is waiting for, and the bell that wakes it.
 type Reply<J: Job> { bell: tasks.Notify, report: List<Outcome<J>>? = none }
 
 type Desk<J: Job> {
@@ -30,16 +36,22 @@ fn Desk.close(edit self) -> ThreadSet {
   ThreadSet.below(@scheduler.size)
 }
 
-fn Desk.submit(edit self, ask: Ask, take pending: Pending<J>) -> (Ticket, List<Order<J>>)
+fn Desk.submit(edit self, ask: Ask, take job: J, asker: Asker) -> (Ticket, List<Order<J>>)
     fails Error {
   ticket = @scheduler.submit(ask) else fail Error.too_large
-  @replies[ticket] = Reply { bell: pending.bell }
-  @pending[ticket] = pending
+  match asker {
+    :member(thread) => @pending[ticket] = Pending { job, requester: thread }
+    :caller(bell) => {
+      @pending[ticket] = Pending { job, requester: none }
+      @replies[ticket] = Reply { bell }
+    }
+  }
+
   (ticket, @decide())
 }
 
-// Takes back a team's threads, and tells its caller how it ended.
-fn Desk.finish(edit self, ticket: Ticket, take report: List<Outcome<J>>) -> List<Order<J>> {
+// Takes back a team's threads. If it has an outside caller, that's given the report.
+fn Desk.finish(edit self, ticket: Ticket, take report: List<Outcome<J>>?) -> List<Order<J>> {
   @scheduler.release(ticket)
   if edit @replies.get(ticket) is some(reply) {
     reply.report = report
@@ -56,13 +68,29 @@ fn Desk.collect(edit self, ticket: Ticket) -> List<Outcome<J>>? {
 
 fn Desk.decide(edit self) -> List<Order<J>> {
   var orders = List<Order<J>>()
-  while @scheduler.next() is some(grant) { orders.push(@order_for(grant)) }
+  while @scheduler.next() is some(decision) {
+    orders.push(match decision {
+      :start(grant) => @order_to_start(grant)
+      :refuse(ticket) =>
+        :refuse(@take_pending(ticket).requester else panic("it's nested"), :deadlock)
+    })
+  }
+
   orders
 }
 
-fn Desk.order_for(edit self, grant: Grant) -> Order<J> {
-  pending = @pending.swap_remove(grant.ticket) else panic("each queued request has a job")
-  home = (copy grant.lent).first() else panic("a team has a thread")
-  team = Team { ticket: grant.ticket, home, size: grant.lent.count() }
-  Order { team, threads: grant.lent, job: pending.job }
+fn Desk.order_to_start(edit self, grant: Grant) -> Order<J> {
+  Pending { job, requester } = @take_pending(grant.ticket)
+  is_nested = requester is not none
+  home = requester else (copy grant.lent).first() else panic("a team has a thread")
+  team = Team { ticket: grant.ticket, home, size: grant.lent.count() + Int(is_nested) }
+  :start(
+    Charter { team, is_nested, family: grant.family, pool_size: @scheduler.size },
+    grant.lent,
+    job,
+  )
+}
+
+fn Desk.take_pending(edit self, ticket: Ticket) -> Pending<J> {
+  @pending.swap_remove(ticket) else panic("each queued request has a job")
 }

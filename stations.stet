@@ -14,10 +14,10 @@ pub port Pool<J: Job> {
   internal open(station: Int) -> PoolSize
   internal close(station: Int) -> ThreadSet
 
-  internal submit(station: Int, ask: Ask, take pending: Pending<J>) -> (Ticket, List<Order<J>>)
+  internal submit(station: Int, ask: Ask, take job: J, asker: Asker) -> (Ticket, List<Order<J>>)
     fails Error
 
-  internal finish(station: Int, ticket: Ticket, take report: List<Outcome<J>>) -> List<Order<J>>
+  internal finish(station: Int, ticket: Ticket, take report: List<Outcome<J>>?) -> List<Order<J>>
   internal collect(station: Int, ticket: Ticket) -> List<Outcome<J>>?
 
   internal bell(station: Int) -> tasks.Notify
@@ -30,7 +30,12 @@ pub port Pool<J: Job> {
 
 // A thread waits for one thing at a time, so it's never sent a second letter before it has taken
 // the first.
-type Letter<J: Job> = start(Team, rank: Size, J) | verdict(Verdict<J.Value>) | stop
+type Letter<J: Job> =
+  | start(Charter, rank: Size, J)
+  | refused(Error)
+  | verdict(Verdict<J.Value>)
+  | report(List<Outcome<J>>)
+  | stop
 
 pub locked type Station<J: Job> {
   desk: Desk<J>,  // Only the front desk's is used.
@@ -51,16 +56,17 @@ pub Station<J> is Pool<J> {
     edit self,
     _station: Int,
     ask: Ask,
-    take pending: Pending<J>,
+    take job: J,
+    asker: Asker,
   ) -> (Ticket, List<Order<J>>) fails Error {
-    @desk.submit(ask, pending)
+    @desk.submit(ask, job, asker)
   }
 
   fn finish(
     edit self,
     _station: Int,
     ticket: Ticket,
-    take report: List<Outcome<J>>,
+    take report: List<Outcome<J>>?,
   ) -> List<Order<J>> uses tasks {
     @desk.finish(ticket, report)
   }

@@ -27,7 +27,8 @@ pub trait Job: Owned + Copy {
 pub data Request { minimum: Size = 1, preferred: Size } where 1 <= minimum <= preferred
 
 pub type Error =
-  | too_large    // The minimum is more than the pool has.
+  | too_large    // The minimum is more than the pool has, apart from the ancestors' other threads.
+  | deadlock     // The request and others would have waited for each other's ancestors forever.
   | member_left  // A member has ended, so the team can't meet again.
   | mismatch     // The members made different calls, such as `barrier` and `share`, in one round.
 
@@ -35,6 +36,7 @@ Error is Shown {
   fn text(self) -> Text {
     match self {
       :too_large => "the team's minimum is more than the pool can lend"
+      :deadlock => "waiting for the team's minimum would have been a deadlock"
       :member_left => "a member left while its team still had to meet"
       :mismatch => "a team's members didn't make the same calls in the same order"
     }
@@ -86,7 +88,7 @@ pub fn Caller.run(self, request: Request, take job: J) -> List<J.Value>
     fails Error | Failed<J.Problem> uses Pool, tasks {
   bell = tasks.Notify.new()
   ask = Ask { needed: request.minimum, wanted: request.preferred }
-  (ticket, orders) = Pool<J>.submit(front_desk, ask, Pending { job, bell })
+  (ticket, orders) = Pool<J>.submit(front_desk, ask, job, :caller(bell))
   carry_out(orders)
 
   :ok(report) = bell.wait_for_item(() => Pool<J>.collect(front_desk, ticket)) else {
@@ -100,9 +102,36 @@ pub fn Caller.run(self, request: Request, take job: J) -> List<J.Value>
 pub unique type Member<J: Job> {
   pub readonly rank: Size,
   pub readonly size: Size,
-  team: Team,
+  charter: Charter,
   mailbox: Mailbox,
 } where rank < size
+
+// Runs a job on a nested team, as `Caller.run` does. This member's thread is the new team's rank 0,
+// so a request with a minimum of 1 never waits and is never refused. A larger one may wait for
+// other teams, but it's refused if it would have to wait for the teams that it's nested in.
+pub fn Member.run(edit self, request: Request, take job: J) -> List<J.Value>
+    fails Error | Failed<J.Problem> uses Pool, tasks {
+  // There's no need for the desk's lock if it couldn't lend anything.
+  is_pool_held = @charter.family.count() == @charter.pool_size
+  if request.preferred == 1 or (request.minimum == 1 and is_pool_held) {
+    var alone = @in_team(Team { ..@charter.team, home: @mailbox.thread, size: 1 }, 0)
+    return [job.run(edit alone)]
+  }
+
+  ask = Ask {
+    needed: request.minimum - 1,
+    wanted: request.preferred - 1,
+    ancestors: @charter.family,
+  }
+
+  (_, orders) = Pool<J>.submit(front_desk, ask, job, :member(@mailbox.thread))
+  carry_out(orders)
+  match receive<J>(@mailbox) {
+    :start(charter, _, granted_job) => values_of<J>(lead(charter, @mailbox, granted_job))
+    :refused(error) => fail error
+    else => panic("a request is either started or refused")
+  }
+}
 
 // Waits until every member of the team has called this. It fails, and doesn't hang, if one never
 // will because it has ended.
@@ -129,13 +158,7 @@ pub fn Member.split<J: Job, R: Owned, E>(
   if @size == 1 { return body(edit self) }
   :split(choices) = @meet(:split(color)) else panic("a round's offers are of one kind")
   place = @attendee().in_subteam(choices.value)
-  var member = Member<J> {
-    rank: place.rank,
-    size: place.team.size,
-    team: place.team,
-    mailbox: @mailbox,
-  }
-
+  var member = @in_team(place.team, place.rank)
   value = body(edit member) catch e {
     _ = member.leave(none)
     fail e
@@ -143,6 +166,11 @@ pub fn Member.split<J: Job, R: Owned, E>(
 
   _ = member.leave(none)
   value
+}
+
+// Returns this thread's place in a team that has no threads but this team's.
+fn Member.in_team(self, team: Team, rank: Size) -> Member<J> {
+  Member { rank, size: team.size, charter: Charter { ..@charter, team }, mailbox: @mailbox }
 }
 
 // How one member's run of the job ended.

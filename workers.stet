@@ -7,13 +7,32 @@ part of teams
 pub fn work<J: Job>(number: Size) uses Pool, tasks {
   if number == front_desk { return }
   mailbox = Mailbox { thread: number - 1, bell: Pool<J>.bell(number) }
-  while receive<J>(mailbox) is :start(team, rank, job) {
-    var member = Member<J> { rank, size: team.size, team, mailbox }
-    outcome = run_job(edit member, job)
-    if member.leave(outcome) is some(report) {
-      carry_out(Pool<J>.finish(front_desk, team.ticket, report))
+  while receive<J>(mailbox) is :start(charter, rank, job) {
+    report = take_part(charter, rank, mailbox, job) else continue
+    if charter.is_nested {
+      Pool<J>.post(station_of(charter.team.home), :report(report))
+    } else {
+      carry_out(Pool<J>.finish(front_desk, charter.team.ticket, report))
     }
   }
+}
+
+// Runs one member's part of a job. Returns all the members' outcomes if it was the last to end.
+fn take_part<J: Job>(charter: Charter, rank: Size, mailbox: Mailbox, job: J) -> List<Outcome<J>>? {
+  var member = Member<J> { rank, size: charter.team.size, charter, mailbox }
+  outcome = run_job(edit member, job)
+  member.leave(outcome)
+}
+
+// Runs rank 0 of a nested team on the thread that asked for it, and waits for the other members.
+fn lead<J: Job>(charter: Charter, mailbox: Mailbox, job: J) -> List<Outcome<J>> {
+  report = take_part(charter, 0, mailbox, job) else {
+    :report(sent) = receive<J>(mailbox) else panic("a leader that has left gets only the report")
+    sent
+  }
+
+  carry_out(Pool<J>.finish(front_desk, charter.team.ticket, none))
+  report
 }
 
 type Mailbox { thread: Thread, bell: tasks.Notify }
@@ -54,12 +73,12 @@ fn run_job<J: Job>(edit member: Member<J>, job: J) -> Outcome<J> {
 }
 
 fn Member.attendee(self) -> Attendee {
-  Attendee { team: @team, rank: @rank, thread: @mailbox.thread }
+  Attendee { team: @charter.team, rank: @rank, thread: @mailbox.thread }
 }
 
 // Takes part in one round of the team's meeting. The last to arrive wakes the others.
 fn Member.meet(edit self, take offer: Offer<J.Value>) -> Verdict<J.Value> fails Error {
-  verdict = match Pool<J>.arrive(station_of(@team.home), @attendee(), offer) {
+  verdict = match Pool<J>.arrive(station_of(@charter.team.home), @attendee(), offer) {
     some(release) => {
       announce<J>(release.verdict, release.waiting)
       release.verdict
@@ -84,7 +103,7 @@ fn Member.await_verdict(self) -> Verdict<J.Value> {
 
 // Leaves the team. Returns all the members' outcomes if this was the last of them.
 fn Member.leave(take self, take outcome: Outcome<J>?) -> List<Outcome<J>>? {
-  departure = Pool<J>.leave(station_of(@team.home), @attendee(), outcome)
+  departure = Pool<J>.leave(station_of(@charter.team.home), @attendee(), outcome)
   announce<J>(:broken(:member_left), departure.stranded)
   departure.outcomes
 }
@@ -93,14 +112,26 @@ fn announce<J: Job>(verdict: Verdict<J.Value>, waiting: ThreadSet) {
   for thread in copy waiting { Pool<J>.post(station_of(thread), :verdict(copy verdict)) }
 }
 
-// Sends each member of a new team its rank and the job.
 fn carry_out<J: Job>(take orders: List<Order<J>>) {
   for order in take orders {
-    var rank = 0
-    for thread in copy order.threads {
-      Pool<J>.post(station_of(thread), :start(order.team, rank, copy order.job))
-      rank += 1
+    match take order {
+      :start(charter, lent, job) => start_team(charter, lent, job)
+      :refuse(requester, error) => Pool<J>.post(station_of(requester), :refused(error))
     }
+  }
+}
+
+// Sends each member of a new team its rank and the job. A nested team's requester is told last,
+// since it's usually the thread that's running this.
+fn start_team<J: Job>(charter: Charter, lent: ThreadSet, take job: J) {
+  var rank = Int(charter.is_nested)
+  for thread in copy lent {
+    Pool<J>.post(station_of(thread), :start(charter, rank, copy job))
+    rank += 1
+  }
+
+  if charter.is_nested {
+    Pool<J>.post(station_of(charter.team.home), :start(charter, 0, job))
   }
 }
 
