@@ -68,7 +68,7 @@ fn Desk.collect(edit self, ticket: Ticket) -> List<Outcome<J>>? {
 
 fn Desk.decide(edit self) -> List<Order<J>> {
   var orders = List<Order<J>>()
-  while @scheduler.next() is some(decision) {
+  while @scheduler.next(Clock.monotonic_micros()) is some(decision) {
     orders.push(match decision {
       :start(grant) => @order_to_start(grant)
       :refuse(ticket) =>

@@ -8,11 +8,18 @@ import ./thread_set { ThreadCount, ThreadSet, no_threads }
 // Names a request, and then its team. A lower ticket is an older request.
 pub type Ticket = Int
 
+// A length of time, or a reading of the monotonic clock.
+pub type Micros = Int where 0 <= it <= 1 << 60
+
 // Asks for at least `needed` threads, and at most `wanted`. A nested request's own thread joins its
 // team without being lent, so it isn't counted in those. It's one of `ancestors`, which are the
 // threads of all the teams that the request is nested in.
-pub data Ask { needed: Size, wanted: Size, ancestors: ThreadSet = no_threads }
-  where needed <= wanted
+pub data Ask {
+  needed: Size,
+  wanted: Size,
+  ancestors: ThreadSet = no_threads,
+  length: Micros? = none,
+} where needed <= wanted
 
 // `family` is the threads that are lent, and those of the team's ancestors.
 pub data Grant { ticket: Ticket, lent: ThreadSet, family: ThreadSet }
@@ -20,7 +27,9 @@ pub data Grant { ticket: Ticket, lent: ThreadSet, family: ThreadSet }
 pub type Decision = start(Grant) | refuse(Ticket)
 
 type Waiter { ticket: Ticket, ask: Ask }
-type Lease { ticket: Ticket, lent: ThreadSet }
+
+// A running team. `due` is when it ends, if it declared its length.
+type Lease { grant: Grant, due: Int? }
 
 pub type Scheduler {
   pub readonly size: ThreadCount,
@@ -49,31 +58,52 @@ pub fn Scheduler.submit(edit self, ask: Ask) -> Ticket? {
 
 // Takes back the threads of a team that has ended.
 pub fn Scheduler.release(edit self, ticket: Ticket) {
-  at = @leases.find_where(lease => lease.ticket == ticket) else panic("the team isn't running")
-  @idle = @idle.union(@leases.swap_remove(at).lent)
+  at = @leases.find_where(lease => lease.grant.ticket == ticket)
+    else panic("the team isn't running")
+  @idle = @idle.union(@leases.swap_remove(at).grant.lent)
 }
 
 // Starts the oldest request if there are enough threads for it. Until there are, the idle ones are
-// kept for it, and only lent to a request that won't delay it.
-pub fn Scheduler.next(edit self) -> Decision? {
+// kept for it, and only lent to a request that won't delay it. The passing of time never lets a
+// request start, so there's no need for a timer.
+pub fn Scheduler.next(edit self, now: Micros) -> Decision? {
   oldest = try @oldest()
-  idle_count = @idle.count()
-  if oldest.ask.needed <= idle_count {
+  if oldest.ask.needed <= @idle.count() {
     if @nested.first()?.ticket == oldest.ticket { @nested.remove(0) } else { @outside.pop_front() }
-    return @lend(oldest, oldest.ask.wanted)
+    return @lend(oldest, now)
   }
 
+  if @take_jumper(oldest.ask, now) is some(jumper) { return @lend(jumper, now) }
+  if not @is_deadlocked(oldest.ask) { return none }
+  :refuse((try @nested.pop()).ticket)
+}
+
+// Removes a request that can start ahead of the oldest.
+fn Scheduler.take_jumper(edit self, oldest: Ask, now: Micros) -> Waiter? {
+  idle_count = @idle.count()
   for at in 0..@nested.size {
-    waiter = @nested[at]
-    may_jump = @ends_before_start_of(waiter.ask, oldest.ask)
-    if waiter.ask.needed == 0 or (may_jump and waiter.ask.needed <= idle_count) {
-      @nested.remove(at)
-      return @lend(waiter, if may_jump { waiter.ask.wanted } else { 0 })
+    ask = @nested[at].ask
+    if ask.needed <= idle_count and @may_jump(ask, oldest, now) { return @nested.remove(at) }
+
+    // It can make do with its own thread, which delays nobody.
+    if ask.needed == 0 {
+      return Waiter { ticket: @nested.remove(at).ticket, ask: Ask { ..ask, wanted: 0 } }
     }
   }
 
-  if not @is_deadlocked(oldest.ask) { return none }
-  :refuse((try @nested.pop()).ticket)
+  if idle_count == 0 { return none }
+
+  // Once one length is too long, longer ones needn't be checked against every lease.
+  var too_long = Int.max_value()
+  for at in 0..@outside.size {
+    ask = @outside[at].ask
+    length = ask.length else continue
+    if ask.needed > idle_count or length >= too_long { continue }
+    if @may_jump(ask, oldest, now) { return @outside.remove(at) }
+    too_long = length
+  }
+
+  none
 }
 
 fn Scheduler.oldest(self) -> Waiter? {
@@ -90,10 +120,18 @@ fn Scheduler.fits_beside(self, ask: Ask, held: ThreadSet) -> Bool {
   ask.needed <= @size - held.count()
 }
 
-// Whether `waiter` can't start until after `job` would end, even if `job` isn't lent anything. A
-// team can't end while a team that's nested in it is waiting or running.
-fn Scheduler.ends_before_start_of(self, job: Ask, waiter: Ask) -> Bool {
-  not @fits_beside(waiter, waiter.ancestors.union(job.ancestors))
+// Whether the oldest request can't start until `job` has ended, whatever `job` is lent. That's so
+// if it needs threads that are held until then: those of either one's ancestors, and those of teams
+// that are due to end no sooner than `job`. Any other team might end at any moment.
+fn Scheduler.may_jump(self, job: Ask, oldest: Ask, now: Micros) -> Bool {
+  var held = oldest.ancestors.union(job.ancestors)
+  if job.length is some(length) {
+    for lease in @leases {
+      if lease.due is some(due) and due >= now + length { held = held.union(lease.grant.family) }
+    }
+  }
+
+  not @fits_beside(oldest, held)
 }
 
 // Whether the queue would still be stuck after every team that isn't waiting had ended. That
@@ -101,16 +139,20 @@ fn Scheduler.ends_before_start_of(self, job: Ask, waiter: Ask) -> Bool {
 fn Scheduler.is_deadlocked(self, oldest: Ask) -> Bool {
   var pinned = no_threads
   for waiter in @nested { pinned = pinned.union(waiter.ask.ancestors) }
-  not @fits_beside(oldest, pinned)
-    and not @nested.any(
-      waiter => @fits_beside(waiter.ask, pinned) and @ends_before_start_of(waiter.ask, oldest)
-    )
+  if @fits_beside(oldest, pinned) { return false }
+
+  // Something else could go first, if the oldest needs the threads of its ancestors.
+  not @nested.any(
+    waiter => @fits_beside(waiter.ask, pinned)
+      and not @fits_beside(oldest, oldest.ancestors.union(waiter.ask.ancestors))
+  )
 }
 
 // The lowest threads go first, so that the same few are reused while they're still awake.
-fn Scheduler.lend(edit self, waiter: Waiter, most: Size) -> Decision {
-  lent = @idle.lowest(most)
+fn Scheduler.lend(edit self, waiter: Waiter, now: Micros) -> Decision {
+  lent = @idle.lowest(waiter.ask.wanted)
+  grant = Grant { ticket: waiter.ticket, lent, family: lent.union(waiter.ask.ancestors) }
   @idle = @idle.without(lent)
-  @leases.push(Lease { ticket: waiter.ticket, lent })
-  :start(Grant { ticket: waiter.ticket, lent, family: lent.union(waiter.ask.ancestors) })
+  @leases.push(Lease { grant, due: waiter.ask.length.map(length => now + length) })
+  :start(grant)
 }

@@ -1,11 +1,11 @@
-fn Scheduler.ask(edit self, needed: Size, wanted: Size) -> Ticket {
-  @submit(Ask { needed, wanted }) else panic("the request was refused")
+fn Scheduler.ask(edit self, needed: Size, wanted: Size, length: Micros? = none) -> Ticket {
+  @submit(Ask { needed, wanted, length }) else panic("the request was refused")
 }
 
 // Starts a team on an empty queue.
-fn Scheduler.start(edit self, size: Size) -> Grant {
-  _ = @ask(size, size)
-  some(:start(grant)) = @next() else panic("the team didn't start")
+fn Scheduler.start(edit self, size: Size, length: Micros? = none) -> Grant {
+  _ = @ask(size, size, length)
+  some(:start(grant)) = @next(0) else panic("the team didn't start")
   grant
 }
 
@@ -14,9 +14,9 @@ fn Scheduler.ask_inside(edit self, parent: Grant, needed: Size, wanted: Size) ->
 }
 
 // Returns each request that starts now, and how many threads it's lent.
-fn Scheduler.starts(edit self) -> List<(Ticket, Int)> {
+fn Scheduler.starts(edit self, now: Micros = 0) -> List<(Ticket, Int)> {
   var started = List<(Ticket, Int)>()
-  while @next() is some(decision) {
+  while @next(now) is some(decision) {
     :start(grant) = decision else panic("a request was refused")
     started.push((grant.ticket, grant.lent.count()))
   }
@@ -102,8 +102,47 @@ test "of two nested requests that need each other's ancestors, the younger is re
   older = pool.ask_inside(first, 1, 1)
   expect pool.starts() == []
   younger = pool.ask_inside(second, 1, 1)
-  expect pool.next() == :refuse(younger)
+  expect pool.next(0) == :refuse(younger)
   expect pool.starts() == []
   pool.release(second.ticket)
   expect pool.starts() == [(older, 1)]
+}
+
+test "a job jumps the queue if it ends by the time that the oldest could start" {
+  (length, now, jumps) =
+    each((100, 0, true), (101, 0, false), (40, 60, true), (41, 60, false), (0, 101, false))
+  var pool = Scheduler.new(4)
+  _ = pool.start(2, length: 100)
+  _ = pool.ask(4, 4)
+  small = pool.ask(1, 1, length)
+  expect pool.starts(now).has((small, 1)) == jumps
+}
+
+test "a short job passes longer ones, and ones that declared no length" {
+  var pool = Scheduler.new(4)
+  _ = pool.start(2, length: 100)
+  _ = pool.ask(4, 4)
+  _ = pool.ask(1, 1)
+  _ = pool.ask(1, 1, length: 1 << 60)
+  _ = pool.ask(3, 3, length: 5)
+  short = pool.ask(1, 4, length: 99)
+  expect pool.starts() == [(short, 2)]
+}
+
+test "nothing jumps if a team with no declared length could let the oldest start" {
+  var pool = Scheduler.new(4)
+  _ = pool.start(1, length: 1000)
+  _ = pool.start(1)
+  _ = pool.ask(3, 3)
+  _ = pool.ask(1, 1, length: 1)
+  expect pool.starts() == []
+}
+
+test "a nested job can jump by its length too" {
+  var pool = Scheduler.new(5)
+  parent = pool.start(1)
+  _ = pool.start(2, length: 100)
+  _ = pool.ask(4, 4)
+  child = pool.submit(Ask { needed: 0, wanted: 9, ancestors: parent.family, length: 50 })
+  expect child is some(ticket) and pool.starts() == [(ticket, 2)]
 }

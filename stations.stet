@@ -58,7 +58,7 @@ pub Station<J> is Pool<J> {
     ask: Ask,
     take job: J,
     asker: Asker,
-  ) -> (Ticket, List<Order<J>>) fails Error {
+  ) -> (Ticket, List<Order<J>>) fails Error uses Clock {
     @desk.submit(ask, job, asker)
   }
 
@@ -67,7 +67,7 @@ pub Station<J> is Pool<J> {
     _station: Int,
     ticket: Ticket,
     take report: List<Outcome<J>>?,
-  ) -> List<Order<J>> uses tasks {
+  ) -> List<Order<J>> uses tasks, Clock {
     @desk.finish(ticket, report)
   }
 

@@ -9,22 +9,36 @@ part desk, stations, workers
 
 import tasks
 import ./meetings { Attendee, Departure, Meetings, Offer, Release, Team, Verdict }
-import ./scheduler { Ask, Grant, Scheduler, Ticket }
-import ./thread_set { Thread, ThreadSet }
+import ./scheduler { Ask, Grant, Micros, Scheduler, Ticket }
+import ./thread_set { Thread, ThreadSet, no_threads }
 
 // What a team does. All the routines that share a pool are cases of one type that has this trait.
 pub trait Job: Owned + Copy {
   // What each member returns.
   type Value: Owned + Copy
 
-  // The job's own failure, if it has one.
-  type Problem: Owned + Copy = ()
+  // The job's own failure, or `()` if it has none.
+  type Problem: Owned + Copy
 
   concurrent run(self, edit member: Member<Self>) -> Self.Value fails Error | Failed<Self.Problem>
 }
 
 // A team gets `preferred` members if there are threads for them, and never fewer than `minimum`.
-pub data Request { minimum: Size = 1, preferred: Size } where 1 <= minimum <= preferred
+//
+// `length` declares the longest that the job will take, with as few as `minimum` members. That lets
+// it borrow threads that are being gathered for a larger team, and lets others do so while it runs.
+// It's taken on trust: nothing stops a job that overruns.
+pub data Request { minimum: Size = 1, preferred: Size, length: Length? = none }
+  where 1 <= minimum <= preferred
+
+pub type Length = Duration where it >= 0s
+
+// The member that makes a nested request brings its own thread.
+fn Request.ask(self, ancestors: ThreadSet) -> Ask {
+  own = Int(ancestors != no_threads)
+  length = @length.map(duration => Micros(duration.micros()))
+  Ask { needed: @minimum - own, wanted: @preferred - own, ancestors, length }
+}
 
 pub type Error =
   | too_large    // The minimum is more than the pool has, apart from the ancestors' other threads.
@@ -87,8 +101,7 @@ pub unique type Caller<J: Job> {}
 pub fn Caller.run(self, request: Request, take job: J) -> List<J.Value>
     fails Error | Failed<J.Problem> uses Pool, tasks {
   bell = tasks.Notify.new()
-  ask = Ask { needed: request.minimum, wanted: request.preferred }
-  (ticket, orders) = Pool<J>.submit(front_desk, ask, job, :caller(bell))
+  (ticket, orders) = Pool<J>.submit(front_desk, request.ask(no_threads), job, :caller(bell))
   carry_out(orders)
 
   :ok(report) = bell.wait_for_item(() => Pool<J>.collect(front_desk, ticket)) else {
@@ -118,13 +131,8 @@ pub fn Member.run(edit self, request: Request, take job: J) -> List<J.Value>
     return [job.run(edit alone)]
   }
 
-  ask = Ask {
-    needed: request.minimum - 1,
-    wanted: request.preferred - 1,
-    ancestors: @charter.family,
-  }
-
-  (_, orders) = Pool<J>.submit(front_desk, ask, job, :member(@mailbox.thread))
+  (_, orders) =
+    Pool<J>.submit(front_desk, request.ask(@charter.family), job, :member(@mailbox.thread))
   carry_out(orders)
   match receive<J>(@mailbox) {
     :start(charter, _, granted_job) => values_of<J>(lead(charter, @mailbox, granted_job))
