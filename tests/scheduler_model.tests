@@ -1,0 +1,179 @@
+// Checks each of the scheduler's decisions against the rules, on a plain tree of teams. It shares
+// none of the scheduler's reasoning: it works out when each thread could be free, and compares.
+
+import random
+import ../scheduler { Ask, Grant, Micros, Scheduler }
+import ../thread_set { ThreadCount, ThreadSet, no_threads }
+
+const never_time = 1_000_000
+
+data Waiting { ticket: Int, parent: Int?, needed: Int, wanted: Int, length: Int? }
+data Running { ticket: Int, parent: Int?, threads: List<Int>, due: Int?, family: ThreadSet }
+
+type World {
+  scheduler: Scheduler,
+  now: Micros = 0,
+  waiting: List<Waiting> = [],
+  running: List<Running> = [],
+  jumps: Int = 0,
+  deadlocks: Int = 0,
+}
+
+fn World.team(self, ticket: Int) -> Running {
+  @running.first_where(team => team.ticket == ticket) else panic("no such team")
+}
+
+fn World.lineage(self, parent: Int?) -> List<Int> {
+  ticket = parent else return []
+  [ticket] + @lineage(@team(ticket).parent)
+}
+
+fn World.idle_count(self) -> Int { @scheduler.size - @running.sum(team => team.threads.size) }
+
+fn World.held_by_ancestors(self, parent: Int?) -> Int {
+  @lineage(parent).sum(ticket => @team(ticket).threads.size)
+}
+
+// The soonest that the oldest request could start, if nobody ends before they're due. If a `job` is
+// given, its ancestors last until `job_end`, and it holds `borrowed` idle threads until then.
+fn World.soonest_start(self, job: Waiting, job_end: Int, borrowed: Int) -> Int {
+  oldest = @waiting[0]
+  var free_at = List.filled(@idle_count() - borrowed, Int(@now)) + List.filled(borrowed, job_end)
+  for team in @running {
+    var end = Int(@now)
+    for inner in @running {
+      if @lineage(inner.ticket).has(team.ticket) { end = max(end, inner.due else 0) }
+    }
+
+    if @lineage(job.parent).has(team.ticket) { end = max(end, job_end) }
+    if @lineage(oldest.parent).has(team.ticket) { end = never_time + 1 }
+    free_at.grow_by(team.threads.size, end)
+  }
+
+  free_at.sorted()[oldest.needed - 1]
+}
+
+fn World.end_of(self, job: Waiting) -> Int {
+  job.length.map(length => @now + length) else never_time
+}
+
+fn World.check_start(edit self, grant: Grant) {
+  at = @waiting.find_where(job => job.ticket == grant.ticket) else panic("it wasn't waiting")
+  job = @waiting[at]
+  threads = (copy grant.lent).map(thread => Int(thread))
+  expect job.needed <= threads.size <= job.wanted
+  expect threads.all(thread => thread < @scheduler.size)
+  expect threads.all(thread => not @running.any(team => team.threads.has(thread)))
+  expect grant.family.count() == threads.size + @held_by_ancestors(job.parent)
+  if at == 0 {
+    expect threads.size == min(job.wanted, @idle_count())
+  } else if threads.size > 0 {
+    end = @end_of(job)
+    expect job.length is not none or job.parent is not none
+    expect @soonest_start(job, end, threads.size) == @soonest_start(job, end, 0)
+    @jumps += 1
+  }
+
+  @waiting.remove(at)
+  due = job.length.map(length => @now + length)
+  @running.push(Running {
+    ticket: job.ticket,
+    parent: job.parent,
+    threads,
+    due,
+    family: grant.family,
+  })
+}
+
+fn World.settle(edit self) {
+  while @scheduler.next(@now) is some(decision) {
+    match decision {
+      :start(grant) => @check_start(grant)
+      :refuse(ticket) => {
+        // A deadlock takes two nested requests, and a minimum of 1 is never refused.
+        expect @waiting.count(job => job.parent is not none) >= 2
+        expect @waiting.any(
+          job => job.ticket == ticket and job.parent is not none and job.needed > 0
+        )
+        @waiting.retain(job => job.ticket != ticket)
+        @deadlocks += 1
+      }
+    }
+  }
+
+  // Nothing that could start is left waiting.
+  for at, job in @waiting {
+    expect job.needed > 0
+    if job.needed > @idle_count() { continue }
+    expect at > 0
+    end = @end_of(job)
+    if end > @now { expect @soonest_start(job, end, 0) < end }
+  }
+}
+
+fn World.ask(edit self, parent: Int?, needed: Size, wanted: Size, length: Micros?) {
+  ancestors = parent.map(ticket => @team(ticket).family) else no_threads
+  answer = @scheduler.submit(Ask { needed, wanted, ancestors, length })
+  expect (answer is none) == (needed > @scheduler.size - @held_by_ancestors(parent))
+  ticket = answer else return
+  @waiting.push(Waiting {
+    ticket,
+    parent,
+    needed,
+    wanted,
+    length: length.map(micros => Int(micros)),
+  })
+}
+
+// The teams that have nothing nested in them.
+fn World.able_to_end(self) -> List<Int> {
+  @running.map(team => team.ticket).filter(ticket => {
+    not @running.any(team => team.parent == ticket)
+      and not @waiting.any(job => job.parent == ticket)
+  })
+}
+
+fn World.end(edit self, ticket: Int) {
+  @scheduler.release(ticket)
+  @running.retain(team => team.ticket != ticket)
+}
+
+fn World.step(edit self, edit rng: random.Rng) {
+  size = @scheduler.size
+  length: Micros? = if rng.below(3) == 0 { none } else { rng.below(30) }
+  needed = rng.below(rng.below(size + 1) + 1)
+  wanted = needed + rng.below(3)
+  match rng.below(8) {
+    0 | 1 => if @waiting.size < 6 { @ask(none, needed + 1, wanted + 1, length) }
+    2 | 3 => if rng.choice(@running.map(team => team.ticket)) is some(parent) {
+      @ask(parent, needed, wanted, length)
+    }
+    4 => @now += rng.below(6)
+    else => if rng.choice(@able_to_end()) is some(ticket) { @end(ticket) }
+  }
+
+  @settle()
+}
+
+fn play(seed: Int, size: ThreadCount, steps: Int) -> World {
+  var rng = random.new(seed), world = World { scheduler: Scheduler.new(size) }
+  for _ in 0..steps { world.step(edit rng) }
+
+  // Nothing hangs: once the teams stop asking, every request is dealt with.
+  while rng.choice(world.able_to_end()) is some(ticket) {
+    world.end(ticket)
+    world.settle()
+  }
+
+  expect world.waiting.is_empty() and world.running.is_empty()
+  world
+}
+
+type SmallPool = Int where 1 <= it <= 9
+
+test "every decision keeps the rules" (seed: u32, size: SmallPool) { _ = play(seed, size, 150) }
+
+test "long runs keep them too, and include jumps and deadlocks" {
+  world = play(7, each(4, 8, 70), 4000)
+  expect world.jumps > 20 and world.deadlocks > 0
+}
