@@ -12,7 +12,10 @@ type Pending<J: Job> { job: J, requester: Thread? }
 // What each member is told of a new team. `family` is its threads, and those of its ancestors.
 type Charter { team: Team, is_nested: Bool, family: ThreadSet, pool_size: PoolSize }
 
-type Order<J: Job> = start(Charter, lent: ThreadSet, J) | refuse(requester: Thread, Error)
+type Order<J: Job> =
+  | start(Charter, lent: ThreadSet, J)
+  | refuse(requester: Thread, Error)
+  | stop(ThreadSet)
 
 // What an outside caller is waiting for, and the bell that wakes it.
 type Reply<J: Job> { bell: tasks.Notify, report: List<Outcome<J>>? = none }
@@ -30,14 +33,22 @@ fn Desk.open(edit self) -> PoolSize {
   @scheduler.size
 }
 
-// Returns the threads to stop.
-fn Desk.close(edit self) -> ThreadSet {
+// Refuses every waiting request, and stops the idle threads. The others stop as their teams end.
+fn Desk.close(edit self) -> List<Order<J>> {
+  if not @is_open { return [] }
   @is_open = false
-  ThreadSet.below(@scheduler.size)
+  var orders: List<Order<J>> = [:stop(@scheduler.idle)]
+  for ticket in @pending.keys().sorted() {
+    @scheduler.withdraw(ticket)
+    @refuse(ticket, :canceled, edit orders)
+  }
+
+  orders
 }
 
 fn Desk.submit(edit self, ask: Ask, take job: J, asker: Asker) -> (Ticket, List<Order<J>>)
     fails Error {
+  if not @is_open { fail Error.canceled }
   ticket = @scheduler.submit(ask) else fail Error.too_large
   match asker {
     :member(thread) => @pending[ticket] = Pending { job, requester: thread }
@@ -52,13 +63,19 @@ fn Desk.submit(edit self, ask: Ask, take job: J, asker: Asker) -> (Ticket, List<
 
 // Takes back a team's threads. If it has an outside caller, that's given the report.
 fn Desk.finish(edit self, ticket: Ticket, take report: List<Outcome<J>>?) -> List<Order<J>> {
-  @scheduler.release(ticket)
-  if edit @replies.get(ticket) is some(reply) {
-    reply.report = report
-    reply.bell.wake_all()
-  }
+  lent = @scheduler.release(ticket)
+  if take report is some(outcomes) { @reply(ticket, outcomes) }
+  if @is_open { @decide() } else { [:stop(lent)] }
+}
 
-  @decide()
+// Gives up on a request. If its team has already started, that runs on.
+fn Desk.withdraw(edit self, ticket: Ticket) -> List<Order<J>> {
+  _ = @replies.swap_remove(ticket)
+  if not @pending.has(ticket) { return [] }
+  @scheduler.withdraw(ticket)
+  var orders = @decide()
+  @refuse(ticket, :canceled, edit orders)
+  orders
 }
 
 fn Desk.collect(edit self, ticket: Ticket) -> List<Outcome<J>>? {
@@ -69,14 +86,27 @@ fn Desk.collect(edit self, ticket: Ticket) -> List<Outcome<J>>? {
 fn Desk.decide(edit self) -> List<Order<J>> {
   var orders = List<Order<J>>()
   while @scheduler.next(Clock.monotonic_micros()) is some(decision) {
-    orders.push(match decision {
-      :start(grant) => @order_to_start(grant)
-      :refuse(ticket) =>
-        :refuse(@take_pending(ticket).requester else panic("it's nested"), :deadlock)
-    })
+    match decision {
+      :start(grant) => orders.push(@order_to_start(grant))
+      :refuse(ticket) => @refuse(ticket, :deadlock, edit orders)
+    }
   }
 
   orders
+}
+
+fn Desk.refuse(edit self, ticket: Ticket, error: Error, edit orders: List<Order<J>>) {
+  match @take_pending(ticket).requester {
+    some(thread) => orders.push(:refuse(thread, error))
+    none => @reply(ticket, [:stopped(error)])
+  }
+}
+
+// The report is dropped if its caller has given up.
+fn Desk.reply(edit self, ticket: Ticket, take report: List<Outcome<J>>) {
+  edit reply = @replies.get(ticket) else return
+  reply.report = report
+  reply.bell.wake_all()
 }
 
 fn Desk.order_to_start(edit self, grant: Grant) -> Order<J> {

@@ -15,8 +15,9 @@ pub data Choice { color: Int, thread: Thread }
 
 pub data Attendee { team: Team, rank: Size, thread: Thread }
 
-// What a member brings to a round. All of a round's offers have to be of one kind.
-pub type Offer<Value: Owned> = barrier | share(Value) | split(Int)
+// What a member brings to a round. All of a round's offers have to be of one kind. A member that
+// has been canceled brings `quit`.
+pub type Offer<Value: Owned> = barrier | share(Value) | split(Int) | quit
 
 // Why a team can have no more rounds.
 pub type Breakdown = member_left | mismatch
@@ -58,6 +59,7 @@ pub fn Meetings.arrive(edit self, who: Attendee, take offer: Offer<Value>) -> Re
 
   arrived = meeting.waiting.count() + 1
   match take offer {
+    :quit => return meeting.break_up(:member_left)
     :barrier => {}
     :share(value) => meeting.values.push((who.rank, value))
     :split(color) => meeting.choices.push((who.rank, Choice { color, thread: who.thread }))
@@ -73,6 +75,17 @@ pub fn Meetings.arrive(edit self, who: Attendee, take offer: Offer<Value>) -> Re
   }
 
   Release { verdict: meeting.take_verdict(), waiting: replace(edit meeting.waiting, no_threads) }
+}
+
+// Stops a member's wait, which breaks up the meeting. Returns the others that were waiting, or none
+// if the round had already ended.
+pub fn Meetings.give_up(edit self, who: Attendee) -> ThreadSet? {
+  at = @position_of(who.team)
+  edit meeting = @open[at]
+  if not meeting.waiting.has(who.thread) { return none }
+  var others = meeting.break_up(:member_left).waiting
+  others.remove(who.thread)
+  others
 }
 
 // Records how a member ended. A subteam's members have no outcome.

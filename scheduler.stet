@@ -33,7 +33,7 @@ type Lease { grant: Grant, due: Int? }
 
 pub type Scheduler {
   pub readonly size: ThreadCount,
-  idle: ThreadSet,
+  pub readonly idle: ThreadSet,
   leases: List<Lease> = [],
 
   // The queue is in two parts, each in order of age. A thread has at most one nested request
@@ -56,11 +56,26 @@ pub fn Scheduler.submit(edit self, ask: Ask) -> Ticket? {
   waiter.ticket
 }
 
-// Takes back the threads of a team that has ended.
-pub fn Scheduler.release(edit self, ticket: Ticket) {
+// Drops a request from the queue, if it's there.
+pub fn Scheduler.withdraw(edit self, ticket: Ticket) {
+  @nested.retain(waiter => waiter.ticket != ticket)
+
+  // Requests that share a deadline give up oldest first, so this search is usually short.
+  for at in 0..@outside.size {
+    if @outside[at].ticket == ticket {
+      @outside.remove(at)
+      return
+    }
+  }
+}
+
+// Takes back the threads of a team that has ended, and returns them.
+pub fn Scheduler.release(edit self, ticket: Ticket) -> ignorable ThreadSet {
   at = @leases.find_where(lease => lease.grant.ticket == ticket)
     else panic("the team isn't running")
-  @idle = @idle.union(@leases.swap_remove(at).grant.lent)
+  lent = @leases.swap_remove(at).grant.lent
+  @idle = @idle.union(lent)
+  lent
 }
 
 // Starts the oldest request if there are enough threads for it. Until there are, the idle ones are

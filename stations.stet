@@ -12,12 +12,13 @@ fn station_of(thread: Thread) -> Int { thread + 1 }
 // The state of a pool. A program provides it with `new`, and never calls it directly.
 pub port Pool<J: Job> {
   internal open(station: Int) -> PoolSize
-  internal close(station: Int) -> ThreadSet
+  internal close(station: Int) -> List<Order<J>>
 
   internal submit(station: Int, ask: Ask, take job: J, asker: Asker) -> (Ticket, List<Order<J>>)
     fails Error
 
   internal finish(station: Int, ticket: Ticket, take report: List<Outcome<J>>?) -> List<Order<J>>
+  internal withdraw(station: Int, ticket: Ticket) -> List<Order<J>>
   internal collect(station: Int, ticket: Ticket) -> List<Outcome<J>>?
 
   internal bell(station: Int) -> tasks.Notify
@@ -25,6 +26,7 @@ pub port Pool<J: Job> {
   internal take_letter(station: Int) -> Letter<J>?
 
   internal arrive(station: Int, who: Attendee, take offer: Offer<J.Value>) -> Release<J.Value>?
+  internal give_up(station: Int, who: Attendee) -> ThreadSet?
   internal leave(station: Int, who: Attendee, take outcome: Outcome<J>?) -> Departure<Outcome<J>>
 }
 
@@ -50,7 +52,7 @@ fn Station.new(size: PoolSize) -> Station<J> {
 
 pub Station<J> is Pool<J> {
   fn open(edit self, _station: Int) -> PoolSize { @desk.open() }
-  fn close(edit self, _station: Int) -> ThreadSet { @desk.close() }
+  fn close(edit self, _station: Int) -> List<Order<J>> uses tasks { @desk.close() }
 
   fn submit(
     edit self,
@@ -58,7 +60,7 @@ pub Station<J> is Pool<J> {
     ask: Ask,
     take job: J,
     asker: Asker,
-  ) -> (Ticket, List<Order<J>>) fails Error uses Clock {
+  ) -> (Ticket, List<Order<J>>) fails Error uses Clock, tasks {
     @desk.submit(ask, job, asker)
   }
 
@@ -69,6 +71,10 @@ pub Station<J> is Pool<J> {
     take report: List<Outcome<J>>?,
   ) -> List<Order<J>> uses tasks, Clock {
     @desk.finish(ticket, report)
+  }
+
+  fn withdraw(edit self, _station: Int, ticket: Ticket) -> List<Order<J>> uses Clock, tasks {
+    @desk.withdraw(ticket)
   }
 
   fn collect(edit self, _station: Int, ticket: Ticket) -> List<Outcome<J>>? {
@@ -93,6 +99,8 @@ pub Station<J> is Pool<J> {
   ) -> Release<J.Value>? {
     @meetings.arrive(who, offer)
   }
+
+  fn give_up(edit self, _station: Int, who: Attendee) -> ThreadSet? { @meetings.give_up(who) }
 
   fn leave(
     edit self,

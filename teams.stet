@@ -45,6 +45,7 @@ pub type Error =
   | deadlock     // The request and others would have waited for each other's ancestors forever.
   | member_left  // A member has ended, so the team can't meet again.
   | mismatch     // The members made different calls, such as `barrier` and `share`, in one round.
+  | canceled     // The task was canceled or ran out of time, or the pool is closing.
 
 Error is Shown {
   fn text(self) -> Text {
@@ -53,6 +54,7 @@ Error is Shown {
       :deadlock => "waiting for the team's minimum would have been a deadlock"
       :member_left => "a member left while its team still had to meet"
       :mismatch => "a team's members didn't make the same calls in the same order"
+      :canceled => "the wait for a team was canceled"
     }
   }
 }
@@ -67,7 +69,8 @@ pub fn new<J: Job>(size: PoolSize) -> List<Station<J>> uses tasks {
   List.filled_by(size + 1, _ => Station<J>.new(size))
 }
 
-// Runs the pool for as long as `body` runs, and returns what `body` returns.
+// Runs the pool for as long as `body` runs, and returns what `body` returns once every team has
+// ended.
 //
 // A package isn't allowed to start threads, so the program does that, from main's own task:
 //
@@ -98,14 +101,18 @@ pub unique type Caller<J: Job> {}
 
 // Waits for a team, has each member run the job, and returns their values in order of rank. If any
 // of them fail, this fails too, once they have all ended.
+//
+// A caller that's canceled fails at once. If its team has started, that runs on until it ends.
 pub fn Caller.run(self, request: Request, take job: J) -> List<J.Value>
     fails Error | Failed<J.Problem> uses Pool, tasks {
+  if not tasks.may_wait() { fail Error.canceled }
   bell = tasks.Notify.new()
   (ticket, orders) = Pool<J>.submit(front_desk, request.ask(no_threads), job, :caller(bell))
   carry_out(orders)
 
   :ok(report) = bell.wait_for_item(() => Pool<J>.collect(front_desk, ticket)) else {
-    panic("the caller was canceled")
+    carry_out(Pool<J>.withdraw(front_desk, ticket))
+    fail Error.canceled
   }
 
   values_of<J>(report)
@@ -131,10 +138,11 @@ pub fn Member.run(edit self, request: Request, take job: J) -> List<J.Value>
     return [job.run(edit alone)]
   }
 
-  (_, orders) =
+  if not tasks.may_wait() { fail Error.canceled }
+  (ticket, orders) =
     Pool<J>.submit(front_desk, request.ask(@charter.family), job, :member(@mailbox.thread))
   carry_out(orders)
-  match receive<J>(@mailbox) {
+  match receive_or<J>(@mailbox, () => carry_out(Pool<J>.withdraw(front_desk, ticket))) {
     :start(charter, _, granted_job) => values_of<J>(lead(charter, @mailbox, granted_job))
     :refused(error) => fail error
     else => panic("a request is either started or refused")

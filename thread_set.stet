@@ -20,6 +20,10 @@ pub fn ThreadSet.below(count: ThreadCount) -> ThreadSet {
 
 pub fn ThreadSet.add(edit self, thread: Thread) { @words[thread / 64] |= u64(1) << (thread % 64) }
 
+pub fn ThreadSet.remove(edit self, thread: Thread) {
+  @words[thread / 64] &= ~(u64(1) << (thread % 64))
+}
+
 pub fn ThreadSet.has(self, thread: Thread) -> Bool {
   (@words[thread / 64] >> (thread % 64)) & 1 == 1
 }

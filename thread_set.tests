@@ -17,6 +17,10 @@ test "a set agrees with a sorted list" (a: List<Thread>, b: List<Thread>, count:
   expect set_of(a).union(set_of(b)).list() == ascending(a + b)
   expect set_of(a).without(set_of(b)).list() == ascending(a.filter(thread => not b.has(thread)))
   expect set_of(a).lowest(count).list() == ascending(a).first_items(count)
+
+  var rest = set_of(a)
+  for thread in b { rest.remove(thread) }
+  expect rest == set_of(a).without(set_of(b))
 }
 
 test "sets cross the boundaries between words" {

@@ -7,7 +7,7 @@ part of teams
 pub fn work<J: Job>(number: Size) uses Pool, tasks {
   if number == front_desk { return }
   mailbox = Mailbox { thread: number - 1, bell: Pool<J>.bell(number) }
-  while receive<J>(mailbox) is :start(charter, rank, job) {
+  while receive_or<J>(mailbox, close<J>) is :start(charter, rank, job) {
     report = take_part(charter, rank, mailbox, job) else continue
     if charter.is_nested {
       Pool<J>.post(station_of(charter.team.home), :report(report))
@@ -61,6 +61,14 @@ fn receive<J: Job>(mailbox: Mailbox) -> Letter<J> {
   }
 }
 
+// Waits for a letter. If the wait is canceled, `hasten` has to see that one comes soon.
+fn receive_or<J: Job>(mailbox: Mailbox, hasten: fn()) -> Letter<J> {
+  receive_unless_canceled<J>(mailbox) else {
+    hasten()
+    receive<J>(mailbox)
+  }
+}
+
 fn run_job<J: Job>(edit member: Member<J>, job: J) -> Outcome<J> {
   value = job.run(edit member) catch failure {
     return match take failure {
@@ -78,7 +86,10 @@ fn Member.attendee(self) -> Attendee {
 
 // Takes part in one round of the team's meeting. The last to arrive wakes the others.
 fn Member.meet(edit self, take offer: Offer<J.Value>) -> Verdict<J.Value> fails Error {
-  verdict = match Pool<J>.arrive(station_of(@charter.team.home), @attendee(), offer) {
+  // Members in step may never have to sleep, so a wait alone wouldn't tell them of a cancel.
+  is_canceled = not tasks.may_wait()
+  brought: Offer<J.Value> = if is_canceled { :quit } else { offer }
+  verdict = match Pool<J>.arrive(station_of(@charter.team.home), @attendee(), brought) {
     some(release) => {
       announce<J>(release.verdict, release.waiting)
       release.verdict
@@ -86,6 +97,7 @@ fn Member.meet(edit self, take offer: Offer<J.Value>) -> Verdict<J.Value> fails 
     none => @await_verdict()
   }
 
+  if is_canceled { fail Error.canceled }
   if verdict is :broken(cause) {
     fail match cause {
       :member_left => Error.member_left
@@ -96,8 +108,17 @@ fn Member.meet(edit self, take offer: Offer<J.Value>) -> Verdict<J.Value> fails 
   verdict
 }
 
-fn Member.await_verdict(self) -> Verdict<J.Value> {
-  :verdict(verdict) = receive<J>(@mailbox) else panic("a member at a barrier gets only its verdict")
+fn Member.await_verdict(self) -> Verdict<J.Value> fails Error {
+  letter = receive_unless_canceled<J>(@mailbox) else {
+    if Pool<J>.give_up(station_of(@charter.team.home), @attendee()) is some(others) {
+      announce<J>(:broken(:member_left), others)
+      fail Error.canceled
+    }
+
+    receive<J>(@mailbox)
+  }
+
+  :verdict(verdict) = take letter else panic("a member at a barrier gets only its verdict")
   verdict
 }
 
@@ -117,6 +138,7 @@ fn carry_out<J: Job>(take orders: List<Order<J>>) {
     match take order {
       :start(charter, lent, job) => start_team(charter, lent, job)
       :refuse(requester, error) => Pool<J>.post(station_of(requester), :refused(error))
+      :stop(threads) => for thread in copy threads { Pool<J>.post(station_of(thread), :stop) }
     }
   }
 }
@@ -135,6 +157,4 @@ fn start_team<J: Job>(charter: Charter, lent: ThreadSet, take job: J) {
   }
 }
 
-fn close<J: Job>() {
-  for thread in Pool<J>.close(front_desk) { Pool<J>.post(station_of(thread), :stop) }
-}
+fn close<J: Job>() { carry_out(Pool<J>.close(front_desk)) }

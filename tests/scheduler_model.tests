@@ -143,12 +143,16 @@ fn World.step(edit self, edit rng: random.Rng) {
   length: Micros? = if rng.below(3) == 0 { none } else { rng.below(30) }
   needed = rng.below(rng.below(size + 1) + 1)
   wanted = needed + rng.below(3)
-  match rng.below(8) {
+  match rng.below(9) {
     0 | 1 => if @waiting.size < 6 { @ask(none, needed + 1, wanted + 1, length) }
     2 | 3 => if rng.choice(@running.map(team => team.ticket)) is some(parent) {
       @ask(parent, needed, wanted, length)
     }
     4 => @now += rng.below(6)
+    5 => if rng.choice(@waiting.map(job => job.ticket)) is some(ticket) {
+      @scheduler.withdraw(ticket)
+      @waiting.retain(job => job.ticket != ticket)
+    }
     else => if rng.choice(@able_to_end()) is some(ticket) { @end(ticket) }
   }
 

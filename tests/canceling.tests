@@ -1,0 +1,105 @@
+import sim
+import tasks
+import teams { Caller, Member, Pool, Request }
+import ./helpers { serve }
+
+type Slow =
+  | nap(Duration)
+  | impatient_barrier(late_by: Duration)
+  | impatient_request
+  | endless_barriers
+  | endless_nesting
+
+Slow is teams.Job {
+  Value = Text
+  Problem = ()
+
+  fn run(self, edit member: Member<Slow>) -> Text {
+    match self {
+      :nap(length) => _ = tasks.sleep(length)
+      :impatient_barrier(late_by) => {
+        if member.rank == 2 { _ = tasks.sleep(late_by) }
+        limit = if member.rank == 0 { 1s } else { 1h }
+        tasks.limit_waits(limit, () => member.barrier()) catch e { return e.name }
+      }
+      :impatient_request => {
+        _ = tasks.sleep(100ms)
+        expect tasks.limit_waits(1s, () => member.run(exactly(2), :nap(0s))) fails :canceled
+        _ = member.run(exactly(2), :nap(0s))
+      }
+      :endless_barriers => loop {
+        _ = tasks.sleep(300ms * member.rank)
+        member.barrier()
+      }
+      :endless_nesting => _ = member.run(exactly(2), :endless_barriers)
+    }
+
+    "done"
+  }
+}
+
+fn exactly(size: Size) -> Request { Request { minimum: size, preferred: size } }
+
+with Pool = teams.new<Slow>(3)
+
+test "a caller that gives up stops holding back the queue" {
+  sim.set_max_delay(0ms)
+  zero = Clock.monotonic()
+  serve((caller: Caller<Slow>) => tasks.each_index(3, who => {
+    _ = tasks.sleep(100ms * who)
+    match who {
+      0 => _ = caller.run(exactly(1), :nap(10s))
+      1 => expect tasks.limit_waits(1s, () => caller.run(exactly(3), :nap(0s))) fails :canceled
+      else => {
+        _ = caller.run(exactly(2), :nap(0s))
+        expect (Clock.monotonic() - zero).seconds() == 1
+      }
+    }
+  }))
+}
+
+test "an abandoned team keeps its threads until it ends, and the pool waits for it" {
+  sim.set_max_delay(0ms)
+  zero = Clock.monotonic()
+  serve((caller: Caller<Slow>) => {
+    expect tasks.limit_waits(1s, () => caller.run(exactly(2), :nap(10s))) fails :canceled
+    expect caller.run(Request { preferred: 3 }, :nap(0s)) == ["done"]
+  })
+
+  expect (Clock.monotonic() - zero).seconds() == 10
+}
+
+test "a member that gives up at a barrier breaks it for the others" {
+  values = serve((caller: Caller<Slow>) => caller.run(exactly(3), :impatient_barrier(5s)))
+  expect values == ["canceled", "member_left", "member_left"]
+}
+
+test "a barrier that fills as a member gives up passes for all or for none" {
+  simulate(only: [], () => serve((caller: Caller<Slow>) => {
+    values = caller.run(exactly(3), :impatient_barrier(1s))
+    expect values == ["done", "done", "done"]
+      or values == ["canceled", "member_left", "member_left"]
+    expect caller.run(exactly(3), :nap(0s)).size == 3
+  }))
+}
+
+test "a member can give up on a nested request, and ask again" {
+  (_, values) = serve(
+    (caller: Caller<Slow>) => tasks.all(
+      () => caller.run(exactly(2), :nap(10s)),
+      () => caller.run(exactly(1), :impatient_request),
+    )
+  )
+
+  expect values == ["done"]
+}
+
+test "a deadline around the pool ends all its teams, and it can be served again" {
+  simulate(only: [], () => {
+    expect tasks.limit_waits(1s, () => serve((caller: Caller<Slow>) => {
+      tasks.each_index(2, _ => _ = caller.run(exactly(2), :endless_nesting))
+    })) fails :canceled
+  })
+
+  expect serve((caller: Caller<Slow>) => caller.run(exactly(3), :nap(0s))).size == 3
+}
