@@ -3,7 +3,7 @@
 //
 // After any change, call `next` until it returns none.
 
-import ./thread_set { ThreadCount, ThreadSet, no_threads }
+import ./thread_set { Thread, ThreadCount, ThreadSet, no_threads }
 
 // Names a request, and then its team. A lower ticket is an older request.
 pub type Ticket = Int
@@ -42,6 +42,11 @@ pub type Scheduler {
   nested: List<Waiter> = [],
   next_ticket: Ticket = 0,
 }
+  // Each of the pool's threads is either idle or lent to just one team, and no other thread is.
+  claim every thread: Thread {
+    Int(@idle.has(thread)) + @leases.count(lease => lease.grant.lent.has(thread))
+      == Int(thread < @size)
+  }
 
 pub fn Scheduler.new(size: ThreadCount) -> Scheduler {
   Scheduler { size, idle: ThreadSet.below(size) }
@@ -49,6 +54,8 @@ pub fn Scheduler.new(size: ThreadCount) -> Scheduler {
 
 // Queues a request, or returns none if it couldn't be met while its ancestors hold their threads.
 pub fn Scheduler.submit(edit self, ask: Ask) -> Ticket? {
+  claim (result is none) == (ask.needed + ask.ancestors.count() > @size)
+
   if not @fits_beside(ask, ask.ancestors) { return none }
   waiter = Waiter { ticket: @next_ticket, ask }
   @next_ticket += 1
@@ -82,6 +89,34 @@ pub fn Scheduler.release(edit self, ticket: Ticket) -> ignorable ThreadSet {
 // kept for it, and only lent to a request that won't delay it. The passing of time never lets a
 // request start, so there's no need for a timer.
 pub fn Scheduler.next(edit self, now: Micros) -> Decision? {
+  // A team is lent only idle threads, and as many as it asked for.
+  claim if result is some(:start(grant)) {
+    (every thread: Thread {
+      if grant.lent.has(thread) { (old @idle).has(thread) and not @idle.has(thread) }
+    })
+      and (old self).any_waiter(
+        waiter => waiter.ticket == grant.ticket
+          and waiter.ask.needed <= grant.lent.count() <= waiter.ask.wanted
+      )
+  }
+
+  // The oldest request starts as soon as it can.
+  claim if (old self).oldest() is some(first) and first.ask.needed <= (old @idle).count() {
+    result is some(:start(grant)) and grant.ticket == first.ticket
+  }
+
+  // Another is lent threads only if too few would be free for the oldest until that one has ended.
+  claim if result is some(:start(grant))
+      and (old self).oldest() is some(first)
+      and grant.ticket != first.ticket
+      and grant.lent.count() > 0 {
+    (old self).any_waiter(
+      job => job.ticket == grant.ticket
+        and first.ask.needed + held_until_end_of(job.ask, first.ask, old @leases, now).count()
+          > @size
+    )
+  }
+
   oldest = try @oldest()
   if oldest.ask.needed <= @idle.count() {
     if @nested.first()?.ticket == oldest.ticket { @nested.remove(0) } else { @outside.pop_front() }
@@ -135,18 +170,38 @@ fn Scheduler.fits_beside(self, ask: Ask, held: ThreadSet) -> Bool {
   ask.needed <= @size - held.count()
 }
 
-// Whether the oldest request can't start until `job` has ended, whatever `job` is lent. That's so
-// if it needs threads that are held until then: those of either one's ancestors, and those of teams
-// that are due to end no sooner than `job`. Any other team might end at any moment.
+// Whether the oldest request can't start until `job` has ended, whatever `job` is lent.
 fn Scheduler.may_jump(self, job: Ask, oldest: Ask, now: Micros) -> Bool {
-  var held = oldest.ancestors.union(job.ancestors)
-  if job.length is some(length) {
-    for lease in @leases {
-      if lease.due is some(due) and due >= now + length { held = held.union(lease.grant.family) }
-    }
+  not @fits_beside(oldest, held_until_end_of(job, oldest, @leases, now))
+}
+
+// Returns the threads that the oldest request can't have until `job` has ended: those of either
+// one's ancestors, and those of teams that are due to end no sooner than `job`. Any other team
+// might end at any moment.
+fn held_until_end_of(job: Ask, oldest: Ask, leases: [Lease], now: Micros) -> ThreadSet {
+  claim every thread: Thread {
+    result.has(thread)
+      == (oldest.ancestors.has(thread)
+        or job.ancestors.has(thread)
+        or leases.any(lease => lease.grant.family.has(thread) and outlasts(lease, job, now)))
   }
 
-  not @fits_beside(oldest, held)
+  var held = oldest.ancestors.union(job.ancestors)
+  length = job.length else return held
+  for at, lease in leases {
+    invariant every thread: Thread {
+      held.has(thread)
+        == (oldest.ancestors.has(thread)
+          or job.ancestors.has(thread)
+          or leases[..at].any(
+            earlier => earlier.grant.family.has(thread) and outlasts(earlier, job, now)
+          ))
+    }
+
+    if lease.due is some(due) and due >= now + length { held = held.union(lease.grant.family) }
+  }
+
+  held
 }
 
 // Whether the queue would still be stuck after every team that isn't waiting had ended. That
@@ -170,4 +225,14 @@ fn Scheduler.lend(edit self, waiter: Waiter, now: Micros) -> Decision {
   @idle = @idle.without(lent)
   @leases.push(Lease { grant, due: waiter.ask.length.map(length => now + length) })
   :start(grant)
+}
+
+// The claims above use these definitions.
+
+spec fn outlasts(lease: Lease, job: Ask, now: Int) -> Bool {
+  lease.due is some(due) and job.length is some(length) and due - now >= length
+}
+
+spec fn Scheduler.any_waiter(self, test: fn(Waiter) -> Bool) -> Bool {
+  @nested.any(test) or @outside.any(test)
 }

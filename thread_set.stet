@@ -13,12 +13,23 @@ pub const no_threads = ThreadSet {}
 
 // Returns the threads from 0 up to but not including `count`.
 pub fn ThreadSet.below(count: ThreadCount) -> ThreadSet {
+  claim every thread: Thread { result.has(thread) == (thread < count) }
+
   var set = no_threads
-  for thread in 0..count { set.add(thread) }
+  for thread in 0..count {
+    invariant every other: Thread { set.has(other) == (other < thread) }
+
+    set.add(thread)
+  }
+
   set
 }
 
-pub fn ThreadSet.add(edit self, thread: Thread) { @words[thread / 64] |= u64(1) << (thread % 64) }
+pub fn ThreadSet.add(edit self, thread: Thread) {
+  claim every other: Thread { @has(other) == (other == thread or (old self).has(other)) }
+
+  @words[thread / 64] |= u64(1) << (thread % 64)
+}
 
 pub fn ThreadSet.remove(edit self, thread: Thread) {
   @words[thread / 64] &= ~(u64(1) << (thread % 64))
@@ -33,27 +44,64 @@ pub fn ThreadSet.count(self) -> Int {
 }
 
 pub fn ThreadSet.union(self, other: ThreadSet) -> ThreadSet {
+  claim every thread: Thread { result.has(thread) == (@has(thread) or other.has(thread)) }
+
   (a, b) = (@words, other.words)
   ThreadSet { words: [a[0] | b[0], a[1] | b[1], a[2] | b[2], a[3] | b[3]] }
 }
 
 pub fn ThreadSet.without(self, other: ThreadSet) -> ThreadSet {
+  claim every thread: Thread {
+    result.has(thread) == (@has(thread) and not other.has(thread))
+  }
+
   (a, b) = (@words, other.words)
   ThreadSet { words: [a[0] & ~b[0], a[1] & ~b[1], a[2] & ~b[2], a[3] & ~b[3]] }
 }
 
 // Returns the `count` lowest threads, or all of them if there are fewer.
 pub fn ThreadSet.lowest(self, count: Size) -> ThreadSet {
-  var rest = self
-  for _ in 0..count { _ = rest.pop_lowest() else break }
-  @without(rest)
+  claim every thread: Thread {
+    if result.has(thread) { @has(thread) }
+  }
+
+  claim result.count() == min(count, @count())
+
+  a = lowest_bits(@words[0], count)
+  b = lowest_bits(@words[1], count - a.count_ones())
+  c = lowest_bits(@words[2], count - a.count_ones() - b.count_ones())
+  d = lowest_bits(@words[3], count - a.count_ones() - b.count_ones() - c.count_ones())
+  ThreadSet { words: [a, b, c, d] }
+}
+
+fn lowest_bits(word: u64, count: Size) -> u64 {
+  claim result & ~word == 0 and result.count_ones() == min(count, word.count_ones())
+
+  if count >= word.count_ones() { return word }
+  var rest = word
+  for dropped in 0..count {
+    invariant rest & ~word == 0 and rest.count_ones() == word.count_ones() - dropped
+
+    rest = without_lowest_bit(rest)
+  }
+
+  prove (word & ~rest).count_ones() == word.count_ones() - rest.count_ones() by bits
+  word & ~rest
+}
+
+fn without_lowest_bit(word: u64) -> u64 {
+  require word != 0
+  claim result & ~word == 0
+  claim result.count_ones() == word.count_ones() - 1 by bits
+
+  word & (word - 1)
 }
 
 pub fn ThreadSet.pop_lowest(edit self) -> Thread? {
   for index in 0..4 {
     word = @words[index]
     if word != 0 {
-      @words[index] = word & (word - 1)
+      @words[index] = without_lowest_bit(word)
       return index * 64 + word.trailing_zeros()
     }
   }
