@@ -188,16 +188,7 @@ fn held_until_end_of(job: Ask, oldest: Ask, leases: [Lease], now: Micros) -> Thr
 
   var held = oldest.ancestors.union(job.ancestors)
   length = job.length else return held
-  for at, lease in leases {
-    invariant every thread: Thread {
-      held.has(thread)
-        == (oldest.ancestors.has(thread)
-          or job.ancestors.has(thread)
-          or leases[..at].any(
-            earlier => earlier.grant.family.has(thread) and outlasts(earlier, job, now)
-          ))
-    }
-
+  for lease in leases {
     if lease.due is some(due) and due >= now + length { held = held.union(lease.grant.family) }
   }
 

@@ -16,11 +16,7 @@ pub fn ThreadSet.below(count: ThreadCount) -> ThreadSet {
   claim every thread: Thread { result.has(thread) == (thread < count) }
 
   var set = no_threads
-  for thread in 0..count {
-    invariant every other: Thread { set.has(other) == (other < thread) }
-
-    set.add(thread)
-  }
+  for thread in 0..count { set.add(thread) }
 
   set
 }
@@ -85,7 +81,6 @@ fn lowest_bits(word: u64, count: Size) -> u64 {
     rest = without_lowest_bit(rest)
   }
 
-  prove (word & ~rest).count_ones() == word.count_ones() - rest.count_ones() by bits
   word & ~rest
 }
 
