@@ -7,6 +7,7 @@ type Slow =
   | nap(Duration)
   | impatient_barrier(late_by: Duration)
   | impatient_request
+  | unwanted_requests
   | endless_barriers
   | endless_nesting
 
@@ -26,6 +27,12 @@ Slow is teams.Job {
         _ = tasks.sleep(100ms)
         expect tasks.limit_waits(1s, () => member.run(exactly(2), :nap(0s))) fails :canceled
         _ = member.run(exactly(2), :nap(0s))
+      }
+      :unwanted_requests => {
+        _ = tasks.sleep(100ms)
+
+        // The first is waiting when the pool closes, and the second comes afterward.
+        for _ in 0..2 { expect member.run(exactly(2), :nap(0s)) fails :canceled }
       }
       :endless_barriers => loop {
         _ = tasks.sleep(300ms * member.rank)
@@ -102,4 +109,17 @@ test "a deadline around the pool ends all its teams, and it can be served again"
   })
 
   expect serve((caller: Caller<Slow>) => caller.run(exactly(3), :nap(0s))).size == 3
+}
+
+test "a pool that's closing refuses the requests of abandoned teams" {
+  serve((caller: Caller<Slow>) => tasks.limit_waits(1s, () => {
+    _ = tasks.all(
+      () => { expect caller.run(exactly(2), :nap(3s)) fails :canceled },
+      () => {
+        expect caller.run(exactly(1), :unwanted_requests) fails :canceled
+      },
+    )
+
+    expect caller.run(exactly(1), :nap(0s)) fails :canceled
+  }))
 }
