@@ -12,3 +12,15 @@
 4. My nested request never waits for threads that its ancestors hold.
 5. A job jumps the queue only if its declared length won't delay the oldest waiting team.
 6. Nothing hangs. Every request is served or refused, and a member that fails doesn't leave the others at a barrier.
+
+## Other rules
+- A team keeps all its threads until its last member ends, even if some end early.
+- A team that starts takes as many idle threads as it prefers, even if others are waiting. It never grows afterward.
+- Only the oldest waiting request is protected, so a short job may delay a younger one.
+- When nested requests are deadlocked, the youngest is refused, and then the next if that's not enough. So a request can be refused after it has waited.
+- If several members fail, the caller gets the lowest rank's failure. `:member_left` is reported only if there's no other.
+- Once a member has left, has given up at a barrier or has made the wrong call, its team can't meet again.
+- A pool that's closing fails its teams' further requests for threads with `:canceled`.
+- A member that's canceled still waits for its nested team to end. If that takes over 5 s, the runtime logs it, and the member spins until then.
+- A panic in a job ends the program.
+- A task mustn't be stopped by a limit on its CPU time or memory while it's in `caller.run`, since it may be starting a team.

@@ -1,2 +1,87 @@
 # teams
-A shared pool that lends whole teams of threads to nested numerical routines.
+A shared pool that lends whole teams of threads to nested numerical routines. A routine asks for a minimum and a preferred size, and gets ranked members with a private barrier, who can split into subteams or ask for teams of their own. However deep that goes, no more threads work than the pool has.
+
+## Using it
+Add the package with `stet add PATH acme/teams`, and write `may use Clock, tasks` under its entry in package.stet.
+
+```stet
+import cores
+import acme/teams { Caller, Member, Request }
+
+// Each routine that uses the pool is a case of one type.
+type Routine = outer | inner
+
+Routine is teams.Job {
+  Value = Int   // What each member returns.
+  Problem = ()  // The job's own failure, which it raises with `fail teams.Failed { problem }`.
+
+  // allow(may-not-terminate): an inner team asks for no others.
+  fn run(self, edit member: Member<Routine>) -> Int {
+    match self {
+      :outer => member.run(Request { minimum: 3, preferred: 8 }, :inner)[0]
+      :inner => member.share(member.rank).value.sum()
+    }
+  }
+}
+
+fn main() {
+  with teams.Pool = teams.new<Routine>(4) {
+    values = teams.serve(
+      count => cores.each(count, teams.work<Routine>),  // A package can't start threads itself.
+      (caller: Caller<Routine>) => caller.run(Request { preferred: 2 }, :outer),
+    )
+
+    Console.print("{values}")  // [3, 3]: the two inner teams take turns with the spare threads.
+  }
+}
+```
+
+| Call | What it does |
+|-|-|
+| `teams.new<Job>(size)` | Makes a pool of 1 to 255 threads. |
+| `teams.serve(start_threads, body)` | Runs the pool while `body` runs. Call it from main's own task. `body` has a thread of its own, and its tasks can all use the `caller`. |
+| `caller.run(request, job)` | Waits for a team, runs the job on each member, and returns their values in order of rank. |
+| `member.run(request, job)` | Does the same from inside a team. The member's own thread becomes rank 0. |
+| `member.rank`, `member.size` | Say which part of the work is this member's. |
+| `member.barrier()` | Waits for the whole team. |
+| `member.share(value)` | Does so too, and returns every member's value. |
+| `member.split(color, body)` | Runs `body` in the subteam of the members that passed the same color. |
+
+Each member gets a copy of the job, so keep large data in a `Frozen`. demo/main.stet shows that, and a split.
+
+- **The queue.** Teams start oldest first, and idle threads are gathered for the oldest. A job that declares a `length`, as in `Request { preferred: 2, length: 5ms }`, borrows them if it will end before the oldest could start. That goes by the lengths that the running teams declared, so declare those too. Lengths are taken on trust.
+- **Nesting.** A nested request with a minimum of 1 never waits, and takes the threads that are to spare. A larger one may wait for other teams. It fails with `:too_large` if it needs its ancestors' threads, and with `:deadlock` if requests are waiting for each other's.
+- **Failures.** If a member ends early, the others' barriers fail with `:member_left`, and the caller gets the failure that caused it. A wait that's canceled or runs out of time fails with `:canceled`.
+
+## Speed
+`stet build matrices/main.stet -o tmp/matrices && tmp/matrices` times the pool, and then solves batches of linear systems with a parallel routine that calls two others. This is one run on a noisy virtual machine with four cores, where times vary by a third or more between runs.
+
+```text
+microseconds, for a team of               1        2        4
+form and end a nested team             0.02     2.69     7.57
+the same from outside the pool         2.29     3.54    17.66
+barrier                                0.00     0.82     2.80
+share                                  0.03     1.15     3.54
+split in two                           0.00     1.39     4.75
+cores.each, with no pool               1.15    14.75    15.54
+
+milliseconds, for systems x rows      1x600    2x400   16x200  2000x32
+one thread                            227.1    107.2     89.6     89.7
+only the outer routine parallel       259.9     62.7     26.2     27.7
+only the inner ones parallel           60.7     31.5     53.8     95.1
+both, on 16 threads                    55.1     48.3     75.8     74.9
+both, on a pool of 4                   70.2     50.4     24.0     30.7
+```
+
+Either level alone is slow on some shape of batch, and giving every routine its own four threads is slow on the small matrices. A pool of four avoids both. It does worst on the batch of two, where the first inner routine to ask takes both spare threads. Forming a team is quickest from inside the pool, so run a series of small routines from one member.
+
+## What's proved and what's tested
+These are proved of the scheduler (scheduler.stet), for any pool and any requests:
+- Each of the pool's threads is either idle or lent to exactly one team, and no other thread is lent.
+- A team is lent only idle threads, no fewer than it needs and no more than it wants.
+- A request is refused on arrival exactly when it needs more threads than its ancestors leave.
+- The request at the head of the queue starts as soon as enough threads are idle. Another is lent threads only if the head needs some that are held until that one ends: by either one's ancestors, or by teams that are due to end no sooner.
+
+The rest is only tested:
+- That the head of the queue is the oldest request, that due times and ancestors are recorded correctly, that short jobs do get to jump, and that every request is served or refused in the end. A plain model checks each of the scheduler's decisions.
+- That threads do as the scheduler says, that ranks are distinct and consecutive, and barriers, sharing, splitting, failures and cancels. Those are run in many simulated orders, and test/stress.stet runs random nested programs on up to 255 real threads, with up to 10,000 callers.
