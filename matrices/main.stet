@@ -1,34 +1,13 @@
 // Times the forming of teams, and then batches of linear systems with each way of using threads.
 
 import cores
-import random
 import teams { Caller, Pool }
+import ./batches
 import ./forming
-import ./routines { Matrix, Routine, System }
+import ./routines { Routine, System }
 
 // `outer` and `inner` are the largest teams that the two levels of routines ask for.
 data Setup { title: Text, threads: teams.PoolSize, outer: Size, inner: Size }
-
-data Batch { count: Size, size: Size }
-
-const batches = [
-  Batch { count: 1, size: 600 },
-  Batch { count: 2, size: 400 },
-  Batch { count: 16, size: 200 },
-  Batch { count: 2000, size: 32 },
-]
-
-fn random_systems(batch: Batch) -> Frozen<List<System>> {
-  var rng = random.new(1)
-  Frozen.of(List.filled_by(batch.count, _ => System {
-    a: random_matrix(edit rng, batch.size),
-    b: random_matrix(edit rng, batch.size),
-  }))
-}
-
-fn random_matrix(edit rng: random.Rng, size: Size) -> Frozen<Matrix> {
-  Frozen.of(Matrix { size, cells: List.filled_by(size * size, _ => rng.float() - 0.5) })
-}
 
 // Returns the middle of five times, and the solutions.
 fn time_solving(setup: Setup, systems: Frozen<List<System>>) -> (Duration, List<F64>) {
@@ -62,9 +41,9 @@ fn main() {
     Setup { title: "both, on a pool of {threads}", threads, outer: threads, inner: threads },
   ]
 
-  inputs = batches.map(random_systems)
+  inputs = batches.all.map(batch => batch.random_systems())
   expected = inputs.map(systems => time_solving(setups[0], systems).1)
-  headings = batches.map(batch => "{batch.count}x{batch.size}".pad_start(9))
+  headings = batches.all.map(batch => "{batch.count}x{batch.size}".pad_start(9))
   Console.print("\n" + "milliseconds, for systems x rows".pad_end(34) + headings.join(""))
   for setup in setups {
     var line = setup.title.pad_end(34)

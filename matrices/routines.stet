@@ -2,6 +2,7 @@
 // machine is: each asks for the team that it could use, and works with the one that it gets.
 
 import teams { Failed, Member, Request }
+import ./drills { Drill }
 
 // A square matrix, row by row.
 pub data Matrix { size: Size, cells: List<F64> } where cells.size == size * size
@@ -21,17 +22,19 @@ pub type Routine =
   | solve_all(Frozen<List<System>>, widest: Size)
   | invert(Frozen<Matrix>)
   | multiply(Frozen<Matrix>, Frozen<Matrix>)
+  | drill(Drill)
 
 pub Routine is teams.Job {
   Value = Band
   Problem = Singular
 
-  // allow(may-not-terminate): only `solve_all` nests, and only the other two.
+  // allow(may-not-terminate): `solve_all` nests only the next two, and a drill's depth is limited.
   fn run(self, edit member: Member<Routine>) -> Band {
     match self {
       :solve_all(systems, widest) => solve_share(edit member, systems.value, widest)
       :invert(a) => invert_band(edit member, a.value)
       :multiply(a, b) => multiply_band(member, a.value, b.value)
+      :drill(drill) => Band { first_row: drill.run(edit member), cells: [] }
     }
   }
 }
