@@ -3,15 +3,18 @@
 
 part of teams
 
-// Station 0 is the front desk, and each thread has one of the rest. `cores.each` numbers its calls
-// in the same way.
+// Two stations serve the whole pool, and each thread has one of the rest. Spinning threads read the
+// clock tower all the time, so it's hardly ever edited.
 const front_desk = 0
+const clock_tower = 1
 
-fn station_of(thread: Thread) -> Int { thread + 1 }
+fn station_of(thread: Thread) -> Int { thread + 2 }
 
 // The state of a pool. A program provides it with `new`, and never calls it directly.
 pub port Pool<J: Job> {
   internal open(station: Int) -> PoolSize
+  internal reading(station: Int) -> Reading
+  internal note_crowding(station: Int)
   internal close(station: Int) -> List<Order<J>>
 
   internal submit(station: Int, ask: Ask, take job: J, asker: Asker) -> (Ticket, List<Order<J>>)
@@ -40,7 +43,8 @@ type Letter<J: Job> =
   | stop
 
 pub locked type Station<J: Job> {
-  desk: Desk<J>,  // Only the front desk's is used.
+  desk: Desk<J>,                        // Only the front desk's is used.
+  crowding: Crowding = Crowding.new(),  // Only the clock tower's is used.
   bell: tasks.Notify,
   letter: Letter<J>? = none,
   meetings: Meetings<J.Value, Outcome<J>> = Meetings.new(),
@@ -52,6 +56,15 @@ fn Station.new(size: PoolSize) -> Station<J> {
 
 pub Station<J> is Pool<J> {
   fn open(edit self, _station: Int) -> PoolSize { @desk.open() }
+
+  fn reading(self, _station: Int) -> Reading uses Clock {
+    @crowding.reading(Clock.monotonic_micros())
+  }
+
+  fn note_crowding(edit self, _station: Int) uses Clock {
+    @crowding.note_sign(Clock.monotonic_micros())
+  }
+
   fn close(edit self, _station: Int) -> List<Order<J>> uses tasks { @desk.close() }
 
   fn submit(

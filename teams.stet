@@ -9,6 +9,7 @@ part desk, stations, workers
 
 import tasks
 import ./meetings { Attendee, Departure, Meetings, Offer, Release, Team, Verdict }
+import ./patience { Crowding, Patience, Reading }
 import ./scheduler { Ask, Grant, Micros, Scheduler, Ticket }
 import ./thread_set { Thread, ThreadSet, no_threads }
 
@@ -66,7 +67,7 @@ pub type PoolSize = Int where 1 <= it <= thread_set.max_threads
 
 // Returns a pool of `size` threads, for `with teams.Pool = teams.new<MyJob>(size) { … }`.
 pub fn new<J: Job>(size: PoolSize) -> List<Station<J>> uses tasks {
-  List.filled_by(size + 1, _ => Station<J>.new(size))
+  List.filled_by(size + 2, _ => Station<J>.new(size))
 }
 
 // Runs the pool for as long as `body` runs, and returns what `body` returns once every team has
@@ -142,8 +143,8 @@ pub fn Member.run(edit self, request: Request, take job: J) -> List<J.Value>
   (ticket, orders) =
     Pool<J>.submit(front_desk, request.ask(@charter.family), job, :member(@mailbox.thread))
   carry_out(orders)
-  match receive_or<J>(@mailbox, () => carry_out(Pool<J>.withdraw(front_desk, ticket))) {
-    :start(charter, _, granted_job) => values_of<J>(lead(charter, @mailbox, granted_job))
+  match receive_or<J>(edit @mailbox, () => carry_out(Pool<J>.withdraw(front_desk, ticket))) {
+    :start(charter, _, granted_job) => values_of<J>(lead(charter, edit @mailbox, granted_job))
     :refused(error) => fail error
     else => panic("a request is either started or refused")
   }

@@ -5,10 +5,11 @@ part of teams
 // Runs one of the threads that `serve` asks for, until the pool closes. Call it once for each
 // number below the count. Number 0 returns at once, which leaves that thread to `serve`'s body.
 pub fn work<J: Job>(number: Size) uses Pool, tasks {
-  if number == front_desk { return }
-  mailbox = Mailbox { thread: number - 1, bell: Pool<J>.bell(number) }
-  while receive_or<J>(mailbox, close<J>) is :start(charter, rank, job) {
-    report = take_part(charter, rank, mailbox, job) else continue
+  if number == 0 { return }
+  patience = Patience.new()
+  var mailbox = Mailbox { thread: number - 1, bell: Pool<J>.bell(station_of(number - 1)), patience }
+  while receive_or<J>(edit mailbox, close<J>) is :start(charter, rank, job) {
+    report = take_part(charter, rank, edit mailbox, job) else continue
     if charter.is_nested {
       Pool<J>.post(station_of(charter.team.home), :report(report))
     } else {
@@ -18,16 +19,23 @@ pub fn work<J: Job>(number: Size) uses Pool, tasks {
 }
 
 // Runs one member's part of a job. Returns all the members' outcomes if it was the last to end.
-fn take_part<J: Job>(charter: Charter, rank: Size, mailbox: Mailbox, job: J) -> List<Outcome<J>>? {
+fn take_part<J: Job>(
+  charter: Charter,
+  rank: Size,
+  edit mailbox: Mailbox,
+  job: J,
+) -> List<Outcome<J>>? {
   var member = Member<J> { rank, size: charter.team.size, charter, mailbox }
   outcome = run_job(edit member, job)
+  mailbox = member.mailbox
   member.leave(outcome)
 }
 
 // Runs rank 0 of a nested team on the thread that asked for it, and waits for the other members.
-fn lead<J: Job>(charter: Charter, mailbox: Mailbox, job: J) -> List<Outcome<J>> {
-  report = take_part(charter, 0, mailbox, job) else {
-    :report(sent) = receive<J>(mailbox) else panic("a leader that has left gets only the report")
+fn lead<J: Job>(charter: Charter, edit mailbox: Mailbox, job: J) -> List<Outcome<J>> {
+  report = take_part(charter, 0, edit mailbox, job) else {
+    :report(sent) =
+      receive<J>(edit mailbox) else panic("a leader that has left gets only the report")
     sent
   }
 
@@ -35,26 +43,32 @@ fn lead<J: Job>(charter: Charter, mailbox: Mailbox, job: J) -> List<Outcome<J>> 
   report
 }
 
-type Mailbox { thread: Thread, bell: tasks.Notify }
+type Mailbox { thread: Thread, bell: tasks.Notify, patience: Patience }
 
-// Waits for the thread's next letter, or returns none if the wait is canceled. The runtime spins
-// for a few microseconds before it sleeps, which measured faster than polling the station's lock.
-fn receive_unless_canceled<J: Job>(mailbox: Mailbox) -> Letter<J>? {
+// Waits for the thread's next letter, or returns none if the wait is canceled.
+fn receive_unless_canceled<J: Job>(edit mailbox: Mailbox) -> Letter<J>? {
   var letter: Letter<J>? = none
-  _ = mailbox.bell.wait_until(() => {
-    letter = Pool<J>.take_letter(station_of(mailbox.thread))
-    letter is not none
-  })
+  loop {
+    was_woken = mailbox.bell.watch(watch => {
+      letter = Pool<J>.take_letter(station_of(mailbox.thread))
+      letter is none
+        and mailbox.patience.wait(
+          watch,
+          () => Pool<J>.reading(clock_tower),
+          () => Pool<J>.note_crowding(clock_tower),
+        )
+    })
 
-  letter
+    if not was_woken { return letter }
+  }
 }
 
 // Waits for a letter that's sure to come, even if the task is canceled, since one that was left
 // unread would be taken for the answer to a later wait. A canceled task may sleep for only 5 s
 // more, and has to poll after that.
-fn receive<J: Job>(mailbox: Mailbox) -> Letter<J> {
-  var letter =
-    receive_unless_canceled<J>(mailbox) else as_cleanup(() => receive_unless_canceled<J>(mailbox))
+fn receive<J: Job>(edit mailbox: Mailbox) -> Letter<J> {
+  var letter = receive_unless_canceled<J>(edit mailbox)
+    else as_cleanup(() => receive_unless_canceled<J>(edit mailbox))
   loop {
     if take letter is some(arrived) { return arrived }
     letter = Pool<J>.take_letter(station_of(mailbox.thread))
@@ -62,10 +76,10 @@ fn receive<J: Job>(mailbox: Mailbox) -> Letter<J> {
 }
 
 // Waits for a letter. If the wait is canceled, `hasten` has to see that one comes soon.
-fn receive_or<J: Job>(mailbox: Mailbox, hasten: fn()) -> Letter<J> {
-  receive_unless_canceled<J>(mailbox) else {
+fn receive_or<J: Job>(edit mailbox: Mailbox, hasten: fn()) -> Letter<J> {
+  receive_unless_canceled<J>(edit mailbox) else {
     hasten()
-    receive<J>(mailbox)
+    receive<J>(edit mailbox)
   }
 }
 
@@ -108,14 +122,14 @@ fn Member.meet(edit self, take offer: Offer<J.Value>) -> Verdict<J.Value> fails 
   verdict
 }
 
-fn Member.await_verdict(self) -> Verdict<J.Value> fails Error {
-  letter = receive_unless_canceled<J>(@mailbox) else {
+fn Member.await_verdict(edit self) -> Verdict<J.Value> fails Error {
+  letter = receive_unless_canceled<J>(edit @mailbox) else {
     if Pool<J>.give_up(station_of(@charter.team.home), @attendee()) is some(others) {
       announce<J>(:broken(:member_left), others)
       fail Error.canceled
     }
 
-    receive<J>(@mailbox)
+    receive<J>(edit @mailbox)
   }
 
   :verdict(verdict) = take letter else panic("a member at a barrier gets only its verdict")

@@ -1,3 +1,4 @@
+import sim
 import tasks
 import teams { Caller, Failed, Member, Pool, Request }
 import ./helpers { serve }
@@ -12,6 +13,7 @@ fn Counts.count(self, team: Int, round: Int) -> Int { @by_round.get((team, round
 
 type Drill =
   | march(team: Int, rounds: Int)
+  | straggle(rounds: Int)
   | swap_values
   | one_returns(rank: Int)
   | one_fails(rank: Int)
@@ -27,6 +29,11 @@ Drill is teams.Job {
         Arrivals.add(team, round)
         member.barrier()
         expect Arrivals.count(team, round) == member.size
+      }
+      :straggle(rounds) => for round in 0..rounds {
+        if round % 100 == 97 + member.rank { _ = tasks.sleep(1s) }
+        expect member.share(round + member.rank).value
+          == List.filled_by(member.size, rank => round + rank)
       }
       :swap_values => for round in 0..3 {
         values = member.share(10 * member.rank + round)
@@ -71,6 +78,11 @@ test "every member gets the shared values in order of rank" {
     () => serve((caller: Caller<Drill>) => caller.run(exactly(size), :swap_values)),
   )
   expect values.size == size
+}
+
+test "members stay in step through enough short waits that they begin to spin" {
+  sim.set_max_delay(0ms)
+  expect serve((caller: Caller<Drill>) => caller.run(exactly(3), :straggle(300))) == [0, 1, 2]
 }
 
 test "a member that returns early doesn't leave the others waiting" {
