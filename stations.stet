@@ -3,12 +3,15 @@
 
 part of teams
 
-// Two stations serve the whole pool, and each thread has one of the rest. Spinning threads read the
-// clock tower all the time, so it's hardly ever edited.
+// Two stations serve the whole pool. Spinning threads read the clock tower all the time, so it's
+// hardly ever edited. Each thread also has a mailbox, and a room where the teams that it leads
+// meet.
 const front_desk = 0
 const clock_tower = 1
 
-fn station_of(thread: Thread) -> Int { thread + 2 }
+fn mailbox_of(thread: Thread) -> Int { 2 + 2 * thread }
+fn room_of(thread: Thread) -> Int { 3 + 2 * thread }
+fn station_count(size: PoolSize) -> Size { 2 + 2 * size }
 
 // The state of a pool. A program provides it with `new`, and never calls it directly.
 pub port Pool<J: Job> {

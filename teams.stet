@@ -67,7 +67,7 @@ pub type PoolSize = Int where 1 <= it <= thread_set.max_threads
 
 // Returns a pool of `size` threads, for `with teams.Pool = teams.new<MyJob>(size) { … }`.
 pub fn new<J: Job>(size: PoolSize) -> List<Station<J>> uses tasks {
-  List.filled_by(size + 2, _ => Station<J>.new(size))
+  List.filled_by(station_count(size), _ => Station<J>.new(size))
 }
 
 // Runs the pool for as long as `body` runs, and returns what `body` returns once every team has

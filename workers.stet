@@ -7,11 +7,11 @@ part of teams
 pub fn work<J: Job>(number: Size) uses Pool, tasks {
   if number == 0 { return }
   patience = Patience.new()
-  var mailbox = Mailbox { thread: number - 1, bell: Pool<J>.bell(station_of(number - 1)), patience }
+  var mailbox = Mailbox { thread: number - 1, bell: Pool<J>.bell(mailbox_of(number - 1)), patience }
   while receive_or<J>(edit mailbox, close<J>) is :start(charter, rank, job) {
     report = take_part(charter, rank, edit mailbox, job) else continue
     if charter.is_nested {
-      Pool<J>.post(station_of(charter.team.home), :report(report))
+      Pool<J>.post(mailbox_of(charter.team.home), :report(report))
     } else {
       carry_out(Pool<J>.finish(front_desk, charter.team.ticket, report))
     }
@@ -45,18 +45,32 @@ fn lead<J: Job>(charter: Charter, edit mailbox: Mailbox, job: J) -> List<Outcome
 
 type Mailbox { thread: Thread, bell: tasks.Notify, patience: Patience }
 
+fn wait<J: Job>(edit mailbox: Mailbox, watch: tasks.Watch) -> Bool {
+  mailbox.patience.wait(
+    watch,
+    () => Pool<J>.reading(clock_tower),
+    () => Pool<J>.note_crowding(clock_tower),
+  )
+}
+
+// Runs a step that either has its answer at once, or leads to a letter. In that case this returns
+// once the letter has probably come, since looking for it any sooner would get in its sender's way.
+fn answer_or_wait<J: Job, T: Owned>(edit mailbox: Mailbox, step: fn() -> T?) -> T? {
+  bell = mailbox.bell
+  bell.watch(watch => {
+    answer = step()
+    if answer is none { _ = wait<J>(edit mailbox, watch) }
+    answer
+  })
+}
+
 // Waits for the thread's next letter, or returns none if the wait is canceled.
 fn receive_unless_canceled<J: Job>(edit mailbox: Mailbox) -> Letter<J>? {
   var letter: Letter<J>? = none
   loop {
-    was_woken = mailbox.bell.watch(watch => {
-      letter = Pool<J>.take_letter(station_of(mailbox.thread))
-      letter is none
-        and mailbox.patience.wait(
-          watch,
-          () => Pool<J>.reading(clock_tower),
-          () => Pool<J>.note_crowding(clock_tower),
-        )
+    was_woken = (copy mailbox.bell).watch(watch => {
+      letter = Pool<J>.take_letter(mailbox_of(mailbox.thread))
+      letter is none and wait<J>(edit mailbox, watch)
     })
 
     if not was_woken { return letter }
@@ -71,7 +85,7 @@ fn receive<J: Job>(edit mailbox: Mailbox) -> Letter<J> {
     else as_cleanup(() => receive_unless_canceled<J>(edit mailbox))
   loop {
     if take letter is some(arrived) { return arrived }
-    letter = Pool<J>.take_letter(station_of(mailbox.thread))
+    letter = Pool<J>.take_letter(mailbox_of(mailbox.thread))
   }
 }
 
@@ -102,8 +116,13 @@ fn Member.attendee(self) -> Attendee {
 fn Member.meet(edit self, take offer: Offer<J.Value>) -> Verdict<J.Value> fails Error {
   // Members in step may never have to sleep, so a wait alone wouldn't tell them of a cancel.
   is_canceled = not tasks.may_wait()
-  brought: Offer<J.Value> = if is_canceled { :quit } else { offer }
-  verdict = match Pool<J>.arrive(station_of(@charter.team.home), @attendee(), brought) {
+  var brought: Offer<J.Value> = if is_canceled { :quit } else { offer }
+  who = @attendee()
+  arrival = answer_or_wait<J, Release<J.Value>>(
+    edit @mailbox,
+    () => Pool<J>.arrive(room_of(who.team.home), who, replace(edit brought, :quit)),
+  )
+  verdict = match take arrival {
     some(release) => {
       announce<J>(release.verdict, release.waiting)
       release.verdict
@@ -124,7 +143,7 @@ fn Member.meet(edit self, take offer: Offer<J.Value>) -> Verdict<J.Value> fails 
 
 fn Member.await_verdict(edit self) -> Verdict<J.Value> fails Error {
   letter = receive_unless_canceled<J>(edit @mailbox) else {
-    if Pool<J>.give_up(station_of(@charter.team.home), @attendee()) is some(others) {
+    if Pool<J>.give_up(room_of(@charter.team.home), @attendee()) is some(others) {
       announce<J>(:broken(:member_left), others)
       fail Error.canceled
     }
@@ -138,21 +157,21 @@ fn Member.await_verdict(edit self) -> Verdict<J.Value> fails Error {
 
 // Leaves the team. Returns all the members' outcomes if this was the last of them.
 fn Member.leave(take self, take outcome: Outcome<J>?) -> List<Outcome<J>>? {
-  departure = Pool<J>.leave(station_of(@charter.team.home), @attendee(), outcome)
+  departure = Pool<J>.leave(room_of(@charter.team.home), @attendee(), outcome)
   announce<J>(:broken(:member_left), departure.stranded)
   departure.outcomes
 }
 
 fn announce<J: Job>(verdict: Verdict<J.Value>, waiting: ThreadSet) {
-  for thread in copy waiting { Pool<J>.post(station_of(thread), :verdict(copy verdict)) }
+  for thread in copy waiting { Pool<J>.post(mailbox_of(thread), :verdict(copy verdict)) }
 }
 
 fn carry_out<J: Job>(take orders: List<Order<J>>) {
   for order in take orders {
     match take order {
       :start(charter, lent, job) => start_team(charter, lent, job)
-      :refuse(requester, error) => Pool<J>.post(station_of(requester), :refused(error))
-      :stop(threads) => for thread in copy threads { Pool<J>.post(station_of(thread), :stop) }
+      :refuse(requester, error) => Pool<J>.post(mailbox_of(requester), :refused(error))
+      :stop(threads) => for thread in copy threads { Pool<J>.post(mailbox_of(thread), :stop) }
     }
   }
 }
@@ -162,12 +181,12 @@ fn carry_out<J: Job>(take orders: List<Order<J>>) {
 fn start_team<J: Job>(charter: Charter, lent: ThreadSet, take job: J) {
   var rank = Int(charter.is_nested)
   for thread in copy lent {
-    Pool<J>.post(station_of(thread), :start(charter, rank, copy job))
+    Pool<J>.post(mailbox_of(thread), :start(charter, rank, copy job))
     rank += 1
   }
 
   if charter.is_nested {
-    Pool<J>.post(station_of(charter.team.home), :start(charter, 0, job))
+    Pool<J>.post(mailbox_of(charter.team.home), :start(charter, 0, job))
   }
 }
 
