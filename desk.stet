@@ -1,30 +1,24 @@
-// The front desk keeps the scheduler, the jobs that are waiting, and the reports of teams that have
-// ended. Its methods run under a lock, so they only decide, and return orders that their caller
-// carries out afterward.
+// The front desk keeps the scheduler, and who is waiting for each request. Its methods run under a
+// lock that every team needs, so they only decide, and return orders that their caller carries out
+// afterward.
 
 part of teams
 
+// Who asked for a team. A caller's bell is its own, so it also names the request's report.
 type Asker = caller(bell: tasks.Notify) | member(Thread)
 
-// A job that's waiting for its team. If it's nested, `requester` is the thread that asked.
-type Pending<J: Job> { job: J, requester: Thread? }
+// A request that's waiting. A member starts its own team, and so keeps its job.
+type Pending<J: Job> = outside(bell: tasks.Notify, J) | nested(requester: Thread)
 
-// What each member is told of a new team. `family` is its threads, and those of its ancestors.
-type Charter { team: Team, is_nested: Bool, family: ThreadSet, pool_size: PoolSize }
+type Order<J: Job> = start(Grant, Pending<J>) | refuse(Pending<J>, Error) | stop(ThreadSet)
 
-type Order<J: Job> =
-  | start(Charter, lent: ThreadSet, J)
-  | refuse(requester: Thread, Error)
-  | stop(ThreadSet)
-
-// What an outside caller is waiting for, and the bell that wakes it.
-type Reply<J: Job> { bell: tasks.Notify, report: List<Outcome<J>>? = none }
+// What becomes of a request when it arrives.
+type Admission<J: Job> = granted(Grant, Pending<J>) | queued(Ticket, List<Order<J>>)
 
 type Desk<J: Job> {
   scheduler: Scheduler,
   is_open: Bool = false,
   pending: Map<Ticket, Pending<J>> = Map(),
-  replies: Map<Ticket, Reply<J>> = Map(),
 }
 
 fn Desk.open(edit self) -> PoolSize {
@@ -40,87 +34,54 @@ fn Desk.close(edit self) -> List<Order<J>> {
   var orders: List<Order<J>> = [:stop(@scheduler.idle)]
   for ticket in @pending.keys().sorted() {
     @scheduler.withdraw(ticket)
-    @refuse(ticket, :canceled, edit orders)
+    orders.push(:refuse(@take_pending(ticket), :canceled))
   }
 
   orders
 }
 
-fn Desk.submit(edit self, ask: Ask, take job: J, asker: Asker) -> (Ticket, List<Order<J>>)
-    fails Error {
+fn Desk.submit(edit self, ask: Ask, take pending: Pending<J>) -> Admission<J> fails Error {
   if not @is_open { fail Error.canceled }
   ticket = @scheduler.submit(ask) else fail Error.too_large
-  match asker {
-    :member(thread) => @pending[ticket] = Pending { job, requester: thread }
-    :caller(bell) => {
-      @pending[ticket] = Pending { job, requester: none }
-      @replies[ticket] = Reply { bell }
-    }
+
+  // With nobody else waiting, there's only one decision to be made.
+  if @pending.is_empty() and ask.needed <= @scheduler.idle.count() {
+    some(:start(grant)) = @scheduler.next(Clock.monotonic_micros())
+      else panic("the oldest request starts as soon as it can")
+    return :granted(grant, pending)
   }
 
-  (ticket, @decide())
+  @pending[ticket] = pending
+  :queued(ticket, @decide())
 }
 
-// Takes back a team's threads. If it has an outside caller, that's given the report.
-fn Desk.finish(edit self, ticket: Ticket, take report: List<Outcome<J>>?) -> List<Order<J>> {
+// Takes back a team's threads.
+fn Desk.finish(edit self, ticket: Ticket) -> List<Order<J>> {
   lent = @scheduler.release(ticket)
-  if take report is some(outcomes) { @reply(ticket, outcomes) }
   if @is_open { @decide() } else { [:stop(lent)] }
 }
 
 // Gives up on a request. If its team has already started, that runs on.
 fn Desk.withdraw(edit self, ticket: Ticket) -> List<Order<J>> {
-  _ = @replies.swap_remove(ticket)
-  if not @pending.has(ticket) { return [] }
+  pending = @pending.swap_remove(ticket) else return []
   @scheduler.withdraw(ticket)
   var orders = @decide()
-  @refuse(ticket, :canceled, edit orders)
+  orders.push(:refuse(pending, :canceled))
   orders
-}
-
-fn Desk.collect(edit self, ticket: Ticket) -> List<Outcome<J>>? {
-  if @replies.get(ticket)?.report is none { return none }
-  (try @replies.swap_remove(ticket)).report
 }
 
 fn Desk.decide(edit self) -> List<Order<J>> {
   var orders = List<Order<J>>()
-  while @scheduler.next(Clock.monotonic_micros()) is some(decision) {
-    match decision {
-      :start(grant) => orders.push(@order_to_start(grant))
-      :refuse(ticket) => @refuse(ticket, :deadlock, edit orders)
-    }
+  while not @pending.is_empty() and @scheduler.next(Clock.monotonic_micros()) is some(decision) {
+    orders.push(match decision {
+      :start(grant) => :start(grant, @take_pending(grant.ticket))
+      :refuse(ticket) => :refuse(@take_pending(ticket), :deadlock)
+    })
   }
 
   orders
 }
 
-fn Desk.refuse(edit self, ticket: Ticket, error: Error, edit orders: List<Order<J>>) {
-  match @take_pending(ticket).requester {
-    some(thread) => orders.push(:refuse(thread, error))
-    none => @reply(ticket, [:stopped(error)])
-  }
-}
-
-// The report is dropped if its caller has given up.
-fn Desk.reply(edit self, ticket: Ticket, take report: List<Outcome<J>>) {
-  edit reply = @replies.get(ticket) else return
-  reply.report = report
-  reply.bell.wake_all()
-}
-
-fn Desk.order_to_start(edit self, grant: Grant) -> Order<J> {
-  Pending { job, requester } = @take_pending(grant.ticket)
-  is_nested = requester is not none
-  home = requester else (copy grant.lent).first() else panic("a team has a thread")
-  team = Team { ticket: grant.ticket, home, size: grant.lent.count() + Int(is_nested) }
-  :start(
-    Charter { team, is_nested, family: grant.family, pool_size: @scheduler.size },
-    grant.lent,
-    job,
-  )
-}
-
 fn Desk.take_pending(edit self, ticket: Ticket) -> Pending<J> {
-  @pending.swap_remove(ticket) else panic("each queued request has a job")
+  @pending.swap_remove(ticket) else panic("each queued request has an asker")
 }

@@ -3,31 +3,33 @@
 
 part of teams
 
-// Two stations serve the whole pool. Spinning threads read the clock tower all the time, so it's
+// Three stations serve the whole pool. Spinning threads read the clock tower all the time, so it's
 // hardly ever edited. Each thread also has a mailbox, and a room where the teams that it leads
 // meet.
 const front_desk = 0
 const clock_tower = 1
+const out_tray = 2
 
-fn mailbox_of(thread: Thread) -> Int { 2 + 2 * thread }
-fn room_of(thread: Thread) -> Int { 3 + 2 * thread }
-fn station_count(size: PoolSize) -> Size { 2 + 2 * size }
+fn mailbox_of(thread: Thread) -> Int { 3 + 2 * thread }
+fn room_of(thread: Thread) -> Int { 4 + 2 * thread }
+fn station_count(size: PoolSize) -> Size { 3 + 2 * size }
 
 // The state of a pool. A program provides it with `new`, and never calls it directly.
 pub port Pool<J: Job> {
   internal open(station: Int) -> PoolSize
+  internal close(station: Int) -> List<Order<J>>
+  internal submit(station: Int, ask: Ask, take pending: Pending<J>) -> Admission<J> fails Error
+  internal finish(station: Int, ticket: Ticket) -> List<Order<J>>
+  internal withdraw(station: Int, ticket: Ticket) -> List<Order<J>>
+
   internal reading(station: Int) -> Reading
   internal note_crowding(station: Int)
-  internal close(station: Int) -> List<Order<J>>
 
-  internal submit(station: Int, ask: Ask, take job: J, asker: Asker) -> (Ticket, List<Order<J>>)
-    fails Error
+  internal deliver(station: Int, bell: tasks.Notify, take report: List<Outcome<J>>)
+  internal collect(station: Int, bell: tasks.Notify) -> List<Outcome<J>>?
+  internal abandon(station: Int, bell: tasks.Notify)
 
-  internal finish(station: Int, ticket: Ticket, take report: List<Outcome<J>>?) -> List<Order<J>>
-  internal withdraw(station: Int, ticket: Ticket) -> List<Order<J>>
-  internal collect(station: Int, ticket: Ticket) -> List<Outcome<J>>?
-
-  internal bell(station: Int) -> tasks.Notify
+  internal mailbox(station: Int, thread: Thread) -> Mailbox
   internal post(station: Int, take letter: Letter<J>)
   internal take_letter(station: Int) -> Letter<J>?
 
@@ -40,14 +42,17 @@ pub port Pool<J: Job> {
 // the first.
 type Letter<J: Job> =
   | start(Charter, rank: Size, J)
+  | granted(Grant)
   | refused(Error)
   | verdict(Verdict<J.Value>)
   | report(List<Outcome<J>>)
   | stop
 
+// Each station uses only the fields for its role. The rest keep it off its neighbors' cache lines.
 pub locked type Station<J: Job> {
-  desk: Desk<J>,                        // Only the front desk's is used.
-  crowding: Crowding = Crowding.new(),  // Only the clock tower's is used.
+  desk: Desk<J>,
+  crowding: Crowding = Crowding.new(),
+  tray: Tray<List<Outcome<J>>> = Tray.new(),
   bell: tasks.Notify,
   letter: Letter<J>? = none,
   meetings: Meetings<J.Value, Outcome<J>> = Meetings.new(),
@@ -59,6 +64,20 @@ fn Station.new(size: PoolSize) -> Station<J> {
 
 pub Station<J> is Pool<J> {
   fn open(edit self, _station: Int) -> PoolSize { @desk.open() }
+  fn close(edit self, _station: Int) -> List<Order<J>> { @desk.close() }
+
+  fn submit(edit self, _station: Int, ask: Ask, take pending: Pending<J>) -> Admission<J>
+      fails Error uses Clock {
+    @desk.submit(ask, pending)
+  }
+
+  fn finish(edit self, _station: Int, ticket: Ticket) -> List<Order<J>> uses Clock {
+    @desk.finish(ticket)
+  }
+
+  fn withdraw(edit self, _station: Int, ticket: Ticket) -> List<Order<J>> uses Clock {
+    @desk.withdraw(ticket)
+  }
 
   fn reading(self, _station: Int) -> Reading uses Clock {
     @crowding.reading(Clock.monotonic_micros())
@@ -68,36 +87,20 @@ pub Station<J> is Pool<J> {
     @crowding.note_sign(Clock.monotonic_micros())
   }
 
-  fn close(edit self, _station: Int) -> List<Order<J>> uses tasks { @desk.close() }
-
-  fn submit(
-    edit self,
-    _station: Int,
-    ask: Ask,
-    take job: J,
-    asker: Asker,
-  ) -> (Ticket, List<Order<J>>) fails Error uses Clock, tasks {
-    @desk.submit(ask, job, asker)
+  fn deliver(edit self, _station: Int, bell: tasks.Notify, take report: List<Outcome<J>>)
+      uses tasks {
+    @tray.deliver(bell, report)
   }
 
-  fn finish(
-    edit self,
-    _station: Int,
-    ticket: Ticket,
-    take report: List<Outcome<J>>?,
-  ) -> List<Order<J>> uses tasks, Clock {
-    @desk.finish(ticket, report)
+  fn collect(edit self, _station: Int, bell: tasks.Notify) -> List<Outcome<J>>? {
+    @tray.collect(bell)
   }
 
-  fn withdraw(edit self, _station: Int, ticket: Ticket) -> List<Order<J>> uses Clock, tasks {
-    @desk.withdraw(ticket)
-  }
+  fn abandon(edit self, _station: Int, bell: tasks.Notify) { @tray.abandon(bell) }
 
-  fn collect(edit self, _station: Int, ticket: Ticket) -> List<Outcome<J>>? {
-    @desk.collect(ticket)
+  fn mailbox(self, _station: Int, thread: Thread) -> Mailbox {
+    Mailbox { thread, bell: @bell, patience: Patience.new(), pool_size: @desk.scheduler.size }
   }
-
-  fn bell(self, _station: Int) -> tasks.Notify { @bell }
 
   fn post(edit self, _station: Int, take letter: Letter<J>) uses tasks {
     if @letter is not none { panic("a thread was sent two letters at once") }

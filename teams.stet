@@ -12,6 +12,7 @@ import ./meetings { Attendee, Departure, Meetings, Offer, Release, Team, Verdict
 import ./patience { Crowding, Patience, Reading }
 import ./scheduler { Ask, Grant, Micros, Scheduler, Ticket }
 import ./thread_set { Thread, ThreadSet, no_threads }
+import ./tray { Tray }
 
 // What a team does. All the routines that share a pool are cases of one type that has this trait.
 pub trait Job: Owned + Copy {
@@ -108,10 +109,19 @@ pub fn Caller.run(self, request: Request, take job: J) -> List<J.Value>
     fails Error | Failed<J.Problem> uses Pool, tasks {
   if not tasks.may_wait() { fail Error.canceled }
   bell = tasks.Notify.new()
-  (ticket, orders) = Pool<J>.submit(front_desk, request.ask(no_threads), job, :caller(bell))
-  carry_out(orders)
+  ticket = match Pool<J>.submit(front_desk, request.ask(no_threads), :outside(bell, job)) {
+    :granted(grant, pending) => {
+      obey<J>(:start(grant, pending))
+      grant.ticket
+    }
+    :queued(queued, orders) => {
+      carry_out(orders)
+      queued
+    }
+  }
 
-  :ok(report) = bell.wait_for_item(() => Pool<J>.collect(front_desk, ticket)) else {
+  :ok(report) = bell.wait_for_item(() => Pool<J>.collect(out_tray, bell)) else {
+    Pool<J>.abandon(out_tray, bell)
     carry_out(Pool<J>.withdraw(front_desk, ticket))
     fail Error.canceled
   }
@@ -123,7 +133,8 @@ pub fn Caller.run(self, request: Request, take job: J) -> List<J.Value>
 pub unique type Member<J: Job> {
   pub readonly rank: Size,
   pub readonly size: Size,
-  charter: Charter,
+  team: Team,
+  family: ThreadSet,
   mailbox: Mailbox,
 } where rank < size
 
@@ -133,21 +144,15 @@ pub unique type Member<J: Job> {
 pub fn Member.run(edit self, request: Request, take job: J) -> List<J.Value>
     fails Error | Failed<J.Problem> uses Pool, tasks {
   // There's no need for the desk's lock if it couldn't lend anything.
-  is_pool_held = @charter.family.count() == @charter.pool_size
+  is_pool_held = @family.count() == @mailbox.pool_size
   if request.preferred == 1 or (request.minimum == 1 and is_pool_held) {
-    var alone = @in_team(Team { ..@charter.team, home: @mailbox.thread, size: 1 }, 0)
-    return [job.run(edit alone)]
+    team = Team { ..@team, home: @mailbox.thread, size: 1 }
+    return [@as_member_of(team, 0, (edit alone) => job.run(edit alone))]
   }
 
   if not tasks.may_wait() { fail Error.canceled }
-  (ticket, orders) =
-    Pool<J>.submit(front_desk, request.ask(@charter.family), job, :member(@mailbox.thread))
-  carry_out(orders)
-  match receive_or<J>(edit @mailbox, () => carry_out(Pool<J>.withdraw(front_desk, ticket))) {
-    :start(charter, _, granted_job) => values_of<J>(lead(charter, edit @mailbox, granted_job))
-    :refused(error) => fail error
-    else => panic("a request is either started or refused")
-  }
+  grant = await_grant<J>(edit @mailbox, request.ask(@family))
+  values_of<J>(lead(grant, edit @mailbox, job))
 }
 
 // Waits until every member of the team has called this. It fails, and doesn't hang, if one never
@@ -175,19 +180,26 @@ pub fn Member.split<J: Job, R: Owned, E>(
   if @size == 1 { return body(edit self) }
   :split(choices) = @meet(:split(color)) else panic("a round's offers are of one kind")
   place = @attendee().in_subteam(choices.value)
-  var member = @in_team(place.team, place.rank)
-  value = body(edit member) catch e {
-    _ = member.leave(none)
+  value = @as_member_of(place.team, place.rank, body) catch e {
+    _ = leave<J>(place, none)
     fail e
   }
 
-  _ = member.leave(none)
+  _ = leave<J>(place, none)
   value
 }
 
-// Returns this thread's place in a team that has no threads but this team's.
-fn Member.in_team(self, team: Team, rank: Size) -> Member<J> {
-  Member { rank, size: team.size, charter: Charter { ..@charter, team }, mailbox: @mailbox }
+// Runs `body` in a team that has no threads but this team's.
+fn Member.as_member_of<J: Job, R: Owned, E>(
+  edit self,
+  team: Team,
+  rank: Size,
+  body: fn(edit Member<J>) -> R fails E,
+) -> R fails E {
+  var member = Member<J> { rank, size: team.size, team, family: @family, mailbox: @mailbox }
+  value = body(edit member)
+  @mailbox = member.mailbox
+  value
 }
 
 // How one member's run of the job ended.

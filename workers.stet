@@ -6,17 +6,21 @@ part of teams
 // number below the count. Number 0 returns at once, which leaves that thread to `serve`'s body.
 pub fn work<J: Job>(number: Size) uses Pool, tasks {
   if number == 0 { return }
-  patience = Patience.new()
-  var mailbox = Mailbox { thread: number - 1, bell: Pool<J>.bell(mailbox_of(number - 1)), patience }
+  var mailbox = Pool<J>.mailbox(mailbox_of(number - 1), number - 1)
   while receive_or<J>(edit mailbox, close<J>) is :start(charter, rank, job) {
     report = take_part(charter, rank, edit mailbox, job) else continue
-    if charter.is_nested {
-      Pool<J>.post(mailbox_of(charter.team.home), :report(report))
-    } else {
-      carry_out(Pool<J>.finish(front_desk, charter.team.ticket, report))
+    match charter.asker {
+      :member(leader) => Pool<J>.post(mailbox_of(leader), :report(report))
+      :caller(bell) => {
+        carry_out(Pool<J>.finish(front_desk, charter.team.ticket))
+        Pool<J>.deliver(out_tray, bell, report)
+      }
     }
   }
 }
+
+// What each member is told of a new team. `family` is its threads, and those of its ancestors.
+type Charter { team: Team, family: ThreadSet, asker: Asker }
 
 // Runs one member's part of a job. Returns all the members' outcomes if it was the last to end.
 fn take_part<J: Job>(
@@ -25,25 +29,43 @@ fn take_part<J: Job>(
   edit mailbox: Mailbox,
   job: J,
 ) -> List<Outcome<J>>? {
-  var member = Member<J> { rank, size: charter.team.size, charter, mailbox }
+  Charter { team, family, .. } = charter
+  var member = Member<J> { rank, size: team.size, team, family, mailbox }
   outcome = run_job(edit member, job)
   mailbox = member.mailbox
-  member.leave(outcome)
+  leave<J>(member.attendee(), outcome)
 }
 
-// Runs rank 0 of a nested team on the thread that asked for it, and waits for the other members.
-fn lead<J: Job>(charter: Charter, edit mailbox: Mailbox, job: J) -> List<Outcome<J>> {
+fn await_grant<J: Job>(edit mailbox: Mailbox, ask: Ask) -> Grant fails Error {
+  match Pool<J>.submit(front_desk, ask, :nested(mailbox.thread)) {
+    :granted(grant, _) => grant
+    :queued(ticket, orders) => {
+      carry_out(orders)
+      match receive_or<J>(edit mailbox, () => carry_out(Pool<J>.withdraw(front_desk, ticket))) {
+        :granted(grant) => grant
+        :refused(error) => fail error
+        else => panic("a request is either granted or refused")
+      }
+    }
+  }
+}
+
+// Starts a nested team, runs its rank 0 on the thread that asked for it, and waits for the others.
+fn lead<J: Job>(grant: Grant, edit mailbox: Mailbox, job: J) -> List<Outcome<J>> {
+  charter = charter_for(grant, :member(mailbox.thread))
+  invite(charter, grant.lent, job)
   report = take_part(charter, 0, edit mailbox, job) else {
     :report(sent) =
       receive<J>(edit mailbox) else panic("a leader that has left gets only the report")
     sent
   }
 
-  carry_out(Pool<J>.finish(front_desk, charter.team.ticket, none))
+  carry_out(Pool<J>.finish(front_desk, grant.ticket))
   report
 }
 
-type Mailbox { thread: Thread, bell: tasks.Notify, patience: Patience }
+// What a thread keeps to itself.
+type Mailbox { thread: Thread, bell: tasks.Notify, patience: Patience, pool_size: PoolSize }
 
 fn wait<J: Job>(edit mailbox: Mailbox, watch: tasks.Watch) -> Bool {
   mailbox.patience.wait(
@@ -109,7 +131,7 @@ fn run_job<J: Job>(edit member: Member<J>, job: J) -> Outcome<J> {
 }
 
 fn Member.attendee(self) -> Attendee {
-  Attendee { team: @charter.team, rank: @rank, thread: @mailbox.thread }
+  Attendee { team: @team, rank: @rank, thread: @mailbox.thread }
 }
 
 // Takes part in one round of the team's meeting. The last to arrive wakes the others.
@@ -143,7 +165,7 @@ fn Member.meet(edit self, take offer: Offer<J.Value>) -> Verdict<J.Value> fails 
 
 fn Member.await_verdict(edit self) -> Verdict<J.Value> fails Error {
   letter = receive_unless_canceled<J>(edit @mailbox) else {
-    if Pool<J>.give_up(room_of(@charter.team.home), @attendee()) is some(others) {
+    if Pool<J>.give_up(room_of(@team.home), @attendee()) is some(others) {
       announce<J>(:broken(:member_left), others)
       fail Error.canceled
     }
@@ -156,8 +178,10 @@ fn Member.await_verdict(edit self) -> Verdict<J.Value> fails Error {
 }
 
 // Leaves the team. Returns all the members' outcomes if this was the last of them.
-fn Member.leave(take self, take outcome: Outcome<J>?) -> List<Outcome<J>>? {
-  departure = Pool<J>.leave(room_of(@charter.team.home), @attendee(), outcome)
+fn leave<J: Job>(who: Attendee, take outcome: Outcome<J>?) -> List<Outcome<J>>? {
+  // A team of one never opens a meeting.
+  if who.team.size == 1 { return [try outcome] }
+  departure = Pool<J>.leave(room_of(who.team.home), who, outcome)
   announce<J>(:broken(:member_left), departure.stranded)
   departure.outcomes
 }
@@ -167,26 +191,40 @@ fn announce<J: Job>(verdict: Verdict<J.Value>, waiting: ThreadSet) {
 }
 
 fn carry_out<J: Job>(take orders: List<Order<J>>) {
-  for order in take orders {
-    match take order {
-      :start(charter, lent, job) => start_team(charter, lent, job)
-      :refuse(requester, error) => Pool<J>.post(mailbox_of(requester), :refused(error))
-      :stop(threads) => for thread in copy threads { Pool<J>.post(mailbox_of(thread), :stop) }
+  for order in take orders { obey(order) }
+}
+
+fn obey<J: Job>(take order: Order<J>) {
+  match take order {
+    :start(grant, :outside(bell, job)) => {
+      charter = charter_for(grant, :caller(bell))
+      var others = copy grant.lent
+      others.remove(charter.team.home)
+      invite(charter, others, job)
+      Pool<J>.post(mailbox_of(charter.team.home), :start(charter, 0, job))
     }
+    :start(grant, :nested(requester)) => Pool<J>.post(mailbox_of(requester), :granted(grant))
+    :refuse(:outside(bell, _), error) => Pool<J>.deliver(out_tray, bell, [:stopped(error)])
+    :refuse(:nested(requester), error) => Pool<J>.post(mailbox_of(requester), :refused(error))
+    :stop(threads) => for thread in copy threads { Pool<J>.post(mailbox_of(thread), :stop) }
   }
 }
 
-// Sends each member of a new team its rank and the job. A nested team's requester is told last,
-// since it's usually the thread that's running this.
-fn start_team<J: Job>(charter: Charter, lent: ThreadSet, take job: J) {
-  var rank = Int(charter.is_nested)
-  for thread in copy lent {
-    Pool<J>.post(mailbox_of(thread), :start(charter, rank, copy job))
-    rank += 1
+fn charter_for(grant: Grant, asker: Asker) -> Charter {
+  (home, size) = match asker {
+    :member(requester) => (requester, grant.lent.count() + 1)
+    :caller(_) => ((copy grant.lent).first() else panic("a team has a thread"), grant.lent.count())
   }
 
-  if charter.is_nested {
-    Pool<J>.post(mailbox_of(charter.team.home), :start(charter, 0, job))
+  Charter { team: Team { ticket: grant.ticket, home, size }, family: grant.family, asker }
+}
+
+// Sends the job to the members of a new team from rank 1 on.
+fn invite<J: Job>(charter: Charter, threads: ThreadSet, job: J) {
+  var rank = 1
+  for thread in copy threads {
+    Pool<J>.post(mailbox_of(thread), :start(charter, rank, copy job))
+    rank += 1
   }
 }
 
