@@ -61,6 +61,9 @@ fn Desk.finish(edit self, ticket: Ticket) -> List<Order<J>> {
   if @is_open { @decide() } else { [:stop(lent)] }
 }
 
+// Whether so many requests are waiting that the pool will be busy for a while without any more.
+fn Desk.has_backlog(self) -> Bool { @pending.size > 4 * @scheduler.size }
+
 // Gives up on a request. If its team has already started, that runs on.
 fn Desk.withdraw(edit self, ticket: Ticket) -> List<Order<J>> {
   pending = @pending.swap_remove(ticket) else return []

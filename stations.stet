@@ -17,16 +17,26 @@ fn station_count(size: PoolSize) -> Size { 3 + 2 * size }
 // The state of a pool. A program provides it with `new`, and never calls it directly.
 pub port Pool<J: Job> {
   internal open(station: Int) -> PoolSize
+  internal is_open(station: Int) -> Bool
   internal close(station: Int) -> List<Order<J>>
   internal submit(station: Int, ask: Ask, take pending: Pending<J>) -> Admission<J> fails Error
-  internal finish(station: Int, ticket: Ticket) -> List<Order<J>>
+  internal finish(station: Int, ticket: Ticket) -> (List<Order<J>>, Bool)
   internal withdraw(station: Int, ticket: Ticket) -> List<Order<J>>
 
   internal reading(station: Int) -> Reading
   internal note_crowding(station: Int)
 
-  internal deliver(station: Int, bell: tasks.Notify, take report: List<Outcome<J>>)
+  internal deliver(
+    station: Int,
+    bell: tasks.Notify,
+    take report: List<Outcome<J>>,
+    has_backlog: Bool,
+  )
+
   internal collect(station: Int, bell: tasks.Notify) -> List<Outcome<J>>?
+  internal courier(station: Int) -> tasks.Notify
+  internal wants_courier(station: Int) -> Bool
+  internal make_round(station: Int, is_last: Bool) -> Bool
   internal abandon(station: Int, bell: tasks.Notify)
 
   internal mailbox(station: Int, thread: Thread) -> Mailbox
@@ -52,18 +62,23 @@ type Letter<J: Job> =
 pub locked type Station<J: Job> {
   desk: Desk<J>,
   crowding: Crowding = Crowding.new(),
-  tray: Tray<List<Outcome<J>>> = Tray.new(),
+  tray: Tray<List<Outcome<J>>>,
   bell: tasks.Notify,
   letter: Letter<J>? = none,
   meetings: Meetings<J.Value, Outcome<J>> = Meetings.new(),
 }
 
 fn Station.new(size: PoolSize) -> Station<J> {
-  Station { desk: Desk { scheduler: Scheduler.new(size) }, bell: tasks.Notify.new() }
+  Station {
+    desk: Desk { scheduler: Scheduler.new(size) },
+    tray: Tray.new(),
+    bell: tasks.Notify.new(),
+  }
 }
 
 pub Station<J> is Pool<J> {
   fn open(edit self, _station: Int) -> PoolSize { @desk.open() }
+  fn is_open(self, _station: Int) -> Bool { @desk.is_open }
   fn close(edit self, _station: Int) -> List<Order<J>> { @desk.close() }
 
   fn submit(edit self, _station: Int, ask: Ask, take pending: Pending<J>) -> Admission<J>
@@ -71,8 +86,8 @@ pub Station<J> is Pool<J> {
     @desk.submit(ask, pending)
   }
 
-  fn finish(edit self, _station: Int, ticket: Ticket) -> List<Order<J>> uses Clock {
-    @desk.finish(ticket)
+  fn finish(edit self, _station: Int, ticket: Ticket) -> (List<Order<J>>, Bool) uses Clock {
+    (@desk.finish(ticket), @desk.has_backlog())
   }
 
   fn withdraw(edit self, _station: Int, ticket: Ticket) -> List<Order<J>> uses Clock {
@@ -87,16 +102,28 @@ pub Station<J> is Pool<J> {
     @crowding.note_sign(Clock.monotonic_micros())
   }
 
-  fn deliver(edit self, _station: Int, bell: tasks.Notify, take report: List<Outcome<J>>)
-      uses tasks {
-    @tray.deliver(bell, report)
+  fn deliver(
+    edit self,
+    _station: Int,
+    bell: tasks.Notify,
+    take report: List<Outcome<J>>,
+    has_backlog: Bool,
+  ) uses tasks {
+    @tray.deliver(bell, report, has_backlog)
   }
 
-  fn collect(edit self, _station: Int, bell: tasks.Notify) -> List<Outcome<J>>? {
+  fn collect(edit self, _station: Int, bell: tasks.Notify) -> List<Outcome<J>>? uses tasks {
     @tray.collect(bell)
   }
 
-  fn abandon(edit self, _station: Int, bell: tasks.Notify) { @tray.abandon(bell) }
+  fn courier(self, _station: Int) -> tasks.Notify { @tray.courier }
+  fn wants_courier(self, _station: Int) -> Bool { @tray.wants_courier }
+
+  fn make_round(edit self, _station: Int, is_last: Bool) -> Bool uses tasks {
+    @tray.make_round(is_last)
+  }
+
+  fn abandon(edit self, _station: Int, bell: tasks.Notify) uses tasks { @tray.abandon(bell) }
 
   fn mailbox(self, _station: Int, thread: Thread) -> Mailbox {
     Mailbox { thread, bell: @bell, patience: Patience.new(), pool_size: @desk.scheduler.size }

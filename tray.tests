@@ -6,7 +6,7 @@ test "each caller gets its own report, once" {
   var tray = Tray<Int>.new()
   bells = List.filled_by(3, _ => Notify.new())
   expect tray.collect(bells[0]) is none
-  for at, bell in bells { tray.deliver(bell, at) }
+  for at, bell in bells { tray.deliver(bell, at, false) }
   expect [1, 0, 1, 2].map(at => tray.collect(bells[at])) == [1, 0, none, 2]
   expect tray.is_empty()
 }
@@ -15,8 +15,29 @@ test "nothing is kept for a caller that gives up, before its report or after" {
   var tray = Tray<Int>.new()
   (early, late) = (Notify.new(), Notify.new())
   tray.abandon(early)
-  tray.deliver(early, 1)
-  tray.deliver(late, 2)
+  tray.deliver(early, 1, false)
+  tray.deliver(late, 2, false)
   tray.abandon(late)
   expect tray.is_empty()
+}
+
+// Delivers a report, and returns whether its caller was woken at once, and after the next round.
+fn wakes(edit tray: Tray<Int>, has_backlog: Bool, is_last: Bool = false) -> (Bool, Bool) {
+  bell = Notify.new()
+  bell.watch(watch => {
+    tray.deliver(bell, 0, has_backlog)
+    at_once = watch.was_woken()
+    _ = tray.make_round(is_last)
+    (at_once, watch.was_woken())
+  })
+}
+
+test "a report is held only if there's a backlog and a round is sure to come" {
+  var tray = Tray<Int>.new()
+  expect wakes(edit tray, has_backlog: true) == (true, true)
+  expect wakes(edit tray, has_backlog: true) == (false, true)
+  expect wakes(edit tray, has_backlog: false) == (true, true)
+  expect wakes(edit tray, has_backlog: true) == (true, true)
+  expect wakes(edit tray, has_backlog: true, is_last: true) == (false, true)
+  expect wakes(edit tray, has_backlog: true) == (true, true)
 }

@@ -3,17 +3,35 @@
 part of teams
 
 // Runs one of the threads that `serve` asks for, until the pool closes. Call it once for each
-// number below the count. Number 0 returns at once, which leaves that thread to `serve`'s body.
+// number below the count. Number 0 shares its thread with `serve`'s body, and only wakes its
+// callers.
 pub fn work<J: Job>(number: Size) uses Pool, tasks {
-  if number == 0 { return }
+  if number == 0 { return make_rounds<J>() }
   var mailbox = Pool<J>.mailbox(mailbox_of(number - 1), number - 1)
   while receive_or<J>(edit mailbox, close<J>) is :start(charter, rank, job) {
     report = take_part(charter, rank, edit mailbox, job) else continue
     match charter.asker {
       :member(leader) => Pool<J>.post(mailbox_of(leader), :report(report))
       :caller(bell) => {
-        carry_out(Pool<J>.finish(front_desk, charter.team.ticket))
-        Pool<J>.deliver(out_tray, bell, report)
+        (orders, has_backlog) = Pool<J>.finish(front_desk, charter.team.ticket)
+        carry_out(orders)
+        Pool<J>.deliver(out_tray, bell, report, has_backlog)
+      }
+    }
+  }
+}
+
+const time_between_rounds = 500us
+
+// The tray's courier. Once it has stopped, every report wakes its caller at once.
+fn make_rounds<J: Job>() {
+  bell = Pool<J>.courier(out_tray)
+  while bell.wait_until(() => Pool<J>.wants_courier(out_tray) or not Pool<J>.is_open(front_desk))
+      and Pool<J>.is_open(front_desk) {
+    while Pool<J>.make_round(out_tray, is_last: false) {
+      if tasks.sleep(time_between_rounds) is not :woke {
+        _ = Pool<J>.make_round(out_tray, is_last: true)
+        return
       }
     }
   }
@@ -60,7 +78,7 @@ fn lead<J: Job>(grant: Grant, edit mailbox: Mailbox, job: J) -> List<Outcome<J>>
     sent
   }
 
-  carry_out(Pool<J>.finish(front_desk, grant.ticket))
+  carry_out(Pool<J>.finish(front_desk, grant.ticket).0)
   report
 }
 
@@ -204,7 +222,7 @@ fn obey<J: Job>(take order: Order<J>) {
       Pool<J>.post(mailbox_of(charter.team.home), :start(charter, 0, job))
     }
     :start(grant, :nested(requester)) => Pool<J>.post(mailbox_of(requester), :granted(grant))
-    :refuse(:outside(bell, _), error) => Pool<J>.deliver(out_tray, bell, [:stopped(error)])
+    :refuse(:outside(bell, _), error) => Pool<J>.deliver(out_tray, bell, [:stopped(error)], false)
     :refuse(:nested(requester), error) => Pool<J>.post(mailbox_of(requester), :refused(error))
     :stop(threads) => for thread in copy threads { Pool<J>.post(mailbox_of(thread), :stop) }
   }
@@ -228,4 +246,7 @@ fn invite<J: Job>(charter: Charter, threads: ThreadSet, job: J) {
   }
 }
 
-fn close<J: Job>() { carry_out(Pool<J>.close(front_desk)) }
+fn close<J: Job>() {
+  carry_out(Pool<J>.close(front_desk))
+  Pool<J>.courier(out_tray).wake_all()
+}
