@@ -21,6 +21,9 @@ const most_batches_in_micro = 8
 // this soon after it gives the core up.
 const telling_time = 200
 
+// The callers' thread and other programs cause some too, so rarer ones than this are ignored.
+const spins_per_stray_sign = 16
+
 // The whole pool stops spinning for a while once it has seen enough signs, each soon after the
 // last.
 const enough_signs = 4
@@ -51,7 +54,7 @@ pub fn Crowding.note_sign(edit self, now: Int) {
 }
 
 // One thread's record of its waits.
-pub type Patience { credit: Int = 0 }
+pub type Patience { credit: Int = 0, clean_spins: Int = 0 }
 
 pub fn Patience.new() -> Patience { Patience {} }
 
@@ -64,11 +67,11 @@ pub fn Patience.wait(
 ) -> Bool {
   Reading { now: start, is_crowded } = read()
   spins = @credit >= longest_spin and not is_crowded
-  var now = start, was_woken = false, batches = 0
+  var now = start, was_woken = false, saw_sign = false, batches = 0
   while spins and not was_woken and now < start + longest_spin {
     was_woken = poll(watch) else return false
     before = replace(edit now, read().now)
-    if now - before > telling_time { note_sign() }
+    if now - before > telling_time { saw_sign = true }
 
     // A simulation's time stands still until every thread sleeps.
     batches += 1
@@ -80,8 +83,14 @@ pub fn Patience.wait(
     before = replace(edit now, read().now)
     if spins {
       @credit -= longest_spin
-      if now - before < telling_time { note_sign() }
+      if now - before < telling_time { saw_sign = true }
     }
+  }
+
+  if saw_sign {
+    if replace(edit @clean_spins, 0) < spins_per_stray_sign { note_sign() }
+  } else {
+    @clean_spins += Int(spins)
   }
 
   if now - start < longest_spin { @credit = min(@credit + cost_of_waking, most_credit) }

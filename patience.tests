@@ -46,9 +46,16 @@ test "nobody spins in a crowd" {
   expect patience.wait_out(50us, is_crowded: true) == (false, 0)
 }
 
+test "a sign that follows many clean spins is ignored" {
+  var patience = Patience { credit: most_credit }
+  for _ in 0..20 { expect patience.wait_out(0s).1 == 0 }
+  expect patience.wait_out(50us) == (true, 0)
+  expect patience.wait_out(50us) == (true, 1)
+}
+
 test "losing the core is a sign of a crowd, and so is a wake just after giving it up" {
   var patience = Patience { credit: most_credit }
-  expect patience.wait_out(1s, tick: 500) == (true, 2)
+  expect patience.wait_out(1s, tick: 500) == (true, 1)
   expect patience.wait_out(50us) == (true, 1)
 }
 
