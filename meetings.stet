@@ -35,7 +35,8 @@ pub data Release<Value: Owned> { verdict: Verdict<Value>, waiting: ThreadSet }
 // A member that leaves strands those who are waiting for it. The last gets all the outcomes.
 pub data Departure<Outcome: Owned> { stranded: ThreadSet, outcomes: List<Outcome>? }
 
-// A meeting is opened by the first member that needs it, and closed by the last to leave.
+// A meeting is opened by the first member that needs it. Once the last has left, it's kept for
+// another team, so that its lists needn't grow again under the lock.
 type Meeting<Value: Owned, Outcome: Owned> {
   team: Team,
   breakdown: Breakdown? = none,
@@ -47,14 +48,14 @@ type Meeting<Value: Owned, Outcome: Owned> {
 }
 
 // A thread leads at most one team at each level of nesting, so this list is short.
-pub type Meetings<Value: Owned, Outcome: Owned> { open: List<Meeting<Value, Outcome>> }
+pub type Meetings<Value: Owned, Outcome: Owned> { held: List<Meeting<Value, Outcome>> }
 
-pub fn Meetings.new() -> Meetings<Value, Outcome> { Meetings { open: [] } }
+pub fn Meetings.new() -> Meetings<Value, Outcome> { Meetings { held: [] } }
 
 // Joins the team's current round. Returns none if the member has to wait for the others.
 pub fn Meetings.arrive(edit self, who: Attendee, take offer: Offer<Value>) -> Release<Value>? {
   at = @position_of(who.team)
-  edit meeting = @open[at]
+  edit meeting = @held[at]
   if meeting.breakdown is some(cause) { return meeting.break_up(cause) }
 
   arrived = meeting.waiting.count() + 1
@@ -81,7 +82,7 @@ pub fn Meetings.arrive(edit self, who: Attendee, take offer: Offer<Value>) -> Re
 // if the round had already ended.
 pub fn Meetings.give_up(edit self, who: Attendee) -> ThreadSet? {
   at = @position_of(who.team)
-  edit meeting = @open[at]
+  edit meeting = @held[at]
   if not meeting.waiting.has(who.thread) { return none }
   var others = meeting.break_up(:member_left).waiting
   others.remove(who.thread)
@@ -91,12 +92,16 @@ pub fn Meetings.give_up(edit self, who: Attendee) -> ThreadSet? {
 // Records how a member ended. A subteam's members have no outcome.
 pub fn Meetings.leave(edit self, who: Attendee, take outcome: Outcome?) -> Departure<Outcome> {
   at = @position_of(who.team)
-  edit meeting = @open[at]
+  edit meeting = @held[at]
   stranded = meeting.break_up(:member_left).waiting
   if take outcome is some(ended) { meeting.outcomes.push((who.rank, ended)) }
   meeting.departed += 1
   if meeting.departed < who.team.size { return Departure { stranded, outcomes: none } }
-  Departure { stranded, outcomes: in_rank_order(@open.swap_remove(at).outcomes) }
+
+  // A round that was broken leaves its offers behind.
+  meeting.values.clear()
+  meeting.choices.clear()
+  Departure { stranded, outcomes: drain_in_rank_order(edit meeting.outcomes) }
 }
 
 // Returns a member's place among those that chose its color, who keep the order of their ranks.
@@ -110,20 +115,26 @@ pub fn Attendee.in_subteam(self, choices: [Choice]) -> Attendee {
 }
 
 fn Meetings.position_of(edit self, team: Team) -> Size {
-  @open.find_where(meeting => meeting.team == team) else {
-    @open.push(Meeting { team })
-    @open.size - 1
+  if @held.find_where(meeting => meeting.team == team and not meeting.is_over()) is some(at) {
+    return at
   }
+
+  at = @held.find_where(Meeting.is_over) else {
+    @held.push(Meeting { team })
+    return @held.size - 1
+  }
+
+  edit meeting = @held[at]
+  (meeting.team, meeting.breakdown, meeting.departed) = (team, none, 0)
+  at
 }
 
-fn Meeting.take_verdict(edit self) -> Verdict<Value> {
-  if not @values.is_empty() {
-    return :shared(Frozen.of(in_rank_order(replace(edit @values, []))))
-  }
+fn Meeting.is_over(self) -> Bool { @departed == @team.size }
 
-  if not @choices.is_empty() {
-    return :split(Frozen.of(in_rank_order(replace(edit @choices, []))))
-  }
+fn Meeting.take_verdict(edit self) -> Verdict<Value> {
+  if not @values.is_empty() { return :shared(Frozen.of(drain_in_rank_order(edit @values))) }
+
+  if not @choices.is_empty() { return :split(Frozen.of(drain_in_rank_order(edit @choices))) }
 
   :passed
 }
@@ -135,14 +146,16 @@ fn Meeting.break_up(edit self, cause: Breakdown) -> Release<Value> {
   Release { verdict: :broken(first_cause), waiting: replace(edit @waiting, no_threads) }
 }
 
-// The ranks are consecutive, so each swap puts one item in its place.
-fn in_rank_order<T: Owned>(take ranked: List<(Size, T)>) -> List<T> {
+// The ranks are consecutive, so each swap puts one item in its place, which is counted from the
+// end.
+fn drain_in_rank_order<T: Owned>(edit ranked: List<(Size, T)>) -> List<T> {
+  last = ranked.size - 1
   for at in 0..ranked.size {
-    while ranked[at].0 != at { ranked.swap(at, ranked[at].0) }
+    while last - ranked[at].0 != at { ranked.swap(at, last - ranked[at].0) }
   }
 
   var items = List<T>()
   items.reserve(ranked.size)
-  for (_, item) in take ranked { items.push(item) }
+  while ranked.pop() is some((_, item)) { items.push(item) }
   items
 }
