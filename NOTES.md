@@ -17,8 +17,7 @@
 - A team keeps all its threads until its last member ends, even if some end early.
 - A team that starts takes as many idle threads as it prefers, even if others are waiting. It never grows afterward.
 - Only the oldest waiting request is protected, so a short job may delay a younger one.
-- While more than four requests are waiting for each thread, outside callers are woken in rounds, so one may hear that its team has ended about half a millisecond late. Its deadline applies until then.
-- A waiting thread may spin for up to a millisecond before it sleeps, so a busy pool keeps all its cores busy. The pool stops doing that while it seems to be short of cores.
+- Outside callers are woken in rounds only while more than four requests are waiting for each thread. A caller's deadline still applies while it waits for its round.
 - When nested requests are deadlocked, the youngest is refused, and then the next if that's not enough. So a request can be refused after it has waited.
 - If several members fail, the caller gets the lowest rank's failure. `:member_left` is reported only if there's no other.
 - Once a member has left, has given up at a barrier or has made the wrong call, its team can't meet again.

@@ -54,26 +54,38 @@ Each member gets a copy of the job, so keep large data in a `Frozen`. demo/main.
 - **Failures.** If a member ends early, the others' barriers fail with `:member_left`, and the caller gets the failure that caused it. A wait that's canceled or runs out of time fails with `:canceled`.
 
 ## Speed
-`stet build matrices/main.stet -o tmp/matrices && tmp/matrices` times the pool, and then solves batches of linear systems with a parallel routine that calls two others. This is one run on a noisy virtual machine with four cores, where times vary by a third or more between runs.
+`stet build matrices/main.stet -o tmp/matrices && tmp/matrices` times the pool, and then solves batches of linear systems with a parallel routine that calls two others. This is one run on a noisy virtual machine with four cores, where the microseconds vary threefold between runs.
 
 ```text
 microseconds, for a team of               1        2        4
-form and end a nested team             0.02     2.69     7.57
-the same from outside the pool         2.29     3.54    17.66
-barrier                                0.00     0.82     2.80
-share                                  0.03     1.15     3.54
-split in two                           0.00     1.39     4.75
-cores.each, with no pool               1.15    14.75    15.54
+form and end a nested team             0.01     1.04     3.41
+the same from outside the pool         0.94     1.15    16.58
+barrier                                0.00     1.14     2.03
+share                                  0.02     1.53     3.23
+split in two                           0.00     0.60     3.99
+cores.each, with no pool               0.76     7.30    19.14
 
 milliseconds, for systems x rows      1x600    2x400   16x200  2000x32
-one thread                            227.1    107.2     89.6     89.7
-only the outer routine parallel       259.9     62.7     26.2     27.7
-only the inner ones parallel           60.7     31.5     53.8     95.1
-both, on 16 threads                    55.1     48.3     75.8     74.9
-both, on a pool of 4                   70.2     50.4     24.0     30.7
+one thread                             75.7     45.7     41.3     49.7
+only the outer routine parallel        76.8     33.6     15.4     15.1
+only the inner ones parallel           34.9     20.0     34.4     62.9
+both, on 16 threads                    37.0     55.6    100.1     95.4
+both, on a pool of 4                   33.5     22.7     13.9     14.5
 ```
 
 Either level alone is slow on some shape of batch, and giving every routine its own four threads is slow on the small matrices. A pool of four avoids both. It does worst on the batch of two, where the first inner routine to ask takes both spare threads. Forming a team is quickest from inside the pool, so run a series of small routines from one member.
+
+`stet build matrices/load.stet -o tmp/load && tmp/load` times a library's heavy use of one pool. These are the middle of seven runs on the same machine, and most of each time is the jobs' own work.
+
+| Load | Seconds |
+|-|-|
+| Each of those four batches, 20 times | 1.8 |
+| 100,000 nested teams, with four rounds of 1 to 50 microseconds of work | 15.6 |
+| 100,000 requests from 100 callers at once | 1.35 |
+
+The pool trades two things for that speed:
+- **A waiting thread spins for up to a millisecond** before it sleeps, so a busy pool uses all the CPU time of its cores. It stops spinning while it seems to have more threads than cores.
+- **While the queue is long, outside callers are woken in rounds,** so one may get its values about half a millisecond after its team has ended.
 
 ## What's proved and what's tested
 These are proved of the scheduler (scheduler.stet), for any pool and any requests:
@@ -84,4 +96,4 @@ These are proved of the scheduler (scheduler.stet), for any pool and any request
 
 The rest is only tested:
 - That the head of the queue is the oldest request, that due times and ancestors are recorded correctly, that short jobs do get to jump, and that every request is served or refused in the end. A plain model checks each of the scheduler's decisions.
-- That threads do as the scheduler says, that ranks are distinct and consecutive, and barriers, sharing, splitting, failures and cancels. Those are run in many simulated orders, and test/stress.stet runs random nested programs on up to 255 real threads, with up to 10,000 callers.
+- That threads do as the scheduler says, that ranks are distinct and consecutive, and barriers, sharing, splitting, failures and cancels. A plain model checks the meetings. All of those are run in many simulated orders, and test/stress.stet runs random nested programs on up to 255 real threads, with up to 10,000 callers.
