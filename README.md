@@ -50,7 +50,7 @@ fn main() {
 Each member gets a copy of the job, so keep large data in a `Frozen`. demo/main.stet shows that, and a split.
 
 - **The queue.** Teams start oldest first, and idle threads are gathered for the oldest. A job that declares a `length`, as in `Request { preferred: 2, length: 5ms }`, borrows them if it will end before the oldest could start. That goes by the lengths that the running teams declared, so declare those too. Lengths are taken on trust.
-- **Nesting.** A nested request with a minimum of 1 never waits, and takes the threads that are to spare. A larger one may wait for other teams. It fails with `:too_large` if it needs its ancestors' threads, and with `:deadlock` if requests are waiting for each other's.
+- **Nesting.** A nested request with a minimum of 1 never waits, and takes the threads that are to spare. A larger one may wait for other teams. It fails with `:too_large` if it needs its ancestors' threads, and with `:deadlock` if requests are waiting for each other's. Inside a job that has jumped the queue by its length, it fails with `:would_delay` if it would wait for anything but that job's own nested teams.
 - **Failures.** If a member ends early, the others' barriers fail with `:member_left`, and the caller gets the failure that caused it. A wait that's canceled or runs out of time fails with `:canceled`.
 
 ## Speed

@@ -78,7 +78,8 @@ fn Desk.decide(edit self) -> List<Order<J>> {
   while not @pending.is_empty() and @scheduler.next(Clock.monotonic_micros()) is some(decision) {
     orders.push(match decision {
       :start(grant) => :start(grant, @take_pending(grant.ticket))
-      :refuse(ticket) => :refuse(@take_pending(ticket), :deadlock)
+      :refuse(ticket, :deadlock) => :refuse(@take_pending(ticket), :deadlock)
+      :refuse(ticket, :would_delay) => :refuse(@take_pending(ticket), :would_delay)
     })
   }
 

@@ -24,12 +24,14 @@ pub data Ask {
 // `family` is the threads that are lent, and those of the team's ancestors.
 pub data Grant { ticket: Ticket, lent: ThreadSet, family: ThreadSet }
 
-pub type Decision = start(Grant) | refuse(Ticket)
+pub type Decision = start(Grant) | refuse(Ticket, Refusal)
+pub type Refusal = deadlock | would_delay
 
 type Waiter { ticket: Ticket, ask: Ask }
 
-// A running team. `due` is when it ends, if it declared its length.
-type Lease { grant: Grant, due: Int? }
+// A running team. `due` is when it ends, if it declared its length. If that length is what let it
+// jump the queue, `passed` is the request that was the oldest.
+type Lease { grant: Grant, due: Int?, passed: Ticket? }
 
 pub type Scheduler {
   pub readonly size: ThreadCount,
@@ -120,12 +122,21 @@ pub fn Scheduler.next(edit self, now: Micros) -> Decision? {
   oldest = try @oldest()
   if oldest.ask.needed <= @idle.count() {
     if @nested.first()?.ticket == oldest.ticket { @nested.remove(0) } else { @outside.pop_front() }
-    return @lend(oldest, now)
+    return @lend(oldest, now, none)
   }
 
-  if @take_jumper(oldest.ask, now) is some(jumper) { return @lend(jumper, now) }
-  if not @is_deadlocked(oldest.ask) { return none }
-  :refuse((try @nested.pop()).ticket)
+  if @take_jumper(oldest.ask, now) is some(jumper) {
+    is_by_length = @fits_beside(oldest.ask, oldest.ask.ancestors.union(jumper.ask.ancestors))
+    return @lend(jumper, now, if is_by_length { oldest.ticket } else { none })
+  }
+
+  pinned = pinned_by(@nested)
+  if @nested.find_where(waiter => @would_overstay(waiter.ask, oldest.ticket, pinned)) is some(at) {
+    return :refuse(@nested.remove(at).ticket, :would_delay)
+  }
+
+  if not @is_deadlocked(oldest.ask, pinned) { return none }
+  :refuse((try @nested.pop()).ticket, :deadlock)
 }
 
 // Removes a request that can start ahead of the oldest.
@@ -195,11 +206,38 @@ fn held_until_end_of(job: Ask, oldest: Ask, leases: [Lease], now: Micros) -> Thr
   held
 }
 
+// Returns the threads that can't come back while these requests wait.
+fn pinned_by(waiters: [Waiter]) -> ThreadSet {
+  var pinned = no_threads
+  for waiter in waiters { pinned = pinned.union(waiter.ask.ancestors) }
+  pinned
+}
+
+// Whether a request that can't start yet is inside a job that passed the oldest by its length, and
+// would wait for more than that job's other nested teams. No length could have allowed for that.
+fn Scheduler.would_overstay(self, ask: Ask, oldest: Ticket, pinned: ThreadSet) -> Bool {
+  @leases.any(
+    job => job.passed == oldest
+      and job.grant.lent.overlaps(ask.ancestors)
+      and not (@idle.count()
+        < ask.needed
+        <= @idle.union(held_within(job.grant, @leases).without(pinned)).count())
+  )
+}
+
+// Returns the threads that are lent to a job, or to a team that's nested in it.
+fn held_within(job: Grant, leases: [Lease]) -> ThreadSet {
+  var held = no_threads
+  for lease in leases {
+    if job.lent.overlaps(lease.grant.family) { held = held.union(lease.grant.lent) }
+  }
+
+  held
+}
+
 // Whether the queue would still be stuck after every team that isn't waiting had ended. That
 // happens when nested requests need the threads of each other's ancestors.
-fn Scheduler.is_deadlocked(self, oldest: Ask) -> Bool {
-  var pinned = no_threads
-  for waiter in @nested { pinned = pinned.union(waiter.ask.ancestors) }
+fn Scheduler.is_deadlocked(self, oldest: Ask, pinned: ThreadSet) -> Bool {
   if @fits_beside(oldest, pinned) { return false }
 
   // Something else could go first, if the oldest needs the threads of its ancestors.
@@ -210,11 +248,11 @@ fn Scheduler.is_deadlocked(self, oldest: Ask) -> Bool {
 }
 
 // The lowest threads go first, so that the same few are reused while they're still awake.
-fn Scheduler.lend(edit self, waiter: Waiter, now: Micros) -> Decision {
+fn Scheduler.lend(edit self, waiter: Waiter, now: Micros, passed: Ticket?) -> Decision {
   lent = @idle.lowest(waiter.ask.wanted)
   grant = Grant { ticket: waiter.ticket, lent, family: lent.union(waiter.ask.ancestors) }
   @idle = @idle.without(lent)
-  @leases.push(Lease { grant, due: waiter.ask.length.map(length => now + length) })
+  @leases.push(Lease { grant, due: waiter.ask.length.map(length => now + length), passed })
   :start(grant)
 }
 

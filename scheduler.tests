@@ -102,7 +102,7 @@ test "of two nested requests that need each other's ancestors, the younger is re
   older = pool.ask_inside(first, 1, 1)
   expect pool.starts() == []
   younger = pool.ask_inside(second, 1, 1)
-  expect pool.next(0) == :refuse(younger)
+  expect pool.next(0) == :refuse(younger, :deadlock)
   expect pool.starts() == []
   pool.release(second.ticket)
   expect pool.starts() == [(older, 1)]

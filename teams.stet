@@ -29,7 +29,7 @@ pub trait Job: Owned + Copy {
 //
 // `length` declares the longest that the job will take, with as few as `minimum` members. That lets
 // it borrow threads that are being gathered for a larger team, and lets others do so while it runs.
-// It's taken on trust: nothing stops a job that overruns.
+// It includes the job's nested teams, and it's taken on trust: nothing stops a job that overruns.
 pub data Request { minimum: Size = 1, preferred: Size, length: Length? = none }
   where 1 <= minimum <= preferred
 
@@ -45,6 +45,7 @@ fn Request.ask(self, ancestors: ThreadSet) -> Ask {
 pub type Error =
   | too_large    // The minimum is more than the pool has, apart from the ancestors' other threads.
   | deadlock     // The request and others would have waited for each other's ancestors forever.
+  | would_delay  // The request is inside a job that jumped the queue, which can't wait for others.
   | member_left  // A member has ended, so the team can't meet again.
   | mismatch     // The members made different calls, such as `barrier` and `share`, in one round.
   | canceled     // The task was canceled or ran out of time, or the pool is closing.
@@ -54,6 +55,7 @@ Error is Shown {
     match self {
       :too_large => "the team's minimum is more than the pool can lend"
       :deadlock => "waiting for the team's minimum would have been a deadlock"
+      :would_delay => "waiting for the team's minimum could have delayed an older team"
       :member_left => "a member left while its team still had to meet"
       :mismatch => "a team's members didn't make the same calls in the same order"
       :canceled => "the wait for a team was canceled"
@@ -140,7 +142,8 @@ pub unique type Member<J: Job> {
 
 // Runs a job on a nested team, as `Caller.run` does. This member's thread is the new team's rank 0,
 // so a request with a minimum of 1 never waits and is never refused. A larger one may wait for
-// other teams, but it's refused if it would have to wait for the teams that it's nested in.
+// other teams, but it's refused if it would have to wait for the teams that it's nested in, or if
+// its wait could make a job that has jumped the queue late.
 pub fn Member.run(edit self, request: Request, take job: J) -> List<J.Value>
     fails Error | Failed<J.Problem> uses Pool, tasks {
   // There's no need for the desk's lock if it couldn't lend anything.

@@ -55,6 +55,8 @@ pub fn ThreadSet.without(self, other: ThreadSet) -> ThreadSet {
   ThreadSet { words: [a[0] & ~b[0], a[1] & ~b[1], a[2] & ~b[2], a[3] & ~b[3]] }
 }
 
+pub fn ThreadSet.overlaps(self, other: ThreadSet) -> Bool { @without(other) != self }
+
 // Returns the `count` lowest threads, or all of them if there are fewer.
 pub fn ThreadSet.lowest(self, count: Size) -> ThreadSet {
   claim every thread: Thread {

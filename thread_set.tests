@@ -16,6 +16,7 @@ test "a set agrees with a sorted list" (a: List<Thread>, b: List<Thread>, count:
   expect b.all(thread => set_of(a).has(thread) == a.has(thread))
   expect set_of(a).union(set_of(b)).list() == ascending(a + b)
   expect set_of(a).without(set_of(b)).list() == ascending(a.filter(thread => not b.has(thread)))
+  expect set_of(a).overlaps(set_of(b)) == a.any(thread => b.has(thread))
   expect set_of(a).lowest(count).list() == ascending(a).first_items(count)
 
   var rest = set_of(a)

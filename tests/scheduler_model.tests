@@ -8,7 +8,16 @@ import ../thread_set { ThreadCount, ThreadSet, no_threads }
 const never_time = 1_000_000
 
 data Waiting { ticket: Int, parent: Int?, needed: Int, wanted: Int, length: Int? }
-data Running { ticket: Int, parent: Int?, threads: List<Int>, due: Int?, family: ThreadSet }
+
+// `passed` is the request that it got ahead of, if it couldn't have with no declared length.
+data Running {
+  ticket: Int,
+  parent: Int?,
+  threads: List<Int>,
+  due: Int?,
+  passed: Int?,
+  family: ThreadSet,
+}
 
 type World {
   scheduler: Scheduler,
@@ -17,6 +26,7 @@ type World {
   running: List<Running> = [],
   jumps: Int = 0,
   deadlocks: Int = 0,
+  overstays: Int = 0,
 }
 
 fn World.team(self, ticket: Int) -> Running {
@@ -57,6 +67,25 @@ fn World.end_of(self, job: Waiting) -> Int {
   job.length.map(length => @now + length) else never_time
 }
 
+// How many threads would be idle if the teams within `root`, or else all teams, ended unless
+// something in them is waiting.
+fn World.idle_in_the_end(self, root: Int?) -> Int {
+  ending = @running.filter(team => {
+    (root is not some(ticket) or @lineage(team.ticket).has(ticket))
+      and not @waiting.any(job => @lineage(job.parent).has(team.ticket))
+  })
+
+  @idle_count() + ending.sum(team => team.threads.size)
+}
+
+// Whether a request keeps a job that passed the oldest waiting on something outside that job.
+fn World.is_overstaying(self, job: Waiting) -> Bool {
+  @lineage(job.parent).any(ticket => {
+    @team(ticket).passed == @waiting[0].ticket
+      and (job.needed <= @idle_count() or job.needed > @idle_in_the_end(ticket))
+  })
+}
+
 fn World.check_start(edit self, grant: Grant) {
   at = @waiting.find_where(job => job.ticket == grant.ticket) else panic("it wasn't waiting")
   job = @waiting[at]
@@ -65,12 +94,14 @@ fn World.check_start(edit self, grant: Grant) {
   expect threads.all(thread => thread < @scheduler.size)
   expect threads.all(thread => not @running.any(team => team.threads.has(thread)))
   expect grant.family.count() == threads.size + @held_by_ancestors(job.parent)
+  var passed: Int? = none
   if at == 0 {
     expect threads.size == min(job.wanted, @idle_count())
   } else if threads.size > 0 {
     end = @end_of(job)
     expect job.length is not none or job.parent is not none
     expect @soonest_start(job, end, threads.size) == @soonest_start(job, end, 0)
+    if @soonest_start(job, never_time, 0) < never_time { passed = @waiting[0].ticket }
     @jumps += 1
   }
 
@@ -81,6 +112,7 @@ fn World.check_start(edit self, grant: Grant) {
     parent: job.parent,
     threads,
     due,
+    passed,
     family: grant.family,
   })
 }
@@ -89,7 +121,12 @@ fn World.settle(edit self) {
   while @scheduler.next(@now) is some(decision) {
     match decision {
       :start(grant) => @check_start(grant)
-      :refuse(ticket) => {
+      :refuse(ticket, :would_delay) => {
+        expect @waiting.any(job => job.ticket == ticket and job.needed > 0 and @is_overstaying(job))
+        @waiting.retain(job => job.ticket != ticket)
+        @overstays += 1
+      }
+      :refuse(ticket, :deadlock) => {
         // A deadlock takes two nested requests, and a minimum of 1 is never refused.
         expect @waiting.count(job => job.parent is not none) >= 2
         expect @waiting.any(
@@ -103,7 +140,7 @@ fn World.settle(edit self) {
 
   // Nothing that could start is left waiting.
   for at, job in @waiting {
-    expect job.needed > 0
+    expect job.needed > 0 and not @is_overstaying(job)
     if job.needed > @idle_count() { continue }
     expect at > 0
     end = @end_of(job)
@@ -177,7 +214,7 @@ type SmallPool = Int where 1 <= it <= 9
 
 test "every decision keeps the rules" (seed: u32, size: SmallPool) { _ = play(seed, size, 150) }
 
-test "long runs keep them too, and include jumps and deadlocks" {
+test "long runs keep them too, and include jumps and both kinds of refusal" {
   world = play(7, each(4, 8, 70), 4000)
-  expect world.jumps > 20 and world.deadlocks > 0
+  expect world.jumps > 20 and world.deadlocks > 0 and world.overstays > 0
 }
