@@ -114,8 +114,9 @@ pub fn Scheduler.next(edit self, now: Micros) -> Decision? {
       and grant.lent.count() > 0 {
     (old self).any_waiter(
       job => job.ticket == grant.ticket
-        and first.ask.needed + held_until_end_of(job.ask, first.ask, old @leases, now).count()
-          > @size
+        and (first.ask.needed + held_until_end_of(job.ask, first.ask, old @leases, now).count()
+            > @size
+          or (old self).is_quickest_way_out(job.ask, first.ask))
     )
   }
 
@@ -125,18 +126,19 @@ pub fn Scheduler.next(edit self, now: Micros) -> Decision? {
     return @lend(oldest, now, none)
   }
 
-  if @take_jumper(oldest.ask, now) is some(jumper) {
-    is_by_length = @fits_beside(oldest.ask, oldest.ask.ancestors.union(jumper.ask.ancestors))
-    return @lend(jumper, now, if is_by_length { oldest.ticket } else { none })
-  }
+  if @take_jumper(oldest.ask, now) is some(jumper) { return @lend_ahead_of(oldest, jumper, now) }
 
   pinned = pinned_by(@nested)
   if @nested.find_where(waiter => @would_overstay(waiter.ask, oldest.ticket, pinned)) is some(at) {
     return :refuse(@nested.remove(at).ticket, :would_delay)
   }
 
-  if not @is_deadlocked(oldest.ask, pinned) { return none }
-  :refuse((try @nested.pop()).ticket, :deadlock)
+  if @fits_beside(oldest.ask, pinned) { return none }
+
+  // The oldest can't start until some nested request has been dealt with.
+  at = @find_unblocker(pinned) else return :refuse((try @nested.pop()).ticket, :deadlock)
+  if @nested[at].ask.needed > @idle.count() { return none }
+  @lend_ahead_of(oldest, @nested.remove(at), now)
 }
 
 // Removes a request that can start ahead of the oldest.
@@ -235,16 +237,39 @@ fn held_within(job: Grant, leases: [Lease]) -> ThreadSet {
   held
 }
 
-// Whether the queue would still be stuck after every team that isn't waiting had ended. That
-// happens when nested requests need the threads of each other's ancestors.
-fn Scheduler.is_deadlocked(self, oldest: Ask, pinned: ThreadSet) -> Bool {
-  if @fits_beside(oldest, pinned) { return false }
+// Finds the shortest request that could be met without the pinned threads, and the oldest on a tie.
+fn Scheduler.find_unblocker(self, pinned: ThreadSet) -> Size? {
+  claim if result is some(at) { at < @nested.size and @fits_beside(@nested[at].ask, pinned) }
+  claim every waiter in @nested {
+    if @fits_beside(waiter.ask, pinned) {
+      result is some(at) and declared_length(@nested[at].ask) <= declared_length(waiter.ask)
+    }
+  }
 
-  // Something else could go first, if the oldest needs the threads of its ancestors.
-  not @nested.any(
-    waiter => @fits_beside(waiter.ask, pinned)
-      and not @fits_beside(oldest, oldest.ancestors.union(waiter.ask.ancestors))
-  )
+  var best: Size? = none
+  for at, waiter in @nested {
+    invariant if best is some(found) { found < at and @fits_beside(@nested[found].ask, pinned) }
+    invariant every seen in @nested[..at] {
+      if @fits_beside(seen.ask, pinned) {
+        best is some(found) and declared_length(@nested[found].ask) <= declared_length(seen.ask)
+      }
+    }
+
+    if not @fits_beside(waiter.ask, pinned) { continue }
+    if best is not some(other) or waiter.ask.is_shorter_than(@nested[other].ask) { best = at }
+  }
+
+  best
+}
+
+fn Ask.is_shorter_than(self, other: Ask) -> Bool {
+  @length is some(length) and (other.length is not some(longer) or length < longer)
+}
+
+fn Scheduler.lend_ahead_of(edit self, oldest: Waiter, jumper: Waiter, now: Micros) -> Decision {
+  is_by_length = jumper.ask.length is not none
+    and @fits_beside(oldest.ask, oldest.ask.ancestors.union(jumper.ask.ancestors))
+  @lend(jumper, now, if is_by_length { oldest.ticket } else { none })
 }
 
 // The lowest threads go first, so that the same few are reused while they're still awake.
@@ -264,4 +289,20 @@ spec fn outlasts(lease: Lease, job: Ask, now: Int) -> Bool {
 
 spec fn Scheduler.any_waiter(self, test: fn(Waiter) -> Bool) -> Bool {
   @nested.any(test) or @outside.any(test)
+}
+
+spec fn declared_length(ask: Ask) -> Int {
+  if ask.length is some(length) { length } else { 1 << 61 }
+}
+
+// Whether a request needs threads that won't come back until some nested request stops waiting.
+spec fn Scheduler.is_stuck(self, ask: Ask) -> Bool {
+  ask.needed + pinned_by(@nested).count() > @size
+}
+
+// Whether the oldest has to wait for some nested request's team, and none would end before `job`'s.
+spec fn Scheduler.is_quickest_way_out(self, job: Ask, oldest: Ask) -> Bool {
+  @is_stuck(oldest) and @nested.any(waiter => waiter.ask == job) and every other in @nested {
+    @is_stuck(other.ask) or declared_length(job) <= declared_length(other.ask)
+  }
 }

@@ -9,8 +9,15 @@ fn Scheduler.start(edit self, size: Size, length: Micros? = none) -> Grant {
   grant
 }
 
-fn Scheduler.ask_inside(edit self, parent: Grant, needed: Size, wanted: Size) -> Ticket {
-  @submit(Ask { needed, wanted, ancestors: parent.family }) else panic("the request was refused")
+fn Scheduler.ask_inside(
+  edit self,
+  parent: Grant,
+  needed: Size,
+  wanted: Size,
+  length: Micros? = none,
+) -> Ticket {
+  @submit(Ask { needed, wanted, ancestors: parent.family, length })
+    else panic("the request was refused")
 }
 
 // Returns each request that starts now, and how many threads it's lent.
@@ -106,6 +113,34 @@ test "of two nested requests that need each other's ancestors, the younger is re
   expect pool.starts() == []
   pool.release(second.ticket)
   expect pool.starts() == [(older, 1)]
+}
+
+test "it's no deadlock if the oldest needs the threads of either of two waiting teams" {
+  var pool = Scheduler.new(4)
+  first = pool.start(1)
+  second = pool.start(1)
+  large = pool.ask(3, 3)
+  older = pool.ask_inside(first, 1, 1)
+  expect pool.starts() == []
+  _ = pool.ask_inside(second, 1, 1)
+  expect pool.starts() == [(older, 1)]
+  pool.release(older)
+  expect pool.starts() == []
+  pool.release(first.ticket)
+  expect pool.starts() == [(large, 3)]
+}
+
+test "the shorter of those goes first, even if it has to wait for threads" {
+  var pool = Scheduler.new(4)
+  first = pool.start(1)
+  second = pool.start(1)
+  other = pool.start(1)
+  _ = pool.ask(3, 3)
+  _ = pool.ask_inside(first, 1, 1, length: each(100, none))
+  short = pool.ask_inside(second, 2, 2, length: 1)
+  expect pool.starts() == []
+  pool.release(other.ticket)
+  expect pool.starts() == [(short, 2)]
 }
 
 test "a job jumps the queue if it ends by the time that the oldest could start" {

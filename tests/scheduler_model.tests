@@ -86,6 +86,20 @@ fn World.is_overstaying(self, job: Waiting) -> Bool {
   })
 }
 
+// The nested requests that could be met once every team that isn't waiting has ended.
+fn World.ways_out(self) -> List<Waiting> {
+  @waiting.filter(job => job.parent is not none and job.needed <= @idle_in_the_end(none))
+}
+
+fn World.is_oldest_stuck(self) -> Bool { @waiting[0].needed > @idle_in_the_end(none) }
+
+// Whether the oldest has to wait for some nested request's team, and none would end before `job`'s.
+fn World.is_quickest_way_out(self, job: Waiting) -> Bool {
+  @is_oldest_stuck()
+    and @ways_out().has(job)
+    and @ways_out().all(other => @end_of(other) >= @end_of(job))
+}
+
 fn World.check_start(edit self, grant: Grant) {
   at = @waiting.find_where(job => job.ticket == grant.ticket) else panic("it wasn't waiting")
   job = @waiting[at]
@@ -101,7 +115,11 @@ fn World.check_start(edit self, grant: Grant) {
     end = @end_of(job)
     expect job.length is not none or job.parent is not none
     expect @soonest_start(job, end, threads.size) == @soonest_start(job, end, 0)
-    if @soonest_start(job, never_time, 0) < never_time { passed = @waiting[0].ticket }
+      or @is_quickest_way_out(job)
+    if job.length is not none and @soonest_start(job, never_time, 0) < never_time {
+      passed = @waiting[0].ticket
+    }
+
     @jumps += 1
   }
 
@@ -129,9 +147,10 @@ fn World.settle(edit self) {
       :refuse(ticket, :deadlock) => {
         // A deadlock takes two nested requests, and a minimum of 1 is never refused.
         expect @waiting.count(job => job.parent is not none) >= 2
-        expect @waiting.any(
-          job => job.ticket == ticket and job.parent is not none and job.needed > 0
-        )
+        expect @waiting.last_where(job => job.parent is not none) is some(youngest)
+          and youngest.ticket == ticket
+          and youngest.needed > 0
+        expect @is_oldest_stuck() and @ways_out().is_empty()
         @waiting.retain(job => job.ticket != ticket)
         @deadlocks += 1
       }
@@ -139,6 +158,10 @@ fn World.settle(edit self) {
   }
 
   // Nothing that could start is left waiting.
+  if @waiting.first_where(job => @is_quickest_way_out(job)) is some(job) {
+    expect job.needed > @idle_count()
+  }
+
   for at, job in @waiting {
     expect job.needed > 0 and not @is_overstaying(job)
     if job.needed > @idle_count() { continue }
