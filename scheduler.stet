@@ -21,6 +21,12 @@ pub data Ask {
   length: Micros? = none,
 } where needed <= wanted
 
+// Whether the scheduler needn't hear of a request, since it could be lent nothing, and its length
+// couldn't let another job jump.
+pub fn Ask.is_moot(self, pool_size: ThreadCount) -> Bool {
+  (@wanted == 0 and @length is none) or (@needed == 0 and @ancestors.count() == pool_size)
+}
+
 // `family` is the threads that are lent, and those of the team's ancestors.
 pub data Grant { ticket: Ticket, lent: ThreadSet, family: ThreadSet }
 

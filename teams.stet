@@ -146,16 +146,26 @@ pub unique type Member<J: Job> {
 // its wait could make a job that has jumped the queue late.
 pub fn Member.run(edit self, request: Request, take job: J) -> List<J.Value>
     fails Error | Failed<J.Problem> uses Pool, tasks {
-  // There's no need for the desk's lock if it couldn't lend anything.
-  is_pool_held = @family.count() == @mailbox.pool_size
-  if request.preferred == 1 or (request.minimum == 1 and is_pool_held) {
+  grant = @ask_for(request) else {
     team = Team { ..@team, home: @mailbox.thread, size: 1 }
     return [@as_member_of(team, 0, (edit alone) => job.run(edit alone))]
   }
 
-  if not tasks.may_wait() { fail Error.canceled }
-  grant = await_grant<J>(edit @mailbox, request.ask(@family))
   values_of<J>(lead(grant, edit @mailbox, job))
+}
+
+// Returns none if the team is just this member, and the scheduler has no record of it.
+fn Member.ask_for(edit self, request: Request) -> Grant? fails Error {
+  ask = request.ask(@family)
+  if ask.is_moot(@mailbox.pool_size) { return none }
+
+  // A team of one only declares its length, and runs even if the pool is closing.
+  if ask.wanted == 0 {
+    return await_grant<J>(edit @mailbox, ask) catch :canceled { return none }
+  }
+
+  if not tasks.may_wait() { fail Error.canceled }
+  await_grant<J>(edit @mailbox, ask)
 }
 
 // Waits until every member of the team has called this. It fails, and doesn't hang, if one never

@@ -1,4 +1,4 @@
-// Jobs that jump the queue, and then ask for nested teams.
+// Where jumping the queue meets nesting.
 
 import random
 import sim
@@ -90,6 +90,16 @@ test "a job that didn't jump can wait, whatever length it declared" {
   first = nesting(0s, 1, Nested { size: 3, length: 5s })
   expect play(4, [plain(0s, 2, 20s), first, plain(500ms, 4, 1s)])
     == [(0, none), (0, none), (27, none)]
+}
+
+test "a nested team of one lets others jump by the length that it declares" {
+  (is_declared, start) = each((true, 2), (false, 21))
+  job = Errand { before: 0s, nested: Nested { size: 1, length: 20s, is_declared } }
+  expect play(4, [
+    Arrival { at: 0s, size: 2, length: none, job },
+    plain(1s, 4, 1s),
+    plain(2s, 1, 5s),
+  ]) == [(0, none), (20, none), (start, none)]
 }
 
 test "later jobs that keep to their lengths never change when the oldest starts" (seed: u32) {

@@ -33,6 +33,11 @@ Slow is teams.Job {
 
         // The first is waiting when the pool closes, and the second comes afterward.
         for _ in 0..2 { expect member.run(exactly(2), :nap(0s)) fails :canceled }
+
+        // A team of one asks for no threads, so neither that nor a deadline stops it.
+        for alone in [exactly(1), Request { preferred: 1, length: 1s }] {
+          expect tasks.limit_waits(0s, () => member.run(alone, :nap(0s))) == ["done"]
+        }
       }
       :endless_barriers => loop {
         _ = tasks.sleep(300ms * member.rank)

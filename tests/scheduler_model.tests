@@ -27,6 +27,7 @@ type World {
   jumps: Int = 0,
   deadlocks: Int = 0,
   overstays: Int = 0,
+  moot_teams: Int = 0,
 }
 
 fn World.team(self, ticket: Int) -> Running {
@@ -173,7 +174,26 @@ fn World.settle(edit self) {
 
 fn World.ask(edit self, parent: Int?, needed: Size, wanted: Size, length: Micros?) {
   ancestors = parent.map(ticket => @team(ticket).family) else no_threads
-  answer = @scheduler.submit(Ask { needed, wanted, ancestors, length })
+  ask = Ask { needed, wanted, ancestors, length }
+
+  // The scheduler isn't told of this team, but is held to the same rules as if it had been.
+  if ask.is_moot(@scheduler.size) {
+    expect needed == 0 and min(wanted, @idle_count()) == 0
+    @moot_teams += 1
+    due = length.map(micros => @now + micros)
+    @running.push(Running {
+      ticket: -@moot_teams,
+      parent,
+      threads: [],
+      due,
+      passed: none,
+      family: ancestors,
+    })
+
+    return
+  }
+
+  answer = @scheduler.submit(ask)
   expect (answer is none) == (needed > @scheduler.size - @held_by_ancestors(parent))
   ticket = answer else return
   @waiting.push(Waiting {
@@ -194,7 +214,7 @@ fn World.able_to_end(self) -> List<Int> {
 }
 
 fn World.end(edit self, ticket: Int) {
-  @scheduler.release(ticket)
+  if ticket >= 0 { @scheduler.release(ticket) }
   @running.retain(team => team.ticket != ticket)
 }
 
