@@ -4,6 +4,7 @@
 // After any change, call `next` until it returns none.
 
 import ./thread_set { Thread, ThreadCount, ThreadSet, no_threads }
+import ./waiters { Queue, Waiter }
 
 // Names a request, and then its team. A lower ticket is an older request.
 pub type Ticket = Int
@@ -33,8 +34,6 @@ pub data Grant { ticket: Ticket, lent: ThreadSet, family: ThreadSet }
 pub type Decision = start(Grant) | refuse(Ticket, Refusal)
 pub type Refusal = deadlock | would_delay
 
-type Waiter { ticket: Ticket, ask: Ask }
-
 // A running team. `due` is when it ends, if it declared its length. If that length is what let it
 // jump the queue, `passed` is the request that was the oldest.
 type Lease { grant: Grant, due: Int?, passed: Ticket? }
@@ -43,12 +42,7 @@ pub type Scheduler {
   pub readonly size: ThreadCount,
   pub readonly idle: ThreadSet,
   leases: List<Lease> = [],
-
-  // The queue is in two parts, each in order of age. A thread has at most one nested request
-  // waiting, so those can be gone through quickly however long the other part is.
-  outside: Deque<Waiter> = Deque(),
-  nested: List<Waiter> = [],
-  next_ticket: Ticket = 0,
+  queue: Queue = Queue.new(),
 }
   // Each of the pool's threads is either idle or lent to just one team, and no other thread is.
   claim every thread: Thread {
@@ -65,24 +59,11 @@ pub fn Scheduler.submit(edit self, ask: Ask) -> Ticket? {
   claim (result is none) == (ask.needed + ask.ancestors.count() > @size)
 
   if not @fits_beside(ask, ask.ancestors) { return none }
-  waiter = Waiter { ticket: @next_ticket, ask }
-  @next_ticket += 1
-  if ask.ancestors == no_threads { @outside.push_back(waiter) } else { @nested.push(waiter) }
-  waiter.ticket
+  @queue.push(ask)
 }
 
 // Drops a request from the queue, if it's there.
-pub fn Scheduler.withdraw(edit self, ticket: Ticket) {
-  @nested.retain(waiter => waiter.ticket != ticket)
-
-  // Requests that share a deadline give up oldest first, so this search is usually short.
-  for at in 0..@outside.size {
-    if @outside[at].ticket == ticket {
-      @outside.remove(at)
-      return
-    }
-  }
-}
+pub fn Scheduler.withdraw(edit self, ticket: Ticket) { @queue.withdraw(ticket) }
 
 // Takes back the threads of a team that has ended, and returns them.
 pub fn Scheduler.release(edit self, ticket: Ticket) -> ignorable ThreadSet {
@@ -109,13 +90,13 @@ pub fn Scheduler.next(edit self, now: Micros) -> Decision? {
   }
 
   // The oldest request starts as soon as it can.
-  claim if (old self).oldest() is some(first) and first.ask.needed <= (old @idle).count() {
+  claim if (old @queue).oldest() is some(first) and first.ask.needed <= (old @idle).count() {
     result is some(:start(grant)) and grant.ticket == first.ticket
   }
 
   // Another is lent threads only if too few would be free for the oldest until that one has ended.
   claim if result is some(:start(grant))
-      and (old self).oldest() is some(first)
+      and (old @queue).oldest() is some(first)
       and grant.ticket != first.ticket
       and grant.lent.count() > 0 {
     (old self).any_waiter(
@@ -126,37 +107,42 @@ pub fn Scheduler.next(edit self, now: Micros) -> Decision? {
     )
   }
 
-  oldest = try @oldest()
+  oldest = try @queue.oldest()
   if oldest.ask.needed <= @idle.count() {
-    if @nested.first()?.ticket == oldest.ticket { @nested.remove(0) } else { @outside.pop_front() }
+    @queue.remove_oldest(oldest)
     return @lend(oldest, now, none)
   }
 
   if @take_jumper(oldest.ask, now) is some(jumper) { return @lend_ahead_of(oldest, jumper, now) }
 
-  pinned = pinned_by(@nested)
-  if @nested.find_where(waiter => @would_overstay(waiter.ask, oldest.ticket, pinned)) is some(at) {
-    return :refuse(@nested.remove(at).ticket, :would_delay)
+  pinned = pinned_by(@queue.nested)
+  if @queue.nested.find_where(waiter => @would_overstay(waiter.ask, oldest.ticket, pinned))
+      is some(at) {
+    return :refuse(@queue.take_nested(at).ticket, :would_delay)
   }
 
   if @fits_beside(oldest.ask, pinned) { return none }
 
   // The oldest can't start until some nested request has been dealt with.
-  at = @find_unblocker(pinned) else return :refuse((try @nested.pop()).ticket, :deadlock)
-  if @nested[at].ask.needed > @idle.count() { return none }
-  @lend_ahead_of(oldest, @nested.remove(at), now)
+  at = @find_unblocker(pinned) else {
+    youngest = @queue.take_nested(try Size.of(@queue.nested.size - 1))
+    return :refuse(youngest.ticket, :deadlock)
+  }
+
+  if @queue.nested[at].ask.needed > @idle.count() { return none }
+  @lend_ahead_of(oldest, @queue.take_nested(at), now)
 }
 
 // Removes a request that can start ahead of the oldest.
 fn Scheduler.take_jumper(edit self, oldest: Ask, now: Micros) -> Waiter? {
   idle_count = @idle.count()
-  for at in 0..@nested.size {
-    ask = @nested[at].ask
-    if ask.needed <= idle_count and @may_jump(ask, oldest, now) { return @nested.remove(at) }
+  for at in 0..@queue.nested.size {
+    ask = @queue.nested[at].ask
+    if ask.needed <= idle_count and @may_jump(ask, oldest, now) { return @queue.take_nested(at) }
 
     // It can make do with its own thread, which delays nobody.
     if ask.needed == 0 {
-      return Waiter { ticket: @nested.remove(at).ticket, ask: Ask { ..ask, wanted: 0 } }
+      return Waiter { ticket: @queue.take_nested(at).ticket, ask: Ask { ..ask, wanted: 0 } }
     }
   }
 
@@ -164,24 +150,15 @@ fn Scheduler.take_jumper(edit self, oldest: Ask, now: Micros) -> Waiter? {
 
   // Once one length is too long, longer ones needn't be checked against every lease.
   var too_long = Int.max_value()
-  for at in 0..@outside.size {
-    ask = @outside[at].ask
+  for at in 0..@queue.outside.size {
+    ask = @queue.outside[at].ask
     length = ask.length else continue
     if ask.needed > idle_count or length >= too_long { continue }
-    if @may_jump(ask, oldest, now) { return @outside.remove(at) }
+    if @may_jump(ask, oldest, now) { return @queue.take_outside(at) }
     too_long = length
   }
 
   none
-}
-
-fn Scheduler.oldest(self) -> Waiter? {
-  nested = @nested.first() else return @outside.first()
-  if @outside.first() is some(outside) and outside.ticket < nested.ticket {
-    outside
-  } else {
-    nested
-  }
 }
 
 // Whether there are enough threads for a request if those in `held` aren't available.
@@ -245,24 +222,31 @@ fn held_within(job: Grant, leases: [Lease]) -> ThreadSet {
 
 // Finds the shortest request that could be met without the pinned threads, and the oldest on a tie.
 fn Scheduler.find_unblocker(self, pinned: ThreadSet) -> Size? {
-  claim if result is some(at) { at < @nested.size and @fits_beside(@nested[at].ask, pinned) }
-  claim every waiter in @nested {
+  claim if result is some(at) {
+    at < @queue.nested.size and @fits_beside(@queue.nested[at].ask, pinned)
+  }
+
+  claim every waiter in @queue.nested {
     if @fits_beside(waiter.ask, pinned) {
-      result is some(at) and declared_length(@nested[at].ask) <= declared_length(waiter.ask)
+      result is some(at) and declared_length(@queue.nested[at].ask) <= declared_length(waiter.ask)
     }
   }
 
   var best: Size? = none
-  for at, waiter in @nested {
-    invariant if best is some(found) { found < at and @fits_beside(@nested[found].ask, pinned) }
-    invariant every seen in @nested[..at] {
+  for at, waiter in @queue.nested {
+    invariant if best is some(found) {
+      found < at and @fits_beside(@queue.nested[found].ask, pinned)
+    }
+
+    invariant every seen in @queue.nested[..at] {
       if @fits_beside(seen.ask, pinned) {
-        best is some(found) and declared_length(@nested[found].ask) <= declared_length(seen.ask)
+        best is some(found)
+          and declared_length(@queue.nested[found].ask) <= declared_length(seen.ask)
       }
     }
 
     if not @fits_beside(waiter.ask, pinned) { continue }
-    if best is not some(other) or waiter.ask.is_shorter_than(@nested[other].ask) { best = at }
+    if best is not some(other) or waiter.ask.is_shorter_than(@queue.nested[other].ask) { best = at }
   }
 
   best
@@ -294,7 +278,7 @@ spec fn outlasts(lease: Lease, job: Ask, now: Int) -> Bool {
 }
 
 spec fn Scheduler.any_waiter(self, test: fn(Waiter) -> Bool) -> Bool {
-  @nested.any(test) or @outside.any(test)
+  @queue.nested.any(test) or @queue.outside.any(test)
 }
 
 spec fn declared_length(ask: Ask) -> Int {
@@ -303,12 +287,14 @@ spec fn declared_length(ask: Ask) -> Int {
 
 // Whether a request needs threads that won't come back until some nested request stops waiting.
 spec fn Scheduler.is_stuck(self, ask: Ask) -> Bool {
-  ask.needed + pinned_by(@nested).count() > @size
+  ask.needed + pinned_by(@queue.nested).count() > @size
 }
 
 // Whether the oldest has to wait for some nested request's team, and none would end before `job`'s.
 spec fn Scheduler.is_quickest_way_out(self, job: Ask, oldest: Ask) -> Bool {
-  @is_stuck(oldest) and @nested.any(waiter => waiter.ask == job) and every other in @nested {
-    @is_stuck(other.ask) or declared_length(job) <= declared_length(other.ask)
-  }
+  @is_stuck(oldest)
+    and @queue.nested.any(waiter => waiter.ask == job)
+    and every other in @queue.nested {
+      @is_stuck(other.ask) or declared_length(job) <= declared_length(other.ask)
+    }
 }
