@@ -49,6 +49,13 @@ pub type Scheduler {
     Int(@idle.has(thread)) + @leases.count(lease => lease.grant.lent.has(thread))
       == Int(thread < @size)
   }
+  // A ticket names just one request or team.
+  claim every lease in @leases { @queue.has_let_go_of(lease.grant.ticket) }
+  claim every later in 0..@leases.size {
+    every earlier in 0..later { @leases[earlier].grant.ticket != @leases[later].grant.ticket }
+  }
+  // Only starting or ending a team changes what's recorded of the running ones.
+  claim every pub method except [next, release] { @leases == old @leases and @idle == old @idle }
 
 pub fn Scheduler.new(size: ThreadCount) -> Scheduler {
   Scheduler { size, idle: ThreadSet.below(size) }
@@ -58,15 +65,36 @@ pub fn Scheduler.new(size: ThreadCount) -> Scheduler {
 pub fn Scheduler.submit(edit self, ask: Ask) -> Ticket? {
   claim (result is none) == (ask.needed + ask.ancestors.count() > @size)
 
+  // It's queued just as it was made, and as the youngest.
+  claim every waiter: Waiter {
+    @queue.has(waiter)
+      == ((old @queue).has(waiter) or (result == waiter.ticket and waiter.ask == ask))
+  }
+
+  claim every waiter: Waiter {
+    if result is some(ticket) and (old @queue).has(waiter) { waiter.ticket < ticket }
+  }
+
   if not @fits_beside(ask, ask.ancestors) { return none }
   @queue.push(ask)
 }
 
 // Drops a request from the queue, if it's there.
-pub fn Scheduler.withdraw(edit self, ticket: Ticket) { @queue.withdraw(ticket) }
+pub fn Scheduler.withdraw(edit self, ticket: Ticket) {
+  claim @queue.has_lost_only(ticket, old @queue)
+
+  @queue.withdraw(ticket)
+}
 
 // Takes back the threads of a team that has ended, and returns them.
 pub fn Scheduler.release(edit self, ticket: Ticket) -> ignorable ThreadSet {
+  claim (old @leases).any(lease => lease.grant.ticket == ticket and lease.grant.lent == result)
+  claim every lease: Lease {
+    @leases.has(lease) == ((old @leases).has(lease) and lease.grant.ticket != ticket)
+  }
+
+  claim identical(@queue, old @queue)
+
   at = @leases.find_where(lease => lease.grant.ticket == ticket)
     else panic("the team isn't running")
   lent = @leases.swap_remove(at).grant.lent
@@ -87,6 +115,23 @@ pub fn Scheduler.next(edit self, now: Micros) -> Decision? {
         waiter => waiter.ticket == grant.ticket
           and waiter.ask.needed <= grant.lent.count() <= waiter.ask.wanted
       )
+  }
+
+  // A team is recorded with the ancestors and the length that its request gave.
+  claim if result is some(:start(grant)) {
+    @leases.last() is some(lease)
+      and @leases == old @leases + [lease]
+      and lease.grant == grant
+      and (old self).any_waiter(waiter => is_record_of(lease, waiter, now))
+  } else {
+    @leases == old @leases
+  }
+
+  // A request leaves the queue just when it's started or refused.
+  claim match result {
+    some(:start(grant)) => @queue.has_lost_only(grant.ticket, old @queue)
+    some(:refuse(ticket, _)) => @queue.has_lost_only(ticket, old @queue)
+    none => identical(self, old self)
   }
 
   // The oldest request starts as soon as it can.
@@ -257,6 +302,8 @@ fn Ask.is_shorter_than(self, other: Ask) -> Bool {
 }
 
 fn Scheduler.lend_ahead_of(edit self, oldest: Waiter, jumper: Waiter, now: Micros) -> Decision {
+  proved require @is_about_to_start(jumper.ticket)
+
   is_by_length = jumper.ask.length is not none
     and @fits_beside(oldest.ask, oldest.ask.ancestors.union(jumper.ask.ancestors))
   @lend(jumper, now, if is_by_length { oldest.ticket } else { none })
@@ -264,6 +311,8 @@ fn Scheduler.lend_ahead_of(edit self, oldest: Waiter, jumper: Waiter, now: Micro
 
 // The lowest threads go first, so that the same few are reused while they're still awake.
 fn Scheduler.lend(edit self, waiter: Waiter, now: Micros, passed: Ticket?) -> Decision {
+  proved require @is_about_to_start(waiter.ticket)
+
   lent = @idle.lowest(waiter.ask.wanted)
   grant = Grant { ticket: waiter.ticket, lent, family: lent.union(waiter.ask.ancestors) }
   @idle = @idle.without(lent)
@@ -272,6 +321,19 @@ fn Scheduler.lend(edit self, waiter: Waiter, now: Micros, passed: Ticket?) -> De
 }
 
 // The claims above use these definitions.
+
+spec fn Scheduler.is_about_to_start(self, ticket: Ticket) -> Bool {
+  @queue.has_let_go_of(ticket) and @leases.all(lease => lease.grant.ticket != ticket)
+}
+
+spec fn is_record_of(lease: Lease, waiter: Waiter, now: Int) -> Bool {
+  lease.grant.ticket == waiter.ticket
+    and lease.grant.family == lease.grant.lent.union(waiter.ask.ancestors)
+    and match waiter.ask.length {
+      some(length) => lease.due is some(due) and due - now == length
+      none => lease.due is none
+    }
+}
 
 spec fn outlasts(lease: Lease, job: Ask, now: Int) -> Bool {
   lease.due is some(due) and job.length is some(length) and due - now >= length

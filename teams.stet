@@ -37,6 +37,16 @@ pub type Length = Duration where it >= 0s
 
 // The member that makes a nested request brings its own thread.
 fn Request.ask(self, ancestors: ThreadSet) -> Ask {
+  spec brought = Int(ancestors.count() > 0)
+
+  claim never panics
+  claim result.needed + brought == @minimum and result.wanted + brought == @preferred
+  claim result.ancestors == ancestors
+  claim match @length {
+    some(declared) => result.length is some(micros) and micros == declared.micros()
+    none => result.length is none
+  }
+
   own = Int(ancestors != no_threads)
   length = @length.map(duration => Micros(duration.micros()))
   Ask { needed: @minimum - own, wanted: @preferred - own, ancestors, length }

@@ -36,6 +36,13 @@ pub fn ThreadSet.has(self, thread: Thread) -> Bool {
 }
 
 pub fn ThreadSet.count(self) -> Int {
+  claim (result == 0) == (self == no_threads)
+
+  prove every word: u64 { (word.count_ones() == 0) == (word == 0) } by bits
+  prove if @words[0] == 0 and @words[1] == 0 and @words[2] == 0 and @words[3] == 0 {
+    self == no_threads
+  }
+
   @words[0].count_ones() + @words[1].count_ones() + @words[2].count_ones() + @words[3].count_ones()
 }
 

@@ -105,6 +105,13 @@ pub spec fn Queue.has_lost_only(self, ticket: Ticket, earlier: Queue) -> Bool {
   }
 }
 
+// Whether a ticket has been given out, and its request has left the queue.
+pub spec fn Queue.has_let_go_of(self, ticket: Ticket) -> Bool {
+  ticket < @next_ticket and every waiter: Waiter {
+    if @has(waiter) { waiter.ticket != ticket }
+  }
+}
+
 spec fn is_in_order(waiters: [Waiter]) -> Bool {
   every later in 0..waiters.size {
     every earlier in 0..later { waiters[earlier].ticket < waiters[later].ticket }
