@@ -3,6 +3,8 @@
 //
 // After any change, call `next` until it returns none.
 
+part scheduler_terms
+
 import ./thread_set { Thread, ThreadCount, ThreadSet, no_threads }
 import ./waiters { Queue, Waiter }
 
@@ -53,6 +55,10 @@ pub type Scheduler {
   claim every lease in @leases { @queue.has_let_go_of(lease.grant.ticket) }
   claim every later in 0..@leases.size {
     every earlier in 0..later { @leases[earlier].grant.ticket != @leases[later].grant.ticket }
+  }
+  // No request that's waiting needs its ancestors' threads.
+  claim every waiter: Waiter {
+    if @queue.has(waiter) { waiter.ask.needed + waiter.ask.ancestors.count() <= @size }
   }
   // Only starting or ending a team changes what's recorded of the running ones.
   claim every pub method except [next, release] { @leases == old @leases and @idle == old @idle }
@@ -152,6 +158,52 @@ pub fn Scheduler.next(edit self, now: Micros) -> Decision? {
     )
   }
 
+  // A team is marked as having passed the oldest just when its length is what let it.
+  claim if result is some(:start(grant))
+      and (old @queue).oldest() is some(first)
+      and @leases.last() is some(lease) {
+    (old self).any_waiter(
+      job => job.ticket == grant.ticket
+        and lease.passed
+          == if job.ticket == first.ticket
+              or job.ask.length is none
+              or @needs_ancestors_of(first.ask, job.ask) {
+                none
+              } else {
+                some(first.ticket)
+              }
+    )
+  }
+
+  // A nested request isn't left waiting if it needs no threads, or behind a request that needs its
+  // ancestors' threads, or where it could make a job that has jumped the queue late.
+  claim if result is none and @queue.oldest() is some(first) {
+    every waiter in @queue.nested {
+      waiter.ask.needed > 0
+        and (waiter.ask.needed > @idle.count() or not @needs_ancestors_of(first.ask, waiter.ask))
+        and not @keeps_jumper_waiting(waiter.ask, first.ticket)
+    }
+  }
+
+  // Nor is the queue left in a deadlock: something only waits for teams that aren't waiting.
+  claim if result is none and @queue.oldest() is some(first) {
+    @awaits_working_teams(first.ask)
+      or @queue.nested.any(waiter => @awaits_working_teams(waiter.ask))
+  }
+
+  // Only a nested request that needs threads is refused, and only for the reason that's given. It's
+  // a deadlock if neither the oldest nor any nested request could ever be met. The youngest goes.
+  claim if result is some(:refuse(ticket, reason)) {
+    (old @queue).oldest() is some(first) and any refused in old @queue.nested {
+      refused.ticket == ticket and refused.ask.needed > 0 and match reason {
+        :would_delay => (old self).keeps_jumper_waiting(refused.ask, first.ticket)
+        :deadlock => (old self).is_stuck(first.ask) and every waiter in old @queue.nested {
+          (old self).is_stuck(waiter.ask) and waiter.ticket <= ticket
+        }
+      }
+    }
+  }
+
   oldest = try @queue.oldest()
   if oldest.ask.needed <= @idle.count() {
     @queue.remove_oldest(oldest)
@@ -227,6 +279,8 @@ fn held_until_end_of(job: Ask, oldest: Ask, leases: [Lease], now: Micros) -> Thr
         or leases.any(lease => lease.grant.family.has(thread) and outlasts(lease, job, now)))
   }
 
+  claim result.count() >= oldest.ancestors.union(job.ancestors).count()
+
   var held = oldest.ancestors.union(job.ancestors)
   length = job.length else return held
   for lease in leases {
@@ -238,6 +292,12 @@ fn held_until_end_of(job: Ask, oldest: Ask, leases: [Lease], now: Micros) -> Thr
 
 // Returns the threads that can't come back while these requests wait.
 fn pinned_by(waiters: [Waiter]) -> ThreadSet {
+  claim every thread: Thread {
+    result.has(thread) == waiters.any(waiter => waiter.ask.ancestors.has(thread))
+  }
+
+  claim if waiters.is_empty() { result == no_threads }
+
   var pinned = no_threads
   for waiter in waiters { pinned = pinned.union(waiter.ask.ancestors) }
   pinned
@@ -257,6 +317,11 @@ fn Scheduler.would_overstay(self, ask: Ask, oldest: Ticket, pinned: ThreadSet) -
 
 // Returns the threads that are lent to a job, or to a team that's nested in it.
 fn held_within(job: Grant, leases: [Lease]) -> ThreadSet {
+  claim every thread: Thread {
+    result.has(thread)
+      == leases.any(lease => lease.grant.lent.has(thread) and job.lent.overlaps(lease.grant.family))
+  }
+
   var held = no_threads
   for lease in leases {
     if job.lent.overlaps(lease.grant.family) { held = held.union(lease.grant.lent) }
@@ -318,45 +383,4 @@ fn Scheduler.lend(edit self, waiter: Waiter, now: Micros, passed: Ticket?) -> De
   @idle = @idle.without(lent)
   @leases.push(Lease { grant, due: waiter.ask.length.map(length => now + length), passed })
   :start(grant)
-}
-
-// The claims above use these definitions.
-
-spec fn Scheduler.is_about_to_start(self, ticket: Ticket) -> Bool {
-  @queue.has_let_go_of(ticket) and @leases.all(lease => lease.grant.ticket != ticket)
-}
-
-spec fn is_record_of(lease: Lease, waiter: Waiter, now: Int) -> Bool {
-  lease.grant.ticket == waiter.ticket
-    and lease.grant.family == lease.grant.lent.union(waiter.ask.ancestors)
-    and match waiter.ask.length {
-      some(length) => lease.due is some(due) and due - now == length
-      none => lease.due is none
-    }
-}
-
-spec fn outlasts(lease: Lease, job: Ask, now: Int) -> Bool {
-  lease.due is some(due) and job.length is some(length) and due - now >= length
-}
-
-spec fn Scheduler.any_waiter(self, test: fn(Waiter) -> Bool) -> Bool {
-  @queue.nested.any(test) or @queue.outside.any(test)
-}
-
-spec fn declared_length(ask: Ask) -> Int {
-  if ask.length is some(length) { length } else { 1 << 61 }
-}
-
-// Whether a request needs threads that won't come back until some nested request stops waiting.
-spec fn Scheduler.is_stuck(self, ask: Ask) -> Bool {
-  ask.needed + pinned_by(@queue.nested).count() > @size
-}
-
-// Whether the oldest has to wait for some nested request's team, and none would end before `job`'s.
-spec fn Scheduler.is_quickest_way_out(self, job: Ask, oldest: Ask) -> Bool {
-  @is_stuck(oldest)
-    and @queue.nested.any(waiter => waiter.ask == job)
-    and every other in @queue.nested {
-      @is_stuck(other.ask) or declared_length(job) <= declared_length(other.ask)
-    }
 }

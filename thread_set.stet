@@ -8,6 +8,7 @@ pub type ThreadCount = Int where 0 <= it <= max_threads
 
 // Thread t is bit t % 64 of word t / 64.
 pub type ThreadSet { words: [u64; 4] = [0; 4] }
+  claim @words[3] >> 63 == 0
 
 pub const no_threads = ThreadSet {}
 
@@ -48,6 +49,13 @@ pub fn ThreadSet.count(self) -> Int {
 
 pub fn ThreadSet.union(self, other: ThreadSet) -> ThreadSet {
   claim every thread: Thread { result.has(thread) == (@has(thread) or other.has(thread)) }
+  claim result.count() >= @count() by {
+    prove every at in 0..4 {
+      (@words[at] | other.words[at]).count_ones() >= @words[at].count_ones()
+    } by {
+      more_bits_count_more(@words[at], @words[at] | other.words[at])
+    }
+  }
 
   (a, b) = (@words, other.words)
   ThreadSet { words: [a[0] | b[0], a[1] | b[1], a[2] | b[2], a[3] | b[3]] }
@@ -62,7 +70,21 @@ pub fn ThreadSet.without(self, other: ThreadSet) -> ThreadSet {
   ThreadSet { words: [a[0] & ~b[0], a[1] & ~b[1], a[2] & ~b[2], a[3] & ~b[3]] }
 }
 
-pub fn ThreadSet.overlaps(self, other: ThreadSet) -> Bool { @without(other) != self }
+pub fn ThreadSet.overlaps(self, other: ThreadSet) -> Bool {
+  claim result == any thread: Thread { @has(thread) and other.has(thread) }
+
+  common = @without(@without(other))
+  proof has_a_thread(common)
+  common != no_threads
+}
+
+proof fn has_a_thread(set: ThreadSet) {
+  claim set == no_threads or any thread: Thread { set.has(thread) }
+
+  prove every at in 0..4 {
+    if set.words[at] != 0 { set.has(at * 64 + set.words[at].trailing_zeros()) }
+  }
+}
 
 // Returns the `count` lowest threads, or all of them if there are fewer.
 pub fn ThreadSet.lowest(self, count: Size) -> ThreadSet {
@@ -91,6 +113,11 @@ fn lowest_bits(word: u64, count: Size) -> u64 {
   }
 
   word & ~rest
+}
+
+proof fn more_bits_count_more(few: u64, many: u64) {
+  require few & ~many == 0
+  claim few.count_ones() <= many.count_ones() by bits
 }
 
 fn without_lowest_bit(word: u64) -> u64 {

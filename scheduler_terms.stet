@@ -1,0 +1,63 @@
+// The terms that the scheduler's claims use. None of this is built.
+
+part of scheduler
+
+spec fn Scheduler.is_about_to_start(self, ticket: Ticket) -> Bool {
+  @queue.has_let_go_of(ticket) and @leases.all(lease => lease.grant.ticket != ticket)
+}
+
+spec fn is_record_of(lease: Lease, waiter: Waiter, now: Int) -> Bool {
+  lease.grant.ticket == waiter.ticket
+    and lease.grant.family == lease.grant.lent.union(waiter.ask.ancestors)
+    and match waiter.ask.length {
+      some(length) => lease.due is some(due) and due - now == length
+      none => lease.due is none
+    }
+}
+
+spec fn outlasts(lease: Lease, job: Ask, now: Int) -> Bool {
+  lease.due is some(due) and job.length is some(length) and due - now >= length
+}
+
+spec fn Scheduler.any_waiter(self, test: fn(Waiter) -> Bool) -> Bool {
+  @queue.nested.any(test) or @queue.outside.any(test)
+}
+
+spec fn declared_length(ask: Ask) -> Int {
+  if ask.length is some(length) { length } else { 1 << 61 }
+}
+
+// Whether a request needs threads that won't come back until some nested request stops waiting.
+spec fn Scheduler.is_stuck(self, ask: Ask) -> Bool {
+  ask.needed + pinned_by(@queue.nested).count() > @size
+}
+
+spec fn Scheduler.awaits_working_teams(self, ask: Ask) -> Bool {
+  ask.needed > @idle.count() and not @is_stuck(ask)
+}
+
+// Whether the oldest has to wait for some nested request's team, and none would end before `job`'s.
+spec fn Scheduler.is_quickest_way_out(self, job: Ask, oldest: Ask) -> Bool {
+  @is_stuck(oldest)
+    and @queue.nested.any(waiter => waiter.ask == job)
+    and every other in @queue.nested {
+      @is_stuck(other.ask) or declared_length(job) <= declared_length(other.ask)
+    }
+}
+
+// Whether the oldest request needs threads that a nested request's ancestors hold.
+spec fn Scheduler.needs_ancestors_of(self, oldest: Ask, nested: Ask) -> Bool {
+  oldest.needed + oldest.ancestors.union(nested.ancestors).count() > @size
+}
+
+// Whether a request is inside a job that passed the oldest by its length, and is held up by the
+// queue, or by anything but that job's own teams that are still working.
+spec fn Scheduler.keeps_jumper_waiting(self, ask: Ask, oldest: Ticket) -> Bool {
+  any job in @leases {
+    job.passed == oldest
+      and job.grant.lent.overlaps(ask.ancestors)
+      and (ask.needed <= @idle.count()
+        or ask.needed
+          > @idle.union(held_within(job.grant, @leases).without(pinned_by(@queue.nested))).count())
+  }
+}
