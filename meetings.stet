@@ -106,12 +106,36 @@ pub fn Meetings.leave(edit self, who: Attendee, take outcome: Outcome?) -> Depar
 
 // Returns a member's place among those that chose its color, who keep the order of their ranks.
 pub fn Attendee.in_subteam(self, choices: [Choice]) -> Attendee {
+  require @rank < choices.size
+  spec color_chosen = choices[@rank].color
+
+  // There are as many ranks as members, so since they're distinct, none is skipped.
+  claim result.team.size == count_choosing(color_chosen, choices)
+  claim result.rank < result.team.size
+  claim result.rank == count_choosing(color_chosen, choices[..@rank])
+
+  // The subteam doesn't meet where its parent does, and its home is its rank 0's thread.
+  claim result.team.ticket == @team.ticket and result.team.splits == @team.splits + 1
+  claim result.thread == @thread
+  claim first_choosing(color_chosen, choices) is some(first)
+    and result.team.home == choices[first].thread
+
   color = choices[@rank].color
   rank = choices[..@rank].count(choice => choice.color == color)
   size = choices.count(choice => choice.color == color)
   leader = choices.first_where(choice => choice.color == color) else panic("it chose that color")
   team = Team { ticket: @team.ticket, splits: @team.splits + 1, home: leader.thread, size }
   Attendee { team, rank, thread: @thread }
+}
+
+// Those that chose one color get the same subteam, whose ranks are in the same order as theirs.
+pub proof fn subteam_ranks_are_distinct(low: Attendee, high: Attendee, choices: [Choice]) {
+  require low.team == high.team and low.rank < high.rank < choices.size
+  claim if choices[low.rank].color == choices[high.rank].color
+      and low.in_subteam(choices) returns new_low
+      and high.in_subteam(choices) returns new_high {
+    new_low.team == new_high.team and new_low.rank < new_high.rank
+  }
 }
 
 fn Meetings.position_of(edit self, team: Team) -> Size {
@@ -158,4 +182,12 @@ fn drain_in_rank_order<T: Owned>(edit ranked: List<(Size, T)>) -> List<T> {
   items.reserve(ranked.size)
   while ranked.pop() is some((_, item)) { items.push(item) }
   items
+}
+
+spec fn count_choosing(color: Int, choices: [Choice]) -> Int {
+  choices.count(choice => choice.color == color)
+}
+
+spec fn first_choosing(color: Int, choices: [Choice]) -> Int? {
+  choices.find_where(choice => choice.color == color)
 }

@@ -5,7 +5,7 @@
 
 pub module
 
-part desk, stations, workers
+part desk, forming, stations, workers
 
 import tasks
 import ./meetings { Attendee, Departure, Meetings, Offer, Release, Team, Verdict }
@@ -166,6 +166,16 @@ pub fn Member.run(edit self, request: Request, take job: J) -> List<J.Value>
 
 // Returns none if the team is just this member, and the scheduler has no record of it.
 fn Member.ask_for(edit self, request: Request) -> Grant? fails Error {
+  // The scheduler is told all of the request, with this member's team and its ancestors.
+  claim before Pool<J>.submit(_, sent, _) { sent == request.ask(old @family) }
+
+  // It's only skipped for a team that couldn't be any larger, and whose length can't matter.
+  claim if succeeds and result is none {
+    request.minimum == 1
+      and (old @family.count() == old @mailbox.pool_size
+        or (request.preferred == 1 and (request.length is none or Pool<J>.submit called)))
+  }
+
   ask = request.ask(@family)
   if ask.is_moot(@mailbox.pool_size) { return none }
 

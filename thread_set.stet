@@ -24,11 +24,14 @@ pub fn ThreadSet.below(count: ThreadCount) -> ThreadSet {
 
 pub fn ThreadSet.add(edit self, thread: Thread) {
   claim every other: Thread { @has(other) == (other == thread or (old self).has(other)) }
+  claim @count() == (old self).count() + Int(not (old self).has(thread))
 
-  @words[thread / 64] |= u64(1) << (thread % 64)
+  @words[thread / 64] = with_bit(@words[thread / 64], thread % 64)
 }
 
 pub fn ThreadSet.remove(edit self, thread: Thread) {
+  claim every other: Thread { @has(other) == (other != thread and (old self).has(other)) }
+
   @words[thread / 64] &= ~(u64(1) << (thread % 64))
 }
 
@@ -120,6 +123,13 @@ proof fn more_bits_count_more(few: u64, many: u64) {
   claim few.count_ones() <= many.count_ones() by bits
 }
 
+fn with_bit(word: u64, bit: Int) -> u64 {
+  require 0 <= bit < 64
+  claim result.count_ones() == word.count_ones() + Int((word >> bit) & 1 == 0) by bits
+
+  word | (u64(1) << bit)
+}
+
 fn without_lowest_bit(word: u64) -> u64 {
   require word != 0
   claim result & ~word == 0
@@ -129,6 +139,11 @@ fn without_lowest_bit(word: u64) -> u64 {
 }
 
 pub fn ThreadSet.pop_lowest(edit self) -> Thread? {
+  claim (result is none) == ((old self).count() == 0)
+  claim @count() == (old self).count() - Int(result is not none)
+  claim if result is some(lowest) { (old self).has(lowest) }
+  claim every other: Thread { @has(other) == (result != other and (old self).has(other)) }
+
   for index in 0..4 {
     word = @words[index]
     if word != 0 {

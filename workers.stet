@@ -37,9 +37,6 @@ fn make_rounds<J: Job>() {
   }
 }
 
-// What each member is told of a new team. `family` is its threads, and those of its ancestors.
-type Charter { team: Team, family: ThreadSet, asker: Asker }
-
 // Runs one member's part of a job. Returns all the members' outcomes if it was the last to end.
 fn take_part<J: Job>(
   charter: Charter,
@@ -70,8 +67,7 @@ fn await_grant<J: Job>(edit mailbox: Mailbox, ask: Ask) -> Grant fails Error {
 
 // Starts a nested team, runs its rank 0 on the thread that asked for it, and waits for the others.
 fn lead<J: Job>(grant: Grant, edit mailbox: Mailbox, job: J) -> List<Outcome<J>> {
-  charter = charter_for(grant, :member(mailbox.thread))
-  invite(charter, grant.lent, job)
+  charter = form_nested_team(grant, mailbox.thread, job)
   report = take_part(charter, 0, edit mailbox, job) else {
     :report(sent) =
       receive<J>(edit mailbox) else panic("a leader that has left gets only the report")
@@ -214,35 +210,11 @@ fn carry_out<J: Job>(take orders: List<Order<J>>) {
 
 fn obey<J: Job>(take order: Order<J>) {
   match take order {
-    :start(grant, :outside(bell, job)) => {
-      charter = charter_for(grant, :caller(bell))
-      var others = copy grant.lent
-      others.remove(charter.team.home)
-      invite(charter, others, job)
-      Pool<J>.post(mailbox_of(charter.team.home), :start(charter, 0, job))
-    }
+    :start(grant, :outside(bell, job)) => form_outside_team(grant, bell, job)
     :start(grant, :nested(requester)) => Pool<J>.post(mailbox_of(requester), :granted(grant))
     :refuse(:outside(bell, _), error) => Pool<J>.deliver(out_tray, bell, [:stopped(error)], false)
     :refuse(:nested(requester), error) => Pool<J>.post(mailbox_of(requester), :refused(error))
     :stop(threads) => for thread in copy threads { Pool<J>.post(mailbox_of(thread), :stop) }
-  }
-}
-
-fn charter_for(grant: Grant, asker: Asker) -> Charter {
-  (home, size) = match asker {
-    :member(requester) => (requester, grant.lent.count() + 1)
-    :caller(_) => ((copy grant.lent).first() else panic("a team has a thread"), grant.lent.count())
-  }
-
-  Charter { team: Team { ticket: grant.ticket, home, size }, family: grant.family, asker }
-}
-
-// Sends the job to the members of a new team from rank 1 on.
-fn invite<J: Job>(charter: Charter, threads: ThreadSet, job: J) {
-  var rank = 1
-  for thread in copy threads {
-    Pool<J>.post(mailbox_of(thread), :start(charter, rank, copy job))
-    rank += 1
   }
 }
 
