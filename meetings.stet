@@ -1,6 +1,8 @@
 // Where a team's members meet, at each barrier and when they leave. It's plain data, kept at the
 // station of the team's rank 0. The member that completes or breaks a round is told whom to wake.
 
+part meeting_terms
+
 import ./scheduler { Ticket }
 import ./thread_set { Thread, ThreadSet, no_threads }
 
@@ -8,7 +10,7 @@ import ./thread_set { Thread, ThreadSet, no_threads }
 //
 // A subteam has its parent's ticket, and is one split deeper. That and its home identify it, since
 // its members have all left by the time that their parent can split again.
-pub data Team { ticket: Ticket, splits: Size = 0, home: Thread, size: Size }
+pub data Team { ticket: Ticket, splits: Size = 0, home: Thread, size: Size } where size >= 1
 
 // The subteam that a member asked to join.
 pub data Choice { color: Int, thread: Thread }
@@ -49,15 +51,62 @@ type Meeting<Value: Owned, Outcome: Owned> {
 
 // A thread leads at most one team at each level of nesting, so this list is short.
 pub type Meetings<Value: Owned, Outcome: Owned> { held: List<Meeting<Value, Outcome>> }
+  claim every meeting in @held { meeting.is_valid() }
+  // A team has at most one meeting open.
+  claim every at, meeting in @held {
+    every other in 0..at {
+      meeting.is_over() or not @held[other].is_open_for(meeting.team)
+    }
+  }
 
 pub fn Meetings.new() -> Meetings<Value, Outcome> { Meetings { held: [] } }
 
 // Joins the team's current round. Returns none if the member has to wait for the others.
 pub fn Meetings.arrive(edit self, who: Attendee, take offer: Offer<Value>) -> Release<Value>? {
+  spec was = (old self).of(who.team)
+  spec is_last = was.waiting.count() + 1 >= who.team.size
+
+  claim @has_changed_only(who.team, old self)
+
+  // No thread counts twice, which is checked on every call.
+  claim not was.waiting.has(who.thread)
+
+  // Nobody passes until as many threads have come as the team has members, and then they all do.
+  claim (result is none) == (was.accepts(old offer) and not is_last)
+  claim if result is some(release) {
+    release.waiting == was.waiting and (release.verdict is :broken(_)) == not was.accepts(old offer)
+  }
+
+  // A round gathers just the threads that come to it, and what they bring.
+  claim if result is none {
+    @of(who.team).breakdown is none
+      and identical(@of(who.team).values, was.values_with(who, old offer))
+      and @of(who.team).choices == was.choices_with(who, old offer)
+      and every thread: Thread {
+        @of(who.team).waiting.has(thread) == (thread == who.thread or was.waiting.has(thread))
+      }
+  }
+
+  // It hands out just what it gathered.
+  claim if result is some(release) {
+    match release.verdict {
+      :passed => old offer is :barrier
+      :shared(values) =>
+        old offer is :share(_) and is_in_rank_order(values.value, was.values_with(who, old offer))
+      :split(choices) =>
+        old offer is :split(_) and is_in_rank_order(choices.value, was.choices_with(who, old offer))
+      :broken(_) => @of(who.team).breakdown is not none
+    }
+  }
+
+  // The next round starts from nothing.
+  claim if was.accepts(old offer) and is_last { @of(who.team).is_new() }
+
   at = @position_of(who.team)
   edit meeting = @held[at]
   if meeting.breakdown is some(cause) { return meeting.break_up(cause) }
 
+  if meeting.waiting.has(who.thread) { panic("a member came to one round twice") }
   arrived = meeting.waiting.count() + 1
   match take offer {
     :quit => return meeting.break_up(:member_left)
@@ -81,6 +130,18 @@ pub fn Meetings.arrive(edit self, who: Attendee, take offer: Offer<Value>) -> Re
 // Stops a member's wait, which breaks up the meeting. Returns the others that were waiting, or none
 // if the round had already ended.
 pub fn Meetings.give_up(edit self, who: Attendee) -> ThreadSet? {
+  spec was = (old self).of(who.team)
+
+  claim @has_changed_only(who.team, old self)
+  claim (result is not none) == was.waiting.has(who.thread)
+  claim if result is some(woken) {
+    @of(who.team).breakdown is not none and every thread: Thread {
+      woken.has(thread) == (thread != who.thread and was.waiting.has(thread))
+    }
+  } else {
+    identical(@of(who.team), was)
+  }
+
   at = @position_of(who.team)
   edit meeting = @held[at]
   if not meeting.waiting.has(who.thread) { return none }
@@ -91,6 +152,19 @@ pub fn Meetings.give_up(edit self, who: Attendee) -> ThreadSet? {
 
 // Records how a member ended. A subteam's members have no outcome.
 pub fn Meetings.leave(edit self, who: Attendee, take outcome: Outcome?) -> Departure<Outcome> {
+  spec was = (old self).of(who.team)
+
+  claim @has_changed_only(who.team, old self)
+  claim result.stranded == was.waiting
+  claim (result.outcomes is not none) == (was.departed + 1 >= who.team.size)
+  claim if result.outcomes is some(outcomes) {
+    is_in_rank_order(outcomes, was.outcomes_with(who, old outcome)) and @of(who.team).is_new()
+  } else {
+    @of(who.team).breakdown is not none
+      and @of(who.team).departed == was.departed + 1
+      and identical(@of(who.team).outcomes, was.outcomes_with(who, old outcome))
+  }
+
   at = @position_of(who.team)
   edit meeting = @held[at]
   stranded = meeting.break_up(:member_left).waiting
@@ -139,6 +213,10 @@ pub proof fn subteam_ranks_are_distinct(low: Attendee, high: Attendee, choices: 
 }
 
 fn Meetings.position_of(edit self, team: Team) -> Size {
+  // A meeting that's used again is just like a new one.
+  claim result < @held.size and identical(@held[result], (old self).of(team))
+  claim every other: Team { identical(@of(other), (old self).of(other)) }
+
   if @held.find_where(meeting => meeting.team == team and not meeting.is_over()) is some(at) {
     return at
   }
@@ -173,21 +251,32 @@ fn Meeting.break_up(edit self, cause: Breakdown) -> Release<Value> {
 // The ranks are consecutive, so each swap puts one item in its place, which is counted from the
 // end.
 fn drain_in_rank_order<T: Owned>(edit ranked: List<(Size, T)>) -> List<T> {
+  claim ranked.is_empty() and is_in_rank_order(result, old ranked)
+
   last = ranked.size - 1
   for at in 0..ranked.size {
-    while last - ranked[at].0 != at { ranked.swap(at, last - ranked[at].0) }
+    invariant is_permutation(ranked, old ranked)
+    invariant every done in 0..at { ranked[done].0 == last - done }
+
+    while last - ranked[at].0 != at {
+      invariant is_permutation(ranked, old ranked)
+      invariant every done in 0..at { ranked[done].0 == last - done }
+
+      ranked.swap(at, last - ranked[at].0)
+    }
   }
 
   var items = List<T>()
   items.reserve(ranked.size)
-  while ranked.pop() is some((_, item)) { items.push(item) }
+  spec placed = ranked
+  while ranked.pop() is some((_, item)) {
+    invariant items.size + ranked.size == placed.size and identical(ranked, placed[..ranked.size])
+    invariant every rank in 0..items.size { identical(items[rank], placed[last - rank].1) }
+
+    items.push(item)
+  }
+
+  prove every rank in 0..items.size { placed[last - rank].0 == rank }
+  prove is_in_rank_order(items, placed)
   items
-}
-
-spec fn count_choosing(color: Int, choices: [Choice]) -> Int {
-  choices.count(choice => choice.color == color)
-}
-
-spec fn first_choosing(color: Int, choices: [Choice]) -> Int? {
-  choices.find_where(choice => choice.color == color)
 }

@@ -191,6 +191,16 @@ fn Member.ask_for(edit self, request: Request) -> Grant? fails Error {
 // Waits until every member of the team has called this. It fails, and doesn't hang, if one never
 // will because it has ended.
 pub fn Member.barrier(edit self) fails Error uses Pool, tasks {
+  // It only passes on the word of the meeting, or of a letter from the last member to arrive.
+  claim if succeeds and old @size > 1 {
+    (any Pool<J>.arrive(_, _, _) returned arrival {
+      arrival is some(release) and release.verdict is not :broken(_)
+    })
+      or any Pool<J>.take_letter(_) returned letter {
+        letter is some(:verdict(verdict)) and verdict is not :broken(_)
+      }
+  }
+
   if @size > 1 { _ = @meet(:barrier) }
 }
 

@@ -102,6 +102,10 @@ fn answer_or_wait<J: Job, T: Owned>(edit mailbox: Mailbox, step: fn() -> T?) -> 
 
 // Waits for the thread's next letter, or returns none if the wait is canceled.
 fn receive_unless_canceled<J: Job>(edit mailbox: Mailbox) -> Letter<J>? {
+  claim if result is not none {
+    any Pool<J>.take_letter(_) returned taken { identical(taken, result) }
+  }
+
   var letter: Letter<J>? = none
   loop {
     was_woken = (copy mailbox.bell).watch(watch => {
@@ -117,9 +121,15 @@ fn receive_unless_canceled<J: Job>(edit mailbox: Mailbox) -> Letter<J>? {
 // unread would be taken for the answer to a later wait. A canceled task may sleep for only 5 s
 // more, and has to poll after that.
 fn receive<J: Job>(edit mailbox: Mailbox) -> Letter<J> {
+  claim any Pool<J>.take_letter(_) returned taken { identical(taken, some(result)) }
+
   var letter = receive_unless_canceled<J>(edit mailbox)
     else as_cleanup(() => receive_unless_canceled<J>(edit mailbox))
   loop {
+    invariant if letter is not none {
+      any Pool<J>.take_letter(_) returned taken { identical(taken, letter) }
+    }
+
     if take letter is some(arrived) { return arrived }
     letter = Pool<J>.take_letter(mailbox_of(mailbox.thread))
   }
@@ -201,7 +211,23 @@ fn leave<J: Job>(who: Attendee, take outcome: Outcome<J>?) -> List<Outcome<J>>? 
 }
 
 fn announce<J: Job>(verdict: Verdict<J.Value>, waiting: ThreadSet) {
-  for thread in copy waiting { Pool<J>.post(mailbox_of(thread), :verdict(copy verdict)) }
+  claim before Pool<J>.post(station, _) { is_mailbox_in(waiting, station) }
+  claim every thread: Thread {
+    if waiting.has(thread) { Pool<J>.post(mailbox_of(thread), _) called }
+  }
+
+  var rest = copy waiting
+  while rest.pop_lowest() is some(thread) {
+    invariant every other: Thread {
+      if rest.has(other) {
+        waiting.has(other)
+      } else {
+        not waiting.has(other) or Pool<J>.post(mailbox_of(other), _) called
+      }
+    }
+
+    Pool<J>.post(mailbox_of(thread), :verdict(copy verdict))
+  }
 }
 
 fn carry_out<J: Job>(take orders: List<Order<J>>) {
