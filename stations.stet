@@ -36,7 +36,10 @@ pub port Pool<J: Job> {
   internal collect(station: Int, bell: tasks.Notify) -> List<Outcome<J>>?
   internal courier(station: Int) -> tasks.Notify
   internal wants_courier(station: Int) -> Bool
+
   internal make_round(station: Int, is_last: Bool) -> Bool
+    claim not (is_last and result)
+
   internal abandon(station: Int, bell: tasks.Notify)
 
   internal mailbox(station: Int, thread: Thread) -> Mailbox

@@ -119,6 +119,11 @@ pub unique type Caller<J: Job> {}
 // A caller that's canceled fails at once. If its team has started, that runs on until it ends.
 pub fn Caller.run(self, request: Request, take job: J) -> List<J.Value>
     fails Error | Failed<J.Problem> uses Pool, tasks {
+  // It only collects under the name that it gave its own request.
+  claim before Pool<J>.collect(_, name) {
+    any Pool<J>.submit(_, _, sent) returned _ { sent is :outside(own, _) and own == name }
+  }
+
   if not tasks.may_wait() { fail Error.canceled }
   bell = tasks.Notify.new()
   ticket = match Pool<J>.submit(front_desk, request.ask(no_threads), :outside(bell, job)) {

@@ -25,9 +25,12 @@ const time_between_rounds = 500us
 
 // The tray's courier. Once it has stopped, every report wakes its caller at once.
 fn make_rounds<J: Job>() {
+  // It never stops, or waits to be called, while it owes a round.
+  claim if succeeds { not last Pool<J>.make_round returned true }
+  claim before await_backlog { not last Pool<J>.make_round returned true }
+
   bell = Pool<J>.courier(out_tray)
-  while bell.wait_until(() => Pool<J>.wants_courier(out_tray) or not Pool<J>.is_open(front_desk))
-      and Pool<J>.is_open(front_desk) {
+  while await_backlog<J>(bell) {
     while Pool<J>.make_round(out_tray, is_last: false) {
       if tasks.sleep(time_between_rounds) is not :woke {
         _ = Pool<J>.make_round(out_tray, is_last: true)
@@ -35,6 +38,12 @@ fn make_rounds<J: Job>() {
       }
     }
   }
+}
+
+// Returns false if the pool closes or the wait is canceled.
+fn await_backlog<J: Job>(bell: tasks.Notify) -> Bool {
+  bell.wait_until(() => Pool<J>.wants_courier(out_tray) or not Pool<J>.is_open(front_desk))
+    and Pool<J>.is_open(front_desk)
 }
 
 // Runs one member's part of a job. Returns all the members' outcomes if it was the last to end.
