@@ -71,6 +71,41 @@ test "a deadline ends a wait, whether it's spinning or asleep" {
   }))
 }
 
+// Spins on a clock that stands still, which it reads ten times before it sleeps.
+fn spin_on(bell: tasks.Notify, at_read: fn(Int)) -> Bool {
+  var patience = Patience { credit: most_credit }, reads = 0
+  bell.watch(
+    watch => patience.wait(
+      watch,
+      () => {
+        reads += 1
+        at_read(reads)
+        Reading { now: 0, is_crowded: false }
+      },
+      () => {},
+    )
+  )
+}
+
+test "a wake ends a spin within a batch, even if it comes just before the sleep" {
+  (bell, wakes_at) = (tasks.Notify.new(), each(1..=10))
+  expect spin_on(bell, reads => {
+    expect reads <= wakes_at + 1
+    if reads == wakes_at { bell.wake_all() }
+  })
+}
+
+test "a cancel ends a spin within a batch, even if it comes just before the sleep" {
+  (alarm, cancels_at) = (tasks.Notify.new(), each(1..=10))
+  expect not tasks.cancel_on_wake(alarm, () => spin_on(tasks.Notify.new(), reads => {
+    expect reads <= cancels_at
+    if reads == cancels_at {
+      alarm.wake_all()
+      expect tasks.sleep(1h) is :canceled
+    }
+  }))
+}
+
 test "stray signs don't stop the spinning" {
   var crowding = Crowding.new()
   for now in 0..1_000_000 by 5000 {
