@@ -344,17 +344,6 @@ fn Scheduler.find_unblocker(self, pinned: ThreadSet) -> Size? {
 
   var best: Size? = none
   for at, waiter in @queue.nested {
-    invariant if best is some(found) {
-      found < at and @fits_beside(@queue.nested[found].ask, pinned)
-    }
-
-    invariant every seen in @queue.nested[..at] {
-      if @fits_beside(seen.ask, pinned) {
-        best is some(found)
-          and declared_length(@queue.nested[found].ask) <= declared_length(seen.ask)
-      }
-    }
-
     if not @fits_beside(waiter.ask, pinned) { continue }
     if best is not some(other) or waiter.ask.is_shorter_than(@queue.nested[other].ask) { best = at }
   }

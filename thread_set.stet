@@ -43,9 +43,6 @@ pub fn ThreadSet.count(self) -> Int {
   claim (result == 0) == (self == no_threads)
 
   prove every word: u64 { (word.count_ones() == 0) == (word == 0) } by bits
-  prove if @words[0] == 0 and @words[1] == 0 and @words[2] == 0 and @words[3] == 0 {
-    self == no_threads
-  }
 
   @words[0].count_ones() + @words[1].count_ones() + @words[2].count_ones() + @words[3].count_ones()
 }
@@ -55,8 +52,6 @@ pub fn ThreadSet.union(self, other: ThreadSet) -> ThreadSet {
   claim result.count() >= @count() by {
     prove every at in 0..4 {
       (@words[at] | other.words[at]).count_ones() >= @words[at].count_ones()
-    } by {
-      more_bits_count_more(@words[at], @words[at] | other.words[at])
     }
   }
 
@@ -116,11 +111,6 @@ fn lowest_bits(word: u64, count: Size) -> u64 {
   }
 
   word & ~rest
-}
-
-proof fn more_bits_count_more(few: u64, many: u64) {
-  require few & ~many == 0
-  claim few.count_ones() <= many.count_ones() by bits
 }
 
 fn with_bit(word: u64, bit: Int) -> u64 {

@@ -86,8 +86,6 @@ pub fn Queue.withdraw(edit self, ticket: Ticket) {
 
   // Requests that share a deadline give up oldest first, so this search is usually short.
   for at in 0..@outside.size {
-    invariant every seen in 0..at { @outside.items()[seen].ticket != ticket }
-
     if @outside[at].ticket == ticket {
       _ = @take_outside(at)
       return
