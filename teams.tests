@@ -2,6 +2,7 @@
 // for. So these jobs set their threads to spin, and then wake or cancel them at each kind of wait.
 
 import cores
+import sim
 
 // A simulated spin gives way to the other threads 144 times, and then sleeps. A lag is how many
 // times the thread that it's waiting for gives way first.
@@ -136,6 +137,8 @@ test "a member that's spinning for a grant is canceled" {
 }
 
 test "a leader that's canceled as it spins still gets its report" {
+  // This keeps the lag under 5 s. test/long_cancel.stet has a longer one.
+  sim.set_max_delay(5ms)
   lag = each_lag()
   in_any_order(caller => _ = caller.run(exactly(1), spin(:cancel_leader, lag)))
 }

@@ -1,5 +1,5 @@
 // A canceled task may sleep for only 5 s more, so a leader whose team takes longer has to poll for
-// its report. A simulation can't run that, since its time stands still while a thread polls.
+// its report. That needs real threads, since a simulation may stop a canceled task that polls.
 
 import cores
 import tasks
@@ -13,24 +13,27 @@ Part is teams.Job {
 
   // allow(may-not-terminate): a slow team asks for no others.
   fn run(self, edit member: Member<Part>) -> Int {
-    if self is :impatient {
-      return tasks.limit_waits(1s, () => member.run(pair, :slow)).sum()
+    match self {
+      :impatient if member.rank == 0 => tasks.limit_waits(1s, () => member.run(pair, :slow)).sum()
+      :impatient =>
+        tasks.cancel_when(() => member.run(pair, :slow), () => _ = tasks.sleep(1s)).sum()
+      :slow => {
+        _ = tasks.sleep(7s * member.rank)
+        member.rank + 1
+      }
     }
-
-    _ = tasks.sleep(7s * member.rank)
-    member.rank + 1
   }
 }
 
 const pair = Request { minimum: 2, preferred: 2 }
 
 fn main() {
-  with Pool = teams.new<Part>(2) {
+  with Pool = teams.new<Part>(4) {
     values = teams.serve(
       count => cores.each(count, teams.work<Part>),
-      (caller: Caller<Part>) => caller.run(Request { preferred: 1 }, :impatient),
+      (caller: Caller<Part>) => caller.run(pair, :impatient),
     )
 
-    if values != [3] { panic("the canceled leader lost its team's values") }
+    if values != [3, 3] { panic("a canceled leader lost its team's values") }
   }
 }
