@@ -59,7 +59,11 @@ pub type Meetings<Value: Owned, Outcome: Owned> { held: List<Meeting<Value, Outc
     }
   }
 
-pub fn Meetings.new() -> Meetings<Value, Outcome> { Meetings { held: [] } }
+pub fn Meetings.new() -> Meetings<Value, Outcome> {
+  claim every team: Team { result.of(team).is_new() }
+
+  Meetings { held: [] }
+}
 
 // Joins the team's current round. Returns none if the member has to wait for the others.
 pub fn Meetings.arrive(edit self, who: Attendee, take offer: Offer<Value>) -> Release<Value>? {

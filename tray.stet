@@ -20,6 +20,9 @@ pub type Tray<Report: Owned> {
 
 pub fn Tray.new() -> Tray<Report> {
   claim not result.is_round_due
+  claim every bell: Notify {
+    result.report_for(bell) is none and not result.abandoned.has(bell)
+  }
 
   Tray { courier: Notify.new() }
 }
