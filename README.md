@@ -88,12 +88,41 @@ The pool trades two things for that speed:
 - **While the queue is long, outside callers are woken in rounds,** so one may get its values about half a millisecond after its team has ended.
 
 ## What's proved and what's tested
-These are proved of the scheduler (scheduler.stet), for any pool and any requests:
+Each proof is about one step that a thread takes, for any pool and any requests. None covers how the threads' steps interleave.
+
+### Proved
+**Threads** (scheduler.stet)
 - Each of the pool's threads is either idle or lent to exactly one team, and no other thread is lent.
 - A team is lent only idle threads, no fewer than it needs and no more than it wants.
-- A request is refused on arrival exactly when it needs more threads than its ancestors leave.
-- The request at the head of the queue starts as soon as enough threads are idle. Another is lent threads only if the head needs some that are held until that one ends: by either one's ancestors, or by teams that are due to end no sooner.
 
-The rest is only tested:
-- That the head of the queue is the oldest request, that due times and ancestors are recorded correctly, that short jobs do get to jump, and that every request is served or refused in the end. A plain model checks each of the scheduler's decisions.
-- That threads do as the scheduler says, that ranks are distinct and consecutive, and barriers, sharing, splitting, failures and cancels. A plain model checks the meetings. All of those are run in many simulated orders, and test/stress.stet runs random nested programs on up to 255 real threads, with up to 10,000 callers.
+**The queue** (waiters.stet, scheduler.stet)
+- A request is queued with the sizes, ancestors and length that it gave, and stays until it's started, refused or withdrawn. Its team is recorded with those ancestors, as due when that length has passed.
+- The head of the queue is its oldest request, and the scheduler starts that whenever enough threads are idle.
+- Another request is lent threads only if, by the declared lengths, the oldest couldn't start before it ends. Either the oldest needs threads that are held until then, by one of the two's ancestors or by teams that are due no sooner. Or it needs those of teams that are waiting for nested requests, and this is the shortest of those requests that could be met.
+- While a request that was passed by a job's length waits, a request inside that job is left waiting only for threads that the job's own nested teams hold.
+
+**Nesting** (scheduler.stet, teams.stet)
+- The scheduler refuses a request on arrival exactly when it needs more threads than its ancestors leave, so none that's waiting needs theirs.
+- A nested request isn't left waiting behind an oldest request that needs its ancestors' threads, once enough others are idle. One with a minimum of 1 is never left waiting by the scheduler, or refused by it.
+- A request is refused as a deadlock only if neither the oldest nor any nested request could be met without the threads of teams that are waiting, and it's the youngest nested one. The queue is never left in that state.
+- A nested team starts without asking the pool only if it couldn't have had a second member, and either it declared no length or its ancestors hold the whole pool.
+
+**Ranks** (forming.stet, meetings.stet)
+- Each thread that's lent to a team is sent one rank. Those are distinct and consecutive, from 0, or from 1 in a nested team.
+- Given the same list of colors, members that chose one color get the same subteam, with distinct and consecutive ranks in their old order.
+
+**Barriers** (meetings.stet, teams.stet, workers.stet)
+- A round passes exactly when as many threads have come as the team has members, all with the same call, and nobody has left or given up. A barrier returns only on a verdict that a round passed.
+- A round hands out just what was brought to it, in order of rank, and so do a team's outcomes. The next round starts empty, a meeting that's reused is just like a new one, and no team's call changes the meeting of a team with another name.
+
+**Reports** (tray.stet, teams.stet, workers.stet)
+- An outside caller collects under the name that it gave its request, and gets just the report that was delivered under that name, once. No other caller's call loses or changes it.
+- A report wakes its caller, unless that has given up, or is held for a round that's due. A round wakes the caller of every report that's held, and the courier never stops or waits to be called while it owes one.
+
+### Checked on every call
+The program panics if a thread comes to one round twice, if it's sent a second letter before it has read the first, or if a member's rank isn't below its team's size.
+
+### Only tested
+- **That the parts are joined up rightly.** The desk asks the scheduler after every change, with the right time, and threads do as it says. A letter reaches its thread, and a verdict is for the round that its reader is in. A member uses the rank and the ancestors that it was sent, and a nested team's leader takes rank 0. No two running teams or callers have one name, and a team's report is delivered under its caller's. These run in many simulated orders, and test/stress.stet runs random nested programs on up to 255 real threads, with up to 10,000 callers.
+- **What happens over time.** Short jobs do get to jump, the oldest starts on time if they keep to their lengths, a team that skips the scheduler changes none of its decisions, and every request is served or refused in the end. A plain model checks each of the scheduler's decisions. NOTES.md has one way in which a jump can still delay the oldest.
+- **Waiting, failures and cancels.** teams.tests sets threads spinning, and wakes or cancels them at each kind of wait, in many simulated orders. A canceled leader that waits over 5 s for its team is only tested on real threads.
