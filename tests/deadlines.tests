@@ -1,29 +1,39 @@
 // A routine can't choose the size of its team, so it has to hear of a deadline at any size.
 
-import sim
 import tasks
 import teams { Caller, Member, Pool, Request }
 import ./helpers { serve }
 
-// Works past its deadline, and then meets its team.
-data Overdue {}
+// Works past its deadline, and then makes one of these calls.
+type Overdue = barrier | share | split | nest
 
 Overdue is teams.Job {
   Value = ()
   Problem = ()
 
   fn run(self, edit member: Member<Overdue>) {
+    // This is rank 0 of a nested team that shouldn't have started.
+    if tasks.is_canceled() { return }
     tasks.limit_waits(1s, () => {
       _ = tasks.sleep(1h)
-      member.barrier()
+      match self {
+        :barrier => member.barrier()
+        :share => _ = member.share(())
+        :split => member.split(0, (edit _) => {})
+        :nest => _ = member.run(Request { preferred: 2 }, :barrier)
+      }
     })
   }
 }
 
+fn run(size: Size, job: Overdue) {
+  _ = serve((caller: Caller<Overdue>) => caller.run(Request { preferred: size }, job))
+}
+
 with Pool = teams.new<Overdue>(3)
 
-test "a team of one hears of its deadline at a barrier" {
-  expect serve(
-    (caller: Caller<Overdue>) => caller.run(Request { preferred: 1 }, Overdue {})
-  ) fails :canceled
+test "a team of one hears of its deadline at a barrier" { expect run(1, :barrier) fails :canceled }
+
+test "each call that might wait reports a deadline, however much of the pool its team has" {
+  expect run(each(1..=3), each(Overdue.all)) fails :canceled
 }
