@@ -21,7 +21,8 @@
 - Only the oldest waiting request is protected, so a short job may delay a younger one.
 - Outside callers are woken in rounds only while more than four requests are waiting for each thread. A caller's deadline still applies while it waits for its round.
 - It's a deadlock only if no waiting nested request could be met, and nor could the oldest. The youngest is refused, and then the next if that's not enough. So a request can be refused after it has waited, as it can with `:would_delay`.
-- A nested team of one lets others jump by its declared length, like any other. It runs even if its member is canceled or the pool is closing.
+- A nested team of one lets others jump by its declared length, like any other.
+- A member that's canceled gets `:canceled` from every barrier, share, split and request, whatever the size of its team. The exception is a request that prefers just one member, which runs even then, or if the pool is closing.
 - If several members fail, the caller gets the lowest rank's failure. `:member_left` is reported only if there's no other.
 - Once a member has left, has given up at a barrier or has made the wrong call, its team can't meet again.
 - A pool that's closing fails its teams' further requests for threads with `:canceled`.

@@ -124,7 +124,7 @@ pub fn Caller.run(self, request: Request, take job: J) -> List<J.Value>
     any Pool<J>.submit(_, _, sent) returned _ { sent is :outside(own, _) and own == name }
   }
 
-  if not tasks.may_wait() { fail Error.canceled }
+  fail_if_canceled()
   bell = tasks.Notify.new()
   ticket = match Pool<J>.submit(front_desk, request.ask(no_threads), :outside(bell, job)) {
     :granted(grant, pending) => {
@@ -182,6 +182,7 @@ fn Member.ask_for(edit self, request: Request) -> Grant? fails Error {
   }
 
   ask = request.ask(@family)
+  if ask.wanted > 0 { fail_if_canceled() }
   if ask.is_moot(@mailbox.pool_size) { return none }
 
   // A team of one only declares its length, and runs even if the pool is closing.
@@ -189,7 +190,6 @@ fn Member.ask_for(edit self, request: Request) -> Grant? fails Error {
     return await_grant<J>(edit @mailbox, ask) catch :canceled { return none }
   }
 
-  if not tasks.may_wait() { fail Error.canceled }
   await_grant<J>(edit @mailbox, ask)
 }
 
@@ -206,13 +206,17 @@ pub fn Member.barrier(edit self) fails Error uses Pool, tasks {
       }
   }
 
-  if @size > 1 { _ = @meet(:barrier) }
+  if @size == 1 { fail_if_canceled() } else { _ = @meet(:barrier) }
 }
 
 // A barrier to which each member brings a value. Returns all of them, in order of rank.
 pub fn Member.share(edit self, take value: J.Value) -> Frozen<List<J.Value>> fails Error
     uses Pool, tasks {
-  if @size == 1 { return Frozen.of([value]) }
+  if @size == 1 {
+    fail_if_canceled()
+    return Frozen.of([value])
+  }
+
   :shared(values) = @meet(:share(value)) else panic("a round's offers are of one kind")
   values
 }
@@ -225,7 +229,11 @@ pub fn Member.split<J: Job, R: Owned, E>(
   color: Int,
   body: fn(edit Member<J>) -> R fails E,
 ) -> R fails Error | E uses Pool, tasks {
-  if @size == 1 { return body(edit self) }
+  if @size == 1 {
+    fail_if_canceled()
+    return body(edit self)
+  }
+
   :split(choices) = @meet(:split(color)) else panic("a round's offers are of one kind")
   place = @attendee().in_subteam(choices.value)
   value = @as_member_of(place.team, place.rank, body) catch e {
@@ -248,6 +256,12 @@ fn Member.as_member_of<J: Job, R: Owned, E>(
   value = body(edit member)
   @mailbox = member.mailbox
   value
+}
+
+// A call that might have waited reports a cancel even when it needn't wait. Otherwise whether a
+// routine stops would depend on how many threads it happened to get.
+fn fail_if_canceled() fails Error {
+  if not tasks.may_wait() { fail Error.canceled }
 }
 
 // How one member's run of the job ended.
