@@ -1,5 +1,6 @@
 // When the oldest team starts, in programs where no job takes longer than it declared.
 
+import random
 import sim
 import tasks
 import teams { Caller, Member, Pool, Request }
@@ -48,7 +49,30 @@ fn start_of(size: Size, pool_size: teams.PoolSize, others: List<Plan>) -> Int {
   }
 }
 
+// Arrives within 5 s of `earliest`, and takes just as long as it declares.
+fn short_job(edit rng: random.Rng, earliest: Duration) -> Plan {
+  work = 1s * rng.below(100)
+  Plan { at: earliest + 1s * rng.below(5), size: 1 + rng.below(2), length: work, work }
+}
+
 test "a nested team's length doesn't stretch that of the team that it's in" {
   first = Plan { size: 2, length: 20s, nested: [Plan { size: 1, length: 1h, work: 20s }] }
   expect start_of(4, 4, [first, Plan { at: 2s, size: 1, length: 50m, work: 50m }]) == 20
+}
+
+test "the oldest starts by the time that was declared, however loose the inner lengths" (
+  seed: u32,
+) {
+  var rng = random.new(seed), promised = 10
+  var first = Plan { size: 1, work: 10s }
+  for _ in 0..=rng.below(4) {
+    first = Plan { size: 1 + rng.below(2), nested: [first] }
+    if rng.below(4) > 0 {
+      promised = 10 + rng.below(100)
+      first.length = 1s * promised
+    }
+  }
+
+  later = List.filled_by(4, _ => short_job(edit rng, 2s))
+  expect start_of(7, 7, [first] + later) <= promised
 }

@@ -64,6 +64,11 @@ fn World.soonest_start(self, job: Waiting, job_end: Int, borrowed: Int) -> Int {
   free_at.sorted()[oldest.needed - 1]
 }
 
+// When a team that starts now is due. Its ancestors' lengths include it.
+fn World.due_of(self, length: Int?, parent: Int?) -> Int? {
+  ([@now + try length] + @lineage(parent).filter_map(ticket => @team(ticket).due)).min()
+}
+
 fn World.end_of(self, job: Waiting) -> Int {
   job.length.map(length => @now + length) else never_time
 }
@@ -125,7 +130,7 @@ fn World.check_start(edit self, grant: Grant) {
   }
 
   @waiting.remove(at)
-  due = job.length.map(length => @now + length)
+  due = @due_of(job.length, job.parent)
   @running.push(Running {
     ticket: job.ticket,
     parent: job.parent,
@@ -180,7 +185,7 @@ fn World.ask(edit self, parent: Int?, needed: Size, wanted: Size, length: Micros
   if ask.is_moot(@scheduler.size) {
     expect needed == 0 and min(wanted, @idle_count()) == 0
     @moot_teams += 1
-    due = length.map(micros => @now + micros)
+    due = @due_of(length.map(micros => Int(micros)), parent)
     @running.push(Running {
       ticket: -@moot_teams,
       parent,
