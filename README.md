@@ -96,7 +96,7 @@ Each proof is about one step that a thread takes, for any pool and any requests.
 - A team is lent only idle threads, no fewer than it needs and no more than it wants.
 
 **The queue** (waiters.stet, scheduler.stet)
-- A request is queued with the sizes, ancestors and length that it gave, and stays until it's started, refused or withdrawn. Its team is recorded with those ancestors, as due when that length has passed.
+- A request is queued with the sizes, ancestors and length that it gave, and stays until it's started, refused or withdrawn. Its team is recorded with those ancestors, as due when that length has passed, or when they're due if that's sooner.
 - The head of the queue is its oldest request, and the scheduler starts that whenever enough threads are idle.
 - Another request is lent threads only if, by the declared lengths, the oldest couldn't start before it ends. Either the oldest needs threads that are held until then, by one of the two's ancestors or by teams that are due no sooner. Or it needs those of teams that are waiting for nested requests, and this is the shortest of those requests that could be met.
 - While a request that was passed by a job's length waits, a request inside that job is left waiting only for threads that the job's own nested teams hold.
@@ -123,6 +123,6 @@ Each proof is about one step that a thread takes, for any pool and any requests.
 The program panics if a thread comes to one round twice, if it's sent a second letter before it has read the first, or if a member's rank isn't below its team's size.
 
 ### Only tested
-- **That the parts are joined up rightly.** The desk asks the scheduler after every change, with the right time, and threads do as it says. A letter reaches its thread, and a verdict is for the round that its reader is in. A member uses the rank and the ancestors that it was sent, and a nested team's leader takes rank 0. No two running teams or callers have one name, and a team's report is delivered under its caller's. These run in many simulated orders, and test/stress.stet runs random nested programs on up to 255 real threads, with up to 10,000 callers.
+- **That the parts are joined up rightly.** The desk asks the scheduler after every change, with the right time, and threads do as it says. A letter reaches its thread, and a verdict is for the round that its reader is in. A member uses the rank, the ancestors and the due time that it was sent, and a nested team's leader takes rank 0. No two running teams or callers have one name, and a team's report is delivered under its caller's. These run in many simulated orders, and test/stress.stet runs random nested programs on up to 255 real threads, with up to 10,000 callers.
 - **What happens over time.** Short jobs do get to jump, the oldest starts on time if they keep to their lengths, a team that skips the scheduler changes none of its decisions, and every request is served or refused in the end. A plain model checks each of the scheduler's decisions. NOTES.md has one way in which a jump can still delay the oldest.
 - **Waiting, failures and cancels.** teams.tests sets threads spinning, and wakes or cancels them at each kind of wait, in many simulated orders. A canceled leader that waits over 5 s for its team is only tested on real threads.

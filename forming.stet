@@ -2,8 +2,8 @@
 
 part of teams
 
-// What each member is told of a new team. `family` is its threads, and those of its ancestors.
-type Charter { team: Team, family: ThreadSet, asker: Asker }
+// What each member is told of a new team. `family` and `ends_by` are its grant's.
+type Charter { team: Team, family: ThreadSet, ends_by: Int, asker: Asker }
 
 // Rank 0 is sent last, since it gets the job itself and the others get copies.
 fn form_outside_team<J: Job>(grant: Grant, bell: tasks.Notify, take job: J) {
@@ -21,7 +21,7 @@ fn form_outside_team<J: Job>(grant: Grant, bell: tasks.Notify, take job: J) {
   var others = copy grant.lent
   home = others.pop_lowest() else panic("a team has a thread")
   team = Team { ticket: grant.ticket, home, size: grant.lent.count() }
-  charter = Charter { team, family: grant.family, asker: :caller(bell) }
+  charter = Charter { team, family: grant.family, ends_by: grant.ends_by, asker: :caller(bell) }
   invite(charter, others, job)
   Pool<J>.post(mailbox_of(home), :start(charter, 0, job))
 }
@@ -42,7 +42,7 @@ fn form_nested_team<J: Job>(grant: Grant, leader: Thread, job: J) -> Charter {
   claim Pool<J>.post.calls.size == grant.lent.count()
 
   team = Team { ticket: grant.ticket, home: leader, size: grant.lent.count() + 1 }
-  charter = Charter { team, family: grant.family, asker: :member(leader) }
+  charter = Charter { team, family: grant.family, ends_by: grant.ends_by, asker: :member(leader) }
   invite(charter, grant.lent, job)
   charter
 }
@@ -67,6 +67,7 @@ spec fn Charter.is_for(self, grant: Grant, asker: Asker, size: Int) -> Bool {
   @team.ticket == grant.ticket
     and @team.size == size
     and @family == grant.family
+    and @ends_by == grant.ends_by
     and @asker == asker
 }
 

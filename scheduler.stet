@@ -14,14 +14,19 @@ pub type Ticket = Int
 // A length of time, or a reading of the monotonic clock.
 pub type Micros = Int where 0 <= it <= 1 << 60
 
+// When a team is to have ended, if neither it nor any of its ancestors has declared a length.
+pub const open_ended: Int = Int.max_value()
+
 // Asks for at least `needed` threads, and at most `wanted`. A nested request's own thread joins its
 // team without being lent, so it isn't counted in those. It's one of `ancestors`, which are the
-// threads of all the teams that the request is nested in.
+// threads of all the teams that the request is nested in. `ends_by` is when the first of those
+// teams is due.
 pub data Ask {
   needed: Size,
   wanted: Size,
   ancestors: ThreadSet = no_threads,
   length: Micros? = none,
+  ends_by: Int = open_ended,
 } where needed <= wanted
 
 // Whether the scheduler needn't hear of a request, since it could be lent nothing, and its length
@@ -30,8 +35,9 @@ pub fn Ask.is_moot(self, pool_size: ThreadCount) -> Bool {
   (@wanted == 0 and @length is none) or (@needed == 0 and @ancestors.count() == pool_size)
 }
 
-// `family` is the threads that are lent, and those of the team's ancestors.
-pub data Grant { ticket: Ticket, lent: ThreadSet, family: ThreadSet }
+// `family` is the threads that are lent, and those of the team's ancestors. Their lengths include
+// the team, so it `ends_by` the time that they're due, even if its own length is longer.
+pub data Grant { ticket: Ticket, lent: ThreadSet, family: ThreadSet, ends_by: Int }
 
 pub type Decision = start(Grant) | refuse(Ticket, Refusal)
 pub type Refusal = deadlock | would_delay
@@ -123,7 +129,8 @@ pub fn Scheduler.next(edit self, now: Micros) -> Decision? {
       )
   }
 
-  // A team is recorded with the ancestors and the length that its request gave.
+  // A team is recorded with the ancestors and the length that its request gave, but isn't due
+  // after they are.
   claim if result is some(:start(grant)) {
     @leases.last() is some(lease)
       and @leases == old @leases + [lease]
@@ -368,8 +375,10 @@ fn Scheduler.lend(edit self, waiter: Waiter, now: Micros, passed: Ticket?) -> De
   proved require @is_about_to_start(waiter.ticket)
 
   lent = @idle.lowest(waiter.ask.wanted)
-  grant = Grant { ticket: waiter.ticket, lent, family: lent.union(waiter.ask.ancestors) }
+  due = waiter.ask.length.map(length => min(now + length, waiter.ask.ends_by))
+  family = lent.union(waiter.ask.ancestors)
+  grant = Grant { ticket: waiter.ticket, lent, family, ends_by: due else waiter.ask.ends_by }
   @idle = @idle.without(lent)
-  @leases.push(Lease { grant, due: waiter.ask.length.map(length => now + length), passed })
+  @leases.push(Lease { grant, due, passed })
   :start(grant)
 }

@@ -16,7 +16,7 @@ fn Scheduler.ask_inside(
   wanted: Size,
   length: Micros? = none,
 ) -> Ticket {
-  @submit(Ask { needed, wanted, ancestors: parent.family, length })
+  @submit(Ask { needed, wanted, ancestors: parent.family, length, ends_by: parent.ends_by })
     else panic("the request was refused")
 }
 

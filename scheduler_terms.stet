@@ -10,8 +10,9 @@ spec fn is_record_of(lease: Lease, waiter: Waiter, now: Int) -> Bool {
   lease.grant.ticket == waiter.ticket
     and lease.grant.family == lease.grant.lent.union(waiter.ask.ancestors)
     and match waiter.ask.length {
-      some(length) => lease.due is some(due) and due - now == length
-      none => lease.due is none
+      some(length) => lease.due == lease.grant.ends_by
+        and lease.grant.ends_by == min(now + length, waiter.ask.ends_by)
+      none => lease.due is none and lease.grant.ends_by == waiter.ask.ends_by
     }
 }
 

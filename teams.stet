@@ -10,7 +10,7 @@ part desk, forming, stations, workers
 import tasks
 import ./meetings { Attendee, Departure, Meetings, Offer, Release, Team, Verdict }
 import ./patience { Crowding, Patience, Reading }
-import ./scheduler { Ask, Grant, Micros, Scheduler, Ticket }
+import ./scheduler { Ask, Grant, Micros, Scheduler, Ticket, open_ended }
 import ./thread_set { Thread, ThreadSet, no_threads }
 import ./tray { Tray }
 
@@ -36,12 +36,12 @@ pub data Request { minimum: Size = 1, preferred: Size, length: Length? = none }
 pub type Length = Duration where it >= 0s
 
 // The member that makes a nested request brings its own thread.
-fn Request.ask(self, ancestors: ThreadSet) -> Ask {
+fn Request.ask(self, ancestors: ThreadSet, ends_by: Int) -> Ask {
   spec brought = Int(ancestors.count() > 0)
 
   claim never panics
   claim result.needed + brought == @minimum and result.wanted + brought == @preferred
-  claim result.ancestors == ancestors
+  claim result.ancestors == ancestors and result.ends_by == ends_by
   claim match @length {
     some(declared) => result.length is some(micros) and micros == declared.micros()
     none => result.length is none
@@ -49,7 +49,7 @@ fn Request.ask(self, ancestors: ThreadSet) -> Ask {
 
   own = Int(ancestors != no_threads)
   length = @length.map(duration => Micros(duration.micros()))
-  Ask { needed: @minimum - own, wanted: @preferred - own, ancestors, length }
+  Ask { needed: @minimum - own, wanted: @preferred - own, ancestors, length, ends_by }
 }
 
 pub type Error =
@@ -126,7 +126,11 @@ pub fn Caller.run(self, request: Request, take job: J) -> List<J.Value>
 
   fail_if_canceled()
   bell = tasks.Notify.new()
-  ticket = match Pool<J>.submit(front_desk, request.ask(no_threads), :outside(bell, job)) {
+  ticket = match Pool<J>.submit(
+    front_desk,
+    request.ask(no_threads, open_ended),
+    :outside(bell, job),
+  ) {
     :granted(grant, pending) => {
       obey<J>(:start(grant, pending))
       grant.ticket
@@ -152,6 +156,7 @@ pub unique type Member<J: Job> {
   pub readonly size: Size,
   team: Team,
   family: ThreadSet,
+  ends_by: Int,
   mailbox: Mailbox,
 } where rank < size
 
@@ -172,7 +177,7 @@ pub fn Member.run(edit self, request: Request, take job: J) -> List<J.Value>
 // Returns none if the team is just this member, and the scheduler has no record of it.
 fn Member.ask_for(edit self, request: Request) -> Grant? fails Error {
   // The scheduler is told all of the request, with this member's team and its ancestors.
-  claim before Pool<J>.submit(_, sent, _) { sent == request.ask(old @family) }
+  claim before Pool<J>.submit(_, sent, _) { sent == request.ask(old @family, old @ends_by) }
 
   // It's only skipped for a team that couldn't be any larger, and whose length can't matter.
   claim if succeeds and result is none {
@@ -181,7 +186,7 @@ fn Member.ask_for(edit self, request: Request) -> Grant? fails Error {
         or (request.preferred == 1 and (request.length is none or Pool<J>.submit called)))
   }
 
-  ask = request.ask(@family)
+  ask = request.ask(@family, @ends_by)
   if ask.wanted > 0 { fail_if_canceled() }
   if ask.is_moot(@mailbox.pool_size) { return none }
 
@@ -252,7 +257,15 @@ fn Member.as_member_of<J: Job, R: Owned, E>(
   rank: Size,
   body: fn(edit Member<J>) -> R fails E,
 ) -> R fails E {
-  var member = Member<J> { rank, size: team.size, team, family: @family, mailbox: @mailbox }
+  var member = Member<J> {
+    rank,
+    size: team.size,
+    team,
+    family: @family,
+    ends_by: @ends_by,
+    mailbox: @mailbox,
+  }
+
   value = body(edit member)
   @mailbox = member.mailbox
   value

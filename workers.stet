@@ -53,8 +53,8 @@ fn take_part<J: Job>(
   edit mailbox: Mailbox,
   job: J,
 ) -> List<Outcome<J>>? {
-  Charter { team, family, .. } = charter
-  var member = Member<J> { rank, size: team.size, team, family, mailbox }
+  Charter { team, family, ends_by, .. } = charter
+  var member = Member<J> { rank, size: team.size, team, family, ends_by, mailbox }
   outcome = run_job(edit member, job)
   mailbox = member.mailbox
   leave<J>(member.attendee(), outcome)

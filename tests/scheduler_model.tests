@@ -2,7 +2,7 @@
 // none of the scheduler's reasoning: it works out when each thread could be free, and compares.
 
 import random
-import ../scheduler { Ask, Grant, Micros, Scheduler }
+import ../scheduler { Ask, Grant, Micros, Scheduler, open_ended }
 import ../thread_set { ThreadCount, ThreadSet, no_threads }
 
 const never_time = 1_000_000
@@ -17,6 +17,7 @@ data Running {
   due: Int?,
   passed: Int?,
   family: ThreadSet,
+  ends_by: Int,
 }
 
 type World {
@@ -138,6 +139,7 @@ fn World.check_start(edit self, grant: Grant) {
     due,
     passed,
     family: grant.family,
+    ends_by: grant.ends_by,
   })
 }
 
@@ -179,7 +181,8 @@ fn World.settle(edit self) {
 
 fn World.ask(edit self, parent: Int?, needed: Size, wanted: Size, length: Micros?) {
   ancestors = parent.map(ticket => @team(ticket).family) else no_threads
-  ask = Ask { needed, wanted, ancestors, length }
+  ends_by = parent.map(ticket => @team(ticket).ends_by) else open_ended
+  ask = Ask { needed, wanted, ancestors, length, ends_by }
 
   // The scheduler isn't told of this team, but is held to the same rules as if it had been.
   if ask.is_moot(@scheduler.size) {
@@ -193,6 +196,7 @@ fn World.ask(edit self, parent: Int?, needed: Size, wanted: Size, length: Micros
       due,
       passed: none,
       family: ancestors,
+      ends_by,
     })
 
     return
