@@ -31,6 +31,16 @@ fn Scheduler.starts(edit self, now: Micros = 0) -> List<(Ticket, Int)> {
   started
 }
 
+// Makes all the decisions that are due, and returns the requests that are refused.
+fn Scheduler.refusals(edit self) -> List<Ticket> {
+  var refused = List<Ticket>()
+  while @next(0) is some(decision) {
+    if decision is :refuse(ticket, _) { refused.push(ticket) }
+  }
+
+  refused
+}
+
 test "a team gets as many threads as it prefers, or else what's idle" {
   var pool = Scheduler.new(8)
   first = pool.ask(1, 5)
@@ -113,6 +123,20 @@ test "of two nested requests that need each other's ancestors, the younger is re
   expect pool.starts() == []
   pool.release(second.ticket)
   expect pool.starts() == [(older, 1)]
+}
+
+test "a request isn't refused for a deadlock between two others" {
+  var pool = Scheduler.new(6)
+  (first, second, bystander, other) = (pool.start(2), pool.start(2), pool.start(1), pool.start(1))
+  _ = pool.ask(1, 1)
+  _ = pool.ask_inside(first, 3, 3)
+  expect pool.refusals() == []
+  younger = pool.ask_inside(second, 3, 3)
+  var refused = pool.refusals()
+  _ = pool.ask_inside(bystander, 2, 2)
+  refused += pool.refusals()
+  pool.release(other.ticket)
+  expect refused + pool.refusals() == [younger]
 }
 
 test "it's no deadlock if the oldest needs the threads of either of two waiting teams" {
