@@ -98,6 +98,17 @@ fn World.ways_out(self) -> List<Waiting> {
   @waiting.filter(job => job.parent is not none and job.needed <= @idle_in_the_end(none))
 }
 
+// Serves requests and ends teams for as long as that's possible, and returns the requests that are
+// left.
+fn World.never_met(self) -> List<Waiting> {
+  var left = copy @waiting
+  loop {
+    held = Set.of(left.flat_map(job => @lineage(job.parent)))
+    free = @scheduler.size - held.keys().sum(ticket => @team(ticket).threads.size)
+    left.remove(left.find_where(job => job.needed <= free) else return left)
+  }
+}
+
 fn World.is_oldest_stuck(self) -> Bool { @waiting[0].needed > @idle_in_the_end(none) }
 
 // Whether the oldest has to wait for some nested request's team, and none would end before `job`'s.
@@ -158,14 +169,18 @@ fn World.settle(edit self) {
         expect @waiting.last_where(job => job.parent is not none) is some(youngest)
           and youngest.ticket == ticket
           and youngest.needed > 0
-        expect @is_oldest_stuck() and @ways_out().is_empty()
+
+        // It could never have been met, and without it all the others can.
+        expect @never_met().any(job => job.ticket == ticket)
         @waiting.retain(job => job.ticket != ticket)
+        expect @never_met().is_empty()
         @deadlocks += 1
       }
     }
   }
 
-  // Nothing that could start is left waiting.
+  // Nothing that could start is left waiting, and nor is anything that never could.
+  expect @never_met().is_empty()
   if @waiting.first_where(job => @is_quickest_way_out(job)) is some(job) {
     expect job.needed > @idle_count()
   }
