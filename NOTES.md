@@ -20,7 +20,7 @@
 - A team that starts takes as many idle threads as it prefers, even if others are waiting. It never grows afterward.
 - Only the oldest waiting request is protected, so a short job may delay a younger one.
 - Outside callers are woken in rounds only while more than four requests are waiting for each thread. A caller's deadline still applies while it waits for its round.
-- It's a deadlock only if no waiting nested request could be met, and nor could the oldest. The youngest is refused, and then the next if that's not enough. So a request can be refused after it has waited, as it can with `:would_delay`.
+- A nested request fails with `:deadlock` as it arrives, if it and others would otherwise wait for each other's ancestors. That's so even if one of them has a deadline. Only `:would_delay` can refuse a request that has waited.
 - A nested team of one lets others jump by its declared length, like any other.
 - A member that's canceled gets `:canceled` from every barrier, share, split and request, whatever the size of its team. The exception is a request that prefers just one member, which runs even then, or if the pool is closing.
 - If several members fail, the caller gets the lowest rank's failure. `:member_left` is reported only if there's no other.

@@ -104,7 +104,7 @@ Each proof is about one step that a thread takes, for any pool and any requests.
 **Nesting** (scheduler.stet, teams.stet)
 - The scheduler refuses a request on arrival exactly when it needs more threads than its ancestors leave, so none that's waiting needs theirs.
 - A nested request isn't left waiting behind an oldest request that needs its ancestors' threads, once enough others are idle. One with a minimum of 1 is never left waiting by the scheduler, or refused by it.
-- A request is refused as a deadlock only if neither the oldest nor any nested request could be met without the threads of teams that are waiting, and it's the youngest nested one. The queue is never left in that state.
+- A request is refused as a deadlock only if it needs threads that would never come back, however many other requests were served, and it's the youngest such request. No requests are ever left in that state.
 - A nested team starts without asking the pool only if it couldn't have had a second member, and either it declared no length or its ancestors hold the whole pool.
 
 **Ranks** (forming.stet, meetings.stet)

@@ -192,20 +192,31 @@ pub fn Scheduler.next(edit self, now: Micros) -> Decision? {
     }
   }
 
-  // Nor is the queue left in a deadlock: something only waits for teams that aren't waiting.
+  // Nor are any requests left in a deadlock, and something only waits for teams that aren't
+  // waiting.
+  claim if result is none {
+    every threads: ThreadSet {
+      if @is_deadlocked(threads) { threads.is_within(no_threads) }
+    }
+  }
+
   claim if result is none and @queue.oldest() is some(first) {
     @awaits_working_teams(first.ask)
       or @queue.nested.any(waiter => @awaits_working_teams(waiter.ask))
   }
 
   // Only a nested request that needs threads is refused, and only for the reason that's given. It's
-  // a deadlock if neither the oldest nor any nested request could ever be met. The youngest goes.
+  // a deadlock if it needs threads that would never come back. The youngest such request goes.
   claim if result is some(:refuse(ticket, reason)) {
     (old @queue).oldest() is some(first) and any refused in old @queue.nested {
       refused.ticket == ticket and refused.ask.needed > 0 and match reason {
         :would_delay => (old self).keeps_jumper_waiting(refused.ask, first.ticket)
-        :deadlock => (old self).is_stuck(first.ask) and every waiter in old @queue.nested {
-          (old self).is_stuck(waiter.ask) and waiter.ticket <= ticket
+        :deadlock => any threads: ThreadSet {
+          (old self).is_deadlocked(threads)
+            and not @fits_beside(refused.ask, threads)
+            and every waiter in old @queue.nested {
+              waiter.ticket <= ticket or @fits_beside(waiter.ask, threads)
+            }
         }
       }
     }
@@ -225,14 +236,16 @@ pub fn Scheduler.next(edit self, now: Micros) -> Decision? {
     return :refuse(@queue.take_nested(at).ticket, :would_delay)
   }
 
+  // This finds a deadlock as soon as it forms, so the youngest in it is the one that caused it.
+  lost = @held_for_good()
+  if @queue.nested.find_last_where(waiter => not @fits_beside(waiter.ask, lost)) is some(at) {
+    return :refuse(@queue.take_nested(at).ticket, :deadlock)
+  }
+
   if @fits_beside(oldest.ask, pinned) { return none }
 
   // The oldest can't start until some nested request has been dealt with.
-  at = @find_unblocker(pinned) else {
-    youngest = @queue.take_nested(try Size.of(@queue.nested.size - 1))
-    return :refuse(youngest.ticket, :deadlock)
-  }
-
+  at = @find_unblocker(pinned) else panic("with no deadlock, some request can be met")
   if @queue.nested[at].ask.needed > @idle.count() { return none }
   @lend_ahead_of(oldest, @queue.take_nested(at), now)
 }
@@ -307,6 +320,43 @@ fn pinned_by(waiters: [Waiter]) -> ThreadSet {
 
   var pinned = no_threads
   for waiter in waiters { pinned = pinned.union(waiter.ask.ancestors) }
+  pinned
+}
+
+// Returns the threads that would still be pinned once every request that can be met has been.
+fn Scheduler.held_for_good(self) -> ThreadSet {
+  claim @is_deadlocked(result)
+  claim every threads: ThreadSet {
+    if @is_deadlocked(threads) { threads.is_within(result) }
+  }
+
+  var held = pinned_by(@queue.nested)
+  loop {
+    invariant every threads: ThreadSet {
+      if @is_deadlocked(threads) { threads.is_within(held) }
+    }
+
+    prove every threads: ThreadSet {
+      if threads.is_within(held) { threads.count() <= held.count() }
+    } by {
+      thread_set.part_is_no_larger(threads, held)
+    }
+
+    still_held = @pinned_by_unmet(held)
+    if still_held == held { return held }
+    held = still_held
+  }
+}
+
+// Returns the threads that are pinned by the requests that can't be met without those in `held`.
+fn Scheduler.pinned_by_unmet(self, held: ThreadSet) -> ThreadSet {
+  claim every thread: Thread { result.has(thread) == @waits_on(thread, held) }
+
+  var pinned = no_threads
+  for waiter in @queue.nested {
+    if not @fits_beside(waiter.ask, held) { pinned = pinned.union(waiter.ask.ancestors) }
+  }
+
   pinned
 }
 

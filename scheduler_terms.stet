@@ -33,6 +33,20 @@ spec fn Scheduler.is_stuck(self, ask: Ask) -> Bool {
   ask.needed + pinned_by(@queue.nested).count() > @size
 }
 
+// Whether a thread's team can't end until a request has been lent some of the threads in `held`.
+spec fn Scheduler.waits_on(self, thread: Thread, held: ThreadSet) -> Bool {
+  @queue.nested.any(
+    waiter => waiter.ask.ancestors.has(thread) and waiter.ask.needed + held.count() > @size
+  )
+}
+
+// Whether none of these threads can come back until another of them has.
+spec fn Scheduler.is_deadlocked(self, threads: ThreadSet) -> Bool {
+  every thread: Thread {
+    if threads.has(thread) { @waits_on(thread, threads) }
+  }
+}
+
 spec fn Scheduler.awaits_working_teams(self, ask: Ask) -> Bool {
   ask.needed > @idle.count() and not @is_stuck(ask)
 }
