@@ -76,3 +76,9 @@ test "the oldest starts by the time that was declared, however loose the inner l
   later = List.filled_by(4, _ => short_job(edit rng, 2s))
   expect start_of(7, 7, [first] + later) <= promised
 }
+
+test "a nested request doesn't pass the oldest unless that needs its team to end" {
+  needed = Plan { size: 3, nested: [Plan { at: 3s, size: 3, work: 1s }] }
+  bystander = Plan { size: 1, nested: [Plan { at: 2s, size: 2, work: 1h }] }
+  expect start_of(4, 6, [needed, bystander, Plan { size: 1, work: 10s }]) == 11
+}
