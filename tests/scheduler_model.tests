@@ -94,28 +94,41 @@ fn World.is_overstaying(self, job: Waiting) -> Bool {
 }
 
 // The nested requests that could be met once every team that isn't waiting has ended.
-fn World.ways_out(self) -> List<Waiting> {
+fn World.servable(self) -> List<Waiting> {
   @waiting.filter(job => job.parent is not none and job.needed <= @idle_in_the_end(none))
 }
 
-// Serves requests and ends teams for as long as that's possible, and returns the requests that are
-// left.
-fn World.never_met(self) -> List<Waiting> {
+// Serves all but the `ignored` requests, and ends teams, for as long as that's possible. Returns
+// the requests that are left.
+fn World.never_met(self, ignored: [Waiting] = []) -> List<Waiting> {
   var left = copy @waiting
   loop {
     held = Set.of(left.flat_map(job => @lineage(job.parent)))
     free = @scheduler.size - held.keys().sum(ticket => @team(ticket).threads.size)
-    left.remove(left.find_where(job => job.needed <= free) else return left)
+    at = left.find_where(job => job.needed <= free and not ignored.has(job)) else return left
+    left.remove(at)
   }
 }
 
 fn World.is_oldest_stuck(self) -> Bool { @waiting[0].needed > @idle_in_the_end(none) }
 
-// Whether the oldest has to wait for some nested request's team, and none would end before `job`'s.
-fn World.is_quickest_way_out(self, job: Waiting) -> Bool {
-  @is_oldest_stuck()
-    and @ways_out().has(job)
-    and @ways_out().all(other => @end_of(other) >= @end_of(job))
+// Whether the oldest could do without some nested requests, none of them shorter than `job`, but
+// not without `job` as well.
+fn World.is_way_out(self, job: Waiting) -> Bool {
+  @is_ever_decisive(job, [], @waiting[1..].filter(other => {
+    other != job and other.parent is not none and @end_of(other) >= @end_of(job)
+  }))
+}
+
+// Tries ignoring each subset of `others` too.
+fn World.is_ever_decisive(self, job: Waiting, ignored: List<Waiting>, others: [Waiting]) -> Bool {
+  if @never_met(ignored).has(@waiting[0]) { return false }
+  if @never_met(ignored + [job]).has(@waiting[0]) { return true }
+  for at, other in others {
+    if @is_ever_decisive(job, ignored + [other], others[at + 1..]) { return true }
+  }
+
+  false
 }
 
 fn World.check_start(edit self, grant: Grant) {
@@ -132,8 +145,7 @@ fn World.check_start(edit self, grant: Grant) {
   } else if threads.size > 0 {
     end = @end_of(job)
     expect job.length is not none or job.parent is not none
-    expect @soonest_start(job, end, threads.size) == @soonest_start(job, end, 0)
-      or @is_quickest_way_out(job)
+    expect @soonest_start(job, end, threads.size) == @soonest_start(job, end, 0) or @is_way_out(job)
     if job.length is not none and @soonest_start(job, never_time, 0) < never_time {
       passed = @waiting[0].ticket
     }
@@ -181,8 +193,8 @@ fn World.settle(edit self) {
 
   // Nothing that could start is left waiting, and nor is anything that never could.
   expect @never_met().is_empty()
-  if @waiting.first_where(job => @is_quickest_way_out(job)) is some(job) {
-    expect job.needed > @idle_count()
+  if not @waiting.is_empty() and @is_oldest_stuck() {
+    expect @servable().any(job => job.needed > @idle_count() and @is_way_out(job))
   }
 
   for at, job in @waiting {
@@ -263,23 +275,43 @@ fn World.step(edit self, edit rng: random.Rng) {
   @settle()
 }
 
+// Nothing hangs: once the teams stop asking, every request is dealt with.
+fn World.wind_down(edit self, edit rng: random.Rng) {
+  while rng.choice(@able_to_end()) is some(ticket) {
+    @end(ticket)
+    @settle()
+  }
+
+  expect @waiting.is_empty() and @running.is_empty()
+}
+
 fn play(seed: Int, size: ThreadCount, steps: Int) -> World {
   var rng = random.new(seed), world = World { scheduler: Scheduler.new(size) }
   for _ in 0..steps { world.step(edit rng) }
-
-  // Nothing hangs: once the teams stop asking, every request is dealt with.
-  while rng.choice(world.able_to_end()) is some(ticket) {
-    world.end(ticket)
-    world.settle()
-  }
-
-  expect world.waiting.is_empty() and world.running.is_empty()
+  world.wind_down(edit rng)
   world
 }
 
 type SmallPool = Int where 1 <= it <= 9
 
 test "every decision keeps the rules" (seed: u32, size: SmallPool) { _ = play(seed, size, 150) }
+
+test "so does each one while many teams' nested requests wait behind a large team" (seed: u32) {
+  var rng = random.new(seed), world = World { scheduler: Scheduler.new(12) }
+  while world.idle_count() > 4 {
+    world.ask(none, 1, 1 + rng.below(3), none)
+    world.settle()
+  }
+
+  world.ask(none, 5 + rng.below(7), 12, none)
+  for _ in 0..7 {
+    length: Micros? = if rng.below(3) == 0 { none } else { rng.below(30) }
+    world.ask(rng.choice(world.running)?.ticket, 1 + rng.below(5), 5, length)
+    world.settle()
+  }
+
+  world.wind_down(edit rng)
+}
 
 test "long runs keep them too, and include jumps and both kinds of refusal" {
   world = play(7, each(4, 8, 70), 4000)
