@@ -1,7 +1,7 @@
 # Notes
 ## Open questions about the spec
 - **What if a nested request's minimum can't be met?** The spec only says that it never waits for its ancestors' threads. Here it's refused, and never given fewer than its minimum. A routine that asks with a minimum of 1 is never refused and never waits.
-- **May a nested request pass the queue with no declared length?** Here it may when the oldest waiting team needs its ancestors' threads, and so couldn't start before the nested team ends anyway. Otherwise each would wait for the other. If the oldest needs the threads of any one of several teams that are all waiting for nested requests, the shortest of those that can be met goes first. One with no length counts as the longest.
+- **May a nested request pass the queue with no declared length?** Here it may when the oldest waiting team needs its ancestors' threads, and so couldn't start before the nested team ends anyway. Otherwise each would wait for the other. If the oldest needs the threads of some of several teams that are all waiting for nested requests, just enough of those requests go first. The longest are left waiting, and one with no length counts as the longest.
 - **What if a job that has jumped the queue asks for a nested minimum that it can't have yet?** Waiting could make it overrun and delay the team that it passed. So while that team waits, the request is refused with `:would_delay`, unless it only waits for the job's own nested teams. It doesn't inherit the job's length, so one that declares none can be refused while threads are idle.
 - **Does a declared length include waits for nested teams?** Here it does. A team that didn't jump may find that the threads for its nested minimum are lent to a job that did. If that wait makes it overrun, the oldest starts late. The pool can't foresee such a request, so a team that has to end on time should nest with a minimum of 1.
 - **How long does a running team take if it declared no length?** Here it might end at any moment, so no job jumps the queue on the strength of it. The same goes for one that has overrun.

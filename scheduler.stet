@@ -161,7 +161,7 @@ pub fn Scheduler.next(edit self, now: Micros) -> Decision? {
       job => job.ticket == grant.ticket
         and (first.ask.needed + held_until_end_of(job.ask, first.ask, old @leases, now).count()
             > @size
-          or (old self).is_quickest_way_out(job.ask, first.ask))
+          or (old self).is_way_out(job.ask, first.ask))
     )
   }
 
@@ -194,12 +194,7 @@ pub fn Scheduler.next(edit self, now: Micros) -> Decision? {
 
   // Nor are any requests left in a deadlock, and something only waits for teams that aren't
   // waiting.
-  claim if result is none {
-    every threads: ThreadSet {
-      if @is_deadlocked(threads) { threads.is_within(no_threads) }
-    }
-  }
-
+  claim if result is none { @has_no_deadlock() }
   claim if result is none and @queue.oldest() is some(first) {
     @awaits_working_teams(first.ask)
       or @queue.nested.any(waiter => @awaits_working_teams(waiter.ask))
@@ -211,13 +206,7 @@ pub fn Scheduler.next(edit self, now: Micros) -> Decision? {
     (old @queue).oldest() is some(first) and any refused in old @queue.nested {
       refused.ticket == ticket and refused.ask.needed > 0 and match reason {
         :would_delay => (old self).keeps_jumper_waiting(refused.ask, first.ticket)
-        :deadlock => any threads: ThreadSet {
-          (old self).is_deadlocked(threads)
-            and not @fits_beside(refused.ask, threads)
-            and every waiter in old @queue.nested {
-              waiter.ticket <= ticket or @fits_beside(waiter.ask, threads)
-            }
-        }
+        :deadlock => (old self).is_youngest_in_deadlock(refused)
       }
     }
   }
@@ -236,18 +225,13 @@ pub fn Scheduler.next(edit self, now: Micros) -> Decision? {
     return :refuse(@queue.take_nested(at).ticket, :would_delay)
   }
 
-  // This finds a deadlock as soon as it forms, so the youngest in it is the one that caused it.
-  lost = @held_for_good()
-  if @queue.nested.find_last_where(waiter => not @fits_beside(waiter.ask, lost)) is some(at) {
-    return :refuse(@queue.take_nested(at).ticket, :deadlock)
-  }
-
+  if @find_deadlocked() is some(at) { return :refuse(@queue.take_nested(at).ticket, :deadlock) }
   if @fits_beside(oldest.ask, pinned) { return none }
 
   // The oldest can't start until some nested request has been dealt with.
-  at = @find_unblocker(pinned) else panic("with no deadlock, some request can be met")
-  if @queue.nested[at].ask.needed > @idle.count() { return none }
-  @lend_ahead_of(oldest, @queue.take_nested(at), now)
+  unblocker = try @find_unblocker(oldest.ask)
+  @queue.withdraw(unblocker.ticket)
+  @lend_ahead_of(oldest, unblocker, now)
 }
 
 // Removes a request that can start ahead of the oldest.
@@ -323,17 +307,33 @@ fn pinned_by(waiters: [Waiter]) -> ThreadSet {
   pinned
 }
 
-// Returns the threads that would still be pinned once every request that can be met has been.
-fn Scheduler.held_for_good(self) -> ThreadSet {
-  claim @is_deadlocked(result)
-  claim every threads: ThreadSet {
-    if @is_deadlocked(threads) { threads.is_within(result) }
+// Finds the youngest request that could never be met. A deadlock is found as soon as it forms, so
+// that's the one that caused it.
+fn Scheduler.find_deadlocked(self) -> Size? {
+  claim if result is some(at) {
+    at < @queue.nested.size and @is_youngest_in_deadlock(@queue.nested[at])
+  } else {
+    @has_no_deadlock()
   }
 
-  var held = pinned_by(@queue.nested)
+  lost = @held_for_good(no_threads)
+  @queue.nested.find_last_where(waiter => not @fits_beside(waiter.ask, lost))
+}
+
+// Returns the threads that would still be pinned once every request that can be met has been, if
+// those in `kept` never came back.
+fn Scheduler.held_for_good(self, kept: ThreadSet) -> ThreadSet {
+  claim @is_deadlocked(result, kept)
+  claim every threads: ThreadSet {
+    if @is_deadlocked(threads, kept) {
+      threads.is_within(result) and threads.count() <= result.count()
+    }
+  }
+
+  var held = kept.union(pinned_by(@queue.nested))
   loop {
     invariant every threads: ThreadSet {
-      if @is_deadlocked(threads) { threads.is_within(held) }
+      if @is_deadlocked(threads, kept) { threads.is_within(held) }
     }
 
     prove every threads: ThreadSet {
@@ -342,7 +342,7 @@ fn Scheduler.held_for_good(self) -> ThreadSet {
       thread_set.part_is_no_larger(threads, held)
     }
 
-    still_held = @pinned_by_unmet(held)
+    still_held = kept.union(@pinned_by_unmet(held))
     if still_held == held { return held }
     held = still_held
   }
@@ -387,29 +387,51 @@ fn held_within(job: Grant, leases: [Lease]) -> ThreadSet {
   held
 }
 
-// Finds the shortest request that could be met without the pinned threads, and the oldest on a tie.
-fn Scheduler.find_unblocker(self, pinned: ThreadSet) -> Size? {
-  claim if result is some(at) {
-    at < @queue.nested.size and @fits_beside(@queue.nested[at].ask, pinned)
+// Finds a nested request that the oldest can't do without, and that can start now. The others are
+// left waiting, the longest first, since they could take the threads that such a request needs.
+fn Scheduler.find_unblocker(self, oldest: Ask) -> Waiter? {
+  proved require @has_no_deadlock() and oldest.needed <= @size
+  claim if result is some(found) {
+    @queue.nested.has(found)
+      and found.ask.needed <= @idle.count()
+      and @is_way_out(found.ask, oldest)
+  } else {
+    not @is_stuck(oldest) or @queue.nested.any(waiter => @awaits_working_teams(waiter.ask))
   }
 
-  claim every waiter in @queue.nested {
-    if @fits_beside(waiter.ask, pinned) {
-      result is some(at) and declared_length(@queue.nested[at].ask) <= declared_length(waiter.ask)
+  prove every threads: ThreadSet {
+    if threads.is_within(no_threads) { threads.count() == 0 }
+  } by {
+    thread_set.part_is_no_larger(threads, no_threads)
+  }
+
+  prove @queue.nested.any(waiter => not @is_stuck(waiter.ask))
+    or @is_deadlocked(pinned_by(@queue.nested), no_threads)
+  if @queue.nested.all(waiter => waiter.ask.needed > @idle.count()) { return none }
+  by_length = @queue.nested.sorted_by(waiter => waiter.ask.longest())
+  var kept = no_threads
+  for at, waiter in reverse by_length {
+    invariant @can_do_without(kept, oldest)
+    invariant every next in by_length[..at] { @is_pinned_by_no_shorter(kept, next.ask) }
+    invariant every done in by_length[at..] {
+      done.ask.ancestors.is_within(kept) or done.ask.needed > @idle.count()
+    }
+
+    more = kept.union(waiter.ask.ancestors)
+    if @fits_beside(oldest, @held_for_good(more)) {
+      kept = more
+    } else if waiter.ask.needed <= @idle.count() {
+      return waiter
     }
   }
 
-  var best: Size? = none
-  for at, waiter in @queue.nested {
-    if not @fits_beside(waiter.ask, pinned) { continue }
-    if best is not some(other) or waiter.ask.is_shorter_than(@queue.nested[other].ask) { best = at }
-  }
-
-  best
+  prove @queue.nested.any(waiter => @awaits_working_teams(waiter.ask))
+    or @is_deadlocked(pinned_by(@queue.nested), kept)
+  none
 }
 
-fn Ask.is_shorter_than(self, other: Ask) -> Bool {
-  @length is some(length) and (other.length is not some(longer) or length < longer)
+fn Ask.longest(self) -> Int {
+  if @length is some(length) { length } else { open_ended }
 }
 
 fn Scheduler.lend_ahead_of(edit self, oldest: Waiter, jumper: Waiter, now: Micros) -> Decision {

@@ -40,10 +40,33 @@ spec fn Scheduler.waits_on(self, thread: Thread, held: ThreadSet) -> Bool {
   )
 }
 
-// Whether none of these threads can come back until another of them has.
-spec fn Scheduler.is_deadlocked(self, threads: ThreadSet) -> Bool {
+// Whether each of these threads is either `kept`, or can't come back until another of them has.
+spec fn Scheduler.is_deadlocked(self, threads: ThreadSet, kept: ThreadSet) -> Bool {
   every thread: Thread {
-    if threads.has(thread) { @waits_on(thread, threads) }
+    if threads.has(thread) { kept.has(thread) or @waits_on(thread, threads) }
+  }
+}
+
+spec fn Scheduler.has_no_deadlock(self) -> Bool {
+  every threads: ThreadSet {
+    if @is_deadlocked(threads, no_threads) { threads.is_within(no_threads) }
+  }
+}
+
+spec fn Scheduler.is_youngest_in_deadlock(self, refused: Waiter) -> Bool {
+  any threads: ThreadSet {
+    @is_deadlocked(threads, no_threads)
+      and refused.ask.needed + threads.count() > @size
+      and every waiter in @queue.nested {
+        waiter.ticket <= refused.ticket or waiter.ask.needed + threads.count() <= @size
+      }
+  }
+}
+
+// Whether a request could be met in the end, if the threads in `kept` never came back.
+spec fn Scheduler.can_do_without(self, kept: ThreadSet, ask: Ask) -> Bool {
+  every threads: ThreadSet {
+    if @is_deadlocked(threads, kept) { ask.needed + threads.count() <= @size }
   }
 }
 
@@ -51,13 +74,26 @@ spec fn Scheduler.awaits_working_teams(self, ask: Ask) -> Bool {
   ask.needed > @idle.count() and not @is_stuck(ask)
 }
 
-// Whether the oldest has to wait for some nested request's team, and none would end before `job`'s.
-spec fn Scheduler.is_quickest_way_out(self, job: Ask, oldest: Ask) -> Bool {
-  @is_stuck(oldest)
-    and @queue.nested.any(waiter => waiter.ask == job)
-    and every other in @queue.nested {
-      @is_stuck(other.ask) or declared_length(job) <= declared_length(other.ask)
+// Whether the oldest could do without the teams of some nested requests, none of them shorter than
+// `job`, but not without `job`'s as well.
+spec fn Scheduler.is_way_out(self, job: Ask, oldest: Ask) -> Bool {
+  any kept: ThreadSet {
+    @is_pinned_by_no_shorter(kept, job)
+      and @can_do_without(kept, oldest)
+      and not @can_do_without(kept.union(job.ancestors), oldest)
+  }
+}
+
+spec fn Scheduler.is_pinned_by_no_shorter(self, kept: ThreadSet, job: Ask) -> Bool {
+  every thread: Thread {
+    if kept.has(thread) {
+      any other in @queue.nested {
+        other.ask.ancestors.has(thread)
+          and other.ask.ancestors.is_within(kept)
+          and declared_length(job) <= declared_length(other.ask)
+      }
     }
+  }
 }
 
 // Whether the oldest request needs threads that a nested request's ancestors hold.
