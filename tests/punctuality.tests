@@ -82,3 +82,9 @@ test "a nested request doesn't pass the oldest unless that needs its team to end
   bystander = Plan { size: 1, nested: [Plan { at: 2s, size: 2, work: 1h }] }
   expect start_of(4, 6, [needed, bystander, Plan { size: 1, work: 10s }]) == 11
 }
+
+test "a job can't take the threads that a team ahead of the oldest is waiting for" {
+  first = Plan { size: 1, length: 100s, nested: [Plan { at: 2s, size: 4, work: 90s }] }
+  jumper = Plan { at: 3s, size: 1, length: 90s, work: 90s }
+  expect start_of(4, 4, [first, Plan { size: 2, length: 10s, work: 10s }, jumper]) == 100
+}
