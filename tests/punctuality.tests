@@ -88,3 +88,22 @@ test "a job can't take the threads that a team ahead of the oldest is waiting fo
   jumper = Plan { at: 3s, size: 1, length: 90s, work: 90s }
   expect start_of(4, 4, [first, Plan { size: 2, length: 10s, work: 10s }, jumper]) == 100
 }
+
+test "once every nested request has been made, later jobs never delay the oldest" (seed: u32) {
+  var rng = random.new(seed)
+
+  // These can be served one after the other, so none is refused.
+  var ahead = List.filled_by(1 + rng.below(2), at => {
+    work = 1s * (20 + rng.below(100))
+    inner = Plan { at: 2s + 1ms * at, size: 2 + rng.below(6), work }
+    Plan { size: 1, length: work, nested: [inner] }
+  })
+
+  for _ in 0..2 {
+    work = 1s * (10 + rng.below(100))
+    ahead.push(Plan { size: 1 + rng.below(2), length: work, work })
+  }
+
+  (size, later) = (6 + rng.below(3), List.filled_by(6, _ => short_job(edit rng, 3s)))
+  expect start_of(size, 8, ahead + later) <= start_of(size, 8, ahead)
+}
