@@ -18,7 +18,7 @@
 ## Other rules
 - A team keeps all its threads until its last member ends, even if some end early.
 - A team that starts takes as many idle threads as it prefers, even if others are waiting. It never grows afterward.
-- Only the oldest waiting request is protected, so a short job may delay a younger one.
+- A short job may delay a younger outside request. But it can't take threads that are being gathered for another team's nested request, or that the oldest needs such a request to have, since that team could then overrun.
 - Outside callers are woken in rounds only while more than four requests are waiting for each thread. A caller's deadline still applies while it waits for its round.
 - A nested request fails with `:deadlock` as it arrives, if it and others would otherwise wait for each other's ancestors. That's so even if one of them has a deadline. Only `:would_delay` can refuse a request that has waited.
 - A nested team of one lets others jump by its declared length, like any other.

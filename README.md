@@ -99,6 +99,7 @@ Each proof is about one step that a thread takes, for any pool and any requests.
 - A request is queued with the sizes, ancestors and length that it gave, and stays until it's started, refused or withdrawn. Its team is recorded with those ancestors, as due when that length has passed, or when they're due if that's sooner.
 - The head of the queue is its oldest request, and the scheduler starts that whenever enough threads are idle.
 - Another request is lent threads only if, by the declared lengths, the oldest couldn't start before it ends. Either the oldest needs threads that are held until then, by one of the two's ancestors or by teams that are due no sooner. Or it could do without the teams of some waiting nested requests, none of them shorter than this one, but not without this one's as well.
+- A job that passes by its length also ends before any other team's nested request that's short of threads could start.
 - While a request that was passed by a job's length waits, a request inside that job is left waiting only for threads that the job's own nested teams hold.
 
 **Nesting** (scheduler.stet, teams.stet)

@@ -165,6 +165,19 @@ pub fn Scheduler.next(edit self, now: Micros) -> Decision? {
     )
   }
 
+  // Unless the oldest is waiting for it, nor does it delay another team that's short of threads.
+  claim if result is some(:start(grant))
+      and (old @queue).oldest() is some(first)
+      and grant.ticket != first.ticket
+      and grant.lent.count() > 0 {
+    (old self).any_waiter(
+      job => job.ticket == grant.ticket
+        and (@needs_ancestors_of(first.ask, job.ask)
+          or (old self).is_way_out(job.ask, first.ask)
+          or (old self).spares_other_teams(job.ask, now))
+    )
+  }
+
   // A team is marked as having passed the oldest just when its length is what let it.
   claim if result is some(:start(grant))
       and (old @queue).oldest() is some(first)
@@ -267,25 +280,44 @@ fn Scheduler.fits_beside(self, ask: Ask, held: ThreadSet) -> Bool {
   ask.needed <= @size - held.count()
 }
 
-// Whether the oldest request can't start until `job` has ended, whatever `job` is lent.
+// Whether the oldest request has to wait for `job` anyway, or `job` is too short to delay it.
 fn Scheduler.may_jump(self, job: Ask, oldest: Ask, now: Micros) -> Bool {
-  not @fits_beside(oldest, held_until_end_of(job, oldest, @leases, now))
+  not @fits_beside(oldest, oldest.ancestors.union(job.ancestors))
+    or (@ends_before(job, oldest, now) and not @would_hold_up_a_team(job, oldest, now))
 }
 
-// Returns the threads that the oldest request can't have until `job` has ended: those of either
-// one's ancestors, and those of teams that are due to end no sooner than `job`. Any other team
-// might end at any moment.
-fn held_until_end_of(job: Ask, oldest: Ask, leases: [Lease], now: Micros) -> ThreadSet {
+// Whether `job` could delay another team's nested request. That team might then overrun, and so
+// delay the oldest. A request that only waits for its turn doesn't count, unless the oldest needs
+// some such request to be served.
+fn Scheduler.would_hold_up_a_team(self, job: Ask, oldest: Ask, now: Micros) -> Bool {
+  pinned = pinned_by(@queue.nested).without(job.ancestors)
+  is_needed = not @fits_beside(oldest, oldest.ancestors.union(pinned))
+  @queue.nested.any(
+    other => not other.ask.ancestors.overlaps(job.ancestors)
+      and (is_needed or other.ask.needed > @idle.count())
+      and not @ends_before(job, other.ask, now)
+  )
+}
+
+// Whether another request can't start until `job` has ended, whatever `job` is lent.
+fn Scheduler.ends_before(self, job: Ask, other: Ask, now: Micros) -> Bool {
+  not @fits_beside(other, held_until_end_of(job, other, @leases, now))
+}
+
+// Returns the threads that another request can't have until `job` has ended: those of either one's
+// ancestors, and those of teams that are due to end no sooner than `job`. Any other team might end
+// at any moment.
+fn held_until_end_of(job: Ask, other: Ask, leases: [Lease], now: Micros) -> ThreadSet {
   claim every thread: Thread {
     result.has(thread)
-      == (oldest.ancestors.has(thread)
+      == (other.ancestors.has(thread)
         or job.ancestors.has(thread)
         or leases.any(lease => lease.grant.family.has(thread) and outlasts(lease, job, now)))
   }
 
-  claim result.count() >= oldest.ancestors.union(job.ancestors).count()
+  claim result.count() >= other.ancestors.union(job.ancestors).count()
 
-  var held = oldest.ancestors.union(job.ancestors)
+  var held = other.ancestors.union(job.ancestors)
   length = job.length else return held
   for lease in leases {
     if lease.due is some(due) and due >= now + length { held = held.union(lease.grant.family) }

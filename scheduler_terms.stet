@@ -96,6 +96,15 @@ spec fn Scheduler.is_pinned_by_no_shorter(self, kept: ThreadSet, job: Ask) -> Bo
   }
 }
 
+// Whether each other team's nested request that lacks threads will do so until `job` has ended.
+spec fn Scheduler.spares_other_teams(self, job: Ask, now: Micros) -> Bool {
+  every other in @queue.nested {
+    other.ask.ancestors.overlaps(job.ancestors)
+      or other.ask.needed <= @idle.count()
+      or other.ask.needed + held_until_end_of(job, other.ask, @leases, now).count() > @size
+  }
+}
+
 // Whether the oldest request needs threads that a nested request's ancestors hold.
 spec fn Scheduler.needs_ancestors_of(self, oldest: Ask, nested: Ask) -> Bool {
   oldest.needed + oldest.ancestors.union(nested.ancestors).count() > @size

@@ -46,10 +46,9 @@ fn World.held_by_ancestors(self, parent: Int?) -> Int {
   @lineage(parent).sum(ticket => @team(ticket).threads.size)
 }
 
-// The soonest that the oldest request could start, if nobody ends before they're due. If a `job` is
-// given, its ancestors last until `job_end`, and it holds `borrowed` idle threads until then.
-fn World.soonest_start(self, job: Waiting, job_end: Int, borrowed: Int) -> Int {
-  oldest = @waiting[0]
+// The soonest that a request could start, if nobody ends before they're due. The `job`'s
+// ancestors last until `job_end`, and it holds `borrowed` idle threads until then.
+fn World.soonest_start(self, request: Waiting, job: Waiting, job_end: Int, borrowed: Int) -> Int {
   var free_at = List.filled(@idle_count() - borrowed, Int(@now)) + List.filled(borrowed, job_end)
   for team in @running {
     var end = Int(@now)
@@ -58,11 +57,11 @@ fn World.soonest_start(self, job: Waiting, job_end: Int, borrowed: Int) -> Int {
     }
 
     if @lineage(job.parent).has(team.ticket) { end = max(end, job_end) }
-    if @lineage(oldest.parent).has(team.ticket) { end = never_time + 1 }
+    if @lineage(request.parent).has(team.ticket) { end = never_time + 1 }
     free_at.grow_by(team.threads.size, end)
   }
 
-  free_at.sorted()[oldest.needed - 1]
+  free_at.sorted()[request.needed - 1]
 }
 
 // When a team that starts now is due. Its ancestors' lengths include it.
@@ -131,6 +130,18 @@ fn World.is_ever_decisive(self, job: Waiting, ignored: List<Waiting>, others: [W
   false
 }
 
+// Whether another team's nested request could start before `job` ends, and either lacks threads
+// now, or may be one that the oldest is waiting for.
+fn World.could_hold_up_a_team(self, job: Waiting) -> Bool {
+  end = @end_of(job)
+  @waiting.any(other => {
+    other.parent is not none
+      and @lineage(other.parent).last() != @lineage(job.parent).last()
+      and (other.needed > @idle_count() or @is_oldest_stuck())
+      and @soonest_start(other, job, end, 0) < end
+  })
+}
+
 fn World.check_start(edit self, grant: Grant) {
   at = @waiting.find_where(job => job.ticket == grant.ticket) else panic("it wasn't waiting")
   job = @waiting[at]
@@ -145,8 +156,10 @@ fn World.check_start(edit self, grant: Grant) {
   } else if threads.size > 0 {
     end = @end_of(job)
     expect job.length is not none or job.parent is not none
-    expect @soonest_start(job, end, threads.size) == @soonest_start(job, end, 0) or @is_way_out(job)
-    if job.length is not none and @soonest_start(job, never_time, 0) < never_time {
+    expect @soonest_start(@waiting[0], job, end, threads.size)
+        == @soonest_start(@waiting[0], job, end, 0)
+      or @is_way_out(job)
+    if job.length is not none and @soonest_start(@waiting[0], job, never_time, 0) < never_time {
       passed = @waiting[0].ticket
     }
 
@@ -202,7 +215,9 @@ fn World.settle(edit self) {
     if job.needed > @idle_count() { continue }
     expect at > 0
     end = @end_of(job)
-    if end > @now { expect @soonest_start(job, end, 0) < end }
+    if end > @now {
+      expect @soonest_start(@waiting[0], job, end, 0) < end or @could_hold_up_a_team(job)
+    }
   }
 }
 
