@@ -205,3 +205,14 @@ test "a nested job can jump by its length too" {
   child = pool.submit(Ask { needed: 0, wanted: 9, ancestors: parent.family, length: 50 })
   expect child is some(ticket) and pool.starts() == [(ticket, 2)]
 }
+
+// This runs out of time if each decision goes through the whole queue.
+test "a long queue of pairs is served quickly by an odd number of threads" {
+  var pool = Scheduler.new(3)
+  var running = pool.start(2).ticket
+  for next in List.filled_by(100_000, _ => pool.ask(2, 2)) {
+    pool.release(running)
+    expect pool.starts() == [(next, 2)]
+    running = next
+  }
+}
