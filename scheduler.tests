@@ -216,3 +216,17 @@ test "a long queue of pairs is served quickly by an odd number of threads" {
     running = next
   }
 }
+
+test "requests that can't jump don't slow later ones or nested teams, whatever stops them" {
+  (needed, length) = each((1, none), (1, some(101)), (3, some(1)))
+  var pool = Scheduler.new(4)
+  parent = pool.start(2, length: 100)
+  _ = pool.ask(4, 4)
+  for _ in 0..100_000 {
+    _ = pool.ask(needed, needed, length)
+    child = pool.ask_inside(parent, 0, 1)
+    expect pool.starts() == [(child, 1)]
+    pool.release(child)
+    expect pool.starts() == []
+  }
+}
