@@ -260,7 +260,10 @@ fn Scheduler.take_jumper(edit self, oldest: Ask, now: Micros) -> Waiter? {
     }
   }
 
+  // The queue may be very long, so it's only searched if some request in it can jump.
   if idle_count == 0 { return none }
+  shortest = try @queue.shortest_outside(idle_count)
+  if not @may_jump(Ask { needed: 1, wanted: 1, length: shortest }, oldest, now) { return none }
 
   // Once one length is too long, longer ones needn't be checked against every lease.
   var too_long = Int.max_value()

@@ -1,6 +1,7 @@
 // The requests that are waiting for threads, in order of age.
 
-import ./scheduler { Ask, Ticket }
+import sorted { SortedSet }
+import ./scheduler { Ask, Micros, Ticket }
 import ./thread_set { no_threads }
 
 pub data Waiter { ticket: Ticket, ask: Ask }
@@ -11,6 +12,9 @@ pub type Queue {
   pub readonly outside: Deque<Waiter> = Deque(),
   pub readonly nested: List<Waiter> = [],
   pub readonly next_ticket: Ticket = 0,
+
+  // The threads needed, length and ticket of each outside request that has declared a length.
+  declared: SortedSet<(Size, Micros, Ticket)> = SortedSet.new(),
 }
   claim is_in_order(@outside.items()) and is_in_order(@nested)
   claim every waiter in @outside.items() {
@@ -34,7 +38,13 @@ pub fn Queue.push(edit self, ask: Ask) -> Ticket {
 
   waiter = Waiter { ticket: @next_ticket, ask }
   @next_ticket += 1
-  if ask.ancestors == no_threads { @outside.push_back(waiter) } else { @nested.push(waiter) }
+  if ask.ancestors == no_threads {
+    @outside.push_back(waiter)
+    if ask.length is some(length) { _ = @declared.add((ask.needed, length, waiter.ticket)) }
+  } else {
+    @nested.push(waiter)
+  }
+
   waiter.ticket
 }
 
@@ -54,11 +64,25 @@ pub fn Queue.oldest(self) -> Waiter? {
   }
 }
 
+// Returns the shortest length of the outside requests that need no more than `threads`.
+pub fn Queue.shortest_outside(self, threads: Int) -> Micros? {
+  var shortest: Micros? = none, size: Size = 0
+  while size <= threads {
+    var rest = @declared.iter().at_least((size, 0, 0))
+    (needed, length, _) = rest.next() else break
+    if needed > threads { break }
+    shortest = min(length, shortest else length)
+    size = needed + 1
+  }
+
+  shortest
+}
+
 pub fn Queue.remove_oldest(edit self, oldest: Waiter) {
   proved require @oldest() == oldest
   claim @has_lost_only(oldest.ticket, old self)
 
-  if @nested.first()?.ticket == oldest.ticket { @nested.remove(0) } else { @outside.pop_front() }
+  if @nested.first()?.ticket == oldest.ticket { @nested.remove(0) } else { _ = @take_outside(0) }
 }
 
 pub fn Queue.take_nested(edit self, at: Size) -> Waiter {
@@ -72,7 +96,12 @@ pub fn Queue.take_outside(edit self, at: Size) -> Waiter {
   require at < @outside.size
   claim result == (old @outside.items())[at] and @has_lost_only(result.ticket, old self)
 
-  @outside.remove(at)
+  waiter = @outside.remove(at)
+  if waiter.ask.length is some(length) {
+    _ = @declared.remove((waiter.ask.needed, length, waiter.ticket))
+  }
+
+  waiter
 }
 
 // Drops a request, if it's there.
