@@ -97,14 +97,9 @@ pub proof fn part_is_no_larger(part: ThreadSet, whole: ThreadSet) {
     has_a_thread(part.without(whole))
     prove part.without(whole) == no_threads
     prove every at in 0..4 { part.words[at].count_ones() <= whole.words[at].count_ones() } by {
-      prove part.words[at] & ~whole.words[at] == 0 by { cases at }
-      has_no_more_bits(part.words[at], whole.words[at])
+      prove part.words[at] & ~whole.words[at] == 0
     }
   }
-}
-
-proof fn has_no_more_bits(part: u64, whole: u64) {
-  claim part & ~whole != 0 or part.count_ones() <= whole.count_ones()
 }
 
 // Returns the `count` lowest threads, or all of them if there are fewer.
