@@ -119,6 +119,9 @@ pub unique type Caller<J: Job> {}
 // A caller that's canceled fails at once. If its team has started, that runs on until it ends.
 pub fn Caller.run(self, request: Request, take job: J) -> List<J.Value>
     fails Error | Failed<J.Problem> uses Pool, tasks {
+  // The scheduler is told all of the request.
+  claim before Pool<J>.submit(_, sent, _) { sent == request.ask(no_threads, open_ended) }
+
   // It only collects under the name that it gave its own request.
   claim before Pool<J>.collect(_, name) {
     any Pool<J>.submit(_, _, sent) returned _ { sent is :outside(own, _) and own == name }
@@ -126,11 +129,8 @@ pub fn Caller.run(self, request: Request, take job: J) -> List<J.Value>
 
   fail_if_canceled()
   bell = tasks.Notify.new()
-  ticket = match Pool<J>.submit(
-    front_desk,
-    request.ask(no_threads, open_ended),
-    :outside(bell, job),
-  ) {
+  ask = request.ask(no_threads, open_ended)
+  ticket = match Pool<J>.submit(front_desk, ask, :outside(bell, job)) {
     :granted(grant, pending) => {
       obey<J>(:start(grant, pending))
       grant.ticket
