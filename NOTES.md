@@ -1,9 +1,12 @@
 # Notes
 ## Open questions about the spec
 - **What if a nested request's minimum can't be met?** The spec only says that it never waits for its ancestors' threads. Here it's refused, and never given fewer than its minimum. A routine that asks with a minimum of 1 is never refused and never waits.
-- **May a nested request pass the queue with no declared length?** Here it may when the oldest waiting team needs its ancestors' threads, and so couldn't start before the nested team ends anyway. Otherwise each would wait for the other. If the oldest needs the threads of some of several teams that are all waiting for nested requests, just enough of those requests go first. The longest are left waiting, and one with no length counts as the longest.
-- **What if a job that has jumped the queue asks for a nested minimum that it can't have yet?** Waiting could make it overrun and delay the team that it passed. So while that team waits, the request is refused with `:would_delay`, unless it only waits for the job's own nested teams. It doesn't inherit the job's length, so one that declares none can be refused while threads are idle.
-- **Does a declared length include waits for nested teams?** Here it does. A team that didn't jump may find that the threads for its nested minimum are lent to a job that did. If that wait makes it overrun, the oldest starts late. The pool can't foresee such a request, so a team that has to end on time should nest with a minimum of 1.
+- **May a nested request pass the queue with no declared length?** Here it may when the oldest waiting team needs its ancestors' threads, and so couldn't start before the nested team ends anyway. Otherwise each would wait for the other. It takes as many idle threads as it prefers, even if another team that's ahead of the oldest is waiting for them. If the oldest needs the threads of some of several teams that are all waiting for nested requests, just enough of those requests go first. The longest are left waiting, and one with no length counts as the longest.
+- **What if a job that has jumped the queue asks for a nested minimum that it can't have yet?** Waiting could make it overrun and delay the team that it passed. So while that team waits, the request is refused with `:would_delay`, unless it only waits for the job's own nested teams.
+- **Should a nested request inherit its ancestors' length?** Here it doesn't. So one that declares none can be refused with `:would_delay` while threads are idle. And if the oldest could use either its team's threads or another team's, it waits for that other team, however long that takes.
+- **Does a declared length include waits for nested teams?** Here it does. A team that didn't jump may find that the threads for its nested minimum are lent to a job that did. If that wait makes it overrun, the oldest starts late. The pool protects such a request once it has been made, but can't foresee it. So a team that has to end on time should nest with a minimum of 1.
+- **What if a team ends sooner than it declared?** Here jobs jump as if it will take all its length. So the oldest starts by the time that was declared, but may start later than if nothing had jumped.
+- **Does the pool have to survive a caller that's stopped by a limit on CPU time or memory?** Here it doesn't. The caller's task starts the team itself, so a stop can lose threads, and `serve` then never returns. A task of the pool's could start it instead, at the cost of one more handoff.
 - **How long does a running team take if it declared no length?** Here it might end at any moment, so no job jumps the queue on the strength of it. The same goes for one that has overrun.
 - **What does "start together" promise?** Here, that no member starts until every member has a thread of its own. A member whose thread was asleep begins some microseconds later, and a barrier removes that gap.
 
@@ -26,6 +29,5 @@
 - If several members fail, the caller gets the lowest rank's failure. `:member_left` is reported only if there's no other.
 - Once a member has left, has given up at a barrier or has made the wrong call, its team can't meet again.
 - A pool that's closing fails its teams' further requests for threads with `:canceled`.
-- A member that's canceled still waits for its nested team to end. If that takes over 5 s, the runtime logs it, and the member spins until then.
+- A member that's canceled still waits for its nested team to end. If that takes over 5 s, the runtime logs it, and the member spins until then. In a pool that's canceled, so does each thread whose member has ended before the rest of its team.
 - A panic in a job ends the program.
-- A task mustn't be stopped by a limit on its CPU time or memory while it's in `caller.run`, since it may be starting a team.

@@ -49,9 +49,9 @@ fn main() {
 
 Each member gets a copy of the job, so keep large data in a `Frozen`. demo/main.stet shows that, and a split.
 
-- **The queue.** Teams start oldest first, and idle threads are gathered for the oldest. A job that declares a `length`, as in `Request { preferred: 2, length: 5ms }`, borrows them if it will end before the oldest could start. That goes by the lengths that the running teams declared, so declare those too. Lengths are taken on trust.
+- **The queue.** Teams start oldest first, and idle threads are gathered for the oldest. A job that declares a `length`, as in `Request { preferred: 2, length: 5ms }`, borrows them if it will end before the oldest could start. That goes by the lengths that the running teams declared, so declare those too. Lengths are taken on trust, both ways: if a team ends well before it's due, the oldest still waits for the jobs that jumped.
 - **Nesting.** A nested request with a minimum of 1 never waits, and takes the threads that are to spare. A larger one may wait for other teams. It fails with `:too_large` if it needs its ancestors' threads, and with `:deadlock` if requests are waiting for each other's. Inside a job that has jumped the queue by its length, it fails with `:would_delay` if it would wait for anything but that job's own nested teams.
-- **Failures.** If a member ends early, the others' barriers fail with `:member_left`, and the caller gets the failure that caused it. A wait that's canceled or runs out of time fails with `:canceled`.
+- **Failures.** If a member ends early, the others' barriers fail with `:member_left`, and the caller gets the failure that caused it. A wait that's canceled or runs out of time fails with `:canceled`. Don't call `caller.run` under a limit on CPU time or memory, as in `tasks.isolated`, since a task that's stopped there can hang the pool.
 
 ## Speed
 `stet build matrices/main.stet -o tmp/matrices && tmp/matrices` times the pool, and then solves batches of linear systems with a parallel routine that calls two others. This is one run on a noisy virtual machine with four cores, where the microseconds vary threefold between runs.
@@ -98,7 +98,7 @@ Each proof is about one step that a thread takes, for any pool and any requests.
 **The queue** (waiters.stet, scheduler.stet)
 - A request is queued with the sizes, ancestors and length that it gave, and stays until it's started, refused or withdrawn. Its team is recorded with those ancestors, as due when that length has passed, or when they're due if that's sooner.
 - The head of the queue is its oldest request, and the scheduler starts that whenever enough threads are idle.
-- Another request is lent threads only if, by the declared lengths, the oldest couldn't start before it ends. Either the oldest needs threads that are held until then, by one of the two's ancestors or by teams that are due no sooner. Or it could do without the teams of some waiting nested requests, none of them shorter than this one, but not without this one's as well.
+- Another request is lent threads in only two cases. Either the oldest needs threads that are held until that one ends, by one of the two's ancestors or by teams that are due no sooner. Or the oldest could do without the teams of some waiting nested requests, none of them shorter than this one, but not without this one's as well.
 - A job that passes by its length also ends before any other team's nested request that's short of threads could start.
 - While a request that was passed by a job's length waits, a request inside that job is left waiting only for threads that the job's own nested teams hold.
 
@@ -113,7 +113,7 @@ Each proof is about one step that a thread takes, for any pool and any requests.
 - Given the same list of colors, members that chose one color get the same subteam, with distinct and consecutive ranks in their old order.
 
 **Barriers** (meetings.stet, teams.stet, workers.stet)
-- A round passes exactly when as many threads have come as the team has members, all with the same call, and nobody has left or given up. A barrier returns only on a verdict that a round passed.
+- A round passes exactly when as many threads have come as the team has members, all with the same call, and nobody has left or given up. In a team of two or more, a barrier returns only on a verdict that a round passed.
 - A round hands out just what was brought to it, in order of rank, and so do a team's outcomes. The next round starts empty, a meeting that's reused is just like a new one, and no team's call changes the meeting of a team with another name.
 
 **Reports** (tray.stet, teams.stet, workers.stet)
@@ -124,6 +124,6 @@ Each proof is about one step that a thread takes, for any pool and any requests.
 The program panics if a thread comes to one round twice, if it's sent a second letter before it has read the first, or if a member's rank isn't below its team's size.
 
 ### Only tested
-- **That the parts are joined up rightly.** The desk asks the scheduler after every change, with the right time, and threads do as it says. A letter reaches its thread, and a verdict is for the round that its reader is in. A member uses the rank, the ancestors and the due time that it was sent, and a nested team's leader takes rank 0. No two running teams or callers have one name, and a team's report is delivered under its caller's. These run in many simulated orders, and test/stress.stet runs random nested programs on up to 255 real threads, with up to 10,000 callers.
-- **What happens over time.** Short jobs do get to jump, the oldest starts on time if they keep to their lengths, a team that skips the scheduler changes none of its decisions, and every request is served or refused in the end. A plain model checks each of the scheduler's decisions. NOTES.md has one way in which a jump can still delay the oldest.
+- **That the parts are joined up rightly.** The desk asks the scheduler after every change, with the right time, and threads do as it says. A letter reaches its thread, and a verdict is for the round that its reader is in. A member uses the rank, the ancestors and the due time that it was sent, and a nested team's leader takes rank 0. No two running teams or callers have one name, and a team's report is delivered under its caller's, and turned into the right values or failure. These run in many simulated orders, and test/stress.stet runs random nested programs on up to 255 real threads, with up to 10,000 callers.
+- **What happens over time.** Teams get as many idle threads as they prefer, short jobs do get to jump, the oldest starts on time if they keep to their lengths, one refusal ends a deadlock, a team that skips the scheduler changes none of its decisions, and every request is served or refused in the end. A plain model checks each of the scheduler's decisions. NOTES.md has the ways in which a jump can still delay the oldest.
 - **Waiting, failures and cancels.** teams.tests sets threads spinning, and wakes or cancels them at each kind of wait, in many simulated orders. A canceled leader that waits over 5 s for its team is only tested on real threads.

@@ -165,7 +165,7 @@ pub fn Scheduler.next(edit self, now: Micros) -> Decision? {
     )
   }
 
-  // Unless the oldest is waiting for it, nor does it delay another team that's short of threads.
+  // If it passes by its length, it doesn't delay another team that's short of threads either.
   claim if result is some(:start(grant))
       and (old @queue).oldest() is some(first)
       and grant.ticket != first.ticket
@@ -205,8 +205,7 @@ pub fn Scheduler.next(edit self, now: Micros) -> Decision? {
     }
   }
 
-  // Nor are any requests left in a deadlock, and something only waits for teams that aren't
-  // waiting.
+  // No requests are left in a deadlock, and at least one is only waiting for working teams.
   claim if result is none { @has_no_deadlock() }
   claim if result is none and @queue.oldest() is some(first) {
     @awaits_working_teams(first.ask)
@@ -465,6 +464,7 @@ fn Scheduler.find_unblocker(self, oldest: Ask) -> Waiter? {
   none
 }
 
+// A request with no length counts as longer than any other.
 fn Ask.longest(self) -> Int {
   if @length is some(length) { length } else { open_ended }
 }

@@ -117,6 +117,9 @@ pub unique type Caller<J: Job> {}
 // of them fail, this fails too, once they have all ended.
 //
 // A caller that's canceled fails at once. If its team has started, that runs on until it ends.
+//
+// Careful: if a limit on its CPU time or memory stops a task in this call, threads may be lost for
+// good, and `serve` then never returns.
 pub fn Caller.run(self, request: Request, take job: J) -> List<J.Value>
     fails Error | Failed<J.Problem> uses Pool, tasks {
   // The scheduler is told all of the request.
