@@ -122,6 +122,10 @@ pub unique type Caller<J: Job> {}
 // good, and `serve` then never returns.
 pub fn Caller.run(self, request: Request, take job: J) -> List<J.Value>
     fails Error | Failed<J.Problem> uses Pool, tasks {
+  // A caller can be stopped between any two steps, so nobody is left relying on it for news.
+  claim never uses Pool.post
+  claim never uses Pool.deliver
+
   // The scheduler is told all of the request.
   claim before Pool<J>.submit(_, sent, _) { sent == request.ask(no_threads, open_ended) }
 
