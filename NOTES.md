@@ -6,7 +6,6 @@
 - **Should a nested request inherit its ancestors' length?** Here it doesn't. So one that declares none can be refused with `:would_delay` while threads are idle. And if the oldest could use either its team's threads or another team's, it waits for that other team, however long that takes.
 - **Does a declared length include waits for nested teams?** Here it does. A team that didn't jump may find that the threads for its nested minimum are lent to a job that did. If that wait makes it overrun, the oldest starts late. The pool protects such a request once it has been made, but can't foresee it. So a team that has to end on time should nest with a minimum of 1.
 - **What if a team ends sooner than it declared?** Here jobs jump as if it will take all its length. So the oldest starts by the time that was declared, but may start later than if nothing had jumped.
-- **Does the pool have to survive a caller that's stopped by a limit on CPU time or memory?** Here it doesn't. The caller's task starts the team itself, so a stop can lose threads, and `serve` then never returns. A task of the pool's could start it instead, at the cost of one more handoff.
 - **How long does a running team take if it declared no length?** Here it might end at any moment, so no job jumps the queue on the strength of it. The same goes for one that has overrun.
 - **What does "start together" promise?** Here, that no member starts until every member has a thread of its own. A member whose thread was asleep begins some microseconds later, and a barrier removes that gap.
 
@@ -17,6 +16,7 @@
 4. My nested request never waits for threads that its ancestors hold.
 5. A job jumps the queue only if its declared length won't delay the oldest waiting team.
 6. Nothing hangs. Every request is served or refused, and a member that fails doesn't leave the others at a barrier.
+7. A caller that's stopped costs the pool no threads, and leaves nobody else hanging.
 
 ## Other rules
 - A team keeps all its threads until its last member ends, even if some end early.
@@ -30,4 +30,5 @@
 - Once a member has left, has given up at a barrier or has made the wrong call, its team can't meet again.
 - A pool that's closing fails its teams' further requests for threads with `:canceled`.
 - A member that's canceled still waits for its nested team to end. If that takes over 5 s, the runtime logs it, and the member spins until then. In a pool that's canceled, so does each thread whose member has ended before the rest of its team.
+- A caller that's stopped doesn't withdraw its request, as one that's canceled does. If the pool already has the request, the team runs in its turn, unless the pool closes first.
 - A panic in a job ends the program.

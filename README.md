@@ -51,7 +51,7 @@ Each member gets a copy of the job, so keep large data in a `Frozen`. demo/main.
 
 - **The queue.** Teams start oldest first, and idle threads are gathered for the oldest. A job that declares a `length`, as in `Request { preferred: 2, length: 5ms }`, borrows them if it will end before the oldest could start. That goes by the lengths that the running teams declared, so declare those too. Lengths are taken on trust, both ways: if a team ends well before it's due, the oldest still waits for the jobs that jumped.
 - **Nesting.** A nested request with a minimum of 1 never waits, and takes the threads that are to spare. A larger one may wait for other teams. It fails with `:too_large` if it needs its ancestors' threads, and with `:deadlock` if requests are waiting for each other's. Inside a job that has jumped the queue by its length, it fails with `:would_delay` if it would wait for anything but that job's own nested teams.
-- **Failures.** If a member ends early, the others' barriers fail with `:member_left`, and the caller gets the failure that caused it. A wait that's canceled or runs out of time fails with `:canceled`. Don't call `caller.run` under a limit on CPU time or memory, as in `tasks.isolated`, since a task that's stopped there can hang the pool.
+- **Failures.** If a member ends early, the others' barriers fail with `:member_left`, and the caller gets the failure that caused it. A wait that's canceled or runs out of time fails with `:canceled`. A limit on CPU time or memory, as in `tasks.isolated`, may stop a caller anywhere in `caller.run`. Its team then runs whole or never starts, and the pool carries on.
 
 ## Speed
 `stet build matrices/main.stet -o tmp/matrices && tmp/matrices` times the pool, and then solves batches of linear systems with a parallel routine that calls two others. This is one run on a noisy virtual machine with four cores, where the microseconds vary threefold between runs.

@@ -1,6 +1,9 @@
 // The front desk keeps the scheduler, and who is waiting for each request. Its methods run under a
 // lock that every team needs, so they only decide, and return orders that their caller carries out
 // afterward.
+//
+// A caller from outside the pool may be stopped between any two steps, so it's given no orders.
+// Those are left at the desk, and the porter of each thread that they're for is rung to fetch them.
 
 part of teams
 
@@ -19,11 +22,14 @@ type Desk<J: Job> {
   scheduler: Scheduler,
   is_open: Bool = false,
   pending: Map<Ticket, Pending<J>> = Map(),
+  porters: List<tasks.Notify> = [],
+  left_orders: List<Order<J>> = [],
 }
 
 fn Desk.open(edit self) -> PoolSize {
   if @is_open { panic("the pool is already being served") }
   @is_open = true
+  @porters = List.filled_by(@scheduler.size, _ => tasks.Notify.new())
   @scheduler.size
 }
 
@@ -31,7 +37,8 @@ fn Desk.open(edit self) -> PoolSize {
 fn Desk.close(edit self) -> List<Order<J>> {
   if not @is_open { return [] }
   @is_open = false
-  var orders: List<Order<J>> = [:stop(@scheduler.idle)]
+  var orders = @fetch_orders()
+  orders.push(:stop(@scheduler.idle))
   for ticket in @pending.keys().sorted() {
     @scheduler.withdraw(ticket)
     orders.push(:refuse(@take_pending(ticket), :canceled))
@@ -55,6 +62,19 @@ fn Desk.submit(edit self, ask: Ask, take pending: Pending<J>) -> Admission<J> fa
   :queued(ticket, @decide())
 }
 
+fn Desk.submit_outside(edit self, ask: Ask, bell: tasks.Notify, take job: J) -> Ticket fails Error {
+  match take @submit(ask, :outside(bell, job)) {
+    :granted(grant, pending) => {
+      @leave_order(:start(grant, pending))
+      grant.ticket
+    }
+    :queued(ticket, orders) => {
+      for order in take orders { @leave_order(order) }
+      ticket
+    }
+  }
+}
+
 // Takes back a team's threads.
 fn Desk.finish(edit self, ticket: Ticket) -> List<Order<J>> {
   lent = @scheduler.release(ticket)
@@ -64,14 +84,38 @@ fn Desk.finish(edit self, ticket: Ticket) -> List<Order<J>> {
 // Whether so many requests are waiting that the pool will be busy for a while without any more.
 fn Desk.has_backlog(self) -> Bool { @pending.size > 4 * @scheduler.size }
 
-// Gives up on a request. If its team has already started, that runs on.
+// Gives up on a nested request. If it has already been answered, the answer may have been left for
+// a porter, which a canceled thread can't count on.
 fn Desk.withdraw(edit self, ticket: Ticket) -> List<Order<J>> {
-  pending = @pending.swap_remove(ticket) else return []
+  pending = @pending.swap_remove(ticket) else return @fetch_orders()
   @scheduler.withdraw(ticket)
   var orders = @decide()
   orders.push(:refuse(pending, :canceled))
   orders
 }
+
+// Returns whether the request was still waiting, in which case it gets no report. If its team has
+// already started, that runs on.
+fn Desk.withdraw_outside(edit self, ticket: Ticket) -> Bool {
+  if @pending.swap_remove(ticket) is none { return false }
+  @scheduler.withdraw(ticket)
+  for order in take @decide() { @leave_order(order) }
+  true
+}
+
+// The order's thread is waiting for it, so nothing keeps that thread's porter from running.
+fn Desk.leave_order(edit self, take order: Order<J>) {
+  thread = match order {
+    :start(grant, :outside(_, _)) => (copy grant.lent).first() else panic("a team has a thread")
+    :start(_, :nested(requester)) | :refuse(:nested(requester), _) => requester
+    :refuse(:outside(_, _), _) | :stop(_) => panic("only closing the pool gives that order")
+  }
+
+  @left_orders.push(order)
+  @porters[thread].wake_all()
+}
+
+fn Desk.fetch_orders(edit self) -> List<Order<J>> { replace(edit @left_orders, []) }
 
 fn Desk.decide(edit self) -> List<Order<J>> {
   var orders = List<Order<J>>()

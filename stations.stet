@@ -19,9 +19,16 @@ pub port Pool<J: Job> {
   internal open(station: Int) -> PoolSize
   internal is_open(station: Int) -> Bool
   internal close(station: Int) -> List<Order<J>>
-  internal submit(station: Int, ask: Ask, take pending: Pending<J>) -> Admission<J> fails Error
+  internal submit(station: Int, ask: Ask, requester: Thread) -> Admission<J> fails Error
   internal finish(station: Int, ticket: Ticket) -> (List<Order<J>>, Bool)
   internal withdraw(station: Int, ticket: Ticket) -> List<Order<J>>
+
+  internal submit_outside(station: Int, ask: Ask, bell: tasks.Notify, take job: J) -> Ticket
+    fails Error
+
+  internal withdraw_outside(station: Int, ticket: Ticket) -> Bool
+  internal porter(station: Int, thread: Thread) -> tasks.Notify
+  internal fetch_orders(station: Int) -> List<Order<J>>
 
   internal reading(station: Int) -> Reading
   internal note_crowding(station: Int)
@@ -80,13 +87,13 @@ fn Station.new(size: PoolSize) -> Station<J> {
 }
 
 pub Station<J> is Pool<J> {
-  fn open(edit self, _station: Int) -> PoolSize { @desk.open() }
+  fn open(edit self, _station: Int) -> PoolSize uses tasks { @desk.open() }
   fn is_open(self, _station: Int) -> Bool { @desk.is_open }
   fn close(edit self, _station: Int) -> List<Order<J>> { @desk.close() }
 
-  fn submit(edit self, _station: Int, ask: Ask, take pending: Pending<J>) -> Admission<J>
-      fails Error uses Clock {
-    @desk.submit(ask, pending)
+  fn submit(edit self, _station: Int, ask: Ask, requester: Thread) -> Admission<J> fails Error
+      uses Clock {
+    @desk.submit(ask, :nested(requester))
   }
 
   fn finish(edit self, _station: Int, ticket: Ticket) -> (List<Order<J>>, Bool) uses Clock {
@@ -96,6 +103,18 @@ pub Station<J> is Pool<J> {
   fn withdraw(edit self, _station: Int, ticket: Ticket) -> List<Order<J>> uses Clock {
     @desk.withdraw(ticket)
   }
+
+  fn submit_outside(edit self, _station: Int, ask: Ask, bell: tasks.Notify, take job: J) -> Ticket
+      fails Error uses Clock, tasks {
+    @desk.submit_outside(ask, bell, job)
+  }
+
+  fn withdraw_outside(edit self, _station: Int, ticket: Ticket) -> Bool uses Clock, tasks {
+    @desk.withdraw_outside(ticket)
+  }
+
+  fn porter(self, _station: Int, thread: Thread) -> tasks.Notify { @desk.porters[thread] }
+  fn fetch_orders(edit self, _station: Int) -> List<Order<J>> { @desk.fetch_orders() }
 
   fn reading(self, _station: Int) -> Reading uses Clock {
     @crowding.reading(Clock.monotonic_micros())

@@ -118,8 +118,8 @@ pub unique type Caller<J: Job> {}
 //
 // A caller that's canceled fails at once. If its team has started, that runs on until it ends.
 //
-// Careful: if a limit on its CPU time or memory stops a task in this call, threads may be lost for
-// good, and `serve` then never returns.
+// A limit on CPU time or memory may stop a caller at any point. Its team then runs whole, or never
+// starts.
 pub fn Caller.run(self, request: Request, take job: J) -> List<J.Value>
     fails Error | Failed<J.Problem> uses Pool, tasks {
   // A caller can be stopped between any two steps, so nobody is left relying on it for news.
@@ -127,30 +127,18 @@ pub fn Caller.run(self, request: Request, take job: J) -> List<J.Value>
   claim never uses Pool.deliver
 
   // The scheduler is told all of the request.
-  claim before Pool<J>.submit(_, sent, _) { sent == request.ask(no_threads, open_ended) }
+  claim before Pool<J>.submit_outside(_, sent, _, _) { sent == request.ask(no_threads, open_ended) }
 
   // It only collects under the name that it gave its own request.
   claim before Pool<J>.collect(_, name) {
-    any Pool<J>.submit(_, _, sent) returned _ { sent is :outside(own, _) and own == name }
+    any Pool<J>.submit_outside(_, _, own, _) returned _ { own == name }
   }
 
   fail_if_canceled()
   bell = tasks.Notify.new()
-  ask = request.ask(no_threads, open_ended)
-  ticket = match Pool<J>.submit(front_desk, ask, :outside(bell, job)) {
-    :granted(grant, pending) => {
-      obey<J>(:start(grant, pending))
-      grant.ticket
-    }
-    :queued(queued, orders) => {
-      carry_out(orders)
-      queued
-    }
-  }
-
+  ticket = Pool<J>.submit_outside(front_desk, request.ask(no_threads, open_ended), bell, job)
   :ok(report) = bell.wait_for_item(() => Pool<J>.collect(out_tray, bell)) else {
-    Pool<J>.abandon(out_tray, bell)
-    carry_out(Pool<J>.withdraw(front_desk, ticket))
+    if not Pool<J>.withdraw_outside(front_desk, ticket) { Pool<J>.abandon(out_tray, bell) }
     fail Error.canceled
   }
 

@@ -162,3 +162,22 @@ test "a pool that's canceled as its idle threads spin stops, and can be served a
     }
   })
 }
+
+// A porter stops when its thread is canceled.
+test "an order that's left for a porter is taken by a member that gives up, or at closing" {
+  var desk = Desk<Spin> { scheduler: Scheduler.new(3) }
+  _ = desk.open()
+  (one, job) = (Ask { needed: 1, wanted: 1 }, spin(:linger, 0))
+  _ = desk.submit_outside(one, job.alarm, job)
+  _ = desk.submit_outside(one, job.alarm, job)
+  [:start(parent, _), _] = desk.fetch_orders() else panic("the teams didn't start")
+
+  // A nested request waits behind a pair, until that's withdrawn.
+  pair = desk.submit_outside(Ask { needed: 2, wanted: 2 }, job.alarm, job)
+  :queued(nested, _) = desk.submit(Ask { ..one, ancestors: parent.family }, :nested(0))
+    else panic("the request didn't wait")
+  expect desk.withdraw_outside(pair)
+
+  orders = if each(true, false) { desk.withdraw(nested) } else { desk.close() }
+  expect orders.first() is some(:start(grant, :nested(0))) and grant.ticket == nested
+}

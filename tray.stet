@@ -1,5 +1,5 @@
 // Where reports wait for the callers outside the pool. It's plain data, with a lock of its own.
-// Each request gets exactly one report, which is named by the bell that its caller waits on.
+// A request gets at most one report, which is named by the bell that its caller waits on.
 //
 // The callers' thread takes a core from the pool each time that it's woken. So while the pool has a
 // backlog and reports keep coming, a courier on that thread hands them out in rounds.

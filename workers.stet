@@ -7,7 +7,11 @@ part of teams
 // callers.
 pub fn work<J: Job>(number: Size) uses Pool, tasks {
   if number == 0 { return make_rounds<J>() }
-  var mailbox = Pool<J>.mailbox(mailbox_of(number - 1), number - 1)
+  tasks.cancel_when(() => run_jobs<J>(number - 1), () => act_as_porter<J>(number - 1))
+}
+
+fn run_jobs<J: Job>(thread: Thread) {
+  var mailbox = Pool<J>.mailbox(mailbox_of(thread), thread)
   while receive_or<J>(edit mailbox, close<J>) is :start(charter, rank, job) {
     report = take_part(charter, rank, edit mailbox, job) else continue
     match charter.asker {
@@ -18,6 +22,20 @@ pub fn work<J: Job>(number: Size) uses Pool, tasks {
         Pool<J>.deliver(out_tray, bell, report, has_backlog)
       }
     }
+  }
+}
+
+// Carries out the orders that outside callers leave at the desk. Each thread has its own porter,
+// since one on the callers' thread would be held up by whatever they compute.
+fn act_as_porter<J: Job>(thread: Thread) {
+  bell = Pool<J>.porter(front_desk, thread)
+  loop {
+    end = bell.watch(watch => {
+      carry_out(Pool<J>.fetch_orders(front_desk))
+      watch.wait()
+    })
+
+    if end is not :woke { return }
   }
 }
 
@@ -61,7 +79,7 @@ fn take_part<J: Job>(
 }
 
 fn await_grant<J: Job>(edit mailbox: Mailbox, ask: Ask) -> Grant fails Error {
-  match Pool<J>.submit(front_desk, ask, :nested(mailbox.thread)) {
+  match Pool<J>.submit(front_desk, ask, mailbox.thread) {
     :granted(grant, _) => grant
     :queued(ticket, orders) => {
       carry_out(orders)

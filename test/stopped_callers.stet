@@ -22,7 +22,9 @@ const everyone = Request { minimum: 4, preferred: 4 }
 // Repeats a request until one of the limits stops it, or else as many `times` as it says.
 fn haul_under(limits: tasks.Limits, caller: Caller<Haul>, items: Size, times: Int) {
   tasks.isolated(limits, () => {
-    for _ in 0..times { _ = caller.run(everyone, Haul { cargo: List.filled(items, 1) }) }
+    for _ in 0..times {
+      _ = caller.run(everyone, Haul { cargo: List.filled(items, 1) })
+    }
   }) catch tasks.StopReport(_) {}
 
   if caller.run(everyone, Haul {}) != [0, 1, 2, 3] { panic("a later team wasn't whole") }

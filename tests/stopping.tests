@@ -70,9 +70,8 @@ test "its team runs whole or not at all, wherever the memory runs out" {
 // The caller's team starts at once, or after a wait, or the caller gives up first. That lets the
 // two requests behind it start.
 test "nobody is left hanging by a caller that's stopped as it asks, waits or gives up" {
-  sim.allow_panics(1)
   (at, patience) = each((0s, 1h), (1s, 1h), (1s, 5s))
-  simulate(only: [:task_panic, :cancel], () => serve((caller: Caller<Job>) => {
+  simulate(only: [:task_panic], () => serve((caller: Caller<Job>) => {
     tasks.each_index(4, who => match who {
       0 => {
         _ = tasks.sleep(at)
