@@ -7,11 +7,11 @@
 
 part of teams
 
-// Who asked for a team. A caller's bell is its own, so it also names the request's report.
-type Asker = caller(bell: tasks.Notify) | member(Thread)
+// Who asked for a team.
+type Asker = caller(Address) | member(Thread)
 
 // A request that's waiting. A member starts its own team, and so keeps its job.
-type Pending<J: Job> = outside(bell: tasks.Notify, J) | nested(requester: Thread)
+type Pending<J: Job> = outside(Address, J) | nested(requester: Thread)
 
 type Order<J: Job> = start(Grant, Pending<J>) | refuse(Pending<J>, Error) | stop(ThreadSet)
 
@@ -62,8 +62,8 @@ fn Desk.submit(edit self, ask: Ask, take pending: Pending<J>) -> Admission<J> fa
   :queued(ticket, @decide())
 }
 
-fn Desk.submit_outside(edit self, ask: Ask, bell: tasks.Notify, take job: J) -> Ticket fails Error {
-  match take @submit(ask, :outside(bell, job)) {
+fn Desk.submit_outside(edit self, ask: Ask, address: Address, take job: J) -> Ticket fails Error {
+  match take @submit(ask, :outside(address, job)) {
     :granted(grant, pending) => {
       @leave_order(:start(grant, pending))
       grant.ticket

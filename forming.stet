@@ -6,11 +6,11 @@ part of teams
 type Charter { team: Team, family: ThreadSet, ends_by: Int, asker: Asker }
 
 // Rank 0 is sent last, since it gets the job itself and the others get copies.
-fn form_outside_team<J: Job>(grant: Grant, bell: tasks.Notify, take job: J) {
+fn form_outside_team<J: Job>(grant: Grant, address: Address, take job: J) {
   // Each rank goes out once, and each thread gets one.
   claim before Pool<J>.post(station, letter) {
     letter is :start(sent, rank, _)
-      and sent.is_for(grant, :caller(bell), grant.lent.count())
+      and sent.is_for(grant, :caller(address), grant.lent.count())
       and rank == (Pool<J>.post.calls.size + 1) % grant.lent.count()
       and is_mailbox_in(grant.lent, station)
       and not Pool<J>.post(station, _) called
@@ -21,7 +21,7 @@ fn form_outside_team<J: Job>(grant: Grant, bell: tasks.Notify, take job: J) {
   var others = copy grant.lent
   home = others.pop_lowest() else panic("a team has a thread")
   team = Team { ticket: grant.ticket, home, size: grant.lent.count() }
-  charter = Charter { team, family: grant.family, ends_by: grant.ends_by, asker: :caller(bell) }
+  charter = Charter { team, family: grant.family, ends_by: grant.ends_by, asker: :caller(address) }
   invite(charter, others, job)
   Pool<J>.post(mailbox_of(home), :start(charter, 0, job))
 }

@@ -23,7 +23,7 @@ pub port Pool<J: Job> {
   internal finish(station: Int, ticket: Ticket) -> (List<Order<J>>, Bool)
   internal withdraw(station: Int, ticket: Ticket) -> List<Order<J>>
 
-  internal submit_outside(station: Int, ask: Ask, bell: tasks.Notify, take job: J) -> Ticket
+  internal submit_outside(station: Int, ask: Ask, address: Address, take job: J) -> Ticket
     fails Error
 
   internal withdraw_outside(station: Int, ticket: Ticket) -> Bool
@@ -33,21 +33,16 @@ pub port Pool<J: Job> {
   internal reading(station: Int) -> Reading
   internal note_crowding(station: Int)
 
-  internal deliver(
-    station: Int,
-    bell: tasks.Notify,
-    take report: List<Outcome<J>>,
-    has_backlog: Bool,
-  )
+  internal deliver(station: Int, address: Address, take report: List<Outcome<J>>, has_backlog: Bool)
 
-  internal collect(station: Int, bell: tasks.Notify) -> List<Outcome<J>>?
+  internal collect(station: Int, address: Address) -> List<Outcome<J>>?
   internal courier(station: Int) -> tasks.Notify
   internal wants_courier(station: Int) -> Bool
 
   internal make_round(station: Int, is_last: Bool) -> Bool
     claim not (is_last and result)
 
-  internal abandon(station: Int, bell: tasks.Notify)
+  internal abandon(station: Int, address: Address)
 
   internal mailbox(station: Int, thread: Thread) -> Mailbox
   internal post(station: Int, take letter: Letter<J>)
@@ -104,9 +99,9 @@ pub Station<J> is Pool<J> {
     @desk.withdraw(ticket)
   }
 
-  fn submit_outside(edit self, _station: Int, ask: Ask, bell: tasks.Notify, take job: J) -> Ticket
+  fn submit_outside(edit self, _station: Int, ask: Ask, address: Address, take job: J) -> Ticket
       fails Error uses Clock, tasks {
-    @desk.submit_outside(ask, bell, job)
+    @desk.submit_outside(ask, address, job)
   }
 
   fn withdraw_outside(edit self, _station: Int, ticket: Ticket) -> Bool uses Clock, tasks {
@@ -127,15 +122,17 @@ pub Station<J> is Pool<J> {
   fn deliver(
     edit self,
     _station: Int,
-    bell: tasks.Notify,
+    address: Address,
     take report: List<Outcome<J>>,
     has_backlog: Bool,
   ) uses tasks {
-    @tray.deliver(bell, report, has_backlog)
+    @tray.deliver(address, report, has_backlog)
   }
 
-  fn collect(edit self, _station: Int, bell: tasks.Notify) -> List<Outcome<J>>? uses tasks {
-    @tray.collect(bell)
+  fn collect(edit self, _station: Int, address: Address) -> List<Outcome<J>>? uses tasks {
+    report = @tray.collect(address)
+    @tray.sweep()
+    report
   }
 
   fn courier(self, _station: Int) -> tasks.Notify { @tray.courier }
@@ -145,7 +142,7 @@ pub Station<J> is Pool<J> {
     @tray.make_round(is_last)
   }
 
-  fn abandon(edit self, _station: Int, bell: tasks.Notify) uses tasks { @tray.abandon(bell) }
+  fn abandon(edit self, _station: Int, address: Address) uses tasks { @tray.abandon(address) }
 
   fn mailbox(self, _station: Int, thread: Thread) -> Mailbox {
     Mailbox { thread, bell: @bell, patience: Patience.new(), pool_size: @desk.scheduler.size }

@@ -12,7 +12,7 @@ import ./meetings { Attendee, Departure, Meetings, Offer, Release, Team, Verdict
 import ./patience { Crowding, Patience, Reading }
 import ./scheduler { Ask, Grant, Micros, Scheduler, Ticket, open_ended }
 import ./thread_set { Thread, ThreadSet, no_threads }
-import ./tray { Tray }
+import ./tray { Address, Tray }
 
 // What a team does. All the routines that share a pool are cases of one type that has this trait.
 pub trait Job: Owned + Copy {
@@ -135,10 +135,10 @@ pub fn Caller.run(self, request: Request, take job: J) -> List<J.Value>
   }
 
   fail_if_canceled()
-  bell = tasks.Notify.new()
-  ticket = Pool<J>.submit_outside(front_desk, request.ask(no_threads, open_ended), bell, job)
-  :ok(report) = bell.wait_for_item(() => Pool<J>.collect(out_tray, bell)) else {
-    if not Pool<J>.withdraw_outside(front_desk, ticket) { Pool<J>.abandon(out_tray, bell) }
+  address = Address.new()
+  ticket = Pool<J>.submit_outside(front_desk, request.ask(no_threads, open_ended), address, job)
+  :ok(report) = address.bell.wait_for_item(() => Pool<J>.collect(out_tray, address)) else {
+    if not Pool<J>.withdraw_outside(front_desk, ticket) { Pool<J>.abandon(out_tray, address) }
     fail Error.canceled
   }
 

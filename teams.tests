@@ -168,12 +168,12 @@ test "an order that's left for a porter is taken by a member that gives up, or a
   var desk = Desk<Spin> { scheduler: Scheduler.new(3) }
   _ = desk.open()
   (one, job) = (Ask { needed: 1, wanted: 1 }, spin(:linger, 0))
-  _ = desk.submit_outside(one, job.alarm, job)
-  _ = desk.submit_outside(one, job.alarm, job)
+  _ = desk.submit_outside(one, Address.new(), job)
+  _ = desk.submit_outside(one, Address.new(), job)
   [:start(parent, _), _] = desk.fetch_orders() else panic("the teams didn't start")
 
   // A nested request waits behind a pair, until that's withdrawn.
-  pair = desk.submit_outside(Ask { needed: 2, wanted: 2 }, job.alarm, job)
+  pair = desk.submit_outside(Ask { needed: 2, wanted: 2 }, Address.new(), job)
   :queued(nested, _) = desk.submit(Ask { ..one, ancestors: parent.family }, :nested(0))
     else panic("the request didn't wait")
   expect desk.withdraw_outside(pair)

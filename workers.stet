@@ -16,10 +16,10 @@ fn run_jobs<J: Job>(thread: Thread) {
     report = take_part(charter, rank, edit mailbox, job) else continue
     match charter.asker {
       :member(leader) => Pool<J>.post(mailbox_of(leader), :report(report))
-      :caller(bell) => {
+      :caller(address) => {
         (orders, has_backlog) = Pool<J>.finish(front_desk, charter.team.ticket)
         carry_out(orders)
-        Pool<J>.deliver(out_tray, bell, report, has_backlog)
+        Pool<J>.deliver(out_tray, address, report, has_backlog)
       }
     }
   }
@@ -263,9 +263,10 @@ fn carry_out<J: Job>(take orders: List<Order<J>>) {
 
 fn obey<J: Job>(take order: Order<J>) {
   match take order {
-    :start(grant, :outside(bell, job)) => form_outside_team(grant, bell, job)
+    :start(grant, :outside(address, job)) => form_outside_team(grant, address, job)
     :start(grant, :nested(requester)) => Pool<J>.post(mailbox_of(requester), :granted(grant))
-    :refuse(:outside(bell, _), error) => Pool<J>.deliver(out_tray, bell, [:stopped(error)], false)
+    :refuse(:outside(address, _), error) =>
+      Pool<J>.deliver(out_tray, address, [:stopped(error)], false)
     :refuse(:nested(requester), error) => Pool<J>.post(mailbox_of(requester), :refused(error))
     :stop(threads) => for thread in copy threads { Pool<J>.post(mailbox_of(thread), :stop) }
   }
