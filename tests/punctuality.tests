@@ -1,53 +1,7 @@
 // When the oldest team starts, in programs where no job takes longer than it declared.
 
 import random
-import sim
-import tasks
-import teams { Caller, Member, Pool, Request }
-import ./helpers { serve }
-
-// A team that's asked for after a wait of `at`. Each member runs the nested team for its rank, if
-// there is one, and then works.
-data Plan {
-  at: Duration = 0s,
-  size: Size,
-  length: teams.Length? = none,
-  nested: List<Plan> = [],
-  work: Duration = 0s,
-}
-
-fn Plan.request(self) -> Request {
-  Request { minimum: @size, preferred: @size, length: @length }
-}
-
-Plan is teams.Job {
-  Value = MonotonicTime
-  Problem = ()
-
-  fn run(self, edit member: Member<Plan>) -> MonotonicTime {
-    began = Clock.monotonic()
-    if @nested.get(member.rank) is some(inner) {
-      _ = tasks.sleep(inner.at)
-      _ = member.run(inner.request(), inner)
-    }
-
-    _ = tasks.sleep(@work)
-    began
-  }
-}
-
-// Returns the second in which a team of `size` starts, if it's asked for after one second.
-fn start_of(size: Size, pool_size: teams.PoolSize, others: List<Plan>) -> Int {
-  sim.set_max_delay(0ms)
-  zero = Clock.monotonic()
-  plans = [Plan { at: 1s, size }] + others
-  with Pool = teams.new<Plan>(pool_size) {
-    serve((caller: Caller<Plan>) => tasks.map(plans, plan => {
-      _ = tasks.sleep(plan.at)
-      (caller.run(plan.request(), plan)[0] - zero).seconds()
-    }))[0]
-  }
-}
+import ./plans { Plan, start_of }
 
 // Arrives within 5 s of `earliest`, and takes just as long as it declares.
 fn short_job(edit rng: random.Rng, earliest: Duration) -> Plan {
