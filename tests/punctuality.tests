@@ -1,7 +1,7 @@
 // When the oldest team starts, in programs where no job takes longer than it declared.
 
 import random
-import ./plans { Plan, start_of }
+import ./plans { Plan, play, start_of }
 
 // Arrives within 5 s of `earliest`, and takes just as long as it declares.
 fn short_job(edit rng: random.Rng, earliest: Duration) -> Plan {
@@ -60,4 +60,22 @@ test "once every nested request has been made, later jobs never delay the oldest
 
   (size, later) = (6 + rng.below(3), List.filled_by(6, _ => short_job(edit rng, 3s)))
   expect start_of(size, 8, ahead + later) <= start_of(size, 8, ahead)
+}
+
+test "a nested request that goes ahead doesn't prefer the threads that another is waiting for" {
+  waiting = Plan { size: 1, length: 100s, nested: [Plan { at: 2s, size: 4, work: 80s }] }
+  brief = Plan { size: 1, length: 10s, work: 10s }
+  eager = Plan {
+    size: 1,
+    length: 100s,
+    nested: [Plan { at: 3s, size: 1, preferred: 3, work: 90s }],
+  }
+
+  oldest = Plan { at: 1s, size: 5 }
+  expect play(5, [waiting, brief, eager, oldest])
+    == [(0, 1), (10, 4), (0, 1), (0, 1), (3, 1), (93, 5)]
+
+  // With nobody waiting for them, it gets them.
+  expect play(5, [Plan { ..waiting, nested: [], work: 80s }, brief, eager, oldest])
+    == [(0, 1), (0, 1), (0, 1), (3, 3), (93, 5)]
 }
