@@ -178,6 +178,16 @@ pub fn Scheduler.next(edit self, now: Micros) -> Decision? {
     )
   }
 
+  // Whatever lets it pass, it delays no such team with threads that it only prefers.
+  claim if result is some(:start(grant))
+      and (old @queue).oldest() is some(first)
+      and grant.ticket != first.ticket {
+    (old self).any_waiter(
+      job => job.ticket == grant.ticket
+        and (grant.lent.count() == job.ask.needed or (old self).spares_other_teams(job.ask, now))
+    )
+  }
+
   // A team is marked as having passed the oldest just when its length is what let it.
   claim if result is some(:start(grant))
       and (old @queue).oldest() is some(first)

@@ -1,6 +1,7 @@
 // When the oldest team starts, in programs where no job takes longer than it declared.
 
 import random
+import teams
 import ./plans { Plan, play, start_of }
 
 // Arrives within 5 s of `earliest`, and takes just as long as it declares.
@@ -78,4 +79,29 @@ test "a nested request that goes ahead doesn't prefer the threads that another i
   // With nobody waiting for them, it gets them.
   expect play(5, [Plan { ..waiting, nested: [], work: 80s }, brief, eager, oldest])
     == [(0, 1), (0, 1), (0, 1), (3, 3), (93, 5)]
+}
+
+test "what a request prefers never changes when the teams that were waiting start" (seed: u32) {
+  var rng = random.new(seed)
+
+  // These can be served one after the other, so none is refused.
+  var others = List.filled_by(1 + rng.below(2), at => {
+    inner = Plan { at: 2s + 1ms * at, size: 2 + rng.below(6), work: 1s * (20 + rng.below(100)) }
+    Plan { size: 1, nested: [inner] }
+  })
+
+  others.push(Plan { at: 1s, size: 9 })
+  for _ in 0..2 {
+    work = 1s * (10 + rng.below(100))
+    others.push(Plan { size: 1 + rng.below(2), length: work, work })
+  }
+
+  work = 1s * (1 + rng.below(100))
+  length: teams.Length? = if rng.below(3) == 0 { none } else { work }
+  modest = Plan { at: 3s, size: 1 + rng.below(2), length, work }
+  seconds = [modest, Plan { ..modest, preferred: 9 }].map(inner => {
+    play(9, others + [Plan { size: 1, nested: [inner] }]).map(((second, _)) => second)
+  })
+
+  expect seconds[0] == seconds[1]
 }

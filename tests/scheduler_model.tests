@@ -111,6 +111,17 @@ fn World.never_met(self, ignored: [Waiting] = []) -> List<Waiting> {
 
 fn World.is_oldest_stuck(self) -> Bool { @waiting[0].needed > @idle_in_the_end(none) }
 
+// Whether the oldest would still wait for a nested request if `job`'s ancestors ended.
+fn World.is_oldest_stuck_without(self, job: Waiting) -> Bool {
+  held = @running.filter(team => {
+    @lineage(@waiting[0].parent).has(team.ticket)
+      or (@waiting.any(other => @lineage(other.parent).has(team.ticket))
+        and not @lineage(job.parent).has(team.ticket))
+  })
+
+  @waiting[0].needed > @scheduler.size - held.sum(team => team.threads.size)
+}
+
 // Whether the oldest could do without some nested requests, none of them shorter than `job`, but
 // not without `job` as well.
 fn World.is_way_out(self, job: Waiting) -> Bool {
@@ -137,9 +148,15 @@ fn World.could_hold_up_a_team(self, job: Waiting) -> Bool {
   @waiting.any(other => {
     other.parent is not none
       and @lineage(other.parent).last() != @lineage(job.parent).last()
-      and (other.needed > @idle_count() or @is_oldest_stuck())
+      and (other.needed > @idle_count() or @is_oldest_stuck_without(job))
       and @soonest_start(other, job, end, 0) < end
   })
+}
+
+// Whether `job` can have all the idle threads until it ends, and delay nobody that counts.
+fn World.is_sure_to_pass(self, job: Waiting) -> Bool {
+  end = @end_of(job)
+  end > @now and @soonest_start(@waiting[0], job, end, 0) >= end and not @could_hold_up_a_team(job)
 }
 
 fn World.check_start(edit self, grant: Grant) {
@@ -159,11 +176,15 @@ fn World.check_start(edit self, grant: Grant) {
     expect @soonest_start(@waiting[0], job, end, threads.size)
         == @soonest_start(@waiting[0], job, end, 0)
       or @is_way_out(job)
+    expect threads.size
+      == if @could_hold_up_a_team(job) { job.needed } else { min(job.wanted, @idle_count()) }
     if job.length is not none and @soonest_start(@waiting[0], job, never_time, 0) < never_time {
       passed = @waiting[0].ticket
     }
 
     @jumps += 1
+  } else if min(job.wanted, @idle_count()) > 0 {
+    expect not @is_sure_to_pass(job)
   }
 
   @waiting.remove(at)
@@ -214,10 +235,8 @@ fn World.settle(edit self) {
     expect job.needed > 0 and not @is_overstaying(job)
     if job.needed > @idle_count() { continue }
     expect at > 0
-    end = @end_of(job)
-    if end > @now {
-      expect @soonest_start(@waiting[0], job, end, 0) < end or @could_hold_up_a_team(job)
-    }
+    expect not @is_sure_to_pass(job)
+    expect @soonest_start(@waiting[0], job, never_time, 0) < never_time
   }
 }
 
