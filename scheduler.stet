@@ -479,12 +479,16 @@ fn Ask.longest(self) -> Int {
   if @length is some(length) { length } else { open_ended }
 }
 
+// A request that could hold up another team gets just the threads that it can't do without.
 fn Scheduler.lend_ahead_of(edit self, oldest: Waiter, jumper: Waiter, now: Micros) -> Decision {
   proved require @is_about_to_start(jumper.ticket)
 
   is_by_length = jumper.ask.length is not none
     and @fits_beside(oldest.ask, oldest.ask.ancestors.union(jumper.ask.ancestors))
-  @lend(jumper, now, if is_by_length { oldest.ticket } else { none })
+  is_limited =
+    jumper.ask.wanted > jumper.ask.needed and @would_hold_up_a_team(jumper.ask, oldest.ask, now)
+  ask = if is_limited { Ask { ..jumper.ask, wanted: jumper.ask.needed } } else { jumper.ask }
+  @lend(Waiter { ..jumper, ask }, now, if is_by_length { oldest.ticket } else { none })
 }
 
 // The lowest threads go first, so that the same few are reused while they're still awake.
