@@ -1,0 +1,23 @@
+// An inner routine that declares no length is covered by those of the teams that it's in.
+
+import ./plans { Plan, play }
+
+test "a job that has jumped the queue can nest a team with no length" {
+  long = Plan { size: 2, length: 100s, work: 100s }
+  jumper = Plan { at: 2s, size: 1, length: 10s, nested: [Plan { at: 1s, size: 2, work: 5s }] }
+  expect play(4, [long, Plan { at: 1s, size: 3 }, jumper]) == [(0, 2), (100, 3), (2, 1), (3, 2)]
+}
+
+test "a nested request passes by its team's length, until that team is overdue" {
+  (at, nested_start, oldest_start) = each((2s, 2, 3), (12s, 1000, 1000))
+  long = Plan { size: 2, length: 1000s, work: 1000s }
+  brief = Plan { size: 2, length: 10s, nested: [Plan { at, size: 2, work: 1s }] }
+  expect play(5, [long, brief, Plan { at: 1s, size: 3 }])
+    == [(0, 2), (0, 2), (nested_start, 2), (oldest_start, 3)]
+}
+
+test "no job jumps on the strength of a length that a running team only inherited" {
+  first = Plan { size: 1, length: 100s, nested: [Plan { size: 2, work: 5s }], work: 90s }
+  later = Plan { at: 2s, size: 2, length: 50s }
+  expect play(4, [first, Plan { at: 1s, size: 3 }, later]) == [(0, 1), (0, 2), (5, 3), (5, 2)]
+}
