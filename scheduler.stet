@@ -159,13 +159,12 @@ pub fn Scheduler.next(edit self, now: Micros) -> Decision? {
       and grant.lent.count() > 0 {
     (old self).any_waiter(
       job => job.ticket == grant.ticket
-        and (first.ask.needed + held_until_end_of(job.ask, first.ask, old @leases, now).count()
-            > @size
-          or (old self).is_way_out(job.ask, first.ask))
+        and ((old self).must_wait_out(first.ask, job.ask, now)
+          or (old self).is_way_out(job.ask, first.ask, now))
     )
   }
 
-  // If it passes by its length, it doesn't delay another team that's short of threads either.
+  // If it passes by its length, it doesn't delay another team's nested request either.
   claim if result is some(:start(grant))
       and (old @queue).oldest() is some(first)
       and grant.ticket != first.ticket
@@ -173,18 +172,19 @@ pub fn Scheduler.next(edit self, now: Micros) -> Decision? {
     (old self).any_waiter(
       job => job.ticket == grant.ticket
         and (@needs_ancestors_of(first.ask, job.ask)
-          or (old self).is_way_out(job.ask, first.ask)
-          or (old self).spares_other_teams(job.ask, now))
+          or (old self).is_way_out(job.ask, first.ask, now)
+          or (old self).spares_other_teams(job.ask, first.ask, now))
     )
   }
 
-  // Whatever lets it pass, it delays no such team with threads that it only prefers.
+  // Whatever lets it pass, it delays no such request with threads that it only prefers.
   claim if result is some(:start(grant))
       and (old @queue).oldest() is some(first)
       and grant.ticket != first.ticket {
     (old self).any_waiter(
       job => job.ticket == grant.ticket
-        and (grant.lent.count() == job.ask.needed or (old self).spares_other_teams(job.ask, now))
+        and (grant.lent.count() == job.ask.needed
+          or (old self).spares_other_teams(job.ask, first.ask, now))
     )
   }
 
@@ -196,7 +196,7 @@ pub fn Scheduler.next(edit self, now: Micros) -> Decision? {
       job => job.ticket == grant.ticket
         and lease.passed
           == if job.ticket == first.ticket
-              or job.ask.length is none
+              or (job.ask.length is none and not (old self).delays_nobody(job.ask, first.ask, now))
               or @needs_ancestors_of(first.ask, job.ask) {
                 none
               } else {
@@ -212,6 +212,13 @@ pub fn Scheduler.next(edit self, now: Micros) -> Decision? {
       waiter.ask.needed > 0
         and (waiter.ask.needed > @idle.count() or not @needs_ancestors_of(first.ask, waiter.ask))
         and not @keeps_jumper_waiting(waiter.ask, first.ticket)
+    }
+  }
+
+  // Nor is one left waiting or refused beside enough idle threads, if it would delay nobody.
+  claim if result is not some(:start(_)) and (old @queue).oldest() is some(first) {
+    every waiter in old @queue.nested {
+      waiter.ask.needed > @idle.count() or not (old self).delays_nobody(waiter.ask, first.ask, now)
     }
   }
 
@@ -251,7 +258,7 @@ pub fn Scheduler.next(edit self, now: Micros) -> Decision? {
   if @fits_beside(oldest.ask, pinned) { return none }
 
   // The oldest can't start until some nested request has been dealt with.
-  unblocker = try @find_unblocker(oldest.ask)
+  unblocker = try @find_unblocker(oldest.ask, now)
   @queue.withdraw(unblocker.ticket)
   @lend_ahead_of(oldest, unblocker, now)
 }
@@ -433,12 +440,12 @@ fn held_within(job: Grant, leases: [Lease]) -> ThreadSet {
 
 // Finds a nested request that the oldest can't do without, and that can start now. The others are
 // left waiting, the longest first, since they could take the threads that such a request needs.
-fn Scheduler.find_unblocker(self, oldest: Ask) -> Waiter? {
+fn Scheduler.find_unblocker(self, oldest: Ask, now: Micros) -> Waiter? {
   proved require @has_no_deadlock() and oldest.needed <= @size
   claim if result is some(found) {
     @queue.nested.has(found)
       and found.ask.needed <= @idle.count()
-      and @is_way_out(found.ask, oldest)
+      and @is_way_out(found.ask, oldest, now)
   } else {
     not @is_stuck(oldest) or @queue.nested.any(waiter => @awaits_working_teams(waiter.ask))
   }
@@ -456,7 +463,7 @@ fn Scheduler.find_unblocker(self, oldest: Ask) -> Waiter? {
   var kept = no_threads
   for at, waiter in reverse by_length {
     invariant @can_do_without(kept, oldest)
-    invariant every next in by_length[..at] { @is_pinned_by_no_shorter(kept, next.ask) }
+    invariant every next in by_length[..at] { @is_pinned_by_no_shorter(kept, next.ask, now) }
     invariant every done in by_length[at..] {
       done.ask.ancestors.is_within(kept) or done.ask.needed > @idle.count()
     }

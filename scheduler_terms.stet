@@ -16,16 +16,26 @@ spec fn is_record_of(lease: Lease, waiter: Waiter, now: Int) -> Bool {
     }
 }
 
+// How long a request counts as lasting. That's its own length, or what's left until the first of
+// its ancestors is due if that's less, unless that time has gone by.
+spec fn counted_length(ask: Ask, now: Int) -> Int? {
+  if ask.ends_by == open_ended or ask.ends_by < now { return ask.length.map(own => Int(own)) }
+  left = ask.ends_by - now
+  if ask.length is some(own) and own < left { Int(own) } else { left }
+}
+
 spec fn outlasts(lease: Lease, job: Ask, now: Int) -> Bool {
-  lease.due is some(due) and job.length is some(length) and due - now >= length
+  lease.due is some(due) and counted_length(job, now) is some(length) and due - now >= length
 }
 
 spec fn Scheduler.any_waiter(self, test: fn(Waiter) -> Bool) -> Bool {
   @queue.nested.any(test) or @queue.outside.any(test)
 }
 
-spec fn declared_length(ask: Ask) -> Int {
-  if ask.length is some(length) { length } else { 1 << 61 }
+// A request that has no length is longer than any that has.
+spec fn is_no_longer(job: Ask, other: Ask, now: Int) -> Bool {
+  counted_length(other, now) is not some(most)
+    or (counted_length(job, now) is some(length) and length <= most)
 }
 
 // Whether a request needs threads that won't come back until some nested request stops waiting.
@@ -76,33 +86,44 @@ spec fn Scheduler.awaits_working_teams(self, ask: Ask) -> Bool {
 
 // Whether the oldest could do without the teams of some nested requests, none of them shorter than
 // `job`, but not without `job`'s as well.
-spec fn Scheduler.is_way_out(self, job: Ask, oldest: Ask) -> Bool {
+spec fn Scheduler.is_way_out(self, job: Ask, oldest: Ask, now: Int) -> Bool {
   any kept: ThreadSet {
-    @is_pinned_by_no_shorter(kept, job)
+    @is_pinned_by_no_shorter(kept, job, now)
       and @can_do_without(kept, oldest)
       and not @can_do_without(kept.union(job.ancestors), oldest)
   }
 }
 
-spec fn Scheduler.is_pinned_by_no_shorter(self, kept: ThreadSet, job: Ask) -> Bool {
+spec fn Scheduler.is_pinned_by_no_shorter(self, kept: ThreadSet, job: Ask, now: Int) -> Bool {
   every thread: Thread {
     if kept.has(thread) {
       any other in @queue.nested {
         other.ask.ancestors.has(thread)
           and other.ask.ancestors.is_within(kept)
-          and declared_length(job) <= declared_length(other.ask)
+          and is_no_longer(job, other.ask, now)
       }
     }
   }
 }
 
-// Whether each other team's nested request that lacks threads will do so until `job` has ended.
-spec fn Scheduler.spares_other_teams(self, job: Ask, now: Micros) -> Bool {
+// Whether too few threads would be free for another request until `job` has ended.
+spec fn Scheduler.must_wait_out(self, other: Ask, job: Ask, now: Micros) -> Bool {
+  other.needed + held_until_end_of(job, other, @leases, now).count() > @size
+}
+
+// Whether each other team's nested request couldn't start until `job` has ended, or only waits for
+// its turn while the oldest can do without all of their teams.
+spec fn Scheduler.spares_other_teams(self, job: Ask, oldest: Ask, now: Micros) -> Bool {
+  held = oldest.ancestors.union(pinned_by(@queue.nested).without(job.ancestors))
   every other in @queue.nested {
     other.ask.ancestors.overlaps(job.ancestors)
-      or other.ask.needed <= @idle.count()
-      or other.ask.needed + held_until_end_of(job, other.ask, @leases, now).count() > @size
+      or @must_wait_out(other.ask, job, now)
+      or (other.ask.needed <= @idle.count() and oldest.needed + held.count() <= @size)
   }
+}
+
+spec fn Scheduler.delays_nobody(self, job: Ask, oldest: Ask, now: Micros) -> Bool {
+  @must_wait_out(oldest, job, now) and @spares_other_teams(job, oldest, now)
 }
 
 // Whether the oldest request needs threads that a nested request's ancestors hold.

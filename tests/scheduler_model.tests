@@ -9,7 +9,7 @@ const never_time = 1_000_000
 
 data Waiting { ticket: Int, parent: Int?, needed: Int, wanted: Int, length: Int? }
 
-// `passed` is the request that it got ahead of, if it couldn't have with no declared length.
+// `passed` is the request that it got ahead of, if it couldn't have without a length.
 data Running {
   ticket: Int,
   parent: Int?,
@@ -47,13 +47,15 @@ fn World.held_by_ancestors(self, parent: Int?) -> Int {
 }
 
 // The soonest that a request could start, if nobody ends before they're due. The `job`'s
-// ancestors last until `job_end`, and it holds `borrowed` idle threads until then.
+// ancestors last until `job_end`, and it holds `borrowed` idle threads until then. A thread that
+// could be free already comes before one that's due just now.
 fn World.soonest_start(self, request: Waiting, job: Waiting, job_end: Int, borrowed: Int) -> Int {
-  var free_at = List.filled(@idle_count() - borrowed, Int(@now)) + List.filled(borrowed, job_end)
+  already = @now - 1
+  var free_at = List.filled(@idle_count() - borrowed, already) + List.filled(borrowed, job_end)
   for team in @running {
-    var end = Int(@now)
+    var end = already
     for inner in @running {
-      if @lineage(inner.ticket).has(team.ticket) { end = max(end, inner.due else 0) }
+      if @lineage(inner.ticket).has(team.ticket) { end = max(end, inner.due else already) }
     }
 
     if @lineage(job.parent).has(team.ticket) { end = max(end, job_end) }
@@ -69,8 +71,12 @@ fn World.due_of(self, length: Int?, parent: Int?) -> Int? {
   ([@now + try length] + @lineage(parent).filter_map(ticket => @team(ticket).due)).min()
 }
 
+// When a request would end. It inherits from the first of its ancestors to be due, if that's to
+// come.
 fn World.end_of(self, job: Waiting) -> Int {
-  job.length.map(length => @now + length) else never_time
+  own = job.length.map(length => @now + length) else never_time
+  first_due = @lineage(job.parent).filter_map(ticket => @team(ticket).due).min() else return own
+  if first_due < @now { own } else { min(own, first_due) }
 }
 
 // How many threads would be idle if the teams within `root`, or else all teams, ended unless
@@ -154,9 +160,9 @@ fn World.could_hold_up_a_team(self, job: Waiting) -> Bool {
 }
 
 // Whether `job` can have all the idle threads until it ends, and delay nobody that counts.
-fn World.is_sure_to_pass(self, job: Waiting) -> Bool {
+fn World.is_short_enough(self, job: Waiting) -> Bool {
   end = @end_of(job)
-  end > @now and @soonest_start(@waiting[0], job, end, 0) >= end and not @could_hold_up_a_team(job)
+  @soonest_start(@waiting[0], job, end, 0) >= end and not @could_hold_up_a_team(job)
 }
 
 fn World.check_start(edit self, grant: Grant) {
@@ -178,13 +184,14 @@ fn World.check_start(edit self, grant: Grant) {
       or @is_way_out(job)
     expect threads.size
       == if @could_hold_up_a_team(job) { job.needed } else { min(job.wanted, @idle_count()) }
-    if job.length is not none and @soonest_start(@waiting[0], job, never_time, 0) < never_time {
+    if (job.length is not none or @is_short_enough(job))
+        and @soonest_start(@waiting[0], job, never_time, 0) < never_time {
       passed = @waiting[0].ticket
     }
 
     @jumps += 1
   } else if min(job.wanted, @idle_count()) > 0 {
-    expect not @is_sure_to_pass(job)
+    expect not @is_short_enough(job)
   }
 
   @waiting.remove(at)
@@ -206,6 +213,7 @@ fn World.settle(edit self) {
       :start(grant) => @check_start(grant)
       :refuse(ticket, :would_delay) => {
         expect @waiting.any(job => job.ticket == ticket and job.needed > 0 and @is_overstaying(job))
+        expect not @waiting.any(job => job.needed <= @idle_count() and @is_short_enough(job))
         @waiting.retain(job => job.ticket != ticket)
         @overstays += 1
       }
@@ -235,7 +243,7 @@ fn World.settle(edit self) {
     expect job.needed > 0 and not @is_overstaying(job)
     if job.needed > @idle_count() { continue }
     expect at > 0
-    expect not @is_sure_to_pass(job)
+    expect not @is_short_enough(job)
     expect @soonest_start(@waiting[0], job, never_time, 0) < never_time
   }
 }
