@@ -35,6 +35,13 @@ pub fn Ask.is_moot(self, pool_size: ThreadCount) -> Bool {
   (@wanted == 0 and @length is none) or (@needed == 0 and @ancestors.count() == pool_size)
 }
 
+// When a request would end, in judging whether it may pass. Its ancestors' lengths include it, but
+// say nothing of it once the first of them is overdue.
+fn Ask.end(self, now: Micros) -> Int {
+  inherited = if @ends_by >= now { @ends_by } else { open_ended }
+  if @length is some(length) { min(now + length, inherited) } else { inherited }
+}
+
 // `family` is the threads that are lent, and those of the team's ancestors. Their lengths include
 // the team, so it `ends_by` the time that they're due, even if its own length is longer.
 pub data Grant { ticket: Ticket, lent: ThreadSet, family: ThreadSet, ends_by: Int }
@@ -42,8 +49,8 @@ pub data Grant { ticket: Ticket, lent: ThreadSet, family: ThreadSet, ends_by: In
 pub type Decision = start(Grant) | refuse(Ticket, Refusal)
 pub type Refusal = deadlock | would_delay
 
-// A running team. `due` is when it ends, if it declared its length. If that length is what let it
-// jump the queue, `passed` is the request that was the oldest.
+// A running team. `due` is when it ends, if it declared a length of its own. If a length is what
+// let it jump the queue, `passed` is the request that was the oldest.
 type Lease { grant: Grant, due: Int?, passed: Ticket? }
 
 pub type Scheduler {
@@ -116,7 +123,7 @@ pub fn Scheduler.release(edit self, ticket: Ticket) -> ignorable ThreadSet {
 
 // Starts the oldest request if there are enough threads for it. Until there are, the idle ones are
 // kept for it, and only lent to a request that won't delay it. The passing of time never lets a
-// request start, so there's no need for a timer.
+// request jump, or leaves the queue stuck, so there's no need for a timer.
 pub fn Scheduler.next(edit self, now: Micros) -> Decision? {
   // A team is lent only idle threads, and as many as it asked for.
   claim if result is some(:start(grant)) {
@@ -246,7 +253,13 @@ pub fn Scheduler.next(edit self, now: Micros) -> Decision? {
     return @lend(oldest, now, none)
   }
 
-  if @take_jumper(oldest.ask, now) is some(jumper) { return @lend_ahead_of(oldest, jumper, now) }
+  if @find_nested_jumper(oldest.ask, now) is some(jumper) {
+    return @lend_ahead_of(oldest, jumper, now)
+  }
+
+  if @take_outside_jumper(oldest.ask, now) is some(jumper) {
+    return @lend(jumper, now, oldest.ticket)
+  }
 
   pinned = pinned_by(@queue.nested)
   if @queue.nested.find_where(waiter => @would_overstay(waiter.ask, oldest.ticket, pinned))
@@ -259,24 +272,38 @@ pub fn Scheduler.next(edit self, now: Micros) -> Decision? {
 
   // The oldest can't start until some nested request has been dealt with.
   unblocker = try @find_unblocker(oldest.ask, now)
-  @queue.withdraw(unblocker.ticket)
   @lend_ahead_of(oldest, unblocker, now)
 }
 
-// Removes a request that can start ahead of the oldest.
-fn Scheduler.take_jumper(edit self, oldest: Ask, now: Micros) -> Waiter? {
+// Finds a nested request that can start ahead of the oldest.
+fn Scheduler.find_nested_jumper(self, oldest: Ask, now: Micros) -> Waiter? {
   idle_count = @idle.count()
-  for at in 0..@queue.nested.size {
-    ask = @queue.nested[at].ask
-    if ask.needed <= idle_count and @may_jump(ask, oldest, now) { return @queue.take_nested(at) }
+  for Waiter { ticket, ask } in @queue.nested {
+    if ask.needed <= idle_count and @may_jump(ask, oldest, now) { return Waiter { ticket, ask } }
 
     // It can make do with its own thread, which delays nobody.
-    if ask.needed == 0 {
-      return Waiter { ticket: @queue.take_nested(at).ticket, ask: Ask { ..ask, wanted: 0 } }
-    }
+    if ask.needed == 0 { return Waiter { ticket, ask: Ask { ..ask, wanted: 0 } } }
   }
 
-  // The queue may be very long, so it's only searched if some request in it can jump.
+  none
+}
+
+// Removes an outside request that's short enough to start ahead of the oldest. The queue may be
+// very long, so it's only searched if there is one.
+fn Scheduler.take_outside_jumper(edit self, oldest: Ask, now: Micros) -> Waiter? {
+  proved require oldest.needed + oldest.ancestors.count() <= @size
+  claim if result is some(found) {
+    (old @queue).outside.items().has(found)
+      and @queue.has_lost_only(found.ticket, old @queue)
+      and found.ask.needed <= @idle.count()
+      and found.ask.length is not none
+      and not @needs_ancestors_of(oldest, found.ask)
+      and (old self).delays_nobody(found.ask, oldest, now)
+  } else {
+    identical(self, old self)
+  }
+
+  idle_count = @idle.count()
   if idle_count == 0 { return none }
   shortest = try @queue.shortest_outside(idle_count)
   if not @may_jump(Ask { needed: 1, wanted: 1, length: shortest }, oldest, now) { return none }
@@ -301,6 +328,8 @@ fn Scheduler.fits_beside(self, ask: Ask, held: ThreadSet) -> Bool {
 
 // Whether the oldest request has to wait for `job` anyway, or `job` is too short to delay it.
 fn Scheduler.may_jump(self, job: Ask, oldest: Ask, now: Micros) -> Bool {
+  claim result == (@needs_ancestors_of(oldest, job) or @delays_nobody(job, oldest, now))
+
   not @fits_beside(oldest, oldest.ancestors.union(job.ancestors))
     or (@ends_before(job, oldest, now) and not @would_hold_up_a_team(job, oldest, now))
 }
@@ -309,6 +338,8 @@ fn Scheduler.may_jump(self, job: Ask, oldest: Ask, now: Micros) -> Bool {
 // delay the oldest. A request that only waits for its turn doesn't count, unless the oldest needs
 // some such request to be served.
 fn Scheduler.would_hold_up_a_team(self, job: Ask, oldest: Ask, now: Micros) -> Bool {
+  claim result == not @spares_other_teams(job, oldest, now)
+
   pinned = pinned_by(@queue.nested).without(job.ancestors)
   is_needed = not @fits_beside(oldest, oldest.ancestors.union(pinned))
   @queue.nested.any(
@@ -337,9 +368,10 @@ fn held_until_end_of(job: Ask, other: Ask, leases: [Lease], now: Micros) -> Thre
   claim result.count() >= other.ancestors.union(job.ancestors).count()
 
   var held = other.ancestors.union(job.ancestors)
-  length = job.length else return held
+  end = job.end(now)
+  if end == open_ended { return held }
   for lease in leases {
-    if lease.due is some(due) and due >= now + length { held = held.union(lease.grant.family) }
+    if lease.due is some(due) and due >= end { held = held.union(lease.grant.family) }
   }
 
   held
@@ -459,7 +491,7 @@ fn Scheduler.find_unblocker(self, oldest: Ask, now: Micros) -> Waiter? {
   prove @queue.nested.any(waiter => not @is_stuck(waiter.ask))
     or @is_deadlocked(pinned_by(@queue.nested), no_threads)
   if @queue.nested.all(waiter => waiter.ask.needed > @idle.count()) { return none }
-  by_length = @queue.nested.sorted_by(waiter => waiter.ask.longest())
+  by_length = @queue.nested.sorted_by(waiter => waiter.ask.end(now))
   var kept = no_threads
   for at, waiter in reverse by_length {
     invariant @can_do_without(kept, oldest)
@@ -481,20 +513,18 @@ fn Scheduler.find_unblocker(self, oldest: Ask, now: Micros) -> Waiter? {
   none
 }
 
-// A request with no length counts as longer than any other.
-fn Ask.longest(self) -> Int {
-  if @length is some(length) { length } else { open_ended }
-}
-
-// A request that could hold up another team gets just the threads that it can't do without.
+// Starts a nested request. If it could hold up another team, it gets just the threads that it
+// needs.
 fn Scheduler.lend_ahead_of(edit self, oldest: Waiter, jumper: Waiter, now: Micros) -> Decision {
-  proved require @is_about_to_start(jumper.ticket)
+  proved require @queue.nested.any(waiter => waiter.ticket == jumper.ticket)
 
-  is_by_length = jumper.ask.length is not none
-    and @fits_beside(oldest.ask, oldest.ask.ancestors.union(jumper.ask.ancestors))
+  // One that declared no length, and goes first only to unblock the oldest, may still wait later.
+  is_by_length = @fits_beside(oldest.ask, oldest.ask.ancestors.union(jumper.ask.ancestors))
+    and (jumper.ask.length is not none or @may_jump(jumper.ask, oldest.ask, now))
   is_limited =
     jumper.ask.wanted > jumper.ask.needed and @would_hold_up_a_team(jumper.ask, oldest.ask, now)
   ask = if is_limited { Ask { ..jumper.ask, wanted: jumper.ask.needed } } else { jumper.ask }
+  @queue.withdraw(jumper.ticket)
   @lend(Waiter { ..jumper, ask }, now, if is_by_length { oldest.ticket } else { none })
 }
 

@@ -29,7 +29,8 @@ pub trait Job: Owned + Copy {
 //
 // `length` declares the longest that the job will take, with as few as `minimum` members. That lets
 // it borrow threads that are being gathered for a larger team, and lets others do so while it runs.
-// It includes the job's nested teams, and it's taken on trust: nothing stops a job that overruns.
+// It includes the job's nested teams, which can borrow on the strength of it too. It's taken on
+// trust: nothing stops a job that overruns.
 pub data Request { minimum: Size = 1, preferred: Size, length: Length? = none }
   where 1 <= minimum <= preferred
 

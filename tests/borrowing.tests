@@ -68,10 +68,12 @@ test "a job that has jumped the queue can't wait for another team's threads" {
     == [(0, none), (20, none), (2, :would_delay)]
 }
 
-test "nor can it wait behind the team that it passed" {
-  jumper = nesting(2s, 1, Nested { size: 2, length: 5s, is_declared: false })
+test "nor can it wait behind the team that it passed, once its length no longer covers that" {
+  (before, refusal) = each<(Duration, teams.Error?)>((1s, none), (9s, :would_delay))
+  var jumper = nesting(2s, 1, Nested { size: 2, length: 5s, is_declared: false })
+  jumper.job.before = before
   expect play(6, [plain(0s, 3, 20s), plain(0s, 1, 50s), plain(1s, 5, 1s), jumper])
-    == [(0, none), (0, none), (20, none), (2, :would_delay)]
+    == [(0, none), (0, none), (20, none), (2, refusal)]
 }
 
 test "its own nested teams can take turns" {

@@ -21,3 +21,28 @@ test "no job jumps on the strength of a length that a running team only inherite
   later = Plan { at: 2s, size: 2, length: 50s }
   expect play(4, [first, Plan { at: 1s, size: 3 }, later]) == [(0, 1), (0, 2), (5, 3), (5, 2)]
 }
+
+test "a request ends by the sooner of its own length and its team's" {
+  (outer, own, start) = each((10s, 1h, 2), (1h, 10s, 2), (1h, 1h, 100))
+  long = Plan { size: 2, length: 100s, work: 100s }
+  brief = Plan { size: 2, length: outer, nested: [Plan { at: 2s, size: 2, length: own }] }
+  expect play(5, [long, brief, Plan { at: 1s, size: 3 }])[2] == (start, 2)
+}
+
+test "a request that passes by an inherited length can't wait for other teams either" {
+  inner = Plan { at: 2s, size: 2, nested: [Plan { size: 2 }] }
+  plans = [
+    Plan { size: 2, length: 100s, work: 100s },
+    Plan { size: 2, length: 10s, nested: [inner] },
+  ]
+  expect play(5, plans + [Plan { at: 1s, size: 3 }]) fails :would_delay
+}
+
+// The oldest needs either of the first two teams to end, and the second is due sooner.
+test "an inherited length picks which request unblocks the oldest, and that one can still wait" {
+  slow = Plan { size: 1, nested: [Plan { at: 2s, size: 2, length: 500s }] }
+  inner = Plan { at: 3s, size: 2, nested: [Plan { size: 2 }] }
+  quick = Plan { size: 1, length: 100s, nested: [inner] }
+  starts = play(4, [slow, quick, Plan { size: 1, work: 10s }, Plan { at: 1s, size: 3 }])
+  expect starts[3..5] == [(3, 2), (10, 2)] and starts.last() == (10, 3)
+}
