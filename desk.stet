@@ -25,6 +25,10 @@ type Desk<J: Job> {
   porters: List<tasks.Notify> = [],
   left_orders: List<Order<J>> = [],
 }
+  // Each decision is made at the time that the clock has just given.
+  claim every method {
+    before Scheduler.next(_, now) { last Clock.monotonic_micros returned now }
+  }
 
 fn Desk.open(edit self) -> PoolSize {
   if @is_open { panic("the pool is already being served") }

@@ -5,10 +5,11 @@ import tasks
 import teams { Caller, Member, Pool, Request }
 import ./helpers { serve }
 
-// A team that's asked for after a wait of `at`. Each member runs the nested team for its rank, if
-// there is one, and then works.
+// A team that's asked for after a wait of `at`, and is left out if that takes over `patience`. Each
+// member runs the nested team for its rank, if there is one, and then works.
 pub data Plan {
   at: Duration = 0s,
+  patience: Duration? = none,
   size: Size,
   preferred: Size? = none,
   length: teams.Length? = none,
@@ -16,12 +17,15 @@ pub data Plan {
   work: Duration = 0s,
 }
 
-fn Plan.request(self) -> Request {
-  Request { minimum: @size, preferred: @preferred else @size, length: @length }
-}
-
 // When a team started, and how many members it had.
 type Starts = List<(MonotonicTime, Int)>
+
+fn Plan.ask(self, run: fn(Request) -> List<Starts> fails teams.Error | teams.Failed<()>) -> Starts {
+  _ = tasks.sleep(@at)
+  request = Request { minimum: @size, preferred: @preferred else @size, length: @length }
+  patience = @patience else return run(request).flatten()
+  tasks.limit_waits(patience, () => run(request).flatten()) catch :canceled { [] }
+}
 
 pub Plan is teams.Job {
   Value = Starts
@@ -30,8 +34,7 @@ pub Plan is teams.Job {
   fn run(self, edit member: Member<Plan>) -> Starts {
     var starts: Starts = if member.rank == 0 { [(Clock.monotonic(), member.size)] } else { [] }
     if @nested.get(member.rank) is some(inner) {
-      _ = tasks.sleep(inner.at)
-      starts += member.run(inner.request(), inner).flatten()
+      starts += inner.ask(request => member.run(request, inner))
     }
 
     _ = tasks.sleep(@work)
@@ -44,10 +47,12 @@ pub fn play(pool_size: teams.PoolSize, plans: [Plan]) -> List<(Int, Int)> {
   sim.set_max_delay(0ms)
   zero = Clock.monotonic()
   with Pool = teams.new<Plan>(pool_size) {
-    serve((caller: Caller<Plan>) => tasks.map(plans, plan => {
-      _ = tasks.sleep(plan.at)
-      caller.run(plan.request(), plan).flatten()
-    }))
+    serve(
+      (caller: Caller<Plan>) => tasks.map(
+        plans,
+        plan => plan.ask(request => caller.run(request, plan)),
+      )
+    )
       .flatten()
       .map(((began, size)) => ((began - zero).seconds(), size))
   }
