@@ -5,8 +5,9 @@ import tasks
 import teams { Caller, Member, Pool, Request }
 import ./helpers { serve }
 
-// A team that's asked for after a wait of `at`, and is left out if that takes over `patience`. Each
-// member runs the nested team for its rank, if there is one, and then works.
+// A team that's asked for after a wait of `at`, and is left out if that takes over `patience`. From
+// rank `first_nester` on, its members each run one of the nested teams, from a subteam if it
+// `is_split`. Then they all work.
 pub data Plan {
   at: Duration = 0s,
   patience: Duration? = none,
@@ -14,6 +15,8 @@ pub data Plan {
   preferred: Size? = none,
   length: teams.Length? = none,
   nested: List<Plan> = [],
+  first_nester: Size = 0,
+  is_split: Bool = false,
   work: Duration = 0s,
 }
 
@@ -27,14 +30,22 @@ fn Plan.ask(self, run: fn(Request) -> List<Starts> fails teams.Error | teams.Fai
   tasks.limit_waits(patience, () => run(request).flatten()) catch :canceled { [] }
 }
 
+fn nest(edit member: Member<Plan>, inner: Plan?) -> Starts {
+  plan = inner else return []
+  plan.ask(request => member.run(request, plan))
+}
+
 pub Plan is teams.Job {
   Value = Starts
   Problem = ()
 
   fn run(self, edit member: Member<Plan>) -> Starts {
     var starts: Starts = if member.rank == 0 { [(Clock.monotonic(), member.size)] } else { [] }
-    if @nested.get(member.rank) is some(inner) {
-      starts += inner.ask(request => member.run(request, inner))
+    inner = @nested.get(member.rank - @first_nester)
+    if @is_split {
+      starts += member.split(member.rank % 2, (edit half) => nest(edit half, inner))
+    } else {
+      starts += nest(edit member, inner)
     }
 
     _ = tasks.sleep(@work)

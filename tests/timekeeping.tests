@@ -1,4 +1,5 @@
-// A team is due when its length has passed since it started, whenever and however that was.
+// A team is due when its length has passed since it started, whenever and however that was. It's
+// never due after its ancestors.
 
 import ./plans { Plan, play }
 
@@ -45,4 +46,49 @@ test "a job jumps just if it ends by the time that a team is due" {
 
   starts = play(4, plans.map(plan => Plan { ..plan, at: plan.at + 1s * idle_for }))
   expect starts.last() == (idle_for + if is_short { judged_at } else { 110 }, 2)
+}
+
+test "a team that rank 1 nests isn't due after its parent" {
+  inner = Plan { size: 1, length: 1h, work: 20s }
+  expect play(4, [
+    Plan { size: 2, length: 20s, nested: [inner], first_nester: 1 },
+    Plan { at: 1s, size: 4 },
+    Plan { at: 2s, size: 1, length: 50m, work: 50m },
+  ]) == [(0, 2), (0, 1), (20, 4), (20, 1)]
+}
+
+// Returns a team of three that's due at 20 s, with `inner` one or two levels down. Any of its
+// members may lead to that, from the whole team or a subteam, and so may any of the next team's.
+fn each_family(inner: Plan) -> Plan {
+  var child = inner
+  if each(true, false) {
+    (size, first_nester) = each((1, 0), (2, 0), (2, 1))
+    length = each<Duration?>(none, 1h)
+    child = Plan { size, length, nested: [inner], first_nester, is_split: each(false, true) }
+  }
+
+  Plan {
+    size: 3,
+    length: 20s,
+    nested: [child],
+    first_nester: each(0..3),
+    is_split: each(false, true),
+  }
+}
+
+test "no team is due after its ancestors or before them, whichever member asks for it" {
+  family = each_family(Plan { size: each(1, 2), length: 1h, work: 20s })
+  (length, start) = each((18s, 2), (19s, 20))
+  expect play(6, [family, Plan { at: 1s, size: 6 }, Plan { at: 2s, size: 1, length }]).last()
+    == (start, 1)
+}
+
+// The oldest could use the family's threads or the other team's, and has to wait for one of them.
+test "a request inherits just its ancestors' time, whichever member makes it" {
+  family = each_family(Plan { at: 2s, size: 2 })
+  held = 3 + Int(family.nested[0].size == 2 and not family.nested[0].nested.is_empty())
+  (other_length, start) = each((20s, 2), (19s, 19))
+  other = Plan { size: 4, length: other_length, work: other_length }
+  starts = play(held + 5, [Plan { at: 1s, size: 4 }, other, family])
+  expect starts.last() == (start, 2)
 }
