@@ -64,13 +64,14 @@ type Letter<J: Job> =
   | stop
 
 // Each station uses only the fields for its role. The rest keep it off its neighbors' cache lines.
+// Those that every barrier uses come first, where they're quickest.
 pub locked type Station<J: Job> {
-  desk: Desk<J>,
-  crowding: Crowding = Crowding.new(),
-  tray: Tray<List<Outcome<J>>>,
   bell: tasks.Notify,
   letter: Letter<J>? = none,
   meetings: Meetings<J.Value, Outcome<J>> = Meetings.new(),
+  crowding: Crowding = Crowding.new(),
+  desk: Desk<J>,
+  tray: Tray<List<Outcome<J>>>,
 }
 
 fn Station.new(size: PoolSize) -> Station<J> {
