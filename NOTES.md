@@ -1,12 +1,7 @@
 # Notes
 ## Open questions about the spec
-- **What if a nested request's minimum can't be met?** The spec only says that it never waits for its ancestors' threads. Here it's refused, and never given fewer than its minimum. A routine that asks with a minimum of 1 is never refused and never waits.
-- **May a nested request pass the queue with no declared length?** Here it may when the oldest waiting team needs its ancestors' threads, and so couldn't start before the nested team ends anyway. Otherwise each would wait for the other. If the oldest needs the threads of some of several teams that are all waiting for nested requests, just enough of those requests go first. The longest are left waiting, and one with no length counts as the longest.
-- **What if a job that has jumped the queue asks for a nested minimum that it can't have yet?** Waiting could make it overrun and delay the team that it passed. So while that team waits, the request is refused with `:would_delay`, unless it only waits for the job's own nested teams.
-- **Does a declared length include waits for nested teams?** Here it does. A team that didn't jump may find that the threads for its nested minimum are lent to a job that did. If that wait makes it overrun, the oldest starts late. The pool protects such a request once it has been made, but can't foresee it. So a team that has to end on time should nest with a minimum of 1.
-- **What if a team ends sooner than it declared?** Here jobs jump as if it will take all its length. So the oldest starts by the time that was declared, but may start later than if nothing had jumped.
-- **How long does a running team take if it declared no length?** Here it might end at any moment, so no job jumps the queue on the strength of it. The same goes for one that has overrun.
-- **What does "start together" promise?** Here, that no member starts until every member has a thread of its own. A member whose thread was asleep begins some microseconds later, and a barrier removes that gap.
+- **Should rule 8 protect a nested request that's only waiting for its turn?** Here it doesn't, since a short job is judged without it. Such a request has enough idle threads, and the oldest can do without its team. With the preferred threads gone, it may miss a chance to jump.
+- **Can a request that unblocks the oldest still wait for a nested minimum, if it only inherited a length?** Here it can, like one with no length. One that declared a length counts as having jumped, so it may get `:would_delay`.
 
 ## Rules that must always hold
 1. No more threads work at once than the pool's size, and no thread is lent to two teams.
@@ -19,6 +14,12 @@
 8. A request that goes ahead of the oldest never holds up another team's waiting nested request with threads that it only prefers.
 
 ## Other rules
+- A nested request whose minimum can't be met is refused, and never given fewer members. One with a minimum of 1 is never refused and never waits.
+- No member starts until every member has a thread of its own. One whose thread was asleep begins some microseconds later, and a barrier removes that gap.
+- A declared length includes the team's waits for its nested teams.
+- A running team that declared no length might end at any moment, whatever it inherited, so no job jumps on the strength of it. The same goes for one that has overrun.
+- A nested request passes the queue, with or without a length, when the oldest needs its ancestors' threads. If the oldest needs the threads of some of several teams that are all waiting for nested requests, just enough of those requests go first. Those that would end last are left waiting, and one with no length, declared or inherited, counts as the last. That choice is only made again when a request arrives or leaves, or a team ends.
+- A request inside a job that has jumped is only refused with `:would_delay` while the team that the job passed is still waiting.
 - A team keeps all its threads until its last member ends, even if some end early.
 - The oldest request takes as many idle threads as it prefers, even if others are waiting. No team grows once it has started.
 - A short job may delay a younger outside request. But it can't take threads that are being gathered for another team's nested request, or that the oldest needs such a request to have, since that team could then overrun. A nested request that only waits for its turn isn't protected, and nor is one under the same outside team.
@@ -33,4 +34,5 @@
 - A pool that's closing fails its teams' further requests for threads with `:canceled`.
 - A member that's canceled still waits for its nested team to end. If that takes over 5 s, the runtime logs it, and the member spins until then. In a pool that's canceled, so does each thread whose member has ended before the rest of its team.
 - A caller that's stopped doesn't withdraw its request, as one that's canceled does. If the pool already has the request, the team runs in its turn, unless the pool closes first.
+- A caller's limits on CPU time and memory don't count its team's work, or the members' copies of its job.
 - A panic in a job ends the program.

@@ -49,8 +49,9 @@ fn main() {
 
 Each member gets a copy of the job, so keep large data in a `Frozen`. demo/main.stet shows that, and a split.
 
-- **The queue.** Teams start oldest first, and idle threads are gathered for the oldest. A job that declares a `length`, as in `Request { preferred: 2, length: 5ms }`, borrows them if it will end before the oldest could start. That goes by the lengths that the running teams declared, so declare those too. Lengths are taken on trust, both ways: if a team ends well before it's due, the oldest still waits for the jobs that jumped.
-- **Nesting.** A nested request with a minimum of 1 never waits, and takes the threads that are to spare. A larger one may wait for other teams. It fails with `:too_large` if it needs its ancestors' threads, and with `:deadlock` if requests are waiting for each other's. Inside a job that has jumped the queue by its length, it fails with `:would_delay` if it would wait for anything but that job's own nested teams.
+- **The queue.** Teams start oldest first, and idle threads are gathered for the oldest. A job that declares a `length`, as in `Request { preferred: 2, length: 5ms }`, borrows them if it will end before the oldest could start. That goes by the lengths that the running teams declared, so declare those too. An inner routine needn't know its length to jump, since it counts as ending when the first of the teams that it's in is due.
+- **What a jump can't foresee.** It's judged by the lengths that have been declared and the requests that have been made by then. If a team first asks for a nested minimum afterward, it may have to wait for the job that jumped, and the oldest may then start late. A routine that has to end on time should nest with a minimum of 1, or ask for all its threads at the start and `split` them. And if a team ends well before it's due, the oldest still waits for the jobs that jumped.
+- **Nesting.** A nested request with a minimum of 1 never waits, and takes the threads that are to spare. A larger one may wait for other teams. One that goes ahead of the oldest gets just its minimum if it could hold up another team's nested request. A request fails with `:too_large` if it needs its ancestors' threads, and with `:deadlock` if requests are waiting for each other's. Inside a job that has jumped the queue by its length, declared or inherited, it fails with `:would_delay` if it would wait for anything but that job's own nested teams.
 - **Failures.** If a member ends early, the others' barriers fail with `:member_left`, and the caller gets the failure that caused it. A wait that's canceled or runs out of time fails with `:canceled`. A limit on CPU time or memory, as in `tasks.isolated`, may stop a caller anywhere in `caller.run`. Its team then runs whole or never starts, and the pool carries on.
 
 ## Speed
@@ -58,30 +59,30 @@ Each member gets a copy of the job, so keep large data in a `Frozen`. demo/main.
 
 ```text
 microseconds, for a team of               1        2        4
-form and end a nested team             0.01     1.04     3.41
-the same from outside the pool         0.94     1.15    16.58
-barrier                                0.00     1.14     2.03
-share                                  0.02     1.53     3.23
-split in two                           0.00     0.60     3.99
-cores.each, with no pool               0.76     7.30    19.14
+form and end a nested team             0.02     2.07     3.16
+the same from outside the pool         2.03     2.84    22.61
+barrier                                0.01     0.96     1.85
+share                                  0.03     1.14     2.29
+split in two                           0.01     1.03     3.00
+cores.each, with no pool               0.67    11.10    11.46
 
 milliseconds, for systems x rows      1x600    2x400   16x200  2000x32
-one thread                             75.7     45.7     41.3     49.7
-only the outer routine parallel        76.8     33.6     15.4     15.1
-only the inner ones parallel           34.9     20.0     34.4     62.9
-both, on 16 threads                    37.0     55.6    100.1     95.4
-both, on a pool of 4                   33.5     22.7     13.9     14.5
+one thread                            171.6     62.6     57.6     83.6
+only the outer routine parallel       200.2     74.0     25.6     27.3
+only the inner ones parallel           46.0     30.2     39.0     70.6
+both, on 16 threads                    59.3     57.0     81.3     69.5
+both, on a pool of 4                   42.6     36.8     15.3     17.2
 ```
 
-Either level alone is slow on some shape of batch, and giving every routine its own four threads is slow on the small matrices. A pool of four avoids both. It does worst on the batch of two, where the first inner routine to ask takes both spare threads. Forming a team is quickest from inside the pool, so run a series of small routines from one member.
+Either level alone is slow on some shape of batch, and giving every routine its own four threads is slow on the small matrices. A pool of four avoids both. It does worst on the batch of two, where the first inner routine to ask takes both spare threads. Forming a team is quickest from inside the pool, since an outside request is first handed to one of its threads. So run a series of small routines from one member.
 
 `stet build matrices/load.stet -o tmp/load && tmp/load` times a library's heavy use of one pool. These are the middle of seven runs on the same machine, and most of each time is the jobs' own work.
 
 | Load | Seconds |
 |-|-|
-| Each of those four batches, 20 times | 1.8 |
-| 100,000 nested teams, with four rounds of 1 to 50 microseconds of work | 15.6 |
-| 100,000 requests from 100 callers at once | 1.35 |
+| Each of those four batches, 20 times | 2.8 |
+| 100,000 nested teams, with four rounds of 1 to 50 microseconds of work | 16.3 |
+| 100,000 requests from 100 callers at once | 1.38 |
 
 The pool trades two things for that speed:
 - **A waiting thread spins for up to a millisecond** before it sleeps, so a busy pool uses all the CPU time of its cores. It stops spinning while it seems to have more threads than cores.
@@ -97,14 +98,16 @@ Each proof is about one step that a thread takes, for any pool and any requests.
 
 **The queue** (waiters.stet, scheduler.stet)
 - A request is queued with the sizes, ancestors and length that it gave, and stays until it's started, refused or withdrawn. Its team is recorded with those ancestors, as due when that length has passed, or when they're due if that's sooner.
+- A request counts as ending when its own length has passed, or when the first of its ancestors is due if that's sooner and hasn't gone by. A running team is only due if it declared a length. The desk gives the scheduler the clock's latest reading for each decision.
 - The head of the queue is its oldest request, and the scheduler starts that whenever enough threads are idle.
 - Another request is lent threads in only two cases. Either the oldest needs threads that are held until that one ends, by one of the two's ancestors or by teams that are due no sooner. Or the oldest could do without the teams of some waiting nested requests, none of them shorter than this one, but not without this one's as well.
-- A job that passes by its length also ends before any other team's nested request that's short of threads could start.
+- A job that passes by its length also ends before any other team's nested request could start, if that's short of threads, or if the oldest needs some such request to be served. Any other request that passes either does so too, or is lent just its minimum.
 - While a request that was passed by a job's length waits, a request inside that job is left waiting only for threads that the job's own nested teams hold.
 
 **Nesting** (scheduler.stet, teams.stet)
 - The scheduler refuses a request on arrival exactly when it needs more threads than its ancestors leave, so none that's waiting needs theirs.
 - A nested request isn't left waiting behind an oldest request that needs its ancestors' threads, once enough others are idle. One with a minimum of 1 is never left waiting by the scheduler, or refused by it.
+- Nor is one left waiting or refused by the scheduler while enough threads are idle, if it's short enough to pass by its length.
 - A request is refused as a deadlock only if it needs threads that would never come back, however many other requests were served, and it's the youngest such request. No requests are ever left in that state.
 - A nested team starts without asking the pool only if it couldn't have had a second member, and either it declared no length or its ancestors hold the whole pool.
 
@@ -117,13 +120,15 @@ Each proof is about one step that a thread takes, for any pool and any requests.
 - A round hands out just what was brought to it, in order of rank, and so do a team's outcomes. The next round starts empty, a meeting that's reused is just like a new one, and no team's call changes the meeting of a team with another name.
 
 **Reports** (tray.stet, teams.stet, workers.stet)
-- An outside caller collects under the name that it gave its request, and gets just the report that was delivered under that name, once. No other caller's call loses or changes it.
+- An outside caller collects under the name that it gave its request, and gets just the report that was delivered under that name, once. No other caller's call loses or changes it, unless the unit of work that asked for it is found to have ended.
 - A report wakes its caller, unless that has given up, or is held for a round that's due. A round wakes the caller of every report that's held, and the courier never stops or waits to be called while it owes one.
+- `caller.run` never sends a member its rank, or anyone else their answer, so a stop can't leave that half done. That the pool's threads do it instead is only tested.
 
 ### Checked on every call
 The program panics if a thread comes to one round twice, if it's sent a second letter before it has read the first, or if a member's rank isn't below its team's size.
 
 ### Only tested
-- **That the parts are joined up rightly.** The desk asks the scheduler after every change, with the right time, and threads do as it says. A letter reaches its thread, and a verdict is for the round that its reader is in. A member uses the rank, the ancestors and the due time that it was sent, and a nested team's leader takes rank 0. No two running teams or callers have one name, and a team's report is delivered under its caller's, and turned into the right values or failure. These run in many simulated orders, and test/stress.stet runs random nested programs on up to 255 real threads, with up to 10,000 callers.
-- **What happens over time.** Teams get as many idle threads as they prefer, short jobs do get to jump, the oldest starts on time if they keep to their lengths, one refusal ends a deadlock, a team that skips the scheduler changes none of its decisions, and every request is served or refused in the end. A plain model checks each of the scheduler's decisions. NOTES.md has the ways in which a jump can still delay the oldest.
+- **That the parts are joined up rightly.** The desk asks the scheduler after every change, and threads do as it says. A letter reaches its thread, and a verdict is for the round that its reader is in. A member uses the rank, the ancestors and the due time that it was sent, whatever its rank or subteam, and a nested team's leader takes rank 0. No two running teams or callers have one name, and a team's report is delivered under its caller's, and turned into the right values or failure. These run in many simulated orders, and test/stress.stet runs random nested programs on up to 255 real threads, with up to 10,000 callers.
+- **What happens over time.** Teams get as many idle threads as they prefer unless that could hold up another, short outside jobs do get to jump, the oldest starts on time if they keep to their lengths, one refusal ends a deadlock, a team that skips the scheduler changes none of its decisions, and every request is served or refused in the end. A plain model checks each of the scheduler's decisions.
 - **Waiting, failures and cancels.** teams.tests sets threads spinning, and wakes or cancels them at each kind of wait, in many simulated orders. A canceled leader that waits over 5 s for its team is only tested on real threads.
+- **Stopped callers.** tests/stopping.tests stops one at each of its calls to the pool. Scripts in test/ stop them with real limits, and check that the values they leave behind are freed.
