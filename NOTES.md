@@ -1,7 +1,7 @@
 # Notes
 ## Open questions about the spec
-- **Should rule 8 protect a nested request that's only waiting for its turn?** Here it doesn't, since a short job is judged without it. Such a request has enough idle threads, and the oldest can do without its team. With the preferred threads gone, it may miss a chance to jump.
-- **Can a request that unblocks the oldest still wait for a nested minimum, if it only inherited a length?** Here it can, like one with no length. One that declared a length counts as having jumped, so it may get `:would_delay`.
+- **When a member is canceled in a loop, should anyone wait for the pieces that are under way?** Here nobody does, as at a barrier. The canceled member fails as soon as its own piece has ended, and so does each of the others. So a member may have its error while another's piece is still running.
+- **If a piece fails and a member is canceled in the same loop, which should the others hear of?** Here they get `:member_left`, since the team can't meet again, and the cancel may have cut a lower piece short.
 
 ## Rules that must always hold
 1. No more threads work at once than the pool's size, and no thread is lent to two teams.
@@ -12,6 +12,9 @@
 6. Nothing hangs. Every request is served or refused, and a member that fails doesn't leave the others at a barrier.
 7. A caller that's stopped costs the pool no threads, and leaves nobody else hanging.
 8. A request that goes ahead of the oldest never holds up another team's waiting nested request with threads that it only prefers.
+9. A loop that succeeds has run every index exactly once.
+10. If each piece's outcome depends only on its range, a loop's result or failure is the same to the last bit, whatever the team's size and timing.
+11. A loop never leaves a member hanging, whatever the others do.
 
 ## Other rules
 - A nested request whose minimum can't be met is refused, and never given fewer members. One with a minimum of 1 is never refused and never waits.
@@ -22,15 +25,23 @@
 - A request inside a job that has jumped is only refused with `:would_delay` while the team that the job passed is still waiting.
 - A team keeps all its threads until its last member ends, even if some end early.
 - The oldest request takes as many idle threads as it prefers, even if others are waiting. No team grows once it has started.
-- A short job may delay a younger outside request. But it can't take threads that are being gathered for another team's nested request, or that the oldest needs such a request to have, since that team could then overrun. A nested request that only waits for its turn isn't protected, and nor is one under the same outside team.
+- A short job may delay a younger outside request. But it can't take threads that are being gathered for another team's nested request, or that the oldest needs such a request to have, since that team could then overrun. A nested request that only waits for its turn isn't protected, by this or by rule 8, so it may miss a chance to jump. Nor is one under the same outside team.
 - A nested request that goes ahead because the oldest needs its team to end is judged in the same way. It gets as many idle threads as it prefers if it would hold up nobody, and otherwise just its minimum.
+- If such a request declared no length, it can still wait for a nested minimum, whatever it inherited. One that declared a length counts as having jumped, so it may get `:would_delay`.
+- Nested teams may form a little slower while an outside caller asks nonstop.
 - Outside callers are woken in rounds only while more than four requests are waiting for each thread. A caller's deadline still applies while it waits for its round.
 - A nested request fails with `:deadlock` as it arrives, if it and others would otherwise wait for each other's ancestors. That's so even if one of them has a deadline. Only `:would_delay` can refuse a request that has waited.
 - In judging whether a nested request may pass, it counts as ending when the first of its ancestors is due, unless its own length ends it sooner. Once that time has gone by, it inherits nothing, even from an ancestor that's due later.
 - A nested team of one lets others jump by its declared length, like any other.
-- A member that's canceled gets `:canceled` from every barrier, share, split and request, whatever the size of its team. The exception is a request that prefers just one member, which runs even then, or if the pool is closing.
+- A member that's canceled gets `:canceled` from every barrier, share, split, loop and request, whatever the size of its team. The exception is a request that prefers just one member, which runs even then, or if the pool is closing.
 - If several members fail, the caller gets the lowest rank's failure. `:member_left` is reported only if there's no other.
 - Once a member has left, has given up at a barrier or has made the wrong call, its team can't meet again.
+- A loop's pieces are consecutive, and only the last may be shorter. A member that's free takes the lowest that nobody has taken.
+- No piece starts until the whole team has called the loop with the same form, count and piece size. Unless a member is canceled, the loop ends for nobody while a piece is running.
+- A piece can ask for nested teams as its member could, but it can't meet its own team.
+- Once a piece has failed, no more are handed out. Every member gets the failure of the lowest piece that failed, and the team can still meet. That's so even if the failure is a `:canceled` or a `:member_left` from something inside the piece.
+- A member that's canceled in a loop counts as giving up at a barrier, even if its piece was the last and returned a result. That happens when its piece ends, and from then on nobody takes another.
+- A plain loop's memory doesn't grow with its count. The other two keep every piece's result until the end, and each member of a folding loop then combines them for itself.
 - A pool that's closing fails its teams' further requests for threads with `:canceled`.
 - A member that's canceled still waits for its nested team to end. If that takes over 5 s, the runtime logs it, and the member spins until then. In a pool that's canceled, so does each thread whose member has ended before the rest of its team.
 - A caller that's stopped doesn't withdraw its request, as one that's canceled does. If the pool already has the request, the team runs in its turn, unless the pool closes first.
