@@ -1,0 +1,79 @@
+// Hands out the pieces of a shared loop, and keeps what came of them. It's plain data, and doesn't
+// know who runs a piece, so a loop's answer can't depend on that.
+
+pub type Count = Int where it >= 0
+pub type PieceSize = Int where it >= 1
+pub type Form = plain | gathering | folding
+
+// What all of a team's members have to agree on.
+pub data Plan { form: Form, count: Count, piece_size: PieceSize }
+
+pub fn Plan.piece_count(self) -> Count { @count.ceil_div(@piece_size) }
+
+// Returns a piece's first index, and the one after its last. Pieces are numbered from 0.
+pub fn Plan.range_of(self, number: Count) -> (Count, Count) {
+  require number * @piece_size < @count
+
+  first = number * @piece_size
+  (first, first + min(@piece_size, @count - first))
+}
+
+// How a piece ended. Those of a plain loop are just `done`.
+pub type Ending<Value: Owned, Failure: Owned> = done | returned(Value) | failed(Failure)
+
+pub data Ended<Value: Owned, Failure: Owned> { number: Count, ending: Ending<Value, Failure> }
+
+// How a whole loop ended. The results are in order of piece.
+pub type Conclusion<Value: Owned, Failure: Owned> = done | gathered(List<Value>) | failed(Failure)
+
+// `results` has a place for each piece that has been taken, unless the loop is plain. `failure` is
+// the lowest piece that has failed.
+pub type Loop<Value: Owned, Failure: Owned> {
+  keeps_results: Bool,
+  piece_count: Count,
+  taken: Count = 0,
+  ended: Count = 0,
+  results: List<Value?> = [],
+  failure: (Count, Failure)? = none,
+}
+
+pub fn Loop.new(plan: Plan) -> Loop<Value, Failure> {
+  Loop { keeps_results: plan.form != :plain, piece_count: plan.piece_count() }
+}
+
+// Takes back the piece that a member has just run, if any, and returns the number of its next.
+pub fn Loop.next_piece(edit self, take last: Ended<Value, Failure>?) -> Count? {
+  if take last is some(ended) { @record(ended) }
+  if @failure is not none or @taken == @piece_count { return none }
+  if @keeps_results { @results.push(none) }
+  @taken += 1
+  @taken - 1
+}
+
+fn Loop.record(edit self, take ended: Ended<Value, Failure>) {
+  Ended { number, ending } = take ended
+  @ended += 1
+  match take ending {
+    :done => {}
+    :returned(value) => @results[number] = value
+    :failed(failure) => if @failure is not some((lowest, _)) or number < lowest {
+      @failure = (number, failure)
+    }
+  }
+}
+
+// Pieces are taken in order, so every one below the lowest that failed has run, and succeeded.
+pub fn Loop.conclude(take self) -> Conclusion<Value, Failure> {
+  if @ended != @taken { panic("a loop ended while a piece was under way") }
+  if take @failure is some((_, failure)) { return :failed(failure) }
+  if @taken != @piece_count { panic("a loop ended with a piece that nobody had taken") }
+  if not @keeps_results { return :done }
+
+  var values = List<Value>()
+  values.reserve(@results.size)
+  for slot in take @results {
+    values.push(slot else panic("each piece has returned a result"))
+  }
+
+  :gathered(values)
+}
