@@ -1,8 +1,12 @@
 // Where a team's members meet, at each barrier and when they leave. It's plain data, kept at the
 // station of the team's rank 0. The member that completes or breaks a round is told whom to wake.
+//
+// A shared loop takes two rounds. The first starts it, and its members then take pieces until they
+// get none. The second is a barrier, which ends it.
 
 part meeting_terms
 
+import ./loops { Count, Ended, Loop, Plan }
 import ./scheduler { Ticket }
 import ./thread_set { Thread, ThreadSet, no_threads }
 
@@ -17,29 +21,36 @@ pub data Choice { color: Int, thread: Thread }
 
 pub data Attendee { team: Team, rank: Size, thread: Thread }
 
-// What a member brings to a round. All of a round's offers have to be of one kind. A member that
-// has been canceled brings `quit`.
-pub type Offer<Value: Owned> = barrier | share(Value) | split(Int) | quit
+// What a member brings to a round. All of a round's offers have to be of one kind, and a loop's
+// have to have one plan. A member that has been canceled brings `quit`.
+pub type Offer<Value: Owned> = barrier | share(Value) | split(Int) | start_loop(Plan) | quit
 
 // Why a team can have no more rounds.
 pub type Breakdown = member_left | mismatch
 
-// How a round ended. Its lists are in order of rank.
-pub type Verdict<Value: Owned> =
+// How a round ended. Its lists are in order of rank, or at the end of a loop in order of piece.
+pub type Verdict<Value: Owned, Failure: Owned> =
   | passed
   | shared(Frozen<List<Value>>)
   | split(Frozen<List<Choice>>)
+  | piece_failed(Frozen<Failure>)
   | broken(Breakdown)
 
 // The end of a round, and the other members that are waiting to hear of it.
-pub data Release<Value: Owned> { verdict: Verdict<Value>, waiting: ThreadSet }
+pub data Release<Value: Owned, Failure: Owned> {
+  verdict: Verdict<Value, Failure>,
+  waiting: ThreadSet,
+}
 
 // A member that leaves strands those who are waiting for it. The last gets all the outcomes.
 pub data Departure<Outcome: Owned> { stranded: ThreadSet, outcomes: List<Outcome>? }
 
+// A loop is `called` while some members are waiting for the rest to call it.
+type Stage<Value: Owned, Failure: Owned> = no_loop | called(Plan) | under_way(Loop<Value, Failure>)
+
 // A meeting is opened by the first member that needs it. Once the last has left, it's kept for
 // another team, so that its lists needn't grow again under the lock.
-type Meeting<Value: Owned, Outcome: Owned> {
+type Meeting<Value: Owned, Outcome: Owned, Failure: Owned> {
   team: Team,
   breakdown: Breakdown? = none,
   waiting: ThreadSet = no_threads,
@@ -47,10 +58,13 @@ type Meeting<Value: Owned, Outcome: Owned> {
   choices: List<(Size, Choice)> = [],
   departed: Size = 0,
   outcomes: List<(Size, Outcome)> = [],
+  stage: Stage<Value, Failure> = :no_loop,
 }
 
 // A thread leads at most one team at each level of nesting, so this list is short.
-pub type Meetings<Value: Owned, Outcome: Owned> { held: List<Meeting<Value, Outcome>> }
+pub type Meetings<Value: Owned, Outcome: Owned, Failure: Owned> {
+  held: List<Meeting<Value, Outcome, Failure>>,
+}
   claim every meeting in @held { meeting.is_valid() }
   // A team has at most one meeting open.
   claim every at, meeting in @held {
@@ -59,14 +73,18 @@ pub type Meetings<Value: Owned, Outcome: Owned> { held: List<Meeting<Value, Outc
     }
   }
 
-pub fn Meetings.new() -> Meetings<Value, Outcome> {
+pub fn Meetings.new() -> Meetings<Value, Outcome, Failure> {
   claim every team: Team { result.of(team).is_new() }
 
   Meetings { held: [] }
 }
 
 // Joins the team's current round. Returns none if the member has to wait for the others.
-pub fn Meetings.arrive(edit self, who: Attendee, take offer: Offer<Value>) -> Release<Value>? {
+pub fn Meetings.arrive(
+  edit self,
+  who: Attendee,
+  take offer: Offer<Value>,
+) -> Release<Value, Failure>? {
   spec was = (old self).of(who.team)
   spec is_last = was.waiting.count() + 1 >= who.team.size
 
@@ -86,25 +104,35 @@ pub fn Meetings.arrive(edit self, who: Attendee, take offer: Offer<Value>) -> Re
     @of(who.team).breakdown is none
       and identical(@of(who.team).values, was.values_with(who, old offer))
       and @of(who.team).choices == was.choices_with(who, old offer)
+      and identical(@of(who.team).stage, was.stage_with(old offer))
       and every thread: Thread {
         @of(who.team).waiting.has(thread) == (thread == who.thread or was.waiting.has(thread))
       }
   }
 
   // It hands out just what it gathered.
-  claim if result is some(release) {
+  claim if result is some(release) and was.stage is not :under_way(_) {
     match release.verdict {
-      :passed => old offer is :barrier
+      :passed => old offer is :barrier | :start_loop(_)
       :shared(values) =>
         old offer is :share(_) and is_in_rank_order(values.value, was.values_with(who, old offer))
       :split(choices) =>
         old offer is :split(_) and is_in_rank_order(choices.value, was.choices_with(who, old offer))
-      :broken(_) => @of(who.team).breakdown is not none
+      :piece_failed(_) => false
+      :broken(_) => true
     }
   }
 
-  // The next round starts from nothing.
-  claim if was.accepts(old offer) and is_last { @of(who.team).is_new() }
+  claim if not was.accepts(old offer) { @of(who.team).breakdown is not none }
+
+  // The next round starts from nothing, apart from a loop that the whole team has just called.
+  claim if was.accepts(old offer) and is_last {
+    if old offer is :start_loop(plan) {
+      @of(who.team).has_just_started(plan)
+    } else {
+      @of(who.team).is_new()
+    }
+  }
 
   at = @position_of(who.team)
   edit meeting = @held[at]
@@ -112,11 +140,13 @@ pub fn Meetings.arrive(edit self, who: Attendee, take offer: Offer<Value>) -> Re
 
   if meeting.waiting.has(who.thread) { panic("a member came to one round twice") }
   arrived = meeting.waiting.count() + 1
+  if not meeting.stage.allows(offer, is_first: arrived == 1) { return meeting.break_up(:mismatch) }
   match take offer {
     :quit => return meeting.break_up(:member_left)
     :barrier => {}
     :share(value) => meeting.values.push((who.rank, value))
     :split(color) => meeting.choices.push((who.rank, Choice { color, thread: who.thread }))
+    :start_loop(plan) => meeting.stage = :called(plan)
   }
 
   if 0 < meeting.values.size < arrived or 0 < meeting.choices.size < arrived {
@@ -129,6 +159,13 @@ pub fn Meetings.arrive(edit self, who: Attendee, take offer: Offer<Value>) -> Re
   }
 
   Release { verdict: meeting.take_verdict(), waiting: replace(edit meeting.waiting, no_threads) }
+}
+
+// Takes back the piece that a member has just run, if any, and returns the number of its next. A
+// meeting that has broken up has no loop, and so no more pieces.
+pub fn Meetings.next_piece(edit self, team: Team, take last: Ended<Value, Failure>?) -> Count? {
+  at = @position_of(team)
+  if edit @held[at].stage is :under_way(shared) { shared.next_piece(last) } else { none }
 }
 
 // Stops a member's wait, which breaks up the meeting. Returns the others that were waiting, or none
@@ -237,18 +274,46 @@ fn Meetings.position_of(edit self, team: Team) -> Size {
 
 fn Meeting.is_over(self) -> Bool { @departed == @team.size }
 
-fn Meeting.take_verdict(edit self) -> Verdict<Value> {
+// Whether an offer agrees with the others about a loop. Any member may quit.
+fn Stage.allows(self, offer: Offer<Value>, is_first: Bool) -> Bool {
+  offer is :quit or match self {
+    :no_loop => is_first or offer is not :start_loop(_)
+    :called(plan) => offer is :start_loop(own) and own == plan
+    :under_way(_) => offer is :barrier
+  }
+}
+
+fn Meeting.take_verdict(edit self) -> Verdict<Value, Failure> {
   if not @values.is_empty() { return :shared(Frozen.of(drain_in_rank_order(edit @values))) }
 
   if not @choices.is_empty() { return :split(Frozen.of(drain_in_rank_order(edit @choices))) }
 
-  :passed
+  match replace(edit @stage, :no_loop) {
+    :no_loop => :passed
+    :called(plan) => {
+      @stage = :under_way(Loop.new(plan))
+      :passed
+    }
+    :under_way(shared) => verdict_on(shared)
+  }
+}
+
+// How a loop has ended, once none of its members has a piece or can take one.
+pub fn verdict_on<Value: Owned, Failure: Owned>(
+  take shared: Loop<Value, Failure>,
+) -> Verdict<Value, Failure> {
+  match shared.conclude() {
+    :done => :passed
+    :gathered(values) => :shared(Frozen.of(values))
+    :failed(failure) => :piece_failed(Frozen.of(failure))
+  }
 }
 
 // Ends this round and all later ones. The first cause is the one that's reported.
-fn Meeting.break_up(edit self, cause: Breakdown) -> Release<Value> {
+fn Meeting.break_up(edit self, cause: Breakdown) -> Release<Value, Failure> {
   first_cause = @breakdown else cause
   @breakdown = first_cause
+  @stage = :no_loop
   Release { verdict: :broken(first_cause), waiting: replace(edit @waiting, no_threads) }
 }
 

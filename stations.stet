@@ -48,7 +48,12 @@ pub port Pool<J: Job> {
   internal post(station: Int, take letter: Letter<J>)
   internal take_letter(station: Int) -> Letter<J>?
 
-  internal arrive(station: Int, who: Attendee, take offer: Offer<J.Value>) -> Release<J.Value>?
+  internal arrive(
+    station: Int,
+    who: Attendee,
+    take offer: Offer<J.Value>,
+  ) -> Release<J.Value, Failure<J>>?
+
   internal give_up(station: Int, who: Attendee) -> ThreadSet?
   internal leave(station: Int, who: Attendee, take outcome: Outcome<J>?) -> Departure<Outcome<J>>
 }
@@ -59,7 +64,7 @@ type Letter<J: Job> =
   | start(Charter, rank: Size, J)
   | granted(Grant)
   | refused(Error)
-  | verdict(Verdict<J.Value>)
+  | verdict(Verdict<J.Value, Failure<J>>)
   | report(List<Outcome<J>>)
   | stop
 
@@ -68,7 +73,7 @@ type Letter<J: Job> =
 pub locked type Station<J: Job> {
   bell: tasks.Notify,
   letter: Letter<J>? = none,
-  meetings: Meetings<J.Value, Outcome<J>> = Meetings.new(),
+  meetings: Meetings<J.Value, Outcome<J>, Failure<J>> = Meetings.new(),
   crowding: Crowding = Crowding.new(),
   desk: Desk<J>,
   tray: Tray<List<Outcome<J>>>,
@@ -162,7 +167,7 @@ pub Station<J> is Pool<J> {
     _station: Int,
     who: Attendee,
     take offer: Offer<J.Value>,
-  ) -> Release<J.Value>? {
+  ) -> Release<J.Value, Failure<J>>? {
     @meetings.arrive(who, offer)
   }
 

@@ -276,6 +276,9 @@ fn fail_if_canceled() fails Error {
 // How one member's run of the job ended.
 type Outcome<J: Job> = returned(J.Value) | failed(J.Problem) | stopped(Error)
 
+// How a piece of a loop failed.
+type Failure<J: Job> = failed(J.Problem) | stopped(Error)
+
 // Returns the members' values, or fails as the lowest rank that failed did. A member that was only
 // stranded by another's failure doesn't hide that failure.
 fn values_of<J: Job>(take outcomes: List<Outcome<J>>) -> List<J.Value>

@@ -186,12 +186,12 @@ fn Member.attendee(self) -> Attendee {
 }
 
 // Takes part in one round of the team's meeting. The last to arrive wakes the others.
-fn Member.meet(edit self, take offer: Offer<J.Value>) -> Verdict<J.Value> fails Error {
+fn Member.meet(edit self, take offer: Offer<J.Value>) -> Verdict<J.Value, Failure<J>> fails Error {
   // Members in step may never have to sleep, so a wait alone wouldn't tell them of a cancel.
   is_canceled = not tasks.may_wait()
   var brought: Offer<J.Value> = if is_canceled { :quit } else { offer }
   who = @attendee()
-  arrival = answer_or_wait<J, Release<J.Value>>(
+  arrival = answer_or_wait<J, Release<J.Value, Failure<J>>>(
     edit @mailbox,
     () => Pool<J>.arrive(room_of(who.team.home), who, replace(edit brought, :quit)),
   )
@@ -214,7 +214,7 @@ fn Member.meet(edit self, take offer: Offer<J.Value>) -> Verdict<J.Value> fails 
   verdict
 }
 
-fn Member.await_verdict(edit self) -> Verdict<J.Value> fails Error {
+fn Member.await_verdict(edit self) -> Verdict<J.Value, Failure<J>> fails Error {
   letter = receive_unless_canceled<J>(edit @mailbox) else {
     if Pool<J>.give_up(room_of(@team.home), @attendee()) is some(others) {
       announce<J>(:broken(:member_left), others)
@@ -237,7 +237,7 @@ fn leave<J: Job>(who: Attendee, take outcome: Outcome<J>?) -> List<Outcome<J>>? 
   departure.outcomes
 }
 
-fn announce<J: Job>(verdict: Verdict<J.Value>, waiting: ThreadSet) {
+fn announce<J: Job>(verdict: Verdict<J.Value, Failure<J>>, waiting: ThreadSet) {
   claim before Pool<J>.post(station, _) { is_mailbox_in(waiting, station) }
   claim every thread: Thread {
     if waiting.has(thread) { Pool<J>.post(mailbox_of(thread), _) called }
