@@ -54,6 +54,7 @@ pub port Pool<J: Job> {
     take offer: Offer<J.Value>,
   ) -> Release<J.Value, Failure<J>>?
 
+  internal next_piece(station: Int, team: Team, take last: Ended<J.Value, Failure<J>>?) -> Count?
   internal give_up(station: Int, who: Attendee) -> ThreadSet?
   internal leave(station: Int, who: Attendee, take outcome: Outcome<J>?) -> Departure<Outcome<J>>
 }
@@ -169,6 +170,15 @@ pub Station<J> is Pool<J> {
     take offer: Offer<J.Value>,
   ) -> Release<J.Value, Failure<J>>? {
     @meetings.arrive(who, offer)
+  }
+
+  fn next_piece(
+    edit self,
+    _station: Int,
+    team: Team,
+    take last: Ended<J.Value, Failure<J>>?,
+  ) -> Count? {
+    @meetings.next_piece(team, last)
   }
 
   fn give_up(edit self, _station: Int, who: Attendee) -> ThreadSet? { @meetings.give_up(who) }

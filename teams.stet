@@ -5,9 +5,10 @@
 
 pub module
 
-part desk, forming, stations, workers
+part desk, forming, pieces, stations, workers
 
 import tasks
+import ./loops { Ended, Ending, Loop, Plan }
 import ./meetings { Attendee, Departure, Meetings, Offer, Release, Team, Verdict }
 import ./patience { Crowding, Patience, Reading }
 import ./scheduler { Ask, Grant, Micros, Scheduler, Ticket, open_ended }
@@ -253,18 +254,15 @@ fn Member.as_member_of<J: Job, R: Owned, E>(
   rank: Size,
   body: fn(edit Member<J>) -> R fails E,
 ) -> R fails E {
-  var member = Member<J> {
-    rank,
-    size: team.size,
-    team,
-    family: @family,
-    ends_by: @ends_by,
-    mailbox: @mailbox,
-  }
-
+  var member = @stand_in(team, rank)
   value = body(edit member)
   @mailbox = member.mailbox
   value
+}
+
+// Another member on this one's thread, whose nested requests have the same ancestors.
+fn Member.stand_in(self, team: Team, rank: Size) -> Member<J> {
+  Member { rank, size: team.size, team, family: @family, ends_by: @ends_by, mailbox: @mailbox }
 }
 
 // A call that might have waited reports a cancel even when it needn't wait. Otherwise whether a
@@ -275,9 +273,6 @@ fn fail_if_canceled() fails Error {
 
 // How one member's run of the job ended.
 type Outcome<J: Job> = returned(J.Value) | failed(J.Problem) | stopped(Error)
-
-// How a piece of a loop failed.
-type Failure<J: Job> = failed(J.Problem) | stopped(Error)
 
 // Returns the members' values, or fails as the lowest rank that failed did. A member that was only
 // stranded by another's failure doesn't hide that failure.

@@ -1,0 +1,91 @@
+// A team's shared loops, as its members run them.
+
+part of teams
+
+pub type Count = loops.Count
+pub type PieceSize = loops.PieceSize
+
+// The indexes from `first` up to but not including `end`. A piece can ask for nested teams, but has
+// no way to meet its own, whose other members are busy with pieces of their own.
+pub unique type Piece<J: Job> {
+  pub readonly first: Count,
+  pub readonly end: Count,
+  member: Member<J>,
+}
+
+// Runs a job on a nested team, just as `Member.run` does.
+pub fn Piece.run(edit self, request: Request, take job: J) -> List<J.Value>
+    fails Error | Failed<J.Problem> uses Pool, tasks {
+  @member.run(request, job)
+}
+
+// Cuts the indexes from 0 up to `count` into consecutive pieces, and has the team run `body` once
+// on each. Every member has to call it, with the same count and piece size. A member that's free
+// takes the lowest piece that's left, and the loop returns when all of them have ended.
+//
+// If a piece fails, no more are handed out, and every member gets the failure of the lowest that
+// failed. The team can still meet after that. A member that's canceled takes no more pieces, and
+// breaks up the team as it would at a barrier.
+pub fn Member.each_piece(
+  edit self,
+  count: Count,
+  piece_size: PieceSize,
+  body: fn(edit Piece<J>) fails Error | Failed<J.Problem>,
+) fails Error | Failed<J.Problem> uses Pool, tasks {
+  _ = @run_loop(Plan { form: :plain, count, piece_size }, (edit piece) => {
+    body(edit piece)
+    :done
+  })
+}
+
+// How a piece failed.
+type Failure<J: Job> = failed(J.Problem) | stopped(Error)
+
+fn Member.run_loop(
+  edit self,
+  plan: Plan,
+  body: fn(edit Piece<J>) -> Ending<J.Value, Failure<J>> fails Error | Failed<J.Problem>,
+) -> Verdict<J.Value, Failure<J>> fails Error | Failed<J.Problem> {
+  verdict = if @size == 1 {
+    var own = Loop<J.Value, Failure<J>>.new(plan)
+    @run_pieces(plan, body, (take last) => own.next_piece(last))
+    fail_if_canceled()
+    meetings.verdict_on(own)
+  } else {
+    team = copy @team
+    _ = @meet(:start_loop(plan))
+    @run_pieces(plan, body, (take last) => Pool<J>.next_piece(room_of(team.home), team, last))
+    @meet(:barrier)
+  }
+
+  :piece_failed(failure) = verdict else return verdict
+  match failure.value {
+    :failed(problem) => fail Failed { problem }
+    :stopped(error) => fail error
+  }
+}
+
+// Runs pieces until there are no more for this member. One that's canceled doesn't hand in its
+// last, since that may have returned with its work half done.
+fn Member.run_pieces(
+  edit self,
+  plan: Plan,
+  body: fn(edit Piece<J>) -> Ending<J.Value, Failure<J>> fails Error | Failed<J.Problem>,
+  next_piece: fn(take Ended<J.Value, Failure<J>>?) -> Count?,
+) {
+  var piece = Piece<J> { first: 0, end: 0, member: @stand_in(@team, @rank) }
+  var last: Ended<J.Value, Failure<J>>? = none
+  while tasks.may_wait() and next_piece(last.take()) is some(number) {
+    (piece.first, piece.end) = plan.range_of(number)
+    ending = body(edit piece) catch failure {
+      match take failure {
+        Error(error) => :failed(:stopped(error))
+        Failed(failed) => :failed(:failed(failed.problem))
+      }
+    }
+
+    last = Ended { number, ending }
+  }
+
+  @mailbox = piece.member.mailbox
+}
