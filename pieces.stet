@@ -38,6 +38,43 @@ pub fn Member.each_piece(
   })
 }
 
+// A loop like `each_piece` that gives every member all the pieces' results, in order of piece.
+pub fn Member.gather(
+  edit self,
+  count: Count,
+  piece_size: PieceSize,
+  body: fn(edit Piece<J>) -> J.Value fails Error | Failed<J.Problem>,
+) -> Frozen<List<J.Value>> fails Error | Failed<J.Problem> uses Pool, tasks {
+  @results_of(Plan { form: :gathering, count, piece_size }, body)
+}
+
+// A loop like `gather` that combines `start` with the first piece's result, that with the second's,
+// and so on. The order never depends on the team, so even a sum of floats is the same on every run.
+// Each member does that for itself, and is trusted to pass the same `start` and `combine`.
+pub fn Member.fold<J: Job, R: Owned>(
+  edit self,
+  count: Count,
+  piece_size: PieceSize,
+  take start: R,
+  combine: fn(take R, J.Value) -> R,
+  body: fn(edit Piece<J>) -> J.Value fails Error | Failed<J.Problem>,
+) -> R fails Error | Failed<J.Problem> uses Pool, tasks {
+  results = @results_of(Plan { form: :folding, count, piece_size }, body)
+  var total = start
+  for value in results.value { total = combine(total, value) }
+  total
+}
+
+fn Member.results_of(
+  edit self,
+  plan: Plan,
+  body: fn(edit Piece<J>) -> J.Value fails Error | Failed<J.Problem>,
+) -> Frozen<List<J.Value>> fails Error | Failed<J.Problem> {
+  :shared(results) = @run_loop(plan, (edit piece) => :returned(body(edit piece)))
+    else panic("only a plain loop has no results")
+  results
+}
+
 // How a piece failed.
 type Failure<J: Job> = failed(J.Problem) | stopped(Error)
 

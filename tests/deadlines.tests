@@ -5,7 +5,7 @@ import teams { Caller, Member, Pool, Request }
 import ./helpers { serve }
 
 // Works past its deadline, and then makes one of these calls.
-type Overdue = barrier | share | split | nest
+type Overdue = barrier | share | split | nest | each_piece | gather | fold
 
 Overdue is teams.Job {
   Value = ()
@@ -21,6 +21,9 @@ Overdue is teams.Job {
         :share => _ = member.share(())
         :split => member.split(0, (edit _) => {})
         :nest => _ = member.run(Request { preferred: 2 }, :barrier)
+        :each_piece => member.each_piece(0, 1, (edit _) => {})
+        :gather => _ = member.gather(0, 1, (edit _) => ())
+        :fold => _ = member.fold(0, 1, 0, (total, _) => total, (edit _) => ())
       }
     })
   }
