@@ -1,12 +1,12 @@
-// Runs random programs of barriers, splits, nested teams, failures and timeouts on real threads. It
-// panics if a rule breaks. stress.tests runs the same programs in simulation.
+// Runs random programs of barriers, splits, loops, nested teams, failures and timeouts on real
+// threads. It panics if a rule breaks. stress.tests runs the same programs in simulation.
 
 import cores
 import random
 import tasks
-import teams { Caller, Failed, Member, Pool, Request }
+import teams { Caller, Failed, Member, Piece, Pool, Request }
 
-// Counts the threads that are in a job, and the arrivals at each barrier.
+// Counts the threads that are in a job, and the arrivals at each barrier and each loop's index.
 locked port Watch = Counts { enter, exit, peak, arrive, arrivals }
 
 type Counts { working: Int = 0, most: Int = 0, by_barrier: Map<Int, Int> = Map() }
@@ -48,7 +48,7 @@ fn follow(edit member: Member<Program>, seed: Int, depth: Int) fails teams.Error
   var rng = random.new(seed)
   for _ in 0..3 {
     step = rng.below(any_seed)
-    match rng.below(if depth < 3 { 12 } else { 6 }) {
+    match rng.below(if depth < 3 { 14 } else { 7 }) {
       0..=2 => {
         Watch.arrive(step)
         member.barrier()
@@ -56,14 +56,72 @@ fn follow(edit member: Member<Program>, seed: Int, depth: Int) fails teams.Error
       }
       3 | 4 => insist(is_ranks(member.share(member.rank).value, member.size), "a share was wrong")
       5 => if rng.below(8 * member.size) == member.rank { fail Failed { problem: () } }
-      6 | 7 => {
+      6 => share_out(edit member, step, depth)
+      7 | 8 => {
         color = member.rank % 2
         member.split(color, (edit part) => follow(edit part, step + color, depth + 1))
       }
-      8 => tasks.limit_waits(1us * (step % 50), () => member.barrier())
+      9 => tasks.limit_waits(1us * (step % 50), () => member.barrier())
+      10 => tasks.limit_waits(1us * (step % 50), () => share_out(edit member, step, depth))
       else => ask(step + member.rank, depth + 1, (request, job) => member.run(request, job))
     }
   }
+}
+
+// Runs a random loop, and checks what it gives. The team goes on after a piece has failed.
+fn share_out(edit member: Member<Program>, seed: Int, depth: Int) fails teams.Error {
+  var rng = random.new(seed)
+  (count, piece_size) = (rng.below(12), 1 + rng.below(3))
+  bad_index = rng.below(40)
+  firsts = List.filled_by(count.ceil_div(piece_size), number => number * piece_size)
+  {
+    match rng.below(3) {
+      0 => member.each_piece(
+        count,
+        piece_size,
+        (edit piece) => _ = visit(edit piece, seed, bad_index, depth),
+      )
+      1 => {
+        results = member.gather(
+          count,
+          piece_size,
+          (edit piece) => visit(edit piece, seed, bad_index, depth),
+        )
+        insist(results.value == firsts, "a loop gathered the wrong results")
+      }
+      else => {
+        results = member.fold(
+          count,
+          piece_size,
+          List<Int>(),
+          (all, first) => all + [first],
+          (edit piece) => visit(edit piece, seed, bad_index, depth),
+        )
+        insist(results == firsts, "a loop folded the wrong results")
+      }
+    }
+  } catch Failed(_) {
+    return insist(bad_index < count, "a loop failed though no piece did")
+  }
+
+  insist(bad_index >= count, "a piece's failure was lost")
+  for index in 0..count {
+    insist(Watch.arrivals(seed + index) == 1, "an index didn't run just once")
+  }
+}
+
+fn visit(edit piece: Piece<Program>, seed: Int, bad_index: Int, depth: Int) -> Int
+    fails Failed<()> {
+  for index in piece.first..piece.end {
+    Watch.arrive(seed + index)
+    if index == bad_index { fail Failed { problem: () } }
+  }
+
+  if depth < 3 and (seed + piece.first) % 4 == 0 {
+    ask(seed + piece.end, depth + 1, (request, job) => piece.run(request, job))
+  }
+
+  piece.first
 }
 
 // Asks for a random team, and checks what it gets.
