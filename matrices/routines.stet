@@ -17,9 +17,12 @@ pub data Singular {}
 // Consecutive rows of a result.
 pub data Band { first_row: Int, cells: List<F64> }
 
+// How a team divides a batch's systems. Equal shares are only kept to time the loop against.
+pub type Sharing = by_loop | equal_shares
+
 // `widest` is the largest team that the inner routines ask for.
 pub type Routine =
-  | solve_all(Frozen<List<System>>, widest: Size)
+  | solve_all(Frozen<List<System>>, widest: Size, Sharing)
   | invert(Frozen<Matrix>)
   | multiply(Frozen<Matrix>, Frozen<Matrix>)
   | drill(Drill)
@@ -31,7 +34,8 @@ pub Routine is teams.Job {
   // allow(may-not-terminate): `solve_all` nests only the next two, and a drill's depth is limited.
   fn run(self, edit member: Member<Routine>) -> Band {
     match self {
-      :solve_all(systems, widest) => solve_share(edit member, systems.value, widest)
+      :solve_all(systems, widest, :by_loop) => solve_by_loop(edit member, systems.value, widest)
+      :solve_all(systems, widest, :equal_shares) => solve_share(edit member, systems.value, widest)
       :invert(a) => invert_band(edit member, a.value)
       :multiply(a, b) => multiply_band(member, a.value, b.value)
       :drill(drill) => Band { first_row: drill.run(edit member), cells: [] }
@@ -45,24 +49,44 @@ pub fn solve_all(
   systems: Frozen<List<System>>,
   outer: Size,
   inner: Size,
+  sharing: Sharing = :by_loop,
 ) -> List<F64> {
   request = Request { preferred: max(1, min(outer, systems.size)) }
-  joined(caller.run(request, :solve_all(systems, inner)))
+  joined(caller.run(request, :solve_all(systems, inner, sharing)))
+}
+
+// Every member gets all the solutions, and returns an equal share of them, whoever found those.
+fn solve_by_loop(edit member: Member<Routine>, systems: [System], widest: Size) -> Band {
+  solutions = member.gather(systems.size, 1, (edit piece) => {
+    cells = solve(systems[piece.first], widest, (request, job) => piece.run(request, job))
+    Band { first_row: piece.first, cells }
+  })
+
+  (first, end) = share_of(member, systems.size)
+  Band { first_row: first, cells: joined(solutions.value[first..end]) }
 }
 
 fn solve_share(edit member: Member<Routine>, systems: [System], widest: Size) -> Band {
   (first, end) = share_of(member, systems.size)
   var cells = List<F64>()
   for system in systems[first..end] {
-    size = system.a.size
-
-    // Inverting meets once for each column, so it needs more rows to keep a member busy.
-    inverse = member.run(team_for(size, 48, widest), :invert(system.a))
-    product = Routine.multiply(Frozen.of(Matrix { size, cells: joined(inverse) }), system.b)
-    cells.append(joined(member.run(team_for(size, 8, widest), product)))
+    cells.append(solve(system, widest, (request, job) => member.run(request, job)))
   }
 
   Band { first_row: first, cells }
+}
+
+fn solve(
+  system: System,
+  widest: Size,
+  run: fn(Request, Routine) -> List<Band> fails teams.Error | Failed<Singular>,
+) -> List<F64> {
+  size = system.a.size
+
+  // Inverting meets once for each column, so it needs more rows to keep a member busy.
+  inverse = run(team_for(size, 48, widest), :invert(system.a))
+  product = Routine.multiply(Frozen.of(Matrix { size, cells: joined(inverse) }), system.b)
+  joined(run(team_for(size, 8, widest), product))
 }
 
 fn team_for(rows: Size, rows_each: Size, widest: Size) -> Request {

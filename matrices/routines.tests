@@ -20,11 +20,15 @@ fn plain_product(a: Matrix, b: Matrix) -> Matrix {
   Matrix { size: a.size, cells }
 }
 
-fn solve_on(threads: teams.PoolSize, systems: List<System>) -> List<F64> {
+fn solve_on(
+  threads: teams.PoolSize,
+  systems: List<System>,
+  sharing: Sharing = :by_loop,
+) -> List<F64> {
   with Pool = teams.new<Routine>(threads) {
     teams.serve(
       count => cores.each(count, teams.work<Routine>),
-      (caller: Caller<Routine>) => solve_all(caller, Frozen.of(systems), threads, threads),
+      (caller: Caller<Routine>) => solve_all(caller, Frozen.of(systems), threads, threads, sharing),
     )
   }
 }
@@ -42,6 +46,18 @@ test "it finds the solutions, and the same ones on any number of threads" {
   expect found.size == expected.size
   for at, cell in found { expect (cell - expected[at]).abs() < 1e-9 }
   expect solve_on(5, systems) == found
+}
+
+test "the solutions of an uneven batch are in order, however it's shared out" {
+  sizes: List<Size> = [50, 3, 0, 20, 1, 2, 7]
+  systems = sizes.map(size => System {
+    a: Frozen.of(random_matrix(size, 1)),
+    b: Frozen.of(random_matrix(size, 2)),
+  })
+
+  expect solve_on(each(1, 3), systems, each(Sharing.all))
+    == systems.flat_map(system => solve_on(1, [system]))
+  expect solve_on(3, []).is_empty()
 }
 
 test "a singular matrix is reported from two teams down" {
