@@ -12,6 +12,9 @@ pub const all = [
   Batch { count: 2000, size: 32 },
 ]
 
+// The parts of one batch whose large systems all come first.
+pub const uneven = [Batch { count: 16, size: 200 }, Batch { count: 48, size: 32 }]
+
 pub fn Batch.random_systems(self) -> Frozen<List<System>> {
   var rng = random.new(1)
   Frozen.of(List.filled_by(@count, _ => System {

@@ -9,6 +9,9 @@ type Probe =
   | barriers(times: Int)
   | shares(times: Int)
   | splits(times: Int)
+  | empty_loops(times: Int)
+  | pieces(count: Int)
+  | gathered_pieces(count: Int)
 
 Probe is teams.Job {
   Value = ()
@@ -24,6 +27,11 @@ Probe is teams.Job {
       :splits(times) => for _ in 0..times {
         member.split(member.rank % 2, (edit _part) => {})
       }
+      :empty_loops(times) => for _ in 0..times {
+        member.each_piece(0, 1, (edit _piece) => {})
+      }
+      :pieces(count) => member.each_piece(count, 1, (edit _piece) => {})
+      :gathered_pieces(count) => _ = member.gather(count, 1, (edit _piece) => ())
     }
   }
 }
@@ -78,6 +86,24 @@ pub fn print_times(threads: teams.PoolSize) {
           sizes,
           20_000,
           (size, n) => _ = caller.run(exactly(size), :splits(n)),
+        )
+        print_row(
+          "an empty loop",
+          sizes,
+          20_000,
+          (size, n) => _ = caller.run(exactly(size), :empty_loops(n)),
+        )
+        print_row(
+          "each further piece",
+          sizes,
+          200_000,
+          (size, n) => _ = caller.run(exactly(size), :pieces(n)),
+        )
+        print_row(
+          "the same in a gathering loop",
+          sizes,
+          200_000,
+          (size, n) => _ = caller.run(exactly(size), :gathered_pieces(n)),
         )
       },
     )

@@ -4,10 +4,16 @@ import cores
 import teams { Caller, Pool }
 import ./batches
 import ./forming
-import ./routines { Routine, System }
+import ./routines { Routine, Sharing, System }
 
 // `outer` and `inner` are the largest teams that the two levels of routines ask for.
-data Setup { title: Text, threads: teams.PoolSize, outer: Size, inner: Size }
+data Setup {
+  title: Text,
+  threads: teams.PoolSize,
+  outer: Size,
+  inner: Size,
+  sharing: Sharing = :by_loop,
+}
 
 // Returns the middle of five times, and the solutions.
 fn time_solving(setup: Setup, systems: Frozen<List<System>>) -> (Duration, List<F64>) {
@@ -18,13 +24,29 @@ fn time_solving(setup: Setup, systems: Frozen<List<System>>) -> (Duration, List<
         var times = List<Duration>(), solutions = List<F64>()
         for _ in 0..5 {
           start = Clock.monotonic()
-          solutions = routines.solve_all(caller, systems, setup.outer, setup.inner)
+          solutions = routines.solve_all(caller, systems, setup.outer, setup.inner, setup.sharing)
           times.push(Clock.monotonic() - start)
         }
 
         (times.sorted()[2], solutions)
       },
     )
+  }
+}
+
+fn milliseconds(time: Duration) -> Text { (time.float_seconds() * 1000.0).to_fixed(1).pad_start(9) }
+
+// Compares the two ways to divide a batch whose large systems all come first.
+fn print_uneven(threads: teams.PoolSize) {
+  systems = Frozen.of(batches.uneven.flat_map(part => copy part.random_systems().value))
+  parts = batches.uneven.map(part => "{part.count}x{part.size}").join(" then ")
+  Console.print("\nmilliseconds, for {parts}")
+  by_loop = Setup { title: "a shared loop", threads, outer: threads, inner: threads }
+  expected = time_solving(by_loop, systems).1
+  for setup in [Setup { ..by_loop, title: "equal shares", sharing: :equal_shares }, by_loop] {
+    (time, solutions) = time_solving(setup, systems)
+    if solutions != expected { panic("the solutions depend on the sharing") }
+    Console.print(setup.title.pad_end(34) + milliseconds(time))
   }
 }
 
@@ -50,9 +72,11 @@ fn main() {
     for at, systems in inputs {
       (time, solutions) = time_solving(setup, systems)
       if solutions != expected[at] { panic("the solutions depend on the threads") }
-      line.add((time.float_seconds() * 1000.0).to_fixed(1).pad_start(9))
+      line.add(milliseconds(time))
     }
 
     Console.print(line)
   }
+
+  print_uneven(threads)
 }

@@ -52,18 +52,23 @@ pub fn solve_all(
   sharing: Sharing = :by_loop,
 ) -> List<F64> {
   request = Request { preferred: max(1, min(outer, systems.size)) }
-  joined(caller.run(request, :solve_all(systems, inner, sharing)))
+  var bands = caller.run(request, :solve_all(systems, inner, sharing))
+
+  // The first band may have all the cells, so it isn't copied.
+  var cells = bands.remove(0).cells
+  for band in bands { cells.extend(band.cells) }
+  cells
 }
 
-// Every member gets all the solutions, and returns an equal share of them, whoever found those.
+// Every member gets all the solutions, and rank 0 returns them.
+// allow(may-not-terminate): solving a system doesn't lead back here.
 fn solve_by_loop(edit member: Member<Routine>, systems: [System], widest: Size) -> Band {
   solutions = member.gather(systems.size, 1, (edit piece) => {
     cells = solve(systems[piece.first], widest, (request, job) => piece.run(request, job))
     Band { first_row: piece.first, cells }
   })
 
-  (first, end) = share_of(member, systems.size)
-  Band { first_row: first, cells: joined(solutions.value[first..end]) }
+  Band { first_row: 0, cells: if member.rank == 0 { joined(solutions.value) } else { [] } }
 }
 
 fn solve_share(edit member: Member<Routine>, systems: [System], widest: Size) -> Band {
@@ -176,6 +181,7 @@ fn share_of(member: Member<Routine>, count: Size) -> (Int, Int) {
 
 fn joined(bands: [Band]) -> List<F64> {
   var cells = List<F64>()
+  cells.reserve(bands.sum(band => band.cells.size))
   for band in bands { cells.extend(band.cells) }
   cells
 }
