@@ -313,7 +313,9 @@ pub fn verdict_on<Value: Owned, Failure: Owned>(
 fn Meeting.break_up(edit self, cause: Breakdown) -> Release<Value, Failure> {
   first_cause = @breakdown else cause
   @breakdown = first_cause
-  @stage = :no_loop
+
+  // Every member that leaves comes here, and a needless write would cost it a cache line.
+  if @stage is not :no_loop { @stage = :no_loop }
   Release { verdict: :broken(first_cause), waiting: replace(edit @waiting, no_threads) }
 }
 
