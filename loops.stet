@@ -1,6 +1,8 @@
 // Hands out the pieces of a shared loop, and keeps what came of them. It's plain data, and doesn't
 // know who runs a piece, so a loop's answer can't depend on that.
 
+part loop_terms
+
 pub type Count = Int where it >= 0
 pub type PieceSize = Int where it >= 1
 pub type Form = plain | gathering | folding
@@ -13,9 +15,21 @@ pub fn Plan.piece_count(self) -> Count { @count.ceil_div(@piece_size) }
 // Returns a piece's first index, and the one after its last. Pieces are numbered from 0.
 pub fn Plan.range_of(self, number: Count) -> (Count, Count) {
   require number * @piece_size < @count
+  claim never panics
+  claim result.0 == number * @piece_size and result.1 == min(result.0 + @piece_size, @count)
 
   first = number * @piece_size
   (first, first + min(@piece_size, @count - first))
+}
+
+// Each index below the count is in just one piece, and no other index is in any.
+pub proof fn pieces_cover_the_indexes(plan: Plan, index: Count, number: Count) {
+  claim if index < plan.count { index / plan.piece_size < plan.piece_count() }
+  claim if number < plan.piece_count() {
+    number * plan.piece_size < plan.count
+      and (plan.range_of(number).0 <= index < plan.range_of(number).1)
+        == (index < plan.count and number == index / plan.piece_size)
+  }
 }
 
 // How a piece ended. Those of a plain loop are just `done`.
@@ -36,13 +50,21 @@ pub type Loop<Value: Owned, Failure: Owned> {
   results: List<Value?> = [],
   failure: (Count, Failure)? = none,
 }
+  claim @taken <= @piece_count
+  // A plain loop's memory doesn't grow.
+  claim @results.size == if @keeps_results { @taken } else { 0 }
 
 pub fn Loop.new(plan: Plan) -> Loop<Value, Failure> {
+  claim result.keeps_results == (plan.form is :gathering | :folding)
+  claim result.piece_count == plan.piece_count() and result.taken == 0
+
   Loop { keeps_results: plan.form != :plain, piece_count: plan.piece_count() }
 }
 
 // Takes back the piece that a member has just run, if any, and returns the number of its next.
 pub fn Loop.next_piece(edit self, take last: Ended<Value, Failure>?) -> Count? {
+  claim @follows(old self, old last, result)
+
   if take last is some(ended) { @record(ended) }
   if @failure is not none or @taken == @piece_count { return none }
   if @keeps_results { @results.push(none) }
@@ -64,6 +86,8 @@ fn Loop.record(edit self, take ended: Ended<Value, Failure>) {
 
 // Pieces are taken in order, so every one below the lowest that failed has run, and succeeded.
 pub fn Loop.conclude(take self) -> Conclusion<Value, Failure> {
+  claim (old self).comes_to(result)
+
   if @ended != @taken { panic("a loop ended while a piece was under way") }
   if take @failure is some((_, failure)) { return :failed(failure) }
   if @taken != @piece_count { panic("a loop ended with a piece that nobody had taken") }

@@ -60,3 +60,10 @@ test "a loop ends as it would on one thread, whatever order its pieces end in" (
 
   expect shared.conclude() == in_order(form, endings)
 }
+
+test "the proof's turns include those of a real loop" {
+  plan = Plan { form: :gathering, count: 3, piece_size: 1 }
+  endings: List<Ending<Int, Int>> = [:returned(6), :returned(22), :returned(17)]
+  expect play(plan, endings, [none, none, 1, 2, 0]) == :gathered([6, 22, 17])
+  expect play(plan, endings, [none, none, 1, 2]) is none
+}

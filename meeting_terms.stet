@@ -83,6 +83,15 @@ spec fn Meeting.outcomes_with(self, who: Attendee, outcome: Outcome?) -> [(Size,
   if outcome is some(ended) { @outcomes + [(who.rank, ended)] } else { @outcomes }
 }
 
+spec fn Verdict.tells(self, shared: Loop<Value, Failure>) -> Bool {
+  match self {
+    :passed => shared.comes_to(:done)
+    :shared(values) => shared.comes_to(:gathered(values.value))
+    :piece_failed(failure) => shared.comes_to(:failed(failure.value))
+    :split(_) | :broken(_) => false
+  }
+}
+
 // Whether `items` has each of the ranked items at its rank, and nothing else.
 spec fn is_in_rank_order<T: Exact>(items: [T], ranked: [(Size, T)]) -> Bool {
   items.size == ranked.size

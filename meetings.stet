@@ -123,6 +123,11 @@ pub fn Meetings.arrive(
     }
   }
 
+  // The barrier that ends a loop hands out that loop's conclusion.
+  claim if result is some(release) and was.stage is :under_way(shared) and old offer is :barrier {
+    release.verdict.tells(shared)
+  }
+
   claim if not was.accepts(old offer) { @of(who.team).breakdown is not none }
 
   // The next round starts from nothing, apart from a loop that the whole team has just called.
@@ -164,6 +169,16 @@ pub fn Meetings.arrive(
 // Takes back the piece that a member has just run, if any, and returns the number of its next. A
 // meeting that has broken up has no loop, and so no more pieces.
 pub fn Meetings.next_piece(edit self, team: Team, take last: Ended<Value, Failure>?) -> Count? {
+  spec was = (old self).of(team)
+
+  claim @has_changed_only(team, old self)
+  claim identical(@of(team), Meeting<Value, Outcome, Failure> { ..was, stage: @of(team).stage })
+  claim if was.stage is :under_way(earlier) {
+    @of(team).stage is :under_way(later) and later.follows(earlier, old last, result)
+  } else {
+    result is none and identical(@of(team), was)
+  }
+
   at = @position_of(team)
   if edit @held[at].stage is :under_way(shared) { shared.next_piece(last) } else { none }
 }
@@ -302,6 +317,8 @@ fn Meeting.take_verdict(edit self) -> Verdict<Value, Failure> {
 pub fn verdict_on<Value: Owned, Failure: Owned>(
   take shared: Loop<Value, Failure>,
 ) -> Verdict<Value, Failure> {
+  claim result.tells(old shared)
+
   match shared.conclude() {
     :done => :passed
     :gathered(values) => :shared(Frozen.of(values))
