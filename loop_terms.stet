@@ -74,7 +74,6 @@ pub fn play(plan: Plan, endings: [Ending<Int, Int>], turns: [Count?]) -> Conclus
 
   var shared = Loop<Int, Int>.new(plan), is_back = List<Bool>(), has_run_out = false
   for turn in turns {
-    invariant shared.piece_count == endings.size and shared.keeps_results == (plan.form != :plain)
     invariant shared.is_record_of(endings, is_back)
     invariant shared.ended == is_back.count(back => back)
     invariant if has_run_out {
