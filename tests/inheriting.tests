@@ -46,3 +46,17 @@ test "an inherited length picks which request unblocks the oldest, and that one 
   starts = play(4, [slow, quick, Plan { size: 1, work: 10s }, Plan { at: 1s, size: 3 }])
   expect starts[3..5] == [(3, 2), (10, 2)] and starts.last() == (10, 3)
 }
+
+test "a piece's request passes by its team's length too, until that team is overdue" {
+  (at, nested_start, oldest_start) = each((2s, 2, 3), (12s, 1000, 1000))
+  long = Plan { size: 2, length: 1000s, work: 1000s }
+  brief = Plan { size: 2, length: 10s, nested: [Plan { at, size: 2, work: 1s }], is_loop: true }
+  expect play(5, [long, brief, Plan { at: 1s, size: 3 }])
+    == [(0, 2), (0, 2), (nested_start, 2), (oldest_start, 3)]
+}
+
+test "a piece in a job that has jumped the queue can't wait for other teams" {
+  jumper = Plan { at: 2s, size: 1, length: 10s, nested: [Plan { size: 3 }], is_loop: true }
+  long = Plan { size: 2, length: 100s, work: 100s }
+  expect play(4, [long, Plan { at: 1s, size: 3 }, jumper]) fails :would_delay
+}

@@ -7,7 +7,7 @@ import ./helpers { serve }
 
 // A team that's asked for after a wait of `at`, and is left out if that takes over `patience`. From
 // rank `first_nester` on, its members each run one of the nested teams, from a subteam if it
-// `is_split`. Then they all work.
+// `is_split`. Or if it `is_loop`, each nested team is run from a piece. Then they all work.
 pub data Plan {
   at: Duration = 0s,
   patience: Duration? = none,
@@ -17,6 +17,7 @@ pub data Plan {
   nested: List<Plan> = [],
   first_nester: Size = 0,
   is_split: Bool = false,
+  is_loop: Bool = false,
   work: Duration = 0s,
 }
 
@@ -42,7 +43,14 @@ pub Plan is teams.Job {
   fn run(self, edit member: Member<Plan>) -> Starts {
     var starts: Starts = if member.rank == 0 { [(Clock.monotonic(), member.size)] } else { [] }
     inner = @nested.get(member.rank - @first_nester)
-    if @is_split {
+    if @is_loop {
+      pieces = member.gather(@nested.size, 1, (edit piece) => {
+        plan = @nested[piece.first]
+        plan.ask(request => piece.run(request, plan))
+      })
+
+      if member.rank == 0 { starts += pieces.value.flatten() }
+    } else if @is_split {
       starts += member.split(member.rank % 2, (edit half) => nest(edit half, inner))
     } else {
       starts += nest(edit member, inner)
