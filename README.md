@@ -1,5 +1,5 @@
 # teams
-A shared pool that lends whole teams of threads to nested numerical routines. A routine asks for a minimum and a preferred size, and gets ranked members with a private barrier, who can split into subteams or ask for teams of their own. However deep that goes, no more threads work than the pool has.
+A shared pool that lends whole teams of threads to nested numerical routines. A routine asks for a minimum and a preferred size, and gets ranked members with a private barrier, who can share out a loop, split into subteams or ask for teams of their own. However deep that goes, no more threads work than the pool has.
 
 ## Using it
 Add the package with `stet add PATH acme/teams`, and write `may use Clock, tasks` under its entry in package.stet.
@@ -46,6 +46,11 @@ fn main() {
 | `member.barrier()` | Waits for the whole team. |
 | `member.share(value)` | Does so too, and returns every member's value. |
 | `member.split(color, body)` | Runs `body` in the subteam of the members that passed the same color. |
+| `member.each_piece(count, piece_size, body)` | Shares out a loop, whose pieces each run `body` on whichever member is free. |
+| `member.gather(count, piece_size, body)` | Does so too, and returns every piece's result in order. |
+| `member.fold(count, piece_size, start, combine, body)` | Does so too, and combines `start` with each result in order. |
+| `piece.first`, `piece.end` | Give a piece's indexes, from `first` up to but not including `end`. |
+| `piece.run(request, job)` | Runs a nested team from inside a piece, as `member.run` does. |
 
 Each member gets a copy of the job, so keep large data in a `Frozen`. demo/main.stet shows that, and a split.
 
@@ -54,33 +59,63 @@ Each member gets a copy of the job, so keep large data in a `Frozen`. demo/main.
 - **Nesting.** A nested request with a minimum of 1 never waits, and takes the threads that are to spare. A larger one may wait for other teams. One that goes ahead of the oldest gets just its minimum if it could hold up another team's nested request. A request fails with `:too_large` if it needs its ancestors' threads, and with `:deadlock` if requests are waiting for each other's. Inside a job that has jumped the queue by its length, declared or inherited, it fails with `:would_delay` if it would wait for anything but that job's own nested teams.
 - **Failures.** If a member ends early, the others' barriers fail with `:member_left`, and the caller gets the failure that caused it. A wait that's canceled or runs out of time fails with `:canceled`. A limit on CPU time or memory, as in `tasks.isolated`, may stop a caller anywhere in `caller.run`. Its team then runs whole or never starts, and the pool carries on.
 
+### Shared loops
+Equal shares only suit even work, and a sum of each member's part changes with the size of the team. A shared loop has neither fault. Every member calls it, and whoever is free takes the next piece.
+
+```stet
+// Adds up the lower triangle of a matrix. Every member gets the same sum, to the last bit, in a
+// team of any size.
+fn lower_sum(edit member: Member<Routine>, rows: [List<F64>]) -> F64 {
+  member.fold(rows.size, 16, 0.0, (total, part) => total + part, (edit piece) => {
+    var part = 0.0
+    for row in piece.first..piece.end { part += rows[row][..=row].sum() }
+    part
+  })
+}
+```
+
+- **The same answer.** It depends on the piece size, so don't work that out from `member.size`. A piece's result has the job's `Value` type, here `F64`. `gather` and `fold` keep all the results until the loop ends, while `each_piece` keeps nothing.
+- **Inside a piece.** The body can read and change its member's own variables, and nest teams with `piece.run`. The compiler doesn't let it use `member`, so it can't meet its own team. If it needs the rank, put that in a variable first.
+- **Meeting.** No piece starts until the whole team has called the loop, and it returns when all of them have ended. Members that differ in form, count or piece size, or that make another call, all get `:mismatch`.
+- **Failures.** Once a piece fails, no more are handed out, and those under way run to their end. Every member gets the failure of the lowest piece that failed, and the team can still meet.
+- **Cancels.** A member that's canceled gets `:canceled` when its piece ends, and from then on nobody takes another. The others get `:member_left`, as at a barrier, each without waiting for any piece but its own.
+
 ## Speed
-`stet build matrices/main.stet -o tmp/matrices && tmp/matrices` times the pool, and then solves batches of linear systems with a parallel routine that calls two others. This is one run on a noisy virtual machine with four cores, where the microseconds vary threefold between runs.
+`stet build matrices/main.stet -o tmp/matrices && tmp/matrices` times the pool, and then solves batches of linear systems with a parallel routine that calls two others. The outer one hands out the systems by a gathering loop. These are the middle of nine runs on a noisy virtual machine with four cores, where the microseconds vary threefold between runs.
 
 ```text
 microseconds, for a team of               1        2        4
-form and end a nested team             0.02     2.07     3.16
-the same from outside the pool         2.03     2.84    22.61
-barrier                                0.01     0.96     1.85
-share                                  0.03     1.14     2.29
-split in two                           0.01     1.03     3.00
-cores.each, with no pool               0.67    11.10    11.46
+form and end a nested team             0.02     2.25     3.82
+the same from outside the pool         2.80     3.88    26.09
+barrier                                0.01     1.10     2.76
+share                                  0.04     1.42     2.72
+split in two                           0.01     1.37     4.21
+an empty loop                          0.02     2.15     5.26
+each further piece                     0.01     0.05     0.07
+the same in a gathering loop           0.01     0.05     0.07
+cores.each, with no pool               0.93    12.76    14.22
 
 milliseconds, for systems x rows      1x600    2x400   16x200  2000x32
-one thread                            171.6     62.6     57.6     83.6
-only the outer routine parallel       200.2     74.0     25.6     27.3
-only the inner ones parallel           46.0     30.2     39.0     70.6
-both, on 16 threads                    59.3     57.0     81.3     69.5
-both, on a pool of 4                   42.6     36.8     15.3     17.2
+one thread                            183.8     73.7     60.9     84.0
+only the outer routine parallel       177.3     53.4     23.7     25.2
+only the inner ones parallel           59.7     29.1     42.4     90.1
+both, on 16 threads                    55.2     54.4     80.7     68.6
+both, on a pool of 4                   55.2     35.0     21.8     22.8
+
+milliseconds, for 16x200 then 48x32
+equal shares                           56.9
+a shared loop                          23.9
 ```
 
 Either level alone is slow on some shape of batch, and giving every routine its own four threads is slow on the small matrices. A pool of four avoids both. It does worst on the batch of two, where the first inner routine to ask takes both spare threads. Forming a team is quickest from inside the pool, since an outside request is first handed to one of its threads. So run a series of small routines from one member.
+
+A loop costs about two barriers, and each piece takes its team's lock once. That time is the whole team's, so give a piece a few microseconds of work or more. The last batch has its 16 large systems first, so with equal shares one member gets them all, while the loop spreads them over the team.
 
 `stet build matrices/load.stet -o tmp/load && tmp/load` times a library's heavy use of one pool. These are the middle of seven runs on the same machine, and most of each time is the jobs' own work.
 
 | Load | Seconds |
 |-|-|
-| Each of those four batches, 20 times | 2.8 |
+| Each of those four batches, 20 times | 2.9 |
 | 100,000 nested teams, with four rounds of 1 to 50 microseconds of work | 16.3 |
 | 100,000 requests from 100 callers at once | 1.38 |
 
@@ -89,7 +124,7 @@ The pool trades two things for that speed:
 - **While the queue is long, outside callers are woken in rounds,** so one may get its values about half a millisecond after its team has ended.
 
 ## What's proved and what's tested
-Each proof is about one step that a thread takes, for any pool and any requests. None covers how the threads' steps interleave.
+Each proof is about one step that a thread takes, for any pool and any requests. None covers how the threads' steps interleave, apart from the one on the order of a loop's pieces.
 
 ### Proved
 **Threads** (scheduler.stet)
@@ -119,16 +154,23 @@ Each proof is about one step that a thread takes, for any pool and any requests.
 - A round passes exactly when as many threads have come as the team has members, all with the same call, and nobody has left or given up. In a team of two or more, a barrier returns only on a verdict that a round passed.
 - A round hands out just what was brought to it, in order of rank, and so do a team's outcomes. The next round starts empty, a meeting that's reused is just like a new one, and no team's call changes the meeting of a team with another name.
 
+**Loops** (loops.stet, loop_terms.stet, meetings.stet)
+- Each index below the count is in exactly one piece, and no other index is in any. Pieces are consecutive, and all but the last have the full size.
+- A meeting only starts a loop when the whole team has called it with one form, count and piece size. It hands out no piece before that, or once a member has left or given up.
+- Pieces are handed out lowest first, each once, until there are no more or one has been handed back as failed. A plain loop keeps no results.
+- In whatever order pieces are taken and handed back, the loop comes to what one thread would get: the failure of the lowest piece that fails, or else every piece's result in order. That's proved with whole numbers for results and failures, which the code never looks at. The barrier that ends the loop hands out that conclusion.
+
 **Reports** (tray.stet, teams.stet, workers.stet)
 - An outside caller collects under the name that it gave its request, and gets just the report that was delivered under that name, once. No other caller's call loses or changes it, unless the unit of work that asked for it is found to have ended.
 - A report wakes its caller, unless that has given up, or is held for a round that's due. A round wakes the caller of every report that's held, and the courier never stops or waits to be called while it owes one.
 - `caller.run` never sends a member its rank, or anyone else their answer, so a stop can't leave that half done. That the pool's threads do it instead is only tested.
 
 ### Checked on every call
-The program panics if a thread comes to one round twice, if it's sent a second letter before it has read the first, or if a member's rank isn't below its team's size.
+The program panics if a thread comes to one round twice, if it's sent a second letter before it has read the first, if a member's rank isn't below its team's size, or if a loop would end with a piece still under way, or succeed with one that nobody took.
 
 ### Only tested
 - **That the parts are joined up rightly.** The desk asks the scheduler after every change, and threads do as it says. A letter reaches its thread, and a verdict is for the round that its reader is in. A member uses the rank, the ancestors and the due time that it was sent, whatever its rank or subteam, and a nested team's leader takes rank 0. No two running teams or callers have one name, and a team's report is delivered under its caller's, and turned into the right values or failure. These run in many simulated orders, and test/stress.stet runs random nested programs on up to 255 real threads, with up to 10,000 callers.
 - **What happens over time.** Teams get as many idle threads as they prefer unless that could hold up another, short outside jobs do get to jump, the oldest starts on time if they keep to their lengths, one refusal ends a deadlock, a team that skips the scheduler changes none of its decisions, and every request is served or refused in the end. A plain model checks each of the scheduler's decisions.
 - **Waiting, failures and cancels.** teams.tests sets threads spinning, and wakes or cancels them at each kind of wait, in many simulated orders. A canceled leader that waits over 5 s for its team is only tested on real threads.
+- **A member's part in a loop.** It runs each piece that it's given on the right range, hands back how that ended, stops when it's canceled, folds the results in order, and is never left hanging. tests/pieces.tests and tests/gathering.tests try those in many simulated orders, and test/long_loops.stet runs millions of pieces on real threads, and watches a plain loop's memory. test/meeting_in_piece.sh checks that the compiler refuses a piece that meets its team.
 - **Stopped callers.** tests/stopping.tests stops one at each of its calls to the pool. Scripts in test/ stop them with real limits, and check that the values they leave behind are freed.
