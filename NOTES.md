@@ -1,7 +1,6 @@
 # Notes
 ## Open questions about the spec
-- **When a member is canceled in a loop, should anyone wait for the pieces that are under way?** Here nobody does, as at a barrier. The canceled member fails as soon as its own piece has ended, and so does each of the others. So a member may have its error while another's piece is still running.
-- **If a piece fails and a member is canceled in the same loop, which should the others hear of?** Here they get `:member_left`, since the team can't meet again, and the cancel may have cut a lower piece short.
+None.
 
 ## Rules that must always hold
 1. No more threads work at once than the pool's size, and no thread is lent to two teams.
@@ -12,7 +11,7 @@
 6. Nothing hangs. Every request is served or refused, and a member that fails doesn't leave the others at a barrier.
 7. A caller that's stopped costs the pool no threads, and leaves nobody else hanging.
 8. A request that goes ahead of the oldest never holds up another team's waiting nested request with threads that it only prefers.
-9. A loop that succeeds has run every index exactly once.
+9. A loop that succeeds has run every index exactly once, and in at most 1,000 pieces if it picked its own piece size.
 10. If each piece's outcome depends only on its range, a loop's result or failure is the same to the last bit, whatever the team's size and timing.
 11. A loop never leaves a member hanging, whatever the others do.
 
@@ -37,10 +36,13 @@
 - If several members fail, the caller gets the lowest rank's failure. `:member_left` is reported only if there's no other.
 - Once a member has left, has given up at a barrier or has made the wrong call, its team can't meet again.
 - A loop's pieces are consecutive, and only the last may be shorter. A member that's free takes the lowest that nobody has taken.
-- No piece starts until the whole team has called the loop with the same form, count and piece size. Unless a member is canceled, the loop ends for nobody while a piece is running.
+- A loop that's given no piece size picks one from its count alone, since going by the team's size would break rule 10. So every team gets the 256 pieces that are enough for any. The size is the count divided by 256 and rounded down, which makes 256 to 511 pieces, except that below a count of 512 each index is a piece.
+- No piece starts until the whole team has called the loop with the same form, count and piece size. Leaving the size out never matches giving one, even the one that the loop would pick. Unless a member is canceled, the loop ends for nobody while a piece is running.
 - A piece can ask for nested teams as its member could, but it can't meet its own team.
 - Once a piece has failed, no more are handed out. Every member gets the failure of the lowest piece that failed, and the team can still meet. That's so even if the failure is a `:canceled` or a `:member_left` from something inside the piece.
 - A member that's canceled in a loop counts as giving up at a barrier, even if its piece was the last and returned a result. That happens when its piece ends, and from then on nobody takes another.
+- After such a cancel, nobody waits for the pieces that are under way. Each member fails as soon as its own piece has ended, so it may have its error while another's piece is still running.
+- If a piece fails and a member is canceled in the same loop, the others get `:member_left`, and not the piece's failure.
 - A plain loop's memory doesn't grow with its count. The other two keep every piece's result until the end, and each member of a folding loop then combines them for itself.
 - A pool that's closing fails its teams' further requests for threads with `:canceled`.
 - A member that's canceled still waits for its nested team to end. If that takes over 5 s, the runtime logs it, and the member spins until then. In a pool that's canceled, so does each thread whose member has ended before the rest of its team.
