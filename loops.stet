@@ -7,8 +7,18 @@ pub type Count = Int where it >= 0
 pub type PieceSize = Int where it >= 1
 pub type Form = plain | gathering | folding
 
-// What all of a team's members have to agree on.
-pub data Plan { form: Form, count: Count, piece_size: PieceSize }
+// What all of a team's members have to agree on, which includes whether they gave a piece size.
+pub data Plan { form: Form, is_size_picked: Bool = false, count: Count, piece_size: PieceSize }
+
+// This many pieces even out the work of any team.
+const enough_pieces = 256
+
+// Picks a piece size if none is given. A small team could do with fewer pieces, but the size
+// mustn't depend on the team, or the loop's answer would too.
+pub fn Plan.new(form: Form, count: Count, given_size: PieceSize?) -> Plan {
+  piece_size = given_size else max(1, count / enough_pieces)
+  Plan { form, is_size_picked: given_size is none, count, piece_size }
+}
 
 pub fn Plan.piece_count(self) -> Count { @count.ceil_div(@piece_size) }
 

@@ -1,7 +1,7 @@
 import random
 
-fn ranges(count: Count, piece_size: PieceSize) -> List<(Count, Count)> {
-  plan = Plan { form: :plain, count, piece_size }
+fn ranges(count: Count, piece_size: PieceSize?) -> List<(Count, Count)> {
+  plan = Plan.new(:plain, count, piece_size)
   List.filled_by(plan.piece_count(), number => plan.range_of(number))
 }
 
@@ -17,6 +17,13 @@ test "the largest count and piece size don't overflow" {
   expect ranges(most, most) == [(0, most)]
   expect ranges(most, most - 1) == [(0, most - 1), (most - 1, most)]
   expect ranges(1, most) == [(0, 1)]
+}
+
+test "a picked size makes 256 to 511 pieces, or one for each index of a smaller count" {
+  count = each(0..1100) + each(0, 255_500, Int.max_value() - 1099)
+  pieces = ranges(count, none)
+  expect if count < 512 { pieces.size == count } else { 256 <= pieces.size <= 511 }
+  expect pieces.sum(((first, end)) => end - first) == count
 }
 
 // What one thread would get, if it ran the pieces in order.

@@ -58,7 +58,10 @@ spec fn Meeting.accepts(self, offer: Offer<Value>) -> Bool {
     :share(_) => @values.size == @waiting.count() and @stage is :no_loop
     :split(_) => @choices.size == @waiting.count() and @stage is :no_loop
     :start_loop(own) => if @stage is :called(plan) {
-      own.form == plan.form and own.count == plan.count and own.piece_size == plan.piece_size
+      own.form == plan.form
+        and own.count == plan.count
+        and own.piece_size == plan.piece_size
+        and own.is_size_picked == plan.is_size_picked
     } else {
       @stage is :no_loop and @waiting == no_threads
     }

@@ -23,16 +23,19 @@ pub fn Piece.run(edit self, request: Request, take job: J) -> List<J.Value>
 // on each. Every member has to call it, with the same count and piece size. A member that's free
 // takes the lowest piece that's left, and the loop returns when all of them have ended.
 //
+// If every member leaves out the piece size, the loop picks one from the count alone. That makes
+// from 256 to 1,000 pieces, or one for each index if there aren't so many.
+//
 // If a piece fails, no more are handed out, and every member gets the failure of the lowest that
 // failed. The team can still meet after that. A member that's canceled takes no more pieces, and
 // breaks up the team as it would at a barrier.
 pub fn Member.each_piece(
   edit self,
   count: Count,
-  piece_size: PieceSize,
+  piece_size: PieceSize? = none,
   body: fn(edit Piece<J>) fails Error | Failed<J.Problem>,
 ) fails Error | Failed<J.Problem> uses Pool, tasks {
-  _ = @run_loop(Plan { form: :plain, count, piece_size }, (edit piece) => {
+  _ = @run_loop(Plan.new(:plain, count, piece_size), (edit piece) => {
     body(edit piece)
     :done
   })
@@ -42,24 +45,26 @@ pub fn Member.each_piece(
 pub fn Member.gather(
   edit self,
   count: Count,
-  piece_size: PieceSize,
+  piece_size: PieceSize? = none,
   body: fn(edit Piece<J>) -> J.Value fails Error | Failed<J.Problem>,
 ) -> Frozen<List<J.Value>> fails Error | Failed<J.Problem> uses Pool, tasks {
-  @results_of(Plan { form: :gathering, count, piece_size }, body)
+  @results_of(Plan.new(:gathering, count, piece_size), body)
 }
 
 // A loop like `gather` that combines `start` with the first piece's result, that with the second's,
 // and so on. The order never depends on the team, so even a sum of floats is the same on every run.
 // Each member does that for itself, and is trusted to pass the same `start` and `combine`.
+//
+// A call that leaves out the piece size has to label `start`, as in `fold(count, start: 0, …)`.
 pub fn Member.fold<J: Job, R: Owned>(
   edit self,
   count: Count,
-  piece_size: PieceSize,
+  piece_size: PieceSize? = none,
   take start: R,
   combine: fn(take R, J.Value) -> R,
   body: fn(edit Piece<J>) -> J.Value fails Error | Failed<J.Problem>,
 ) -> R fails Error | Failed<J.Problem> uses Pool, tasks {
-  results = @results_of(Plan { form: :folding, count, piece_size }, body)
+  results = @results_of(Plan.new(:folding, count, piece_size), body)
   var total = start
   for value in results.value { total = combine(total, value) }
   total
