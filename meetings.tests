@@ -102,7 +102,8 @@ fn Model.leave(edit self, rank: Int, outcome: Int) -> Departure<Int> {
 }
 
 fn random_plan(edit rng: random.Rng) -> Plan {
-  Plan { form: Form.all[rng.below(3)], count: rng.below(6), piece_size: 1 + rng.below(2) }
+  sizes: [loops.PieceSize?; 3] = [none, 1, 2]
+  Plan.new(Form.all[rng.below(3)], rng.below(6), sizes[rng.below(3)])
 }
 
 fn random_ending(edit rng: random.Rng, form: Form) -> Ending<Int, Int> {

@@ -1,5 +1,6 @@
 // Runs loops of millions of pieces on real threads. It panics if a plain one's memory grows, if a
 // sum depends on the team, or if pieces that never wait keep a member from seeing its deadline.
+// A fold that picks its piece size has to keep both its memory and its sum the same.
 
 import cores
 import runtime
@@ -8,8 +9,9 @@ import teams { Caller, Member, Pool, Request }
 
 const plain_pieces = 5_000_000
 const folded_pieces = 1_000_000
+const picked_terms = 10_000_000
 
-type Long = plain | fold | endless
+type Long = plain | fold | picking | endless
 
 // Terms of very different sizes, whose sum depends on their order.
 fn term(index: Int) -> F64 {
@@ -45,6 +47,23 @@ Long is teams.Job {
         (sum, part) => sum + part,
         (edit piece) => term(piece.first),
       )
+      :picking => {
+        before = memory()
+        member.fold(
+          picked_terms,
+          start: 0.0,
+          (sum, part) => sum + part,
+          (edit piece) => {
+            if piece.end == picked_terms and memory() - before > 2 << 20 {
+              panic("a fold's memory grew with its count, though it picked its piece size")
+            }
+
+            var part = 0.0
+            for index in piece.first..piece.end { part += term(index) }
+            part
+          },
+        )
+      }
       :endless => {
         limit = if member.rank == 0 { 20ms } else { 1h }
         tasks.limit_waits(limit, () => member.each_piece(Int.max_value(), 1, (edit _) => {}))
@@ -62,6 +81,11 @@ fn check(caller: Caller<Long>, size: Size, expected: F64) {
 
   if caller.run(request, :fold).any(sum => sum.bits() != expected.bits()) {
     panic("a sum depended on the team")
+  }
+
+  alone = caller.run(Request { preferred: 1 }, :picking)[0]
+  if caller.run(request, :picking).any(sum => sum.bits() != alone.bits()) {
+    panic("a sum with a picked piece size depended on the team")
   }
 
   _ = caller.run(request, :endless) catch teams.Error.canceled { return }

@@ -71,9 +71,10 @@ fn follow(edit member: Member<Program>, seed: Int, depth: Int) fails teams.Error
 // Runs a random loop, and checks what it gives. The team goes on after a piece has failed.
 fn share_out(edit member: Member<Program>, seed: Int, depth: Int) fails teams.Error {
   var rng = random.new(seed)
-  (count, piece_size) = (rng.below(12), 1 + rng.below(3))
+  (count, piece_size) = (rng.below(12), teams.PieceSize.of(rng.below(4)))
   bad_index = rng.below(40)
-  firsts = List.filled_by(count.ceil_div(piece_size), number => number * piece_size)
+  stride = piece_size else 1  // That's what a loop picks for so small a count.
+  firsts = List.filled_by(count.ceil_div(stride), number => number * stride)
   {
     match rng.below(3) {
       0 => member.each_piece(
