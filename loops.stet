@@ -16,6 +16,15 @@ const enough_pieces = 256
 // Picks a piece size if none is given. A small team could do with fewer pieces, but the size
 // mustn't depend on the team, or the loop's answer would too.
 pub fn Plan.new(form: Form, count: Count, given_size: PieceSize?) -> Plan {
+  claim never panics
+  claim result.form == form and result.count == count
+  claim result.is_size_picked == (given_size is none)
+  claim match given_size {
+    some(size) => result.piece_size == size
+    none => min(count, 256) <= result.piece_count() <= 1000
+      and if count < 256 { result.piece_size == 1 }
+  }
+
   piece_size = given_size else max(1, count / enough_pieces)
   Plan { form, is_size_picked: given_size is none, count, piece_size }
 }
@@ -40,6 +49,16 @@ pub proof fn pieces_cover_the_indexes(plan: Plan, index: Count, number: Count) {
       and (plan.range_of(number).0 <= index < plan.range_of(number).1)
         == (index < plan.count and number == index / plan.piece_size)
   }
+}
+
+// A picked size never leaves a member with one piece that's over an eighth of its equal share, in
+// a team of up to 32, unless that's a single index.
+pub proof fn picked_pieces_are_small(form: Form, count: Count, members: Size) {
+  require 1 <= members <= 32
+
+  spec size = Plan.new(form, count, none).piece_size
+
+  claim size == 1 or 8 * members * size <= count
 }
 
 // How a piece ended. Those of a plain loop are just `done`.
