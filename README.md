@@ -49,6 +49,7 @@ fn main() {
 | `member.each_piece(count, piece_size, body)` | Shares out a loop, whose pieces each run `body` on whichever member is free. |
 | `member.gather(count, piece_size, body)` | Does so too, and returns every piece's result in order. |
 | `member.fold(count, piece_size, start, combine, body)` | Does so too, and combines `start` with each result in order. |
+| `member.each_piece(count, body)`, `member.gather(count, body)`, `member.fold(count, start: start, combine, body)` | Do the same, with a piece size that the loop picks. Here `start` needs its label. |
 | `piece.first`, `piece.end` | Give a piece's indexes, from `first` up to but not including `end`. |
 | `piece.run(request, job)` | Runs a nested team from inside a piece, as `member.run` does. |
 
@@ -66,7 +67,7 @@ Equal shares only suit even work, and a sum of each member's part changes with t
 // Adds up the lower triangle of a matrix. Every member gets the same sum, to the last bit, in a
 // team of any size.
 fn lower_sum(edit member: Member<Routine>, rows: [List<F64>]) -> F64 {
-  member.fold(rows.size, 16, 0.0, (total, part) => total + part, (edit piece) => {
+  member.fold(rows.size, start: 0.0, (total, part) => total + part, (edit piece) => {
     var part = 0.0
     for row in piece.first..piece.end { part += rows[row][..=row].sum() }
     part
@@ -74,9 +75,17 @@ fn lower_sum(edit member: Member<Routine>, rows: [List<F64>]) -> F64 {
 }
 ```
 
-- **The same answer.** It depends on the piece size, so don't work that out from `member.size`. A piece's result has the job's `Value` type, here `F64`. `gather` and `fold` keep all the results until the loop ends, while `each_piece` keeps nothing.
+With no piece size, the loop picks one from the count alone, so a team of any size gets the same pieces. There are at most 1,000, and at least 256, or one for each index if the count is smaller. That suits a routine that doesn't know how large its input will be. It's still worth giving a size, as in `member.fold(rows.size, 16, 0.0, …)`, if:
+- The whole loop is only a fraction of a millisecond's work, and runs often. Handing out a few hundred pieces costs a team of four up to about 60 microseconds.
+- Each piece has a setup cost, or has to line up with blocks of your data.
+- You need to know which indexes each gathered result is for, such as one result for each index. A picked size only gives you that while the count is small.
+- Most of the work is in a few neighboring indexes, or a long loop has to stop soon after a cancel or a failure. A picked piece can be a 256th of the count, and isn't interrupted.
+- A sum of floats has to match, to the last bit, one that was made with a certain piece size.
+
+Whether or not you give a size, a loop works the same way:
+- **The same answer.** It depends on the piece size, so if you give one, don't work it out from `member.size`. A piece's result has the job's `Value` type, here `F64`. `gather` and `fold` keep all the results until the loop ends, while `each_piece` keeps nothing.
 - **Inside a piece.** The body can read and change its member's own variables, and nest teams with `piece.run`. The compiler doesn't let it use `member`, so it can't meet its own team. If it needs the rank, put that in a variable first.
-- **Meeting.** No piece starts until the whole team has called the loop, and it returns when all of them have ended. Members that differ in form, count or piece size, or that make another call, all get `:mismatch`.
+- **Meeting.** No piece starts until the whole team has called the loop, and it returns when all of them have ended. Members that differ in form, count or piece size, or that make another call, all get `:mismatch`. So do members of which only some give a piece size, even if it's the one that the loop would pick.
 - **Failures.** Once a piece fails, no more are handed out, and those under way run to their end. Every member gets the failure of the lowest piece that failed, and the team can still meet.
 - **Cancels.** A member that's canceled gets `:canceled` when its piece ends, and from then on nobody takes another. The others get `:member_left`, as at a barrier, each without waiting for any piece but its own.
 
@@ -110,6 +119,8 @@ a shared loop                          23.9
 Either level alone is slow on some shape of batch, and giving every routine its own four threads is slow on the small matrices. A pool of four avoids both. It does worst on the batch of two, where the first inner routine to ask takes both spare threads. Forming a team is quickest from inside the pool, since an outside request is first handed to one of its threads. So run a series of small routines from one member.
 
 A loop costs about two barriers, and each piece takes its team's lock once. That time is the whole team's, so give a piece a few microseconds of work or more. The last batch has its 16 large systems first, so with equal shares one member gets them all, while the loop spreads them over the team.
+
+A team of four folds ten million cheap terms in 0.006 s and 13 MB if the loop picks its piece size, just as with a size of 40,000. With a size of 1 it takes 1.2 s and 164 MB.
 
 `stet build matrices/load.stet -o tmp/load && tmp/load` times a library's heavy use of one pool. These are the middle of seven runs on the same machine, and most of each time is the jobs' own work.
 
@@ -156,7 +167,8 @@ Each proof is about one step that a thread takes, for any pool and any requests.
 
 **Loops** (loops.stet, loop_terms.stet, meetings.stet)
 - Each index below the count is in exactly one piece, and no other index is in any. Pieces are consecutive, and all but the last have the full size.
-- A meeting only starts a loop when the whole team has called it with one form, count and piece size. It hands out no piece before that, or once a member has left or given up.
+- A piece size that's given is kept. One that's picked makes at most 1,000 pieces, and at least 256, or one for each index of a smaller count. In a team of up to 32, such a piece is a single index, or at most an eighth of a member's equal share.
+- A meeting only starts a loop when the whole team has called it with one form, count and piece size, which all of them gave or none did. It hands out no piece before that, or once a member has left or given up.
 - Pieces are handed out lowest first, each once, until there are no more or one has been handed back as failed. A plain loop keeps no results.
 - In whatever order pieces are taken and handed back, the loop comes to what one thread would get: the failure of the lowest piece that fails, or else every piece's result in order. That's proved with whole numbers for results and failures, which the code never looks at. The barrier that ends the loop hands out that conclusion.
 
@@ -172,5 +184,5 @@ The program panics if a thread comes to one round twice, if it's sent a second l
 - **That the parts are joined up rightly.** The desk asks the scheduler after every change, and threads do as it says. A letter reaches its thread, and a verdict is for the round that its reader is in. A member uses the rank, the ancestors and the due time that it was sent, whatever its rank or subteam, and a nested team's leader takes rank 0. No two running teams or callers have one name, and a team's report is delivered under its caller's, and turned into the right values or failure. These run in many simulated orders, and test/stress.stet runs random nested programs on up to 255 real threads, with up to 10,000 callers.
 - **What happens over time.** Teams get as many idle threads as they prefer unless that could hold up another, short outside jobs do get to jump, the oldest starts on time if they keep to their lengths, one refusal ends a deadlock, a team that skips the scheduler changes none of its decisions, and every request is served or refused in the end. A plain model checks each of the scheduler's decisions.
 - **Waiting, failures and cancels.** teams.tests sets threads spinning, and wakes or cancels them at each kind of wait, in many simulated orders. A canceled leader that waits over 5 s for its team is only tested on real threads.
-- **A member's part in a loop.** It runs each piece that it's given on the right range, hands back how that ended, stops when it's canceled, folds the results in order, and is never left hanging. tests/pieces.tests and tests/gathering.tests try those in many simulated orders, and test/long_loops.stet runs millions of pieces on real threads, and watches a plain loop's memory. test/meeting_in_piece.sh checks that the compiler refuses a piece that meets its team.
+- **A member's part in a loop.** It plans the loop from just the count and any piece size that it was called with, so that a team of any size gets the same pieces. It runs each piece that it's given on the right range, hands back how that ended, stops when it's canceled, folds the results in order, and is never left hanging. tests/pieces.tests, tests/gathering.tests and tests/picking.tests try those, most in many simulated orders. test/long_loops.stet runs millions of pieces on real threads, and watches the memory of a plain loop, and of a fold that picks its piece size. test/meeting_in_piece.sh checks that the compiler refuses a piece that meets its team.
 - **Stopped callers.** tests/stopping.tests stops one at each of its calls to the pool. Scripts in test/ stop them with real limits, and check that the values they leave behind are freed.
