@@ -135,54 +135,68 @@ The pool trades two things for that speed:
 - **While the queue is long, outside callers are woken in rounds,** so one may get its values about half a millisecond after its team has ended.
 
 ## What's proved and what's tested
-Each proof is about one step that a thread takes, for any pool and any requests. None covers how the threads' steps interleave, apart from the one on the order of a loop's pieces.
+The proofs are about the pool's bookkeeping: who is lent which threads, when a barrier opens and which piece comes next. They hold for any pool and any requests, but each covers one step at a time. That real threads carry out those steps rightly, in whatever order they run, is only tested. So is the time that anything really takes, since the rules on the queue go by declared lengths alone.
+
+A request's *ancestors* are the teams that it's nested in. A team is *due* when its declared length runs out.
 
 ### Proved
 **Threads** (scheduler.stet)
 - Each of the pool's threads is either idle or lent to exactly one team, and no other thread is lent.
-- A team is lent only idle threads, no fewer than it needs and no more than it wants.
+- A team is lent only idle threads, no fewer than it needs and no more than it prefers.
 
-**The queue** (waiters.stet, scheduler.stet)
-- A request is queued with the sizes, ancestors and length that it gave, and stays until it's started, refused or withdrawn. Its team is recorded with those ancestors, as due when that length has passed, or when they're due if that's sooner.
-- A request counts as ending when its own length has passed, or when the first of its ancestors is due if that's sooner and hasn't gone by. A running team is only due if it declared a length. The desk gives the scheduler the clock's latest reading for each decision.
-- The head of the queue is its oldest request, and the scheduler starts that whenever enough threads are idle.
-- Another request is lent threads in only two cases. Either the oldest needs threads that are held until that one ends, by one of the two's ancestors or by teams that are due no sooner. Or the oldest could do without the teams of some waiting nested requests, none of them shorter than this one, but not without this one's as well.
-- A job that passes by its length also ends before any other team's nested request could start, if that's short of threads, or if the oldest needs some such request to be served. Any other request that passes either does so too, or is lent just its minimum.
-- While a request that was passed by a job's length waits, a request inside that job is left waiting only for threads that the job's own nested teams hold.
+**The queue** (waiters.stet, scheduler.stet, desk.stet)
+- A request stays in the queue, unchanged, until it's started, refused or withdrawn.
+- The oldest request starts whenever enough threads are idle.
+- Another request is lent threads first in only two cases:
+  - The oldest couldn't start before that request ends anyway. It needs threads that are held by the ancestors of either, or by teams that are due no sooner.
+  - The oldest needs threads back from teams that are waiting for nested requests, and this is one of those requests. The oldest might do without some of the other teams, whose requests are no shorter, but not without this one's as well.
+- A job that jumps by its length also ends before any other team's nested request could start. That protects only the requests that are short of threads, unless the oldest is waiting for one to be served. Any other request that goes first either meets the same test, or gets just its minimum.
+- While the team that a job jumped ahead of is waiting, a request inside that job waits only for the job's own nested teams.
+- A request counts as ending when its own length runs out, or when the first of its ancestors is due, if that's sooner and hasn't gone by. Each decision uses the clock's latest reading.
+- A team's length counts from when it's lent its threads, and it's never due after its ancestors. A team that declared no length is never due.
 
 **Nesting** (scheduler.stet, teams.stet)
-- The scheduler refuses a request on arrival exactly when it needs more threads than its ancestors leave, so none that's waiting needs theirs.
-- A nested request isn't left waiting behind an oldest request that needs its ancestors' threads, once enough others are idle. One with a minimum of 1 is never left waiting by the scheduler, or refused by it.
-- Nor is one left waiting or refused by the scheduler while enough threads are idle, if it's short enough to pass by its length.
-- A request is refused as a deadlock only if it needs threads that would never come back, however many other requests were served, and it's the youngest such request. No requests are ever left in that state.
-- A nested team starts without asking the pool only if it couldn't have had a second member, and either it declared no length or its ancestors hold the whole pool.
+- A request is refused as too large exactly when it needs more threads than its ancestors leave. So no waiting request needs their threads.
+- Once enough threads are idle for it, a nested request isn't left behind an oldest request that needs its ancestors' threads. Nor is it left waiting or refused, if it's short enough to jump.
+- The queue never holds back or refuses a nested request with a minimum of 1.
+- Requests are never left in a deadlock. One is only refused as a deadlock if it needs threads that would never come back, however many others were served, and it's the youngest such request.
+- A nested request only bypasses the queue if it couldn't have had a second member, and either it declared no length or its ancestors hold the whole pool.
 
 **Ranks** (forming.stet, meetings.stet)
-- Each thread that's lent to a team is sent one rank. Those are distinct and consecutive, from 0, or from 1 in a nested team.
-- Given the same list of colors, members that chose one color get the same subteam, with distinct and consecutive ranks in their old order.
+- Each thread that's lent to a team is sent one rank. The ranks are distinct and consecutive. They start from 0, or from 1 in a nested team, whose rank 0 is the member that asked.
+- Given the same list of everyone's colors, members that chose one color get the same subteam, with distinct and consecutive ranks in their old order.
 
-**Barriers** (meetings.stet, teams.stet, workers.stet)
-- A round passes exactly when as many threads have come as the team has members, all with the same call, and nobody has left or given up. In a team of two or more, a barrier returns only on a verdict that a round passed.
-- A round hands out just what was brought to it, in order of rank, and so do a team's outcomes. The next round starts empty, a meeting that's reused is just like a new one, and no team's call changes the meeting of a team with another name.
+**Barriers, in a team of two or more** (meetings.stet, teams.stet, workers.stet)
+- A barrier, share or split opens exactly when as many threads have come as the team has members, all with the same call, and nobody has left or given up.
+- `member.barrier` only succeeds once it has been told that a barrier opened.
+- A share or a split hands out just what was brought to it, in order of rank. So does the end of a team, with its members' values and failures.
+- Nothing is left over from one barrier to the next, or from one team to the next, and one team's calls never change another's barrier.
 
 **Loops** (loops.stet, loop_terms.stet, meetings.stet)
 - Each index below the count is in exactly one piece, and no other index is in any. Pieces are consecutive, and all but the last have the full size.
 - A piece size that's given is kept. One that's picked makes at most 1,000 pieces, and at least 256, or one for each index of a smaller count. In a team of up to 32, such a piece is a single index, or at most an eighth of a member's equal share.
-- A meeting only starts a loop when the whole team has called it with one form, count and piece size, which all of them gave or none did. It hands out no piece before that, or once a member has left or given up.
+- In a team of two or more, no piece is handed out until every member has called the loop with the same form, count and piece size, which all of them gave or none did. None is handed out once a member has left or given up.
 - Pieces are handed out lowest first, each once, until there are no more or one has been handed back as failed. A plain loop keeps no results.
-- In whatever order pieces are taken and handed back, the loop comes to what one thread would get: the failure of the lowest piece that fails, or else every piece's result in order. That's proved with whole numbers for results and failures, which the code never looks at. The barrier that ends the loop hands out that conclusion.
+- If each piece's outcome depends only on its range, the order in which pieces end makes no difference. The loop ends with the failure of the lowest piece that fails, or else with every piece's result in order. That's proved with whole numbers for results and failures, which the code never looks at. It doesn't cover a piece whose result depends on its member's variables, or on the size of a nested team.
 
-**Reports** (tray.stet, teams.stet, workers.stet)
-- An outside caller collects under the name that it gave its request, and gets just the report that was delivered under that name, once. No other caller's call loses or changes it, unless the unit of work that asked for it is found to have ended.
-- A report wakes its caller, unless that has given up, or is held for a round that's due. A round wakes the caller of every report that's held, and the courier never stops or waits to be called while it owes one.
-- `caller.run` never sends a member its rank, or anyone else their answer, so a stop can't leave that half done. That the pool's threads do it instead is only tested.
+**Results for outside callers** (tray.stet, teams.stet, workers.stet)
+- A caller collects just the result that was left for its own request, and only once. No other caller loses or changes it. It's only thrown away if its own caller has given up, or is found to have been stopped.
+- Unless its caller has given up, each result comes with a signal to wake that caller, either at once or in the next round. A round that's owed is never skipped.
+- `caller.run` never starts a member or answers another request itself, so stopping a caller can't leave that half done.
 
 ### Checked on every call
-The program panics if a thread comes to one round twice, if it's sent a second letter before it has read the first, if a member's rank isn't below its team's size, or if a loop would end with a piece still under way, or succeed with one that nobody took.
+The program panics if a thread comes to one barrier twice, if it's sent a second message before it has read the first, if a member's rank isn't below its team's size, or if a loop would end with a piece still under way, or succeed with one that nobody took.
 
 ### Only tested
-- **That the parts are joined up rightly.** The desk asks the scheduler after every change, and threads do as it says. A letter reaches its thread, and a verdict is for the round that its reader is in. A member uses the rank, the ancestors and the due time that it was sent, whatever its rank or subteam, and a nested team's leader takes rank 0. No two running teams or callers have one name, and a team's report is delivered under its caller's, and turned into the right values or failure. These run in many simulated orders, and test/stress.stet runs random nested programs on up to 255 real threads, with up to 10,000 callers.
-- **What happens over time.** Teams get as many idle threads as they prefer unless that could hold up another, short outside jobs do get to jump, the oldest starts on time if they keep to their lengths, one refusal ends a deadlock, a team that skips the scheduler changes none of its decisions, and every request is served or refused in the end. A plain model checks each of the scheduler's decisions.
+- **That the parts are joined up rightly.** These run in many simulated orders, and test/stress.stet runs random nested programs on up to 255 real threads, with up to 10,000 callers.
+  - Each request reaches the queue as it was made, and the queue is looked at again after every change.
+  - The threads do as was decided, so no more of them work than the pool has.
+  - Each message and each signal to wake reaches the right thread, and is about the barrier that it's at.
+  - A member uses the rank, the ancestors and the due time that it was sent, in a subteam too, and a member that asks for a nested team takes its rank 0.
+  - `share` and `split` pass on the member's own value or color, and use what comes back.
+  - No two running teams or callers are mistaken for each other, and each team's result is left for its own caller, and turned into the right values or failure.
+- **A team of one.** It has nobody to wait for, so it bypasses the proved barrier. Unlike a larger team, it can still meet after its member has given up (REVIEWS.md).
+- **What happens over time.** Teams get as many idle threads as they prefer unless that could hold up another, short outside jobs do get to jump, one refusal ends a deadlock, a team that bypasses the queue changes nothing for the others, and every request is served or refused in the end. A plain model checks each of the queue's decisions. The oldest starts on time if jobs keep to their lengths, but that's tested in simulated time, where deciding costs nothing. With tens of thousands of requests waiting, jumps can make it late (REVIEWS.md).
 - **Waiting, failures and cancels.** teams.tests sets threads spinning, and wakes or cancels them at each kind of wait, in many simulated orders. A canceled leader that waits over 5 s for its team is only tested on real threads.
 - **A member's part in a loop.** It plans the loop from just the count and any piece size that it was called with, so that a team of any size gets the same pieces. It runs each piece that it's given on the right range, hands back how that ended, stops when it's canceled, folds the results in order, and is never left hanging. tests/pieces.tests, tests/gathering.tests and tests/picking.tests try those, most in many simulated orders. test/long_loops.stet runs millions of pieces on real threads, and watches the memory of a plain loop, and of a fold that picks its piece size. test/meeting_in_piece.sh checks that the compiler refuses a piece that meets its team.
 - **Stopped callers.** tests/stopping.tests stops one at each of its calls to the pool. Scripts in test/ stop them with real limits, and check that the values they leave behind are freed.
