@@ -46,3 +46,46 @@ These follow README.md or NOTES.md, but could hurt a user.
 - Nesting 50,000 deep, and 10,000 deep with lengths, and splitting 5,000 deep.
 - A job that would end just when a team is due, and one a second longer. A length of 0, and the largest preferred size.
 - Canceling 100,000 waiting callers at once, and barriers and nested requests with far more threads than cores.
+
+## 2027-01-08, second review, of commit 46e94e0
+I found two more bugs, and changed no code. The code hasn't changed since the first review, so its two are still open. Times are from built programs on four cores, and the pool has 4 threads unless another size is given.
+
+### Bugs
+**3. Small nested jobs can starve a request from their own team, so the oldest starts late or never.**
+
+Input, in a pool of 5:
+1. A team of 3 declares `length: 5s`.
+2. Its ranks 1 and 2 start 50 ms apart. Each runs 40 nested jobs in a row, which sleep for 100 ms, with `Request { preferred: 2, length: 110ms }`.
+3. At 0.1 s, a team of 5 is asked for from outside. It's the oldest from then on.
+4. At 0.2 s, rank 0 asks for a nested team of 3, which sleeps for 4 s.
+
+The team of 5 should start by 5 s, since SPEC.md lets a small job jump only if it won't delay the oldest. It starts at 4.2 s if the small jobs prefer one member, and at 4.3 s if it's asked for at 0.4 s. It started at 8.1 s: the small jobs kept being lent the spare threads, which they only preferred, and rank 0's request waited until they ran out. They do the same if they declare no length.
+
+Now have ranks 1 and 2 go on until rank 0 sets a flag in a locked port, after its nested team has ended. With the team of 5 asked for at 0.4 s, everything ends at 4.3 s. With it at 0.1 s, the program was still running when I killed it at 120 s. Rule 6 of NOTES.md says that every request is served or refused.
+
+NOTES.md does say that a request "under the same outside team" isn't protected. I count this as a bug even so, since SPEC.md and rule 6 make no such exception.
+
+**4. Five seconds after a leader is canceled, its other tasks stop running, which can hang the program.**
+
+Input: a member runs these two by `tasks.all`.
+- `tasks.limit_waits(1s, () => member.run(Request { minimum: 2, preferred: 2 }, :inner))`. Each inner member runs `while not Flag.is_raised() and tasks.sleep(10ms) is :woke {}`, where `Flag` is a locked port.
+- A watchdog, which sleeps for 7 s and then raises the flag. A job needs something like it to stop a nested team, since the limit reaches only rank 0.
+
+The job should return at 7 s, as it does with a limit of 100 s, and rule 6 says that nothing hangs. With a watchdog of 5 s it returns at 5 s. With 7 s, the runtime logged "cleanup failed", the watchdog never woke, and the program hadn't ended when I killed it at 60 s, in three runs of three. NOTES.md says that such a member spins, but not that its other tasks stop.
+
+### For the owner to decide
+I tried each of these. README.md and NOTES.md allow them or say nothing, but they could hurt a user.
+- **A `with` around `member.run` reaches only rank 0.** Main provides a port whose `scale()` is 1. A job provides one whose `scale()` is 1000, and inside that `with` runs a nested team that returns `scale()`. A team of 4 returned `[1000, 1, 1, 1]`, and a team of 1 returned `[1000]`, with no warning from `stet check`. A `with` around `caller.run` reaches no member. With a locked counter there, check does warn, and a nested loop of 1,000 indexes counted 246.
+- **A team that outlives `serve`'s body is cut off partway, and nobody is told.** A job makes ten nested requests of 100 ms each, with `Request { preferred: 2 }`. Its caller was stopped by a CPU limit at 250 ms, and the body returned. Three of the ten steps ran, and `serve` succeeded. It's the same if the caller is canceled. NOTES.md allows that, but README.md says that a stopped caller's team "runs whole or never starts".
+- **README.md's first example fails if two callers run it at once.** One of the two got `:deadlock` in all of 1,000 tries. Users tend to copy the first example, and this one nests with a minimum of 3.
+- **A routine can fail on an idle pool and succeed on a busy one.** A team that prefers 4 asks for a nested team of 2. That's `:too_large` on an idle pool, but is served if another team held two threads when the first one started.
+- **A deadline around `serve` can make it take far longer, if the pool has more threads than cores.** In a pool of 64, one member of a team of 64 computes for 10 s, and the others return at once. `serve` returned at 10 s without a deadline, and at 74 s with one of 1 s. With 16 threads it took 23 s, and with 4 it took 10 s.
+
+### What else I tried, and found right
+- Serving one pool 5,000 times under deadlines of 0 to 600 microseconds, each followed by a full team in a fresh `serve`. A deadline around 254 nested teams that were meeting, 20 times in a pool of 255.
+- 6,000 random programs in simulated time, which nest up to three deep with a minimum of 1, and declare exact lengths or none. Neither nesting nor later jobs changed the second in which the oldest started.
+- Up to 240 teams in a pool of 255, each making 20 nested requests, with and without lengths and a large team waiting. None was refused, and the slowest run took 3 s.
+- 300 callers that were stopped by limits on memory or CPU time, with short deadlines too, while their teams read their `Frozen` data.
+- A million requests from a canceled caller, and from a canceled member. `cores.compute` in every member of a team of 255, and `caller.run` inside `cores.map`.
+- README.md's `lower_sum` against known sums, in teams of 1 to 4.
+- The compiler refuses a job that builds its own `Caller`, `serve` outside main's task, and a `fold` that leaves out both the piece size and the label on `start`.
