@@ -195,6 +195,18 @@ pub fn Scheduler.next(edit self, now: Micros) -> Decision? {
     )
   }
 
+  // Nor does it delay an older request under its own outside team that's short of threads, except
+  // with its minimum, and only if that team's working nested teams wouldn't free enough.
+  claim if result is some(:start(grant)) and grant.lent.count() > 0 {
+    every job in old @queue.nested {
+      every elder in old @queue.nested {
+        if job.ticket == grant.ticket and (old self).competes_with(job, elder, now) {
+          grant.lent.count() == job.ask.needed and not (old self).awaits_own_teams(elder.ask)
+        }
+      }
+    }
+  }
+
   // A team is marked as having passed the oldest just when its length is what let it.
   claim if result is some(:start(grant))
       and (old @queue).oldest() is some(first)
@@ -465,6 +477,23 @@ fn held_within(job: Grant, leases: [Lease]) -> ThreadSet {
   var held = no_threads
   for lease in leases {
     if job.lent.overlaps(lease.grant.family) { held = held.union(lease.grant.lent) }
+  }
+
+  held
+}
+
+// Returns the threads that are lent under any outside team but the one that a request is nested in.
+fn held_by_other_teams(ask: Ask, leases: [Lease]) -> ThreadSet {
+  claim every thread: Thread {
+    result.has(thread)
+      == leases.any(
+        lease => lease.grant.lent.has(thread) and not ask.ancestors.overlaps(lease.grant.family)
+      )
+  }
+
+  var held = no_threads
+  for lease in leases {
+    if not ask.ancestors.overlaps(lease.grant.family) { held = held.union(lease.grant.lent) }
   }
 
   held

@@ -122,6 +122,21 @@ spec fn Scheduler.spares_other_teams(self, job: Ask, oldest: Ask, now: Micros) -
   }
 }
 
+// Whether an older request under `job`'s outside team is short of threads, and could start before
+// `job` has ended.
+spec fn Scheduler.competes_with(self, job: Waiter, elder: Waiter, now: Micros) -> Bool {
+  elder.ticket < job.ticket
+    and elder.ask.ancestors.overlaps(job.ask.ancestors)
+    and elder.ask.needed > @idle.count()
+    and not @must_wait_out(elder.ask, job.ask, now)
+}
+
+// Whether a nested request can be met from the idle threads, and those of its outside team's nested
+// teams in which no request is waiting.
+spec fn Scheduler.awaits_own_teams(self, ask: Ask) -> Bool {
+  ask.needed + pinned_by(@queue.nested).union(held_by_other_teams(ask, @leases)).count() <= @size
+}
+
 spec fn Scheduler.delays_nobody(self, job: Ask, oldest: Ask, now: Micros) -> Bool {
   @must_wait_out(oldest, job, now) and @spares_other_teams(job, oldest, now)
 }

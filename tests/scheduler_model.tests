@@ -94,7 +94,8 @@ fn World.idle_in_the_end(self, root: Int?) -> Int {
 fn World.is_overstaying(self, job: Waiting) -> Bool {
   @lineage(job.parent).any(ticket => {
     @team(ticket).passed == @waiting[0].ticket
-      and (job.needed <= @idle_count() or job.needed > @idle_in_the_end(ticket))
+      and ((job.needed <= @idle_count() and not @has_to_give_way(job))
+        or job.needed > @idle_in_the_end(ticket))
   })
 }
 
@@ -159,6 +160,25 @@ fn World.could_hold_up_a_team(self, job: Waiting) -> Bool {
   })
 }
 
+// The older requests under `job`'s outside team that lack threads, and could start before it ends.
+fn World.elders_held_up_by(self, job: Waiting) -> List<Waiting> {
+  end = @end_of(job)
+  @waiting.filter(other => {
+    other.ticket < job.ticket
+      and other.parent is not none
+      and @lineage(other.parent).last() == @lineage(job.parent).last()
+      and other.needed > @idle_count()
+      and @soonest_start(other, job, end, 0) < end
+  })
+}
+
+// Whether one of those only has to wait for the nested teams that are working under that team.
+fn World.has_to_give_way(self, job: Waiting) -> Bool {
+  job.needed > 0
+    and @elders_held_up_by(job)
+      .any(other => other.needed <= @idle_in_the_end(@lineage(job.parent).last()))
+}
+
 // Whether `job` can have all the idle threads until it ends, and delay nobody that counts.
 fn World.is_short_enough(self, job: Waiting) -> Bool {
   end = @end_of(job)
@@ -182,8 +202,9 @@ fn World.check_start(edit self, grant: Grant) {
     expect @soonest_start(@waiting[0], job, end, threads.size)
         == @soonest_start(@waiting[0], job, end, 0)
       or @is_way_out(job)
-    expect threads.size
-      == if @could_hold_up_a_team(job) { job.needed } else { min(job.wanted, @idle_count()) }
+    expect not @has_to_give_way(job)
+    is_limited = @could_hold_up_a_team(job) or not @elders_held_up_by(job).is_empty()
+    expect threads.size == if is_limited { job.needed } else { min(job.wanted, @idle_count()) }
     if (job.length is not none or @is_short_enough(job))
         and @soonest_start(@waiting[0], job, never_time, 0) < never_time {
       passed = @waiting[0].ticket
@@ -191,7 +212,7 @@ fn World.check_start(edit self, grant: Grant) {
 
     @jumps += 1
   } else if min(job.wanted, @idle_count()) > 0 {
-    expect not @is_short_enough(job)
+    expect not @is_short_enough(job) or not @elders_held_up_by(job).is_empty()
   }
 
   @waiting.remove(at)
@@ -213,7 +234,12 @@ fn World.settle(edit self) {
       :start(grant) => @check_start(grant)
       :refuse(ticket, :would_delay) => {
         expect @waiting.any(job => job.ticket == ticket and job.needed > 0 and @is_overstaying(job))
-        expect not @waiting.any(job => job.needed <= @idle_count() and @is_short_enough(job))
+        expect not @waiting.any(job => {
+          job.needed <= @idle_count()
+            and @is_short_enough(job)
+            and @elders_held_up_by(job).is_empty()
+        })
+
         @waiting.retain(job => job.ticket != ticket)
         @overstays += 1
       }
@@ -236,12 +262,13 @@ fn World.settle(edit self) {
   // Nothing that could start is left waiting, and nor is anything that never could.
   expect @never_met().is_empty()
   if not @waiting.is_empty() and @is_oldest_stuck() {
-    expect @servable().any(job => job.needed > @idle_count() and @is_way_out(job))
+    expect @servable()
+      .any(job => (job.needed > @idle_count() or @has_to_give_way(job)) and @is_way_out(job))
   }
 
   for at, job in @waiting {
     expect job.needed > 0 and not @is_overstaying(job)
-    if job.needed > @idle_count() { continue }
+    if job.needed > @idle_count() or @has_to_give_way(job) { continue }
     expect at > 0
     expect not @is_short_enough(job)
     expect @soonest_start(@waiting[0], job, never_time, 0) < never_time
@@ -349,6 +376,38 @@ test "so does each one while many teams' nested requests wait behind a large tea
   for _ in 0..7 {
     length: Micros? = if rng.below(3) == 0 { none } else { rng.below(30) }
     world.ask(rng.choice(world.running)?.ticket, 1 + rng.below(5), 5, length)
+    world.settle()
+  }
+
+  world.wind_down(edit rng)
+}
+
+test "so does each one while a team's own nested requests compete for its spare threads" (
+  seed: u32,
+) {
+  var rng = random.new(seed), world = World { scheduler: Scheduler.new(9) }
+  world.ask(none, 2, 2, if rng.below(2) == 0 { none } else { 100 })
+  world.settle()
+
+  // The busy team either comes before the oldest, or tries to jump ahead of it.
+  var sizes: List<Size> = [2, 6 + rng.below(4)]
+  rng.shuffle(edit sizes)
+  for size in sizes {
+    world.ask(none, size, size, 50)
+    world.settle()
+  }
+
+  for _ in 0..60 {
+    if rng.below(3) > 0 {
+      length: Micros? = if rng.below(3) == 0 { none } else { rng.below(30) }
+      needed = rng.below(5)
+      world.ask(rng.choice(world.running)?.ticket, needed, needed + rng.below(2), length)
+    } else if rng.choice(
+      world.able_to_end().filter(ticket => world.team(ticket).parent is not none)
+    ) is some(ticket) {
+      world.end(ticket)
+    }
+
     world.settle()
   }
 
