@@ -14,6 +14,7 @@ None.
 9. A loop that succeeds has run every index exactly once, and in at most 1,000 pieces if it picked its own piece size.
 10. If each piece's outcome depends only on its range, a loop's result or failure is the same to the last bit, whatever the team's size and timing.
 11. A loop never leaves a member hanging, whatever the others do.
+12. While my nested request is short of threads, no younger one holds it up with threads that it only prefers, even from my own team.
 
 ## Other rules
 - A nested request whose minimum can't be met is refused, and never given fewer members. One with a minimum of 1 is never refused and never waits.
@@ -24,7 +25,10 @@ None.
 - A request inside a job that has jumped is only refused with `:would_delay` while the team that the job passed is still waiting.
 - A team keeps all its threads until its last member ends, even if some end early.
 - The oldest request takes as many idle threads as it prefers, even if others are waiting. No team grows once it has started.
-- A short job may delay a younger outside request. But it can't take threads that are being gathered for another team's nested request, or that the oldest needs such a request to have, since that team could then overrun. A nested request that only waits for its turn isn't protected, by this or by rule 8, so it may miss a chance to jump. Nor is one under the same outside team.
+- A short job may delay a younger outside request. But it can't take threads that are being gathered for another team's nested request, or that the oldest needs such a request to have, since that team could then overrun. A nested request that only waits for its turn isn't protected, by this or by rule 8, so it may miss a chance to jump.
+- While a nested request is short of threads, a younger one under the same outside team that could delay it gets just its minimum. If that's over 1, it also gives way, which is to wait, as long as the older one can be met from the idle threads and those of that team's nested teams in which no request is waiting. A request that jumps or is refused as it arrives doesn't count as waiting.
+- Once the older one's threads are idle, it has them first if it may go ahead of the oldest. If it has to wait for its turn, the younger one stops giving way.
+- Inside a job that has jumped, giving way counts as waiting for that job's own nested teams. If the older one then starts outside that job, the younger may still get `:would_delay`.
 - A nested request that goes ahead because the oldest needs its team to end is judged in the same way. It gets as many idle threads as it prefers if it would hold up nobody, and otherwise just its minimum.
 - If such a request declared no length, it can still wait for a nested minimum, whatever it inherited. One that declared a length counts as having jumped, so it may get `:would_delay`.
 - Nested teams may form a little slower while an outside caller asks nonstop.

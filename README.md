@@ -57,7 +57,7 @@ Each member gets a copy of the job, so keep large data in a `Frozen`. demo/main.
 
 - **The queue.** Teams start oldest first, and idle threads are gathered for the oldest. A job that declares a `length`, as in `Request { preferred: 2, length: 5ms }`, borrows them if it will end before the oldest could start. That goes by the lengths that the running teams declared, so declare those too. An inner routine needn't know its length to jump, since it counts as ending when the first of the teams that it's in is due.
 - **What a jump can't foresee.** It's judged by the lengths that have been declared and the requests that have been made by then. If a team first asks for a nested minimum afterward, it may have to wait for the job that jumped, and the oldest may then start late. A routine that has to end on time should nest with a minimum of 1, or ask for all its threads at the start and `split` them. And if a team ends well before it's due, the oldest still waits for the jobs that jumped.
-- **Nesting.** A nested request with a minimum of 1 never waits, and takes the threads that are to spare. A larger one may wait for other teams. One that goes ahead of the oldest gets just its minimum if it could hold up another team's nested request. A request fails with `:too_large` if it needs its ancestors' threads, and with `:deadlock` if requests are waiting for each other's. Inside a job that has jumped the queue by its length, declared or inherited, it fails with `:would_delay` if it would wait for anything but that job's own nested teams.
+- **Nesting.** A nested request with a minimum of 1 never waits, and takes the threads that are to spare. A larger one may wait for other teams. One that goes ahead of the oldest gets just its minimum if it could hold up another team's nested request, or an older one under its own outside team that's short of threads. With a minimum over 1, it also waits for that older one, if the team's own nested teams will free enough for it. A request fails with `:too_large` if it needs its ancestors' threads, and with `:deadlock` if requests are waiting for each other's. Inside a job that has jumped the queue by its length, declared or inherited, it fails with `:would_delay` if it would wait for anything but that job's own nested teams, or such an older request.
 - **Failures.** If a member ends early, the others' barriers fail with `:member_left`, and the caller gets the failure that caused it. A wait that's canceled or runs out of time fails with `:canceled`. A limit on CPU time or memory, as in `tasks.isolated`, may stop a caller anywhere in `caller.run`. Its team then runs whole or never starts, and the pool carries on.
 
 ### Shared loops
@@ -151,13 +151,14 @@ A request's *ancestors* are the teams that it's nested in. A team is *due* when 
   - The oldest couldn't start before that request ends anyway. It needs threads that are held by the ancestors of either, or by teams that are due no sooner.
   - The oldest needs threads back from teams that are waiting for nested requests, and this is one of those requests. The oldest might do without some of the other teams, whose requests are no shorter, but not without this one's as well.
 - A job that jumps by its length also ends before any other team's nested request could start. That protects only the requests that are short of threads, unless the oldest is waiting for one to be served. Any other request that goes first either meets the same test, or gets just its minimum.
-- While the team that a job jumped ahead of is waiting, a request inside that job waits only for the job's own nested teams.
+- While a nested request is short of threads, a younger one under the same outside team that could delay it is lent no more than its minimum. It *gives way*, and is lent nothing, if the older one can be met from the idle threads and those of that team's nested teams in which no request is waiting.
+- While the team that a job jumped ahead of is waiting, a request inside that job waits only for the job's own nested teams, or to give way.
 - A request counts as ending when its own length runs out, or when the first of its ancestors is due, if that's sooner and hasn't gone by. Each decision uses the clock's latest reading.
 - A team's length counts from when it's lent its threads, and it's never due after its ancestors. A team that declared no length is never due.
 
 **Nesting** (scheduler.stet, teams.stet)
 - A request is refused as too large exactly when it needs more threads than its ancestors leave. So no waiting request needs their threads.
-- Once enough threads are idle for it, a nested request isn't left behind an oldest request that needs its ancestors' threads. Nor is it left waiting or refused, if it's short enough to jump.
+- Once enough threads are idle for it, a nested request isn't left behind an oldest request that needs its ancestors' threads. Nor is it left waiting, or refused with `:would_delay`, if it's short enough to jump. In both cases, it does wait while it's giving way.
 - The queue never holds back or refuses a nested request with a minimum of 1.
 - Requests are never left in a deadlock. One is only refused as a deadlock if it needs threads that would never come back, however many others were served, and it's the youngest such request.
 - A nested request only bypasses the queue if it couldn't have had a second member, and either it declared no length or its ancestors hold the whole pool.
@@ -196,7 +197,7 @@ The program panics if a thread comes to one barrier twice, if it's sent a second
   - `share` and `split` pass on the member's own value or color, and use what comes back.
   - No two running teams or callers are mistaken for each other, and each team's result is left for its own caller, and turned into the right values or failure.
 - **A team of one.** It has nobody to wait for, so it bypasses the proved barrier. Unlike a larger team, it can still meet after its member has given up (REVIEWS.md).
-- **What happens over time.** Teams get as many idle threads as they prefer unless that could hold up another, short outside jobs do get to jump, one refusal ends a deadlock, a team that bypasses the queue changes nothing for the others, and every request is served or refused in the end. A plain model checks each of the queue's decisions. The oldest starts on time if jobs keep to their lengths, but that's tested in simulated time, where deciding costs nothing. With tens of thousands of requests waiting, jumps can make it late (REVIEWS.md).
+- **What happens over time.** Teams get as many idle threads as they prefer unless that could hold up another, a request gets the threads that younger ones left for it, short outside jobs do get to jump, one refusal ends a deadlock, a team that bypasses the queue changes nothing for the others, and every request is served or refused in the end. A plain model checks each of the queue's decisions. The oldest starts on time if jobs keep to their lengths, but that's tested in simulated time, where deciding costs nothing. With tens of thousands of requests waiting, jumps can make it late (REVIEWS.md).
 - **Waiting, failures and cancels.** teams.tests sets threads spinning, and wakes or cancels them at each kind of wait, in many simulated orders. A canceled leader that waits over 5 s for its team is only tested on real threads.
 - **A member's part in a loop.** It plans the loop from just the count and any piece size that it was called with, so that a team of any size gets the same pieces. It runs each piece that it's given on the right range, hands back how that ended, stops when it's canceled, folds the results in order, and is never left hanging. tests/pieces.tests, tests/gathering.tests and tests/picking.tests try those, most in many simulated orders. test/long_loops.stet runs millions of pieces on real threads, and watches the memory of a plain loop, and of a fold that picks its piece size. test/meeting_in_piece.sh checks that the compiler refuses a piece that meets its team.
 - **Stopped callers.** tests/stopping.tests stops one at each of its calls to the pool. Scripts in test/ stop them with real limits, and check that the values they leave behind are freed.

@@ -225,19 +225,31 @@ pub fn Scheduler.next(edit self, now: Micros) -> Decision? {
   }
 
   // A nested request isn't left waiting if it needs no threads, or behind a request that needs its
-  // ancestors' threads, or where it could make a job that has jumped the queue late.
+  // ancestors' threads, or where it could make a job that has jumped the queue late. In the last
+  // two cases, it may still give way to an older request under its own outside team.
   claim if result is none and @queue.oldest() is some(first) {
     every waiter in @queue.nested {
       waiter.ask.needed > 0
-        and (waiter.ask.needed > @idle.count() or not @needs_ancestors_of(first.ask, waiter.ask))
-        and not @keeps_jumper_waiting(waiter.ask, first.ticket)
+        and (@lacks_threads(waiter, now) or not @needs_ancestors_of(first.ask, waiter.ask))
+        and not @keeps_jumper_waiting(waiter, first.ticket, now)
     }
   }
 
-  // Nor is one left waiting or refused beside enough idle threads, if it would delay nobody.
+  // Nor is one left waiting or refused beside enough idle threads, if it would delay nobody. One
+  // that could only delay an older request under its outside team isn't refused for that, and only
+  // waits if it has to give way.
   claim if result is not some(:start(_)) and (old @queue).oldest() is some(first) {
     every waiter in old @queue.nested {
-      waiter.ask.needed > @idle.count() or not (old self).delays_nobody(waiter.ask, first.ask, now)
+      waiter.ask.needed > @idle.count()
+        or not (old self).delays_nobody(waiter.ask, first.ask, now)
+        or (result != some(:refuse(waiter.ticket, :would_delay))
+          and (old @queue.nested).any(elder => (old self).competes_with(waiter, elder, now)))
+    }
+  }
+
+  claim if result is none and @queue.oldest() is some(first) {
+    every waiter in @queue.nested {
+      @lacks_threads(waiter, now) or not @delays_nobody(waiter.ask, first.ask, now)
     }
   }
 
@@ -253,7 +265,7 @@ pub fn Scheduler.next(edit self, now: Micros) -> Decision? {
   claim if result is some(:refuse(ticket, reason)) {
     (old @queue).oldest() is some(first) and any refused in old @queue.nested {
       refused.ticket == ticket and refused.ask.needed > 0 and match reason {
-        :would_delay => (old self).keeps_jumper_waiting(refused.ask, first.ticket)
+        :would_delay => (old self).keeps_jumper_waiting(refused, first.ticket, now)
         :deadlock => (old self).is_youngest_in_deadlock(refused)
       }
     }
@@ -265,8 +277,12 @@ pub fn Scheduler.next(edit self, now: Micros) -> Decision? {
     return @lend(oldest, now, none)
   }
 
-  if @find_nested_jumper(oldest.ask, now) is some(jumper) {
-    return @lend_ahead_of(oldest, jumper, now)
+  // The youngest may have just arrived, and isn't waiting if it's about to be started or refused.
+  earlier = @queue.nested.first_items(max(@queue.nested.size - 1, 0))
+  if @find_nested_jumper(oldest.ask, earlier, now) is some(jumper) {
+    first = @first_in_line(jumper, oldest.ask, now)
+    prove @may_go_first(first, oldest.ask, now)
+    return @lend_ahead_of(oldest, first, now)
   }
 
   if @take_outside_jumper(oldest.ask, now) is some(jumper) {
@@ -274,30 +290,80 @@ pub fn Scheduler.next(edit self, now: Micros) -> Decision? {
   }
 
   pinned = pinned_by(@queue.nested)
-  if @queue.nested.find_where(waiter => @would_overstay(waiter.ask, oldest.ticket, pinned))
-      is some(at) {
+  if @queue.nested.find_where(waiter => @would_overstay(waiter, oldest, pinned, now)) is some(at) {
     return :refuse(@queue.take_nested(at).ticket, :would_delay)
   }
 
   if @find_deadlocked() is some(at) { return :refuse(@queue.take_nested(at).ticket, :deadlock) }
-  if @fits_beside(oldest.ask, pinned) { return none }
 
-  // The oldest can't start until some nested request has been dealt with.
-  unblocker = try @find_unblocker(oldest.ask, now)
-  @lend_ahead_of(oldest, unblocker, now)
-}
+  // The youngest is waiting too, so another may no longer have to give way.
+  chosen = @find_nested_jumper(oldest.ask, @queue.nested, now) else {
+    if @fits_beside(oldest.ask, pinned) { return none }
 
-// Finds a nested request that can start ahead of the oldest.
-fn Scheduler.find_nested_jumper(self, oldest: Ask, now: Micros) -> Waiter? {
-  idle_count = @idle.count()
-  for Waiter { ticket, ask } in @queue.nested {
-    if ask.needed <= idle_count and @may_jump(ask, oldest, now) { return Waiter { ticket, ask } }
-
-    // It can make do with its own thread, which delays nobody.
-    if ask.needed == 0 { return Waiter { ticket, ask: Ask { ..ask, wanted: 0 } } }
+    // The oldest can't start until some nested request has been dealt with.
+    try @find_unblocker(oldest.ask, @queue.nested, now)
   }
 
-  none
+  first = @first_in_line(chosen, oldest.ask, now)
+  prove @may_go_first(first, oldest.ask, now)
+  @lend_ahead_of(oldest, first, now)
+}
+
+// Finds a nested request that can start ahead of the oldest. One that needs no threads always can,
+// since it can make do with its own.
+fn Scheduler.find_nested_jumper(self, oldest: Ask, waiting: [Waiter], now: Micros) -> Waiter? {
+  proved require every waiter in waiting { @queue.nested.has(waiter) }
+  claim if result is some(found) {
+    @queue.nested.has(found)
+      and not @lacks_threads(found, now)
+      and (found.ask.needed == 0
+        or @needs_ancestors_of(oldest, found.ask)
+        or @delays_nobody(found.ask, oldest, now))
+  } else {
+    every waiter in @queue.nested {
+      waiter.ask.needed > 0
+        and not (@has_threads_for(waiter, waiting, now) and @may_jump(waiter.ask, oldest, now))
+    }
+  }
+
+  @queue.nested.first_where(
+    waiter => waiter.ask.needed == 0
+      or (@has_threads_for(waiter, waiting, now) and @may_jump(waiter.ask, oldest, now))
+  )
+}
+
+// Whether a nested request's minimum is idle, and isn't being gathered for an older one under its
+// outside team. It only gives way to one that can be met once that team's nested teams have ended,
+// leaving out those that have one of the `waiting` requests in them. So that's never a deadlock.
+fn Scheduler.has_threads_for(self, job: Waiter, waiting: [Waiter], now: Micros) -> Bool {
+  claim if result and (every waiter in waiting { @queue.nested.has(waiter) }) {
+    not @lacks_threads(job, now)
+  } by {
+    prove every elder in @queue.nested {
+      pinned_by(waiting).union(held_by_other_teams(elder.ask, @leases)).count()
+        <= pinned_by(@queue.nested).union(held_by_other_teams(elder.ask, @leases)).count()
+    } by {
+      thread_set.part_is_no_larger(
+        pinned_by(waiting).union(held_by_other_teams(elder.ask, @leases)),
+        pinned_by(@queue.nested).union(held_by_other_teams(elder.ask, @leases)),
+      )
+    }
+  }
+
+  claim if not result and waiting == @queue.nested { @lacks_threads(job, now) }
+  claim result
+    or job.ask.needed > @idle.count()
+    or @queue.nested.any(elder => @competes_with(job, elder, now))
+
+  if job.ask.needed == 0 { return true }
+  job.ask.needed <= @idle.count()
+    and not @queue.nested.any(
+      other => @keeps_short(job, other, @idle.count(), now)
+        and @fits_beside(
+          other.ask,
+          pinned_by(waiting).union(held_by_other_teams(other.ask, @leases)),
+        )
+    )
 }
 
 // Removes an outside request that's short enough to start ahead of the oldest. The queue may be
@@ -359,6 +425,17 @@ fn Scheduler.would_hold_up_a_team(self, job: Ask, oldest: Ask, now: Micros) -> B
       and (is_needed or other.ask.needed > @idle.count())
       and not @ends_before(job, other.ask, now)
   )
+}
+
+// Whether `other` is an older request under `job`'s outside team, which needs more than
+// `idle_count` threads, and which `job` could delay.
+fn Scheduler.keeps_short(self, job: Waiter, other: Waiter, idle_count: Int, now: Micros) -> Bool {
+  claim if idle_count == @idle.count() { result == @competes_with(job, other, now) }
+
+  other.ticket < job.ticket
+    and other.ask.needed > idle_count
+    and other.ask.ancestors.overlaps(job.ask.ancestors)
+    and not @ends_before(job.ask, other.ask, now)
 }
 
 // Whether another request can't start until `job` has ended, whatever `job` is lent.
@@ -457,13 +534,22 @@ fn Scheduler.pinned_by_unmet(self, held: ThreadSet) -> ThreadSet {
 
 // Whether a request that can't start yet is inside a job that passed the oldest by its length, and
 // would wait for more than that job's other nested teams. No length could have allowed for that.
-fn Scheduler.would_overstay(self, ask: Ask, oldest: Ticket, pinned: ThreadSet) -> Bool {
+// Giving way to an older request counts as waiting for those teams, but waiting for a turn doesn't.
+fn Scheduler.would_overstay(
+  self,
+  waiter: Waiter,
+  oldest: Waiter,
+  pinned: ThreadSet,
+  now: Micros,
+) -> Bool {
   @leases.any(
-    job => job.passed == oldest
-      and job.grant.lent.overlaps(ask.ancestors)
-      and not (@idle.count()
-        < ask.needed
-        <= @idle.union(held_within(job.grant, @leases).without(pinned)).count())
+    job => job.passed == oldest.ticket
+      and job.grant.lent.overlaps(waiter.ask.ancestors)
+      and if @has_threads_for(waiter, @queue.nested, now) {
+        not @may_jump(waiter.ask, oldest.ask, now)
+      } else {
+        waiter.ask.needed > @idle.union(held_within(job.grant, @leases).without(pinned)).count()
+      }
   )
 }
 
@@ -485,10 +571,9 @@ fn held_within(job: Grant, leases: [Lease]) -> ThreadSet {
 // Returns the threads that are lent under any outside team but the one that a request is nested in.
 fn held_by_other_teams(ask: Ask, leases: [Lease]) -> ThreadSet {
   claim every thread: Thread {
-    result.has(thread)
-      == leases.any(
-        lease => lease.grant.lent.has(thread) and not ask.ancestors.overlaps(lease.grant.family)
-      )
+    result.has(thread) == leases.any(
+      lease => lease.grant.lent.has(thread) and not ask.ancestors.overlaps(lease.grant.family)
+    )
   }
 
   var held = no_threads
@@ -499,15 +584,14 @@ fn held_by_other_teams(ask: Ask, leases: [Lease]) -> ThreadSet {
   held
 }
 
-// Finds a nested request that the oldest can't do without, and that can start now. The others are
-// left waiting, the longest first, since they could take the threads that such a request needs.
-fn Scheduler.find_unblocker(self, oldest: Ask, now: Micros) -> Waiter? {
+// Finds a nested request among the `candidates` that the oldest can't do without, and that can
+// start now. The others are left waiting, the longest first, since they could take the threads that
+// such a request needs.
+fn Scheduler.find_unblocker(self, oldest: Ask, candidates: [Waiter], now: Micros) -> Waiter? {
   proved require @has_no_deadlock() and oldest.needed <= @size
   claim if result is some(found) {
-    @queue.nested.has(found)
-      and found.ask.needed <= @idle.count()
-      and @is_way_out(found.ask, oldest, now)
-  } else {
+    candidates.has(found) and @can_unblock(found, oldest, now)
+  } else if candidates == @queue.nested {
     not @is_stuck(oldest) or @queue.nested.any(waiter => @awaits_working_teams(waiter.ask))
   }
 
@@ -519,39 +603,78 @@ fn Scheduler.find_unblocker(self, oldest: Ask, now: Micros) -> Waiter? {
 
   prove @queue.nested.any(waiter => not @is_stuck(waiter.ask))
     or @is_deadlocked(pinned_by(@queue.nested), no_threads)
-  if @queue.nested.all(waiter => waiter.ask.needed > @idle.count()) { return none }
+  if candidates.all(waiter => waiter.ask.needed > @idle.count()) { return none }
   by_length = @queue.nested.sorted_by(waiter => waiter.ask.end(now))
   var kept = no_threads
   for at, waiter in reverse by_length {
     invariant @can_do_without(kept, oldest)
     invariant every next in by_length[..at] { @is_pinned_by_no_shorter(kept, next.ask, now) }
     invariant every done in by_length[at..] {
-      done.ask.ancestors.is_within(kept) or done.ask.needed > @idle.count()
+      done.ask.ancestors.is_within(kept) or @lacks_threads(done, now) or not candidates.has(done)
     }
 
     more = kept.union(waiter.ask.ancestors)
     if @fits_beside(oldest, @held_for_good(more)) {
       kept = more
-    } else if waiter.ask.needed <= @idle.count() {
+    } else if @has_threads_for(waiter, @queue.nested, now) and candidates.has(waiter) {
       return waiter
     }
   }
 
-  prove @queue.nested.any(waiter => @awaits_working_teams(waiter.ask))
+  prove every waiter in @queue.nested {
+    if @awaits_own_teams(waiter.ask) { not @is_stuck(waiter.ask) }
+  }
+
+  prove if candidates == @queue.nested {
+    every waiter in @queue.nested {
+      waiter.ask.ancestors.is_within(kept) or @lacks_threads(waiter, now)
+    }
+  }
+
+  prove candidates != @queue.nested
+    or @queue.nested.any(waiter => @awaits_working_teams(waiter.ask))
     or @is_deadlocked(pinned_by(@queue.nested), kept)
   none
 }
 
-// Starts a nested request. If it could hold up another team, it gets just the threads that it
-// needs.
+// Returns `job`, unless it would take threads from an older request under its outside team that can
+// now go first too. Otherwise that one could lose its threads each time that they had been
+// gathered.
+fn Scheduler.first_in_line(self, job: Waiter, oldest: Ask, now: Micros) -> Waiter {
+  proved require oldest.needed <= @size
+  claim result == job or @can_unblock(result, oldest, now)
+
+  if job.ask.needed == 0 { return job }
+  var first = job
+  loop {
+    invariant first == job or @can_unblock(first, oldest, now)
+
+    left_idle = @idle.count() - first.ask.wanted
+    elders = @queue.nested.filter(
+      other => other.ask.needed <= @idle.count() and @keeps_short(first, other, left_idle, now)
+    )
+    if elders.is_empty() or @find_deadlocked() is not none { return first }
+
+    // Those that have been giving way still do, since `job` needn't wait.
+    others = @queue.nested.filter(other => other.ticket != job.ticket)
+    ready = elders.filter(elder => @has_threads_for(elder, others, now))
+    first = @find_unblocker(oldest, ready, now) else return first
+  }
+}
+
+// Starts a nested request. If it could hold up another team, or an older request under its own, it
+// gets just the threads that it needs.
 fn Scheduler.lend_ahead_of(edit self, oldest: Waiter, jumper: Waiter, now: Micros) -> Decision {
-  proved require @queue.nested.any(waiter => waiter.ticket == jumper.ticket)
+  proved require @queue.nested.has(jumper)
 
   // One that declared no length, and goes first only to unblock the oldest, may still wait later.
+  may_jump = @may_jump(jumper.ask, oldest.ask, now)
   is_by_length = @fits_beside(oldest.ask, oldest.ask.ancestors.union(jumper.ask.ancestors))
-    and (jumper.ask.length is not none or @may_jump(jumper.ask, oldest.ask, now))
-  is_limited =
-    jumper.ask.wanted > jumper.ask.needed and @would_hold_up_a_team(jumper.ask, oldest.ask, now)
+    and (jumper.ask.length is not none or may_jump)
+  is_limited = jumper.ask.wanted > jumper.ask.needed
+    and ((jumper.ask.needed == 0 and not may_jump)
+      or @would_hold_up_a_team(jumper.ask, oldest.ask, now)
+      or @queue.nested.any(other => @keeps_short(jumper, other, @idle.count(), now)))
   ask = if is_limited { Ask { ..jumper.ask, wanted: jumper.ask.needed } } else { jumper.ask }
   @queue.withdraw(jumper.ticket)
   @lend(Waiter { ..jumper, ask }, now, if is_by_length { oldest.ticket } else { none })

@@ -137,6 +137,28 @@ spec fn Scheduler.awaits_own_teams(self, ask: Ask) -> Bool {
   ask.needed + pinned_by(@queue.nested).union(held_by_other_teams(ask, @leases)).count() <= @size
 }
 
+// Whether a nested request's minimum isn't idle, or is being gathered for an older one.
+spec fn Scheduler.lacks_threads(self, job: Waiter, now: Micros) -> Bool {
+  job.ask.needed > @idle.count()
+    or (job.ask.needed > 0 and any elder in @queue.nested {
+      @competes_with(job, elder, now) and @awaits_own_teams(elder.ask)
+    })
+}
+
+spec fn Scheduler.can_unblock(self, job: Waiter, oldest: Ask, now: Micros) -> Bool {
+  @queue.nested.has(job) and not @lacks_threads(job, now) and @is_way_out(job.ask, oldest, now)
+}
+
+spec fn Scheduler.may_go_first(self, job: Waiter, oldest: Ask, now: Micros) -> Bool {
+  @queue.nested.has(job)
+    and (every other in @queue.nested { other.ticket != job.ticket or other == job })
+    and not @lacks_threads(job, now)
+    and (job.ask.needed == 0
+      or @needs_ancestors_of(oldest, job.ask)
+      or @delays_nobody(job.ask, oldest, now)
+      or @is_way_out(job.ask, oldest, now))
+}
+
 spec fn Scheduler.delays_nobody(self, job: Ask, oldest: Ask, now: Micros) -> Bool {
   @must_wait_out(oldest, job, now) and @spares_other_teams(job, oldest, now)
 }
@@ -148,11 +170,12 @@ spec fn Scheduler.needs_ancestors_of(self, oldest: Ask, nested: Ask) -> Bool {
 
 // Whether a request is inside a job that passed the oldest by its length, and is held up by the
 // queue, or by anything but that job's own teams that are still working.
-spec fn Scheduler.keeps_jumper_waiting(self, ask: Ask, oldest: Ticket) -> Bool {
+spec fn Scheduler.keeps_jumper_waiting(self, waiter: Waiter, oldest: Ticket, now: Micros) -> Bool {
+  ask = waiter.ask
   any job in @leases {
     job.passed == oldest
       and job.grant.lent.overlaps(ask.ancestors)
-      and (ask.needed <= @idle.count()
+      and (not @lacks_threads(waiter, now)
         or ask.needed
           > @idle.union(held_within(job.grant, @leases).without(pinned_by(@queue.nested))).count())
   }

@@ -398,7 +398,8 @@ test "so does each one while a team's own nested requests compete for its spare 
   }
 
   for _ in 0..60 {
-    if rng.below(3) > 0 {
+    // The model tries every subset of the waiting requests.
+    if world.waiting.size < 8 and rng.below(3) > 0 {
       length: Micros? = if rng.below(3) == 0 { none } else { rng.below(30) }
       needed = rng.below(5)
       world.ask(rng.choice(world.running)?.ticket, needed, needed + rng.below(2), length)

@@ -8,8 +8,8 @@ import ./plans { Plan, play }
 
 // The `team` and its `rivals` start at 0, and the oldest is asked for at 0.12 s. The large team has
 // 3 members, is asked for at 0.22 s and takes 4 s. Ranks 1 and 2 begin 50 ms apart, and each runs
-// `rounds` small jobs of 100 ms, unless it `stops_early` when the large team has ended. Each small
-// job may make an `inner` request on the way, which takes no time.
+// `rounds` small jobs of 100 ms, unless it `stops_early` when the large team has ended. At 0.275 s,
+// when a thread is idle, rank 1's small job may make an `inner` request, which takes no time.
 data Scene {
   team: Request = Request { minimum: 3, preferred: 3, length: 5s },
   rivals: List<(Request, Role)> = [],
@@ -63,7 +63,10 @@ Role is teams.Job {
       }
       :small(inner) => {
         _ = tasks.sleep(75ms)
-        if member.rank == 0 and inner is some(request) { _ = member.run(request, :nap(0s)) }
+        if member.rank == 0 and now() == 275 and inner is some(request) {
+          _ = member.run(request, :nap(0s))
+        }
+
         _ = tasks.sleep(25ms)
       }
       :oldest => Diary.note_oldest()
