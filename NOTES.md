@@ -49,7 +49,7 @@ None.
 - If a piece fails and a member is canceled in the same loop, the others get `:member_left`, and not the piece's failure.
 - A plain loop's memory doesn't grow with its count. The other two keep every piece's result until the end, and each member of a folding loop then combines them for itself.
 - A pool that's closing fails its teams' further requests for threads with `:canceled`.
-- A member that's canceled still waits for its nested team to end. If that takes over 5 s, the runtime logs it, and the member spins until then. In a pool that's canceled, so does each thread whose member has ended before the rest of its team.
+- A member that's canceled still waits for its nested team to end. If that takes over 5 s, the runtime logs it, and the member spins until then, while its other tasks keep running. In a pool that's canceled, so does each thread whose member has ended before the rest of its team.
 - A caller that's stopped doesn't withdraw its request, as one that's canceled does. If the pool already has the request, the team runs in its turn, unless the pool closes first.
 - A caller's limits on CPU time and memory don't count its team's work, or the members' copies of its job.
 - A panic in a job ends the program.

@@ -59,6 +59,7 @@ Each member gets a copy of the job, so keep large data in a `Frozen`. demo/main.
 - **What a jump can't foresee.** It's judged by the lengths that have been declared and the requests that have been made by then. If a team first asks for a nested minimum afterward, it may have to wait for the job that jumped, and the oldest may then start late. A routine that has to end on time should nest with a minimum of 1, or ask for all its threads at the start and `split` them. And if a team ends well before it's due, the oldest still waits for the jobs that jumped.
 - **Nesting.** A nested request with a minimum of 1 never waits, and takes the threads that are to spare. A larger one may wait for other teams. One that goes ahead of the oldest gets just its minimum if it could hold up another team's nested request, or an older one under its own outside team that's short of threads. With a minimum over 1, it also waits for that older one, if the team's own nested teams will free enough for it. A request fails with `:too_large` if it needs its ancestors' threads, and with `:deadlock` if requests are waiting for each other's. Inside a job that has jumped the queue by its length, declared or inherited, it fails with `:would_delay` if it would wait for anything but that job's own nested teams, or such an older request.
 - **Failures.** If a member ends early, the others' barriers fail with `:member_left`, and the caller gets the failure that caused it. A wait that's canceled or runs out of time fails with `:canceled`. A limit on CPU time or memory, as in `tasks.isolated`, may stop a caller anywhere in `caller.run`. Its team then runs whole or never starts, and the pool carries on.
+- **A canceled leader.** A cancel or a limit around `member.run` reaches only rank 0, which still waits for the rest of its team. Stet lets a canceled task in a package sleep for just 5 s more. After that the leader keeps a core busy until its team has ended, and the runtime logs warnings. Its other tasks keep running, so one of them can tell the team to stop. Don't put `teams.work` inside `tasks.isolated`, where the runtime would stop such a thread.
 
 ### Shared loops
 Equal shares only suit even work, and a sum of each member's part changes with the size of the team. A shared loop has neither fault. Every member calls it, and whoever is free takes the next piece.
@@ -198,6 +199,6 @@ The program panics if a thread comes to one barrier twice, if it's sent a second
   - No two running teams or callers are mistaken for each other, and each team's result is left for its own caller, and turned into the right values or failure.
 - **A team of one.** It has nobody to wait for, so it bypasses the proved barrier. Unlike a larger team, it can still meet after its member has given up (REVIEWS.md).
 - **What happens over time.** Teams get as many idle threads as they prefer unless that could hold up another, a request gets the threads that younger ones left for it, short outside jobs do get to jump, one refusal ends a deadlock, a team that bypasses the queue changes nothing for the others, and every request is served or refused in the end. A plain model checks each of the queue's decisions. The oldest starts on time if jobs keep to their lengths, but that's tested in simulated time, where deciding costs nothing. With tens of thousands of requests waiting, jumps can make it late (REVIEWS.md).
-- **Waiting, failures and cancels.** teams.tests sets threads spinning, and wakes or cancels them at each kind of wait, in many simulated orders. A canceled leader that waits over 5 s for its team is only tested on real threads.
+- **Waiting, failures and cancels.** teams.tests sets threads spinning, and wakes or cancels them at each kind of wait, in many simulated orders. A canceled leader that waits over 5 s for its team, and its other tasks, are only tested on real threads.
 - **A member's part in a loop.** It plans the loop from just the count and any piece size that it was called with, so that a team of any size gets the same pieces. It runs each piece that it's given on the right range, hands back how that ended, stops when it's canceled, folds the results in order, and is never left hanging. tests/pieces.tests, tests/gathering.tests and tests/picking.tests try those, most in many simulated orders. test/long_loops.stet runs millions of pieces on real threads, and watches the memory of a plain loop, and of a fold that picks its piece size. test/meeting_in_piece.sh checks that the compiler refuses a piece that meets its team.
 - **Stopped callers.** tests/stopping.tests stops one at each of its calls to the pool. Scripts in test/ stop them with real limits, and check that the values they leave behind are freed.

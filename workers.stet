@@ -146,7 +146,8 @@ fn receive_unless_canceled<J: Job>(edit mailbox: Mailbox) -> Letter<J>? {
 
 // Waits for a letter that's sure to come, even if the task is canceled, since one that was left
 // unread would be taken for the answer to a later wait. A canceled task may sleep for only 5 s
-// more, and has to poll after that.
+// more, and has to poll after that. The thread's other tasks still get their turns, since the
+// letter may depend on one of them.
 fn receive<J: Job>(edit mailbox: Mailbox) -> Letter<J> {
   claim any Pool<J>.take_letter(_) returned taken { identical(taken, some(result)) }
 
@@ -158,6 +159,7 @@ fn receive<J: Job>(edit mailbox: Mailbox) -> Letter<J> {
     }
 
     if take letter is some(arrived) { return arrived }
+    _ = tasks.yield_now()
     letter = Pool<J>.take_letter(mailbox_of(mailbox.thread))
   }
 }
