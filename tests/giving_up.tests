@@ -1,0 +1,97 @@
+// A routine can't choose the size of its team, so giving up has to have the same effect at any
+// size.
+
+import tasks
+import teams { Caller, Failed, Member, Pool, Request }
+import ./helpers { serve }
+
+type Call = barrier | share | split | each_piece | gather | fold
+
+// A member gives up by making a call under a limit of 0 s.
+type Step =
+  | call(Call)
+  | give_up(Call)
+  | count_for_a_while
+  | caught(List<Step>)
+  | in_subteam(List<Step>)
+  | nested(size: Size, List<Step>)
+
+// Returns how each of its `caught` steps ended.
+data Script { steps: List<Step> }
+
+Script is teams.Job {
+  Value = List<Text>
+  Problem = ()
+
+  fn run(self, edit member: Member<Script>) -> List<Text> { follow(edit member, @steps) }
+}
+
+// allow(may-not-terminate): each call follows a smaller part of the script.
+fn follow(edit member: Member<Script>, steps: [Step]) -> List<Text> fails teams.Error | Failed<()> {
+  var endings = List<Text>()
+  for step in steps {
+    match step {
+      :call(call) => make(edit member, call)
+      :give_up(call) => tasks.limit_waits(0s, () => make(edit member, call))
+      :count_for_a_while => endings.push("{count_for_a_while(edit member)}")
+      :caught(inner) => endings += (follow(edit member, inner)
+          + ["done"]) catch teams.Error(error) {
+        [error.name]
+      }
+      :in_subteam(inner) => endings += member.split(0, (edit part) => follow(edit part, inner))
+      :nested(size, inner) => endings += member.run(exactly(size), Script { steps: inner })[0]
+    }
+  }
+
+  endings
+}
+
+fn make(edit member: Member<Script>, call: Call) fails teams.Error | Failed<()> {
+  match call {
+    :barrier => member.barrier()
+    :share => _ = member.share([])
+    :split => member.split(0, (edit _) => {})
+    :each_piece => member.each_piece(3, (edit _) => {})
+    :gather => _ = member.gather(3, (edit _) => [])
+    :fold => _ = member.fold(0, start: 0, (total, _) => total, (edit _) => [])
+  }
+}
+
+// Returns how many indexes the team ran before its members gave up on a loop.
+fn count_for_a_while(edit member: Member<Script>) -> Int fails teams.Error | Failed<()> {
+  var ran = List<Text>()
+  tasks.limit_waits(50ms, () => member.each_piece(100, (edit piece) => {
+    _ = tasks.sleep(10ms)
+    ran.push("{piece.first}")
+  })) catch teams.Error.canceled {}
+
+  member.share(ran).value.sum(indexes => indexes.size)
+}
+
+fn exactly(size: Size) -> Request { Request { minimum: size, preferred: size } }
+
+// Every member has to see the same.
+fn run(size: Size, steps: List<Step>) -> List<Text> {
+  values = serve((caller: Caller<Script>) => caller.run(exactly(size), Script { steps }))
+  expect values.all(endings => endings == values[0])
+  values[0]
+}
+
+with Pool = teams.new<Script>(4)
+
+test "a team whose loop was canceled can't share a partial answer" {
+  expect run(each(2, 1), [:count_for_a_while]) fails :member_left
+}
+
+test "no team meets once its members have given up" {
+  size = each(2, 1)
+  steps: List<Step> = [:caught([:give_up(each(Call.all))]), :caught([:call(each(Call.all))])]
+  expect run(size, steps) == ["canceled", "member_left"]
+  expect run(1, [:nested(size, steps)]) == ["canceled", "member_left"]
+  expect run(size, [:in_subteam(steps)]) == ["canceled", "member_left"]
+}
+
+test "giving up in a subteam or a nested team leaves the outer team able to meet" {
+  inner: Step = each(:in_subteam([:give_up(:barrier)]), :nested(1, [:give_up(:barrier)]))
+  expect run(each(2, 1), [:caught([inner]), :caught([:call(:barrier)])]) == ["canceled", "done"]
+}
