@@ -1,6 +1,7 @@
 // A routine can't choose the size of its team, so giving up has to have the same effect at any
 // size.
 
+import random
 import tasks
 import teams { Caller, Failed, Member, Pool, Request }
 import ./helpers { serve }
@@ -94,4 +95,24 @@ test "no team meets once its members have given up" {
 test "giving up in a subteam or a nested team leaves the outer team able to meet" {
   inner: Step = each(:in_subteam([:give_up(:barrier)]), :nested(1, [:give_up(:barrier)]))
   expect run(each(2, 1), [:caught([inner]), :caught([:call(:barrier)])]) == ["canceled", "done"]
+}
+
+fn random_steps(edit rng: random.Rng, depth: Int) -> List<Step> {
+  List.filled_by(1 + rng.below(4), _ => {
+    call = Call.all[rng.below(Call.all.size)]
+    step: Step = match rng.below(if depth < 3 { 7 } else { 4 }) {
+      0..=2 => :call(call)
+      3 => :give_up(call)
+      4 | 5 => :in_subteam(random_steps(edit rng, depth + 1))
+      else => :nested(1, random_steps(edit rng, depth + 1))
+    }
+
+    if depth == 0 or rng.below(3) > 0 { Step.caught([step]) } else { step }
+  })
+}
+
+test "each call of any script ends the same way in a team of any size" (seed: u32) {
+  var rng = random.new(seed)
+  steps = random_steps(edit rng, 0)
+  expect run(1, steps) == run(2 + rng.below(3), steps)
 }
