@@ -15,6 +15,7 @@ None.
 10. If each piece's outcome depends only on its range, a loop's result or failure is the same to the last bit, whatever the team's size and timing.
 11. A loop never leaves a member hanging, whatever the others do.
 12. While my nested request is short of threads, no younger one holds it up with threads that it only prefers, even from my own team.
+13. Giving up has the same effect in a team of any size.
 
 ## Other rules
 - A nested request whose minimum can't be met is refused, and never given fewer members. One with a minimum of 1 is never refused and never waits.
@@ -38,7 +39,7 @@ None.
 - A nested team of one lets others jump by its declared length, like any other.
 - A member that's canceled gets `:canceled` from every barrier, share, split, loop and request, whatever the size of its team. The exception is a request that prefers just one member, which runs even then, or if the pool is closing.
 - If several members fail, the caller gets the lowest rank's failure. `:member_left` is reported only if there's no other.
-- Once a member has left, has given up at a barrier or has made the wrong call, its team can't meet again.
+- Once a member has left, has given up at a barrier or has made the wrong call, its team can't meet again. If that's a subteam or a nested team, the team that it's in still can.
 - A loop's pieces are consecutive, and only the last may be shorter. A member that's free takes the lowest that nobody has taken.
 - A loop that's given no piece size picks one from its count alone, since going by the team's size would break rule 10. So every team gets the 256 pieces that are enough for any. The size is the count divided by 256 and rounded down, which makes 256 to 511 pieces, except that below a count of 512 each index is a piece.
 - No piece starts until the whole team has called the loop with the same form, count and piece size. Leaving the size out never matches giving one, even the one that the loop would pick. Unless a member is canceled, the loop ends for nobody while a piece is running.

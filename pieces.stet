@@ -89,9 +89,10 @@ fn Member.run_loop(
   body: fn(edit Piece<J>) -> Ending<J.Value, Failure<J>> fails Error | Failed<J.Problem>,
 ) -> Verdict<J.Value, Failure<J>> fails Error | Failed<J.Problem> {
   verdict = if @size == 1 {
+    @meet_alone()
     var own = Loop<J.Value, Failure<J>>.new(plan)
     @run_pieces(plan, body, (take last) => own.next_piece(last))
-    fail_if_canceled()
+    @meet_alone()
     meetings.verdict_on(own)
   } else {
     team = copy @team

@@ -155,6 +155,7 @@ pub unique type Member<J: Job> {
   family: ThreadSet,
   ends_by: Int,
   mailbox: Mailbox,
+  has_given_up: Bool = false,  // Only a team of one uses this, since it has no meeting to break up.
 } where rank < size
 
 // Runs a job on a nested team, as `Caller.run` does. This member's thread is the new team's rank 0,
@@ -208,14 +209,14 @@ pub fn Member.barrier(edit self) fails Error uses Pool, tasks {
       }
   }
 
-  if @size == 1 { fail_if_canceled() } else { _ = @meet(:barrier) }
+  if @size == 1 { @meet_alone() } else { _ = @meet(:barrier) }
 }
 
 // A barrier to which each member brings a value. Returns all of them, in order of rank.
 pub fn Member.share(edit self, take value: J.Value) -> Frozen<List<J.Value>> fails Error
     uses Pool, tasks {
   if @size == 1 {
-    fail_if_canceled()
+    @meet_alone()
     return Frozen.of([value])
   }
 
@@ -232,8 +233,8 @@ pub fn Member.split<J: Job, R: Owned, E>(
   body: fn(edit Member<J>) -> R fails E,
 ) -> R fails Error | E uses Pool, tasks {
   if @size == 1 {
-    fail_if_canceled()
-    return body(edit self)
+    @meet_alone()
+    return @as_member_of(@team, 0, body)
   }
 
   :split(choices) = @meet(:split(color)) else panic("a round's offers are of one kind")

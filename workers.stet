@@ -216,6 +216,16 @@ fn Member.meet(edit self, take offer: Offer<J.Value>) -> Verdict<J.Value, Failur
   verdict
 }
 
+// A round of a team of one, which fails just as a larger team's would.
+fn Member.meet_alone(edit self) fails Error {
+  if not tasks.may_wait() {
+    @has_given_up = true
+    fail Error.canceled
+  }
+
+  if @has_given_up { fail Error.member_left }
+}
+
 fn Member.await_verdict(edit self) -> Verdict<J.Value, Failure<J>> fails Error {
   letter = receive_unless_canceled<J>(edit @mailbox) else {
     if Pool<J>.give_up(room_of(@team.home), @attendee()) is some(others) {

@@ -203,7 +203,8 @@ test "once a member is canceled, nobody takes another piece" {
 
 test "a team of one that's canceled fails too, even in its last piece" {
   pieces = List.filled(each(1, 100), Work { time: 10s })
-  expect_play(1, :report(pieces, :deadline(5s)), ["piece 0 at 0", "rank 0 canceled at 5"], ["done"])
+  journal = ["piece 0 at 0", "rank 0 canceled at 5"]
+  expect_play(1, :report(pieces, :deadline(5s)), journal, ["member_left"])
 }
 
 test "a member that's canceled before the loop starts no piece" {
