@@ -1,3 +1,5 @@
+import random
+
 fn Scheduler.ask(edit self, needed: Size, wanted: Size, length: Micros? = none) -> Ticket {
   @submit(Ask { needed, wanted, length }) else panic("the request was refused")
 }
@@ -229,4 +231,47 @@ test "requests that can't jump don't slow later ones or nested teams, whatever s
     pool.release(child)
     expect pool.starts() == []
   }
+}
+
+type Obstacle = no_length | too_long | too_large
+
+// These two run out of time if a request costs more for being far from the ends of the queue.
+test "jobs jump quickly and oldest first, whatever stops the requests around them" {
+  var rng = random.new(1), pool = Scheduler.new(4), jumpers = List<Ticket>()
+  _ = pool.start(2, length: 1_000_000)
+  _ = pool.ask(4, 4)
+  for _ in 0..50_000 {
+    for obstacle in Obstacle.all {
+      (needed, length) = (1 + rng.below(2), rng.below(1_000_001))
+      _ = match obstacle {
+        :no_length => pool.ask(needed, 2)
+        :too_long => pool.ask(needed, 2, 1_000_001 + length)
+        :too_large => pool.ask(2 + needed, 4, length)
+      }
+    }
+
+    jumpers.push(pool.ask(1 + rng.below(2), 2, rng.below(1_000_001)))
+  }
+
+  for ticket in jumpers {
+    expect pool.starts() == [(ticket, 2)]
+    pool.release(ticket)
+  }
+
+  expect pool.starts() == []
+}
+
+test "requests leave a long queue quickly in any order" {
+  var rng = random.new(1), pool = Scheduler.new(4)
+  running = pool.start(4)
+  var leavers = List.filled_by(200_000, at => pool.ask(1, 1, if at % 2 == 0 { none } else { at }))
+  last = pool.ask(3, 3)
+  rng.shuffle(edit leavers)
+  for ticket in leavers {
+    pool.withdraw(ticket)
+    expect pool.starts() == []
+  }
+
+  pool.release(running.ticket)
+  expect pool.starts() == [(last, 3)]
 }

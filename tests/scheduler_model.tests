@@ -203,6 +203,12 @@ fn World.check_start(edit self, grant: Grant) {
         == @soonest_start(@waiting[0], job, end, 0)
       or @is_way_out(job)
     expect not @has_to_give_way(job)
+
+    // Outside jobs jump oldest first.
+    expect job.parent is not none
+      or not @waiting[..at].any(
+        older => older.parent is none and older.needed <= @idle_count() and @is_short_enough(older)
+      )
     is_limited = @could_hold_up_a_team(job) or not @elders_held_up_by(job).is_empty()
     expect threads.size == if is_limited { job.needed } else { min(job.wanted, @idle_count()) }
     if (job.length is not none or @is_short_enough(job))
@@ -318,6 +324,11 @@ fn World.able_to_end(self) -> List<Int> {
   })
 }
 
+fn World.withdraw(edit self, ticket: Int) {
+  @scheduler.withdraw(ticket)
+  @waiting.retain(job => job.ticket != ticket)
+}
+
 fn World.end(edit self, ticket: Int) {
   if ticket >= 0 { @scheduler.release(ticket) }
   @running.retain(team => team.ticket != ticket)
@@ -334,10 +345,7 @@ fn World.step(edit self, edit rng: random.Rng) {
       @ask(parent, needed, wanted, length)
     }
     4 => @now += rng.below(6)
-    5 => if rng.choice(@waiting.map(job => job.ticket)) is some(ticket) {
-      @scheduler.withdraw(ticket)
-      @waiting.retain(job => job.ticket != ticket)
-    }
+    5 => if rng.choice(@waiting.map(job => job.ticket)) is some(ticket) { @withdraw(ticket) }
     else => if rng.choice(@able_to_end()) is some(ticket) { @end(ticket) }
   }
 
@@ -407,6 +415,27 @@ test "so does each one while a team's own nested requests compete for its spare 
       world.able_to_end().filter(ticket => world.team(ticket).parent is not none)
     ) is some(ticket) {
       world.end(ticket)
+    }
+
+    world.settle()
+  }
+
+  world.wind_down(edit rng)
+}
+
+test "so does each one while jobs join, jump and leave a longer queue" (seed: u32) {
+  var rng = random.new(seed), world = World { scheduler: Scheduler.new(6) }
+  world.ask(none, 2, 2, 40)
+  world.ask(none, 6, 6, none)
+  world.settle()
+  for _ in 0..150 {
+    length: Micros? = if rng.below(5) == 0 { none } else { rng.below(50) }
+    needed = 1 + rng.below(5)
+    match rng.below(8) {
+      0..=3 => world.ask(none, needed, needed + rng.below(2), length)
+      4 => world.now += 1
+      5 => if rng.choice(world.waiting[1..])?.ticket is some(ticket) { world.withdraw(ticket) }
+      else => if rng.choice(world.running[1..])?.ticket is some(ticket) { world.end(ticket) }
     }
 
     world.settle()
