@@ -16,6 +16,7 @@ None.
 11. A loop never leaves a member hanging, whatever the others do.
 12. While my nested request is short of threads, no younger one holds it up with threads that it only prefers, even from my own team.
 13. Giving up has the same effect in a team of any size.
+14. Jumping or leaving the queue costs about the same however long the queue is.
 
 ## Other rules
 - A nested request whose minimum can't be met is refused, and never given fewer members. One with a minimum of 1 is never refused and never waits.

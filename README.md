@@ -135,6 +135,8 @@ The pool trades two things for that speed:
 - **A waiting thread spins for up to a millisecond** before it sleeps, so a busy pool uses all the CPU time of its cores. It stops spinning while it seems to have more threads than cores.
 - **While the queue is long, outside callers are woken in rounds,** so one may get its values about half a millisecond after its team has ended.
 
+Jumping or leaving the queue costs about the same however long it is. 100,000 empty jobs take about half a second to jump, with or without another 100,000 waiting ahead of them. slow/long_queues.stet times that, and needs four idle cores.
+
 ## What's proved and what's tested
 The proofs are about the pool's bookkeeping: who is lent which threads, when a barrier opens and which piece comes next. They hold for any pool and any requests, but each covers one step at a time. That real threads carry out those steps rightly, in whatever order they run, is only tested. So is the time that anything really takes, since the rules on the queue go by declared lengths alone.
 
@@ -145,9 +147,10 @@ A request's *ancestors* are the teams that it's nested in. A team is *due* when 
 - Each of the pool's threads is either idle or lent to exactly one team, and no other thread is lent.
 - A team is lent only idle threads, no fewer than it needs and no more than it prefers.
 
-**The queue** (waiters.stet, scheduler.stet, desk.stet)
+**The queue** (waiters.stet, lengths.stet, scheduler.stet, desk.stet)
 - A request stays in the queue, unchanged, until it's started, refused or withdrawn.
 - The oldest request starts whenever enough threads are idle.
+- Given a number of threads and a length, the queue finds the oldest outside request that fits both. That it's given the longest length which could jump is only tested.
 - Another request is lent threads first in only two cases:
   - The oldest couldn't start before that request ends anyway. It needs threads that are held by the ancestors of either, or by teams that are due no sooner.
   - The oldest needs threads back from teams that are waiting for nested requests, and this is one of those requests. The oldest might do without some of the other teams, whose requests are no shorter, but not without this one's as well.
@@ -198,7 +201,7 @@ The program panics if a thread comes to one barrier twice, if it's sent a second
   - `share` and `split` pass on the member's own value or color, and use what comes back.
   - No two running teams or callers are mistaken for each other, and each team's result is left for its own caller, and turned into the right values or failure.
 - **A team of one.** It has nobody to wait for, so it bypasses the proved barrier. tests/giving_up.tests checks that giving up has the same effect there as in a larger team.
-- **What happens over time.** Teams get as many idle threads as they prefer unless that could hold up another, a request gets the threads that younger ones left for it, short outside jobs do get to jump, one refusal ends a deadlock, a team that bypasses the queue changes nothing for the others, and every request is served or refused in the end. A plain model checks each of the queue's decisions. The oldest starts on time if jobs keep to their lengths, but that's tested in simulated time, where deciding costs nothing. With tens of thousands of requests waiting, jumps can make it late (REVIEWS.md).
+- **What happens over time.** Teams get as many idle threads as they prefer unless that could hold up another, a request gets the threads that younger ones left for it, short outside jobs do get to jump, and oldest first, one refusal ends a deadlock, a team that bypasses the queue changes nothing for the others, and every request is served or refused in the end. A plain model checks each of the queue's decisions. The oldest starts on time if jobs keep to their lengths, but that's tested in simulated time, where deciding costs nothing. scheduler.tests has requests jump and leave a queue of 200,000, and slow/long_queues.stet times that on real threads.
 - **Waiting, failures and cancels.** teams.tests sets threads spinning, and wakes or cancels them at each kind of wait, in many simulated orders. A canceled leader that waits over 5 s for its team, and its other tasks, are only tested on real threads.
 - **A member's part in a loop.** It plans the loop from just the count and any piece size that it was called with, so that a team of any size gets the same pieces. It runs each piece that it's given on the right range, hands back how that ended, stops when it's canceled, folds the results in order, and is never left hanging. tests/pieces.tests, tests/gathering.tests and tests/picking.tests try those, most in many simulated orders. test/long_loops.stet runs millions of pieces on real threads, and watches the memory of a plain loop, and of a fold that picks its piece size. test/meeting_in_piece.sh checks that the compiler refuses a piece that meets its team.
 - **Stopped callers.** tests/stopping.tests stops one at each of its calls to the pool. Scripts in test/ stop them with real limits, and check that the values they leave behind are freed.

@@ -273,7 +273,7 @@ pub fn Scheduler.next(edit self, now: Micros) -> Decision? {
 
   oldest = try @queue.oldest()
   if oldest.ask.needed <= @idle.count() {
-    @queue.remove_oldest(oldest)
+    @queue.withdraw(oldest.ticket)
     return @lend(oldest, now, none)
   }
 
@@ -366,12 +366,12 @@ fn Scheduler.has_threads_for(self, job: Waiter, waiting: [Waiter], now: Micros) 
     )
 }
 
-// Removes an outside request that's short enough to start ahead of the oldest. The queue may be
-// very long, so it's only searched if there is one.
+// Removes the first outside request that's short enough to start ahead of the oldest.
 fn Scheduler.take_outside_jumper(edit self, oldest: Ask, now: Micros) -> Waiter? {
   proved require oldest.needed + oldest.ancestors.count() <= @size
   claim if result is some(found) {
-    (old @queue).outside.items().has(found)
+    (old @queue).has(found)
+      and found.ask.ancestors == no_threads
       and @queue.has_lost_only(found.ticket, old @queue)
       and found.ask.needed <= @idle.count()
       and found.ask.length is not none
@@ -384,20 +384,26 @@ fn Scheduler.take_outside_jumper(edit self, oldest: Ask, now: Micros) -> Waiter?
   idle_count = @idle.count()
   if idle_count == 0 { return none }
   shortest = try @queue.shortest_outside(idle_count)
-  if not @may_jump(Ask { needed: 1, wanted: 1, length: shortest }, oldest, now) { return none }
-
-  // Once one length is too long, longer ones needn't be checked against every lease.
-  var too_long = Int.max_value()
-  for at in 0..@queue.outside.size {
-    ask = @queue.outside[at].ask
-    length = ask.length else continue
-    if ask.needed > idle_count or length >= too_long { continue }
-    if @may_jump(ask, oldest, now) { return @queue.take_outside(at) }
-    too_long = length
-  }
-
-  none
+  longest = try @longest_jump(shortest, oldest, now)
+  jumper = try @queue.first_outside(idle_count, longest)
+  proof shorter_jobs_may_jump(self, jumper.ask, outside_job(longest), oldest, now)
+  @queue.withdraw(jumper.ticket)
+  jumper
 }
+
+// Returns the longest length that would let an outside request jump, unless even `shortest`
+// wouldn't. Such a job would end just as one of the running teams is due.
+fn Scheduler.longest_jump(self, shortest: Micros, oldest: Ask, now: Micros) -> Micros? {
+  claim if result is some(longest) { @may_jump(outside_job(longest), oldest, now) }
+
+  if not @may_jump(outside_job(shortest), oldest, now) { return none }
+  var lengths = @leases.filter_map(lease => Micros.of((try lease.due) - now))
+  lengths.sort()
+  lengths.get(lengths.partition_point(length => @may_jump(outside_job(length), oldest, now)) - 1)
+}
+
+// Only its length matters to whether an outside request would delay anybody.
+fn outside_job(length: Micros) -> Ask { Ask { needed: 1, wanted: 1, length } }
 
 // Whether there are enough threads for a request if those in `held` aren't available.
 fn Scheduler.fits_beside(self, ask: Ask, held: ThreadSet) -> Bool {

@@ -29,7 +29,7 @@ spec fn outlasts(lease: Lease, job: Ask, now: Int) -> Bool {
 }
 
 spec fn Scheduler.any_waiter(self, test: fn(Waiter) -> Bool) -> Bool {
-  @queue.nested.any(test) or @queue.outside.any(test)
+  any waiter: Waiter { @queue.has(waiter) and test(waiter) }
 }
 
 // A request that has no length is longer than any that has.
@@ -161,6 +161,20 @@ spec fn Scheduler.may_go_first(self, job: Waiter, oldest: Ask, now: Micros) -> B
 
 spec fn Scheduler.delays_nobody(self, job: Ask, oldest: Ask, now: Micros) -> Bool {
   @must_wait_out(oldest, job, now) and @spares_other_teams(job, oldest, now)
+}
+
+proof fn shorter_jobs_may_jump(pool: Scheduler, short: Ask, long: Ask, oldest: Ask, now: Micros) {
+  require short.ancestors == long.ancestors and is_no_longer(short, long, now)
+  claim if pool.delays_nobody(long, oldest, now) { pool.delays_nobody(short, oldest, now) }
+
+  prove every other: Ask {
+    if pool.must_wait_out(other, long, now) { pool.must_wait_out(other, short, now) }
+  } by {
+    thread_set.part_is_no_larger(
+      held_until_end_of(long, other, pool.leases, now),
+      held_until_end_of(short, other, pool.leases, now),
+    )
+  }
 }
 
 // Whether the oldest request needs threads that a nested request's ancestors hold.

@@ -1,30 +1,43 @@
 // The requests that are waiting for threads, in order of age.
 
-import sorted { SortedSet }
+import sorted { SortedMap }
+import ./lengths { Lengths }
 import ./scheduler { Ask, Micros, Ticket }
 import ./thread_set { no_threads }
 
 pub data Waiter { ticket: Ticket, ask: Ask }
 
 // The queue is in two parts. A thread has at most one nested request waiting, so those can be gone
-// through quickly however long the other part is.
+// through quickly. The other part may be very long, so nothing goes through that.
 pub type Queue {
-  pub readonly outside: Deque<Waiter> = Deque(),
+  outside: SortedMap<Ticket, Ask> = SortedMap.new(),
   pub readonly nested: List<Waiter> = [],
   pub readonly next_ticket: Ticket = 0,
 
-  // The threads needed, length and ticket of each outside request that has declared a length.
-  declared: SortedSet<(Size, Micros, Ticket)> = SortedSet.new(),
+  // The outside requests that have declared a length, by the number of threads that they need.
+  declared: List<Lengths> = [],
 }
-  claim is_in_order(@outside.items()) and is_in_order(@nested)
-  claim every waiter in @outside.items() {
-    waiter.ticket < @next_ticket and waiter.ask.ancestors == no_threads
+  claim @outside.is_valid() and is_in_order(@nested)
+  claim every ticket: Ticket {
+    if @outside.get(ticket) is some(ask) { ticket < @next_ticket and ask.ancestors == no_threads }
   }
   claim every waiter in @nested {
-    waiter.ticket < @next_ticket and waiter.ask.ancestors != no_threads
+    waiter.ticket < @next_ticket
+      and waiter.ask.ancestors != no_threads
+      and @outside.get(waiter.ticket) is none
   }
-  claim every waiter in @nested {
-    every other in @outside.items() { waiter.ticket != other.ticket }
+  claim every ticket: Ticket {
+    every needed in 0..@declared.size {
+      @declared[needed].get(ticket)
+        == if @outside.get(ticket) is some(ask) and ask.needed == needed {
+          ask.length
+        } else {
+          none
+        }
+    }
+  }
+  claim every ticket: Ticket {
+    if @outside.get(ticket) is some(ask) { ask.needed < @declared.size }
   }
 
 pub fn Queue.new() -> Queue { Queue {} }
@@ -39,8 +52,9 @@ pub fn Queue.push(edit self, ask: Ask) -> Ticket {
   waiter = Waiter { ticket: @next_ticket, ask }
   @next_ticket += 1
   if ask.ancestors == no_threads {
-    @outside.push_back(waiter)
-    if ask.length is some(length) { _ = @declared.add((ask.needed, length, waiter.ticket)) }
+    _ = @outside.put(waiter.ticket, ask)
+    @declared.grow_to(ask.needed + 1, :empty)
+    if ask.length is some(length) { @declared[ask.needed].push(waiter.ticket, length) }
   } else {
     @nested.push(waiter)
   }
@@ -56,33 +70,48 @@ pub fn Queue.oldest(self) -> Waiter? {
     }
   }
 
-  nested = @nested.first() else return @outside.first()
-  if @outside.first() is some(outside) and outside.ticket < nested.ticket {
-    outside
-  } else {
+  outside = @outside.first() else return @nested.first()
+  if @nested.first() is some(nested) and nested.ticket < outside.key {
     nested
+  } else {
+    Waiter { ticket: outside.key, ask: outside.value }
   }
 }
 
 // Returns the shortest length of the outside requests that need no more than `threads`.
-pub fn Queue.shortest_outside(self, threads: Int) -> Micros? {
-  var shortest: Micros? = none, size: Size = 0
-  while size <= threads {
-    var rest = @declared.iter().at_least((size, 0, 0))
-    (needed, length, _) = rest.next() else break
-    if needed > threads { break }
-    shortest = min(length, shortest else length)
-    size = needed + 1
-  }
-
-  shortest
+pub fn Queue.shortest_outside(self, threads: Size) -> Micros? {
+  Micros.of((try @declared.first_items(threads + 1).min_by(Lengths.shortest)).shortest())
 }
 
-pub fn Queue.remove_oldest(edit self, oldest: Waiter) {
-  proved require @oldest() == oldest
-  claim @has_lost_only(oldest.ticket, old self)
+// Returns the oldest outside request that needs no more than `threads`, and that has declared a
+// length of no more than `longest`.
+pub fn Queue.first_outside(self, threads: Size, longest: Micros) -> Waiter? {
+  claim if result is some(first) { @has(first) and first.is_outside_within(threads, longest) }
+  claim every waiter: Waiter {
+    if @has(waiter) and waiter.is_outside_within(threads, longest) {
+      result is some(first) and first.ticket <= waiter.ticket
+    }
+  }
 
-  if @nested.first()?.ticket == oldest.ticket { @nested.remove(0) } else { _ = @take_outside(0) }
+  var first: Ticket? = none
+  for needed, lengths in @declared.first_items(threads + 1) {
+    invariant if first is some(ticket) {
+      @outside.get(ticket) is some(ask)
+        and Waiter { ticket, ask }.is_outside_within(threads, longest)
+    }
+
+    invariant every ticket: Ticket {
+      if @outside.get(ticket) is some(ask)
+          and Waiter { ticket, ask }.is_outside_within(needed - 1, longest) {
+        first is some(found) and found <= ticket
+      }
+    }
+
+    if lengths.first_within(longest) is some(ticket) { first = min(ticket, first else ticket) }
+  }
+
+  ticket = try first
+  Waiter { ticket, ask: @outside.get(ticket) else panic("each length is a waiting request's") }
 }
 
 pub fn Queue.take_nested(edit self, at: Size) -> Waiter {
@@ -92,38 +121,26 @@ pub fn Queue.take_nested(edit self, at: Size) -> Waiter {
   @nested.remove(at)
 }
 
-pub fn Queue.take_outside(edit self, at: Size) -> Waiter {
-  require at < @outside.size
-  claim result == (old @outside.items())[at] and @has_lost_only(result.ticket, old self)
-
-  waiter = @outside.remove(at)
-  if waiter.ask.length is some(length) {
-    _ = @declared.remove((waiter.ask.needed, length, waiter.ticket))
-  }
-
-  waiter
-}
-
 // Drops a request, if it's there.
 pub fn Queue.withdraw(edit self, ticket: Ticket) {
   claim @has_lost_only(ticket, old self)
 
   if @nested.find_where(waiter => waiter.ticket == ticket) is some(at) {
     _ = @take_nested(at)
-    return
-  }
-
-  // Requests that share a deadline give up oldest first, so this search is usually short.
-  for at in 0..@outside.size {
-    if @outside[at].ticket == ticket {
-      _ = @take_outside(at)
-      return
-    }
+  } else if @outside.remove(ticket) is some(ask) and ask.length is not none {
+    @declared[ask.needed].remove(ticket)
   }
 }
 
 pub spec fn Queue.has(self, waiter: Waiter) -> Bool {
-  @nested.has(waiter) or @outside.items().has(waiter)
+  @nested.has(waiter) or @outside.get(waiter.ticket) == waiter.ask
+}
+
+pub spec fn Waiter.is_outside_within(self, threads: Int, longest: Int) -> Bool {
+  @ask.ancestors == no_threads
+    and @ask.needed <= threads
+    and @ask.length is some(length)
+    and length <= longest
 }
 
 pub spec fn Queue.has_lost_only(self, ticket: Ticket, earlier: Queue) -> Bool {
