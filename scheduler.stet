@@ -201,7 +201,8 @@ pub fn Scheduler.next(edit self, now: Micros) -> Decision? {
     every job in old @queue.nested {
       every elder in old @queue.nested {
         if job.ticket == grant.ticket and (old self).competes_with(job, elder, now) {
-          grant.lent.count() == job.ask.needed and not (old self).awaits_own_teams(elder.ask)
+          grant.lent.count() == job.ask.needed
+            and not (old self).awaits_teams_around(job.ask, elder.ask)
         }
       }
     }
@@ -278,8 +279,11 @@ pub fn Scheduler.next(edit self, now: Micros) -> Decision? {
   }
 
   // The youngest may have just arrived, and isn't waiting if it's about to be started or refused.
-  earlier = @queue.nested.first_items(max(@queue.nested.size - 1, 0))
-  if @find_nested_jumper(oldest.ask, earlier, now) is some(jumper) {
+  // So a request that would have to give way but for that one is put off until that's known.
+  nested_jumper = @find_nested_jumper(oldest.ask, @queue.nested, now)
+  if nested_jumper is not none
+      and @find_nested_jumper(oldest.ask, @queue.nested[..@queue.nested.size - 1], now)
+        is some(jumper) {
     first = @first_in_line(jumper, oldest.ask, now)
     prove @may_go_first(first, oldest.ask, now)
     return @lend_ahead_of(oldest, first, now)
@@ -290,14 +294,15 @@ pub fn Scheduler.next(edit self, now: Micros) -> Decision? {
   }
 
   pinned = pinned_by(@queue.nested)
-  if @queue.nested.find_where(waiter => @would_overstay(waiter, oldest, pinned, now)) is some(at) {
+  if @leases.any(job => job.passed == oldest.ticket)
+      and @queue.nested.find_where(waiter => @would_overstay(waiter, oldest, pinned, now))
+        is some(at) {
     return :refuse(@queue.take_nested(at).ticket, :would_delay)
   }
 
   if @find_deadlocked() is some(at) { return :refuse(@queue.take_nested(at).ticket, :deadlock) }
 
-  // The youngest is waiting too, so another may no longer have to give way.
-  chosen = @find_nested_jumper(oldest.ask, @queue.nested, now) else {
+  chosen = nested_jumper else {
     if @fits_beside(oldest.ask, pinned) { return none }
 
     // The oldest can't start until some nested request has been dealt with.
@@ -328,7 +333,9 @@ fn Scheduler.find_nested_jumper(self, oldest: Ask, waiting: [Waiter], now: Micro
 
   @queue.nested.first_where(
     waiter => waiter.ask.needed == 0
-      or (@has_threads_for(waiter, waiting, now) and @may_jump(waiter.ask, oldest, now))
+      or (waiter.ask.needed <= @idle.count()
+        and @may_jump(waiter.ask, oldest, now)
+        and @has_threads_for(waiter, waiting, now))
   )
 }
 
@@ -339,15 +346,10 @@ fn Scheduler.has_threads_for(self, job: Waiter, waiting: [Waiter], now: Micros) 
   claim if result and (every waiter in waiting { @queue.nested.has(waiter) }) {
     not @lacks_threads(job, now)
   } by {
-    prove every elder in @queue.nested {
-      pinned_by(waiting).union(held_by_other_teams(elder.ask, @leases)).count()
-        <= pinned_by(@queue.nested).union(held_by_other_teams(elder.ask, @leases)).count()
-    } by {
-      thread_set.part_is_no_larger(
-        pinned_by(waiting).union(held_by_other_teams(elder.ask, @leases)),
-        pinned_by(@queue.nested).union(held_by_other_teams(elder.ask, @leases)),
-      )
-    }
+    thread_set.part_is_no_larger(
+      pinned_by(waiting).union(held_by_other_teams(job.ask, @leases)),
+      pinned_by(@queue.nested).union(held_by_other_teams(job.ask, @leases)),
+    )
   }
 
   claim if not result and waiting == @queue.nested { @lacks_threads(job, now) }
@@ -355,15 +357,13 @@ fn Scheduler.has_threads_for(self, job: Waiter, waiting: [Waiter], now: Micros) 
     or job.ask.needed > @idle.count()
     or @queue.nested.any(elder => @competes_with(job, elder, now))
 
+  idle_count = @idle.count()
   if job.ask.needed == 0 { return true }
-  job.ask.needed <= @idle.count()
-    and not @queue.nested.any(
-      other => @keeps_short(job, other, @idle.count(), now)
-        and @fits_beside(
-          other.ask,
-          pinned_by(waiting).union(held_by_other_teams(other.ask, @leases)),
-        )
-    )
+  if job.ask.needed > idle_count { return false }
+  held = pinned_by(waiting).union(held_by_other_teams(job.ask, @leases))
+  not @queue.nested.any(
+    other => @fits_beside(other.ask, held) and @keeps_short(job, other, idle_count, now)
+  )
 }
 
 // Removes the first outside request that's short enough to start ahead of the oldest.
@@ -622,13 +622,15 @@ fn Scheduler.find_unblocker(self, oldest: Ask, candidates: [Waiter], now: Micros
     more = kept.union(waiter.ask.ancestors)
     if @fits_beside(oldest, @held_for_good(more)) {
       kept = more
-    } else if @has_threads_for(waiter, @queue.nested, now) and candidates.has(waiter) {
+    } else if candidates.has(waiter) and @has_threads_for(waiter, @queue.nested, now) {
       return waiter
     }
   }
 
   prove every waiter in @queue.nested {
-    if @awaits_own_teams(waiter.ask) { not @is_stuck(waiter.ask) }
+    every job: Ask {
+      if @awaits_teams_around(job, waiter.ask) { not @is_stuck(waiter.ask) }
+    }
   }
 
   prove if candidates == @queue.nested {
@@ -652,20 +654,39 @@ fn Scheduler.first_in_line(self, job: Waiter, oldest: Ask, now: Micros) -> Waite
 
   if job.ask.needed == 0 { return job }
   var first = job
-  loop {
+  while @find_ready_elder(first, oldest, now) is some(elder) {
     invariant first == job or @can_unblock(first, oldest, now)
 
-    left_idle = @idle.count() - first.ask.wanted
-    elders = @queue.nested.filter(
-      other => other.ask.needed <= @idle.count() and @keeps_short(first, other, left_idle, now)
-    )
-    if elders.is_empty() or @find_deadlocked() is not none { return first }
-
-    // Those that have been giving way still do, since `job` needn't wait.
-    others = @queue.nested.filter(other => other.ticket != job.ticket)
-    ready = elders.filter(elder => @has_threads_for(elder, others, now))
-    first = @find_unblocker(oldest, ready, now) else return first
+    first = elder
   }
+
+  first
+}
+
+// Finds the first older request under `job`'s outside team that `job` would leave short of threads,
+// and that the oldest can't do without.
+fn Scheduler.find_ready_elder(self, job: Waiter, oldest: Ask, now: Micros) -> Waiter? {
+  proved require oldest.needed <= @size
+  claim if result is some(found) { @can_unblock(found, oldest, now) }
+
+  idle_count = @idle.count()
+  elders = @queue.nested.filter(
+    other => other.ask.needed <= idle_count
+      and @keeps_short(job, other, idle_count - job.ask.wanted, now)
+  )
+  if elders.is_empty() or @find_deadlocked() is not none { return none }
+  if @find_unblocker(oldest, elders, now) is none { return none }
+
+  // Those that have been giving way still do, since `job` needn't wait.
+  others = @queue.nested.filter(other => other.ticket != job.ticket)
+  for elder in elders {
+    if @has_threads_for(elder, others, now)
+        and @find_unblocker(oldest, [elder], now) is some(found) {
+      return found
+    }
+  }
+
+  none
 }
 
 // Starts a nested request. If it could hold up another team, or an older request under its own, it

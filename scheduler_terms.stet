@@ -131,17 +131,17 @@ spec fn Scheduler.competes_with(self, job: Waiter, elder: Waiter, now: Micros) -
     and not @must_wait_out(elder.ask, job.ask, now)
 }
 
-// Whether a nested request can be met from the idle threads, and those of its outside team's nested
-// teams in which no request is waiting.
-spec fn Scheduler.awaits_own_teams(self, ask: Ask) -> Bool {
-  ask.needed + pinned_by(@queue.nested).union(held_by_other_teams(ask, @leases)).count() <= @size
+// Whether `other` can be met from the idle threads, and those of the teams that are nested under
+// `job`'s outside team and have no request waiting in them.
+spec fn Scheduler.awaits_teams_around(self, job: Ask, other: Ask) -> Bool {
+  other.needed + pinned_by(@queue.nested).union(held_by_other_teams(job, @leases)).count() <= @size
 }
 
 // Whether a nested request's minimum isn't idle, or is being gathered for an older one.
 spec fn Scheduler.lacks_threads(self, job: Waiter, now: Micros) -> Bool {
   job.ask.needed > @idle.count()
     or (job.ask.needed > 0 and any elder in @queue.nested {
-      @competes_with(job, elder, now) and @awaits_own_teams(elder.ask)
+      @competes_with(job, elder, now) and @awaits_teams_around(job.ask, elder.ask)
     })
 }
 
