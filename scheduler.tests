@@ -169,6 +169,23 @@ test "the shorter of those goes first, even if it has to wait for threads" {
   expect pool.starts() == [(short, 2)]
 }
 
+test "a request still gives way when one in a nested team is refused as it arrives" {
+  var pool = Scheduler.new(8)
+  (team, other) = (pool.start(3), pool.start(2))
+  _ = pool.ask_inside(team, 1, 1)
+  some(:start(small)) = pool.next(0) else panic("the team didn't start")
+  _ = pool.ask(8, 8)
+  _ = pool.ask_inside(other, 6, 6)
+  older = pool.ask_inside(team, 3, 3)
+  _ = pool.ask_inside(team, 1, 1)
+  expect pool.starts() == []
+  inner = pool.ask_inside(small, 3, 3)
+  expect pool.next(0) == :refuse(inner, :deadlock)
+  expect pool.starts() == []
+  pool.release(small.ticket)
+  expect pool.starts() == [(older, 3)]
+}
+
 test "a job jumps the queue if it ends by the time that the oldest could start" {
   (length, now, jumps) =
     each((100, 0, true), (101, 0, false), (40, 60, true), (41, 60, false), (0, 101, false))
