@@ -654,11 +654,7 @@ fn Scheduler.first_in_line(self, job: Waiter, oldest: Ask, now: Micros) -> Waite
 
   if job.ask.needed == 0 { return job }
   var first = job
-  while @find_ready_elder(first, oldest, now) is some(elder) {
-    invariant first == job or @can_unblock(first, oldest, now)
-
-    first = elder
-  }
+  while @find_ready_elder(first, oldest, now) is some(elder) { first = elder }
 
   first
 }

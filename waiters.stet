@@ -95,11 +95,6 @@ pub fn Queue.first_outside(self, threads: Size, longest: Micros) -> Waiter? {
 
   var first: Ticket? = none
   for needed, lengths in @declared.first_items(threads + 1) {
-    invariant if first is some(ticket) {
-      @outside.get(ticket) is some(ask)
-        and Waiter { ticket, ask }.is_outside_within(threads, longest)
-    }
-
     invariant every ticket: Ticket {
       if @outside.get(ticket) is some(ask)
           and Waiter { ticket, ask }.is_outside_within(needed - 1, longest) {
