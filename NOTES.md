@@ -1,6 +1,6 @@
 # Notes
 ## Open questions about the spec
-None.
+- Should small nested jobs give way even if their lengths are very generous? Whether one could delay an older request goes by declared lengths, as it does between teams. Jobs that declare more than their team has left are all due when it is, so while one is running, the next counts as delaying nothing. They can then keep an older request short of threads until the team is due.
 
 ## Rules that must always hold
 1. No more threads work at once than the pool's size, and no thread is lent to two teams.
