@@ -1,22 +1,17 @@
 # Notes
-## Open questions about the spec
-- Should small nested jobs give way even if their lengths are very generous? Whether one could delay an older request goes by declared lengths, as it does between teams. Jobs that declare more than their team has left are all due when it is, so while one is running, the next counts as delaying nothing. They can then keep an older request short of threads until the team is due.
-
 ## Rules that must always hold
 1. No more threads work at once than the pool's size, and no thread is lent to two teams.
 2. My team has between my minimum and my preferred number of members, and their ranks are 0, 1, 2 and so on, each once. A subteam's ranks are too.
 3. Nobody gets past a barrier until the whole team has reached it, and other teams have no effect on it.
 4. My nested request never waits for threads that its ancestors hold.
 5. A length, declared or inherited, lets a request jump only if it won't delay the oldest waiting team, going by what has been declared and asked for.
-6. Nothing hangs. Every request is served or refused, and a member that fails doesn't leave the others at a barrier.
+6. Nothing hangs. Every request is served or refused, and nobody is left at a barrier or in a loop, whatever the other members do.
 7. A caller that's stopped costs the pool no threads, and leaves nobody else hanging.
-8. A request that goes ahead of the oldest never holds up another team's waiting nested request with threads that it only prefers.
+8. A request that goes ahead of the oldest never holds up a waiting nested request with threads that it only prefers. That protects any other team's request, and an older one in its own team that's short of threads.
 9. A loop that succeeds has run every index exactly once, and in at most 1,000 pieces if it picked its own piece size.
 10. If each piece's outcome depends only on its range, a loop's result or failure is the same to the last bit, whatever the team's size and timing.
-11. A loop never leaves a member hanging, whatever the others do.
-12. While my nested request is short of threads, no younger one holds it up with threads that it only prefers, even from my own team.
-13. Giving up has the same effect in a team of any size.
-14. Jumping or leaving the queue costs about the same however long the queue is.
+11. Giving up has the same effect in a team of any size.
+12. Jumping or leaving the queue costs about the same however long the queue is.
 
 ## Other rules
 - A nested request whose minimum can't be met is refused, and never given fewer members. One with a minimum of 1 is never refused and never waits.
@@ -28,16 +23,16 @@
 - A team keeps all its threads until its last member ends, even if some end early.
 - The oldest request takes as many idle threads as it prefers, even if others are waiting. No team grows once it has started.
 - A short job may delay a younger outside request. But it can't take threads that are being gathered for another team's nested request, or that the oldest needs such a request to have, since that team could then overrun. A nested request that only waits for its turn isn't protected, by this or by rule 8, so it may miss a chance to jump.
-- While a nested request is short of threads, a younger one under the same outside team that could delay it gets just its minimum. If that's over 1, it also gives way, which is to wait, as long as the older one can be met from the idle threads and those of that team's nested teams in which no request is waiting. A request that jumps or is refused as it arrives doesn't count as waiting.
+- While a nested request is short of threads, a younger one under the same outside team that could delay it gets just its minimum. If that's over 1, it also gives way, which is to wait, as long as the older one can be met from the idle threads and those of that team's nested teams in which no request is waiting. The youngest nested request doesn't count as waiting if it's about to jump or be refused, whether it has just arrived or not.
+- Small nested jobs that declare more than their team has left count as delaying nothing, so they can keep an older request short of threads until that team is due.
 - Once the older one's threads are idle, it has them first if it may go ahead of the oldest. If it has to wait for its turn, the younger one stops giving way.
 - Inside a job that has jumped, giving way counts as waiting for that job's own nested teams. If the older one then starts outside that job, the younger may still get `:would_delay`.
 - A nested request that goes ahead because the oldest needs its team to end is judged in the same way. It gets as many idle threads as it prefers if it would hold up nobody, and otherwise just its minimum.
 - If such a request declared no length, it can still wait for a nested minimum, whatever it inherited. One that declared a length counts as having jumped, so it may get `:would_delay`.
 - Nested teams may form a little slower while an outside caller asks nonstop.
-- Outside callers are woken in rounds only while more than four requests are waiting for each thread. A caller's deadline still applies while it waits for its round.
+- Outside callers are woken in rounds only while more than four requests are waiting for each thread.
 - A nested request fails with `:deadlock` as it arrives, if it and others would otherwise wait for each other's ancestors. That's so even if one of them has a deadline. Only `:would_delay` can refuse a request that has waited.
 - In judging whether a nested request may pass, it counts as ending when the first of its ancestors is due, unless its own length ends it sooner. Once that time has gone by, it inherits nothing, even from an ancestor that's due later.
-- A nested team of one lets others jump by its declared length, like any other.
 - A member that's canceled gets `:canceled` from every barrier, share, split, loop and request, whatever the size of its team. The exception is a request that prefers just one member, which runs even then, or if the pool is closing.
 - If several members fail, the caller gets the lowest rank's failure. `:member_left` is reported only if there's no other.
 - Once a member has left, has given up at a barrier or has made the wrong call, its team can't meet again. If that's a subteam or a nested team, the team that it's in still can.
