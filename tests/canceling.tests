@@ -3,6 +3,14 @@ import tasks
 import teams { Caller, Member, Pool, Request }
 import ./helpers { serve }
 
+// Counts the nested jobs that have run.
+locked port Progress = Tally { add, count }
+
+type Tally { jobs: Int = 0 }
+
+fn Tally.add(edit self) { @jobs += 1 }
+fn Tally.count(self) -> Int { @jobs }
+
 type Slow =
   | nap(Duration)
   | impatient_barrier(late_by: Duration)
@@ -10,6 +18,7 @@ type Slow =
   | unwanted_requests
   | endless_barriers
   | endless_nesting
+  | ten_jobs
 
 Slow is teams.Job {
   Value = Text
@@ -44,6 +53,10 @@ Slow is teams.Job {
         member.barrier()
       }
       :endless_nesting => _ = member.run(exactly(2), :endless_barriers)
+      :ten_jobs => for _ in 0..10 {
+        _ = member.run(Request { preferred: 2 }, :nap(100ms))
+        Progress.add()
+      }
     }
 
     "done"
@@ -52,7 +65,7 @@ Slow is teams.Job {
 
 fn exactly(size: Size) -> Request { Request { minimum: size, preferred: size } }
 
-with Pool = teams.new<Slow>(3)
+with Progress = Tally {}, Pool = teams.new<Slow>(3)
 
 test "a caller that gives up stops holding back the queue" {
   sim.set_max_delay(0ms)
@@ -127,4 +140,14 @@ test "a pool that's closing refuses the requests of abandoned teams" {
 
     expect caller.run(exactly(1), :nap(0s)) fails :canceled
   }))
+}
+
+test "a pool that's closing cuts an abandoned team short" with Pool = teams.new<Slow>(4) {
+  sim.set_max_delay(0ms)
+  zero = Clock.monotonic()
+  serve((caller: Caller<Slow>) => {
+    expect tasks.limit_waits(250ms, () => caller.run(exactly(1), :ten_jobs)) fails :canceled
+  })
+
+  expect Progress.count() == 3 and Clock.monotonic() - zero == 300ms
 }

@@ -1,6 +1,7 @@
 import tasks
 import teams { Caller, Failed, Member, Pool, Request }
 import ./helpers { serve }
+import ./plans { Plan, play }
 
 type Nest =
   | report_size
@@ -99,4 +100,10 @@ test "two teams that want each other's threads don't hang" {
   })
 
   expect sizes.sorted() == [0, 2]
+}
+
+test "a nested minimum can be too large on an idle pool, and be served on a busy one" {
+  outer = Plan { at: 1s, size: 1, preferred: 4, nested: [Plan { size: 2 }] }
+  expect play(4, [outer]) fails :too_large
+  expect play(4, [Plan { size: 2, work: 5s }, outer]) == [(0, 2), (1, 2), (5, 2)]
 }

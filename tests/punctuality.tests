@@ -105,3 +105,29 @@ test "what a request prefers never changes when the teams that were waiting star
 
   expect seconds[0] == seconds[1]
 }
+
+test "a generous length lets a long job jump, and the oldest waits for it" {
+  expect play(4, [
+    Plan { size: 2, length: 1h, work: 3s },
+    Plan { at: 1s, size: 4 },
+    Plan { at: 2s, size: 1, length: 50m, work: 50m },
+  ]) == [(0, 2), (3002, 4), (2, 1)]
+}
+
+test "a nested minimum that's asked for after a jump waits for that job, and so does the oldest" {
+  expect play(4, [
+    Plan { size: 2, length: 100s, nested: [Plan { at: 5s, size: 3, work: 90s }] },
+    Plan { at: 1s, size: 4 },
+    Plan { at: 2s, size: 1, length: 90s, work: 90s },
+  ]) == [(0, 2), (92, 3), (182, 4), (2, 1)]
+}
+
+test "a team with no length keeps another's nested request waiting beside idle threads" {
+  (length, nested_start, oldest_start) =
+    each<(teams.Length?, Int, Int)>((none, 3600, 3600), (1h, 2, 3))
+  expect play(4, [
+    Plan { size: 1, length: 10s, nested: [Plan { at: 2s, size: 2, length: 1s, work: 1s }] },
+    Plan { size: 1, length, work: 1h },
+    Plan { at: 1s, size: 3 },
+  ]) == [(0, 1), (nested_start, 2), (0, 1), (oldest_start, 3)]
+}

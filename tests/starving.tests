@@ -165,3 +165,20 @@ test "nor for one that needs the threads of a nested team in which a request is 
     Plan { at: 1s, size: 8 },
   ]) == [(0, 3), (0, 2), (100, 4), (101, 4), (4, 2), (0, 2), (111, 8)]
 }
+
+test "small jobs that declare more than their team has left keep a request short until it's due" {
+  times = Scene { small: Request { preferred: 2, length: 1h } }.times()
+  expect (times.large, times.oldest) == (5100, 9150)
+}
+
+// At 8 s, rank 2's request would have the idle thread if the youngest counted as waiting.
+test "a request goes on giving way while the youngest, which has waited, takes its turn" {
+  pair = Plan { size: 2, work: 1s }
+  nested: List<Plan> = [
+    Plan { at: 2s, size: 2, nested: [Plan { ..pair, at: 3s, work: 3s }, Plan { ..pair, at: 4s }] },
+    Plan { at: 3s, size: 3, work: 1s },
+    Plan { ..pair, at: 4s },
+  ]
+  expect play(7, [Plan { size: 5, nested }, Plan { at: 1s, size: 7 }])
+    == [(0, 5), (2, 2), (5, 2), (8, 2), (9, 3), (10, 2), (11, 7)]
+}
