@@ -3,7 +3,7 @@
 //
 // After any change, call `next` until it returns none.
 
-part scheduler_terms
+part scheduler_deadlocks, scheduler_giving_way, scheduler_jumping, scheduler_terms
 
 import ./thread_set { Thread, ThreadCount, ThreadSet, no_threads }
 import ./waiters { Queue, Waiter }
@@ -314,377 +314,6 @@ pub fn Scheduler.next(edit self, now: Micros) -> Decision? {
   @lend_ahead_of(oldest, first, now)
 }
 
-// Finds a nested request that can start ahead of the oldest. One that needs no threads always can,
-// since it can make do with its own.
-fn Scheduler.find_nested_jumper(self, oldest: Ask, waiting: [Waiter], now: Micros) -> Waiter? {
-  proved require every waiter in waiting { @queue.nested.has(waiter) }
-  claim if result is some(found) {
-    @queue.nested.has(found)
-      and not @lacks_threads(found, now)
-      and (found.ask.needed == 0
-        or @needs_ancestors_of(oldest, found.ask)
-        or @delays_nobody(found.ask, oldest, now))
-  } else {
-    every waiter in @queue.nested {
-      waiter.ask.needed > 0
-        and not (@has_threads_for(waiter, waiting, now) and @may_jump(waiter.ask, oldest, now))
-    }
-  }
-
-  @queue.nested.first_where(
-    waiter => waiter.ask.needed == 0
-      or (waiter.ask.needed <= @idle.count()
-        and @may_jump(waiter.ask, oldest, now)
-        and @has_threads_for(waiter, waiting, now))
-  )
-}
-
-// Whether a nested request's minimum is idle, and isn't being gathered for an older one under its
-// outside team. It only gives way to one that can be met once that team's nested teams have ended,
-// leaving out those that have one of the `waiting` requests in them. So that's never a deadlock.
-fn Scheduler.has_threads_for(self, job: Waiter, waiting: [Waiter], now: Micros) -> Bool {
-  claim if result and (every waiter in waiting { @queue.nested.has(waiter) }) {
-    not @lacks_threads(job, now)
-  } by {
-    thread_set.part_is_no_larger(
-      pinned_by(waiting).union(held_by_other_teams(job.ask, @leases)),
-      pinned_by(@queue.nested).union(held_by_other_teams(job.ask, @leases)),
-    )
-  }
-
-  claim if not result and waiting == @queue.nested { @lacks_threads(job, now) }
-  claim result
-    or job.ask.needed > @idle.count()
-    or @queue.nested.any(elder => @competes_with(job, elder, now))
-
-  idle_count = @idle.count()
-  if job.ask.needed == 0 { return true }
-  if job.ask.needed > idle_count { return false }
-  held = pinned_by(waiting).union(held_by_other_teams(job.ask, @leases))
-  not @queue.nested.any(
-    other => @fits_beside(other.ask, held) and @keeps_short(job, other, idle_count, now)
-  )
-}
-
-// Removes the first outside request that's short enough to start ahead of the oldest.
-fn Scheduler.take_outside_jumper(edit self, oldest: Ask, now: Micros) -> Waiter? {
-  proved require oldest.needed + oldest.ancestors.count() <= @size
-  claim if result is some(found) {
-    (old @queue).has(found)
-      and found.ask.ancestors == no_threads
-      and @queue.has_lost_only(found.ticket, old @queue)
-      and found.ask.needed <= @idle.count()
-      and found.ask.length is not none
-      and not @needs_ancestors_of(oldest, found.ask)
-      and (old self).delays_nobody(found.ask, oldest, now)
-  } else {
-    identical(self, old self)
-  }
-
-  idle_count = @idle.count()
-  if idle_count == 0 { return none }
-  shortest = try @queue.shortest_outside(idle_count)
-  longest = try @longest_jump(shortest, oldest, now)
-  jumper = try @queue.first_outside(idle_count, longest)
-  proof shorter_jobs_may_jump(self, jumper.ask, outside_job(longest), oldest, now)
-  @queue.withdraw(jumper.ticket)
-  jumper
-}
-
-// Returns the longest length that would let an outside request jump, unless even `shortest`
-// wouldn't. Such a job would end just as one of the running teams is due.
-fn Scheduler.longest_jump(self, shortest: Micros, oldest: Ask, now: Micros) -> Micros? {
-  claim if result is some(longest) { @may_jump(outside_job(longest), oldest, now) }
-
-  if not @may_jump(outside_job(shortest), oldest, now) { return none }
-  var lengths = @leases.filter_map(lease => Micros.of((try lease.due) - now))
-  lengths.sort()
-  lengths.get(lengths.partition_point(length => @may_jump(outside_job(length), oldest, now)) - 1)
-}
-
-// Only its length matters to whether an outside request would delay anybody.
-fn outside_job(length: Micros) -> Ask { Ask { needed: 1, wanted: 1, length } }
-
-// Whether there are enough threads for a request if those in `held` aren't available.
-fn Scheduler.fits_beside(self, ask: Ask, held: ThreadSet) -> Bool {
-  ask.needed <= @size - held.count()
-}
-
-// Whether the oldest request has to wait for `job` anyway, or `job` is too short to delay it.
-fn Scheduler.may_jump(self, job: Ask, oldest: Ask, now: Micros) -> Bool {
-  claim result == (@needs_ancestors_of(oldest, job) or @delays_nobody(job, oldest, now))
-
-  not @fits_beside(oldest, oldest.ancestors.union(job.ancestors))
-    or (@ends_before(job, oldest, now) and not @would_hold_up_a_team(job, oldest, now))
-}
-
-// Whether `job` could delay another team's nested request. That team might then overrun, and so
-// delay the oldest. A request that only waits for its turn doesn't count, unless the oldest needs
-// some such request to be served.
-fn Scheduler.would_hold_up_a_team(self, job: Ask, oldest: Ask, now: Micros) -> Bool {
-  claim result == not @spares_other_teams(job, oldest, now)
-
-  pinned = pinned_by(@queue.nested).without(job.ancestors)
-  is_needed = not @fits_beside(oldest, oldest.ancestors.union(pinned))
-  @queue.nested.any(
-    other => not other.ask.ancestors.overlaps(job.ancestors)
-      and (is_needed or other.ask.needed > @idle.count())
-      and not @ends_before(job, other.ask, now)
-  )
-}
-
-// Whether `other` is an older request under `job`'s outside team, which needs more than
-// `idle_count` threads, and which `job` could delay.
-fn Scheduler.keeps_short(self, job: Waiter, other: Waiter, idle_count: Int, now: Micros) -> Bool {
-  claim if idle_count == @idle.count() { result == @competes_with(job, other, now) }
-
-  other.ticket < job.ticket
-    and other.ask.needed > idle_count
-    and other.ask.ancestors.overlaps(job.ask.ancestors)
-    and not @ends_before(job.ask, other.ask, now)
-}
-
-// Whether another request can't start until `job` has ended, whatever `job` is lent.
-fn Scheduler.ends_before(self, job: Ask, other: Ask, now: Micros) -> Bool {
-  not @fits_beside(other, held_until_end_of(job, other, @leases, now))
-}
-
-// Returns the threads that another request can't have until `job` has ended: those of either one's
-// ancestors, and those of teams that are due to end no sooner than `job`. Any other team might end
-// at any moment.
-fn held_until_end_of(job: Ask, other: Ask, leases: [Lease], now: Micros) -> ThreadSet {
-  claim every thread: Thread {
-    result.has(thread)
-      == (other.ancestors.has(thread)
-        or job.ancestors.has(thread)
-        or leases.any(lease => lease.grant.family.has(thread) and outlasts(lease, job, now)))
-  }
-
-  claim result.count() >= other.ancestors.union(job.ancestors).count()
-
-  var held = other.ancestors.union(job.ancestors)
-  end = job.end(now)
-  if end == open_ended { return held }
-  for lease in leases {
-    if lease.due is some(due) and due >= end { held = held.union(lease.grant.family) }
-  }
-
-  held
-}
-
-// Returns the threads that can't come back while these requests wait.
-fn pinned_by(waiters: [Waiter]) -> ThreadSet {
-  claim every thread: Thread {
-    result.has(thread) == waiters.any(waiter => waiter.ask.ancestors.has(thread))
-  }
-
-  claim if waiters.is_empty() { result == no_threads }
-
-  var pinned = no_threads
-  for waiter in waiters { pinned = pinned.union(waiter.ask.ancestors) }
-  pinned
-}
-
-// Finds the youngest request that could never be met. A deadlock is found as soon as it forms, so
-// that's the one that caused it.
-fn Scheduler.find_deadlocked(self) -> Size? {
-  claim if result is some(at) {
-    at < @queue.nested.size and @is_youngest_in_deadlock(@queue.nested[at])
-  } else {
-    @has_no_deadlock()
-  }
-
-  lost = @held_for_good(no_threads)
-  @queue.nested.find_last_where(waiter => not @fits_beside(waiter.ask, lost))
-}
-
-// Returns the threads that would still be pinned once every request that can be met has been, if
-// those in `kept` never came back.
-fn Scheduler.held_for_good(self, kept: ThreadSet) -> ThreadSet {
-  claim @is_deadlocked(result, kept)
-  claim every threads: ThreadSet {
-    if @is_deadlocked(threads, kept) {
-      threads.is_within(result) and threads.count() <= result.count()
-    }
-  }
-
-  var held = kept.union(pinned_by(@queue.nested))
-  loop {
-    invariant every threads: ThreadSet {
-      if @is_deadlocked(threads, kept) { threads.is_within(held) }
-    }
-
-    prove every threads: ThreadSet {
-      if threads.is_within(held) { threads.count() <= held.count() }
-    } by {
-      thread_set.part_is_no_larger(threads, held)
-    }
-
-    still_held = kept.union(@pinned_by_unmet(held))
-    if still_held == held { return held }
-    held = still_held
-  }
-}
-
-// Returns the threads that are pinned by the requests that can't be met without those in `held`.
-fn Scheduler.pinned_by_unmet(self, held: ThreadSet) -> ThreadSet {
-  claim every thread: Thread { result.has(thread) == @waits_on(thread, held) }
-
-  var pinned = no_threads
-  for waiter in @queue.nested {
-    if not @fits_beside(waiter.ask, held) { pinned = pinned.union(waiter.ask.ancestors) }
-  }
-
-  pinned
-}
-
-// Whether a request that can't start yet is inside a job that passed the oldest by its length, and
-// would wait for more than that job's other nested teams. No length could have allowed for that.
-// Giving way to an older request counts as waiting for those teams, but waiting for a turn doesn't.
-fn Scheduler.would_overstay(
-  self,
-  waiter: Waiter,
-  oldest: Waiter,
-  pinned: ThreadSet,
-  now: Micros,
-) -> Bool {
-  @leases.any(
-    job => job.passed == oldest.ticket
-      and job.grant.lent.overlaps(waiter.ask.ancestors)
-      and if @has_threads_for(waiter, @queue.nested, now) {
-        not @may_jump(waiter.ask, oldest.ask, now)
-      } else {
-        waiter.ask.needed > @idle.union(held_within(job.grant, @leases).without(pinned)).count()
-      }
-  )
-}
-
-// Returns the threads that are lent to a job, or to a team that's nested in it.
-fn held_within(job: Grant, leases: [Lease]) -> ThreadSet {
-  claim every thread: Thread {
-    result.has(thread)
-      == leases.any(lease => lease.grant.lent.has(thread) and job.lent.overlaps(lease.grant.family))
-  }
-
-  var held = no_threads
-  for lease in leases {
-    if job.lent.overlaps(lease.grant.family) { held = held.union(lease.grant.lent) }
-  }
-
-  held
-}
-
-// Returns the threads that are lent under any outside team but the one that a request is nested in.
-fn held_by_other_teams(ask: Ask, leases: [Lease]) -> ThreadSet {
-  claim every thread: Thread {
-    result.has(thread) == leases.any(
-      lease => lease.grant.lent.has(thread) and not ask.ancestors.overlaps(lease.grant.family)
-    )
-  }
-
-  var held = no_threads
-  for lease in leases {
-    if not ask.ancestors.overlaps(lease.grant.family) { held = held.union(lease.grant.lent) }
-  }
-
-  held
-}
-
-// Finds a nested request among the `candidates` that the oldest can't do without, and that can
-// start now. The others are left waiting, the longest first, since they could take the threads that
-// such a request needs.
-fn Scheduler.find_unblocker(self, oldest: Ask, candidates: [Waiter], now: Micros) -> Waiter? {
-  proved require @has_no_deadlock() and oldest.needed <= @size
-  claim if result is some(found) {
-    candidates.has(found) and @can_unblock(found, oldest, now)
-  } else if candidates == @queue.nested {
-    not @is_stuck(oldest) or @queue.nested.any(waiter => @awaits_working_teams(waiter.ask))
-  }
-
-  prove every threads: ThreadSet {
-    if threads.is_within(no_threads) { threads.count() == 0 }
-  } by {
-    thread_set.part_is_no_larger(threads, no_threads)
-  }
-
-  prove @queue.nested.any(waiter => not @is_stuck(waiter.ask))
-    or @is_deadlocked(pinned_by(@queue.nested), no_threads)
-  if candidates.all(waiter => waiter.ask.needed > @idle.count()) { return none }
-  by_length = @queue.nested.sorted_by(waiter => waiter.ask.end(now))
-  var kept = no_threads
-  for at, waiter in reverse by_length {
-    invariant @can_do_without(kept, oldest)
-    invariant every next in by_length[..at] { @is_pinned_by_no_shorter(kept, next.ask, now) }
-    invariant every done in by_length[at..] {
-      done.ask.ancestors.is_within(kept) or @lacks_threads(done, now) or not candidates.has(done)
-    }
-
-    more = kept.union(waiter.ask.ancestors)
-    if @fits_beside(oldest, @held_for_good(more)) {
-      kept = more
-    } else if candidates.has(waiter) and @has_threads_for(waiter, @queue.nested, now) {
-      return waiter
-    }
-  }
-
-  prove every waiter in @queue.nested {
-    every job: Ask {
-      if @awaits_teams_around(job, waiter.ask) { not @is_stuck(waiter.ask) }
-    }
-  }
-
-  prove if candidates == @queue.nested {
-    every waiter in @queue.nested {
-      waiter.ask.ancestors.is_within(kept) or @lacks_threads(waiter, now)
-    }
-  }
-
-  prove candidates != @queue.nested
-    or @queue.nested.any(waiter => @awaits_working_teams(waiter.ask))
-    or @is_deadlocked(pinned_by(@queue.nested), kept)
-  none
-}
-
-// Returns `job`, unless it would take threads from an older request under its outside team that can
-// now go first too. Otherwise that one could lose its threads each time that they had been
-// gathered.
-fn Scheduler.first_in_line(self, job: Waiter, oldest: Ask, now: Micros) -> Waiter {
-  proved require oldest.needed <= @size
-  claim result == job or @can_unblock(result, oldest, now)
-
-  if job.ask.needed == 0 { return job }
-  var first = job
-  while @find_ready_elder(first, oldest, now) is some(elder) { first = elder }
-
-  first
-}
-
-// Finds the first older request under `job`'s outside team that `job` would leave short of threads,
-// and that the oldest can't do without.
-fn Scheduler.find_ready_elder(self, job: Waiter, oldest: Ask, now: Micros) -> Waiter? {
-  proved require oldest.needed <= @size
-  claim if result is some(found) { @can_unblock(found, oldest, now) }
-
-  idle_count = @idle.count()
-  elders = @queue.nested.filter(
-    other => other.ask.needed <= idle_count
-      and @keeps_short(job, other, idle_count - job.ask.wanted, now)
-  )
-  if elders.is_empty() or @find_deadlocked() is not none { return none }
-  if @find_unblocker(oldest, elders, now) is none { return none }
-
-  // Those that have been giving way still do, since `job` needn't wait.
-  others = @queue.nested.filter(other => other.ticket != job.ticket)
-  for elder in elders {
-    if @has_threads_for(elder, others, now)
-        and @find_unblocker(oldest, [elder], now) is some(found) {
-      return found
-    }
-  }
-
-  none
-}
-
 // Starts a nested request. If it could hold up another team, or an older request under its own, it
 // gets just the threads that it needs.
 fn Scheduler.lend_ahead_of(edit self, oldest: Waiter, jumper: Waiter, now: Micros) -> Decision {
@@ -714,4 +343,9 @@ fn Scheduler.lend(edit self, waiter: Waiter, now: Micros, passed: Ticket?) -> De
   @idle = @idle.without(lent)
   @leases.push(Lease { grant, due, passed })
   :start(grant)
+}
+
+// Whether there are enough threads for a request if those in `held` aren't available.
+fn Scheduler.fits_beside(self, ask: Ask, held: ThreadSet) -> Bool {
+  ask.needed <= @size - held.count()
 }

@@ -1,0 +1,125 @@
+// A nested request that's waiting pins its ancestors' threads. This finds the requests that could
+// never be met because of that, and those that have to be served before the oldest can be.
+
+part of scheduler
+
+// Returns the threads that can't come back while these requests wait.
+fn pinned_by(waiters: [Waiter]) -> ThreadSet {
+  claim every thread: Thread {
+    result.has(thread) == waiters.any(waiter => waiter.ask.ancestors.has(thread))
+  }
+
+  claim if waiters.is_empty() { result == no_threads }
+
+  var pinned = no_threads
+  for waiter in waiters { pinned = pinned.union(waiter.ask.ancestors) }
+  pinned
+}
+
+// Finds the youngest request that could never be met. A deadlock is found as soon as it forms, so
+// that's the one that caused it.
+fn Scheduler.find_deadlocked(self) -> Size? {
+  claim if result is some(at) {
+    at < @queue.nested.size and @is_youngest_in_deadlock(@queue.nested[at])
+  } else {
+    @has_no_deadlock()
+  }
+
+  lost = @held_for_good(no_threads)
+  @queue.nested.find_last_where(waiter => not @fits_beside(waiter.ask, lost))
+}
+
+// Returns the threads that would still be pinned once every request that can be met has been, if
+// those in `kept` never came back.
+fn Scheduler.held_for_good(self, kept: ThreadSet) -> ThreadSet {
+  claim @is_deadlocked(result, kept)
+  claim every threads: ThreadSet {
+    if @is_deadlocked(threads, kept) {
+      threads.is_within(result) and threads.count() <= result.count()
+    }
+  }
+
+  var held = kept.union(pinned_by(@queue.nested))
+  loop {
+    invariant every threads: ThreadSet {
+      if @is_deadlocked(threads, kept) { threads.is_within(held) }
+    }
+
+    prove every threads: ThreadSet {
+      if threads.is_within(held) { threads.count() <= held.count() }
+    } by {
+      thread_set.part_is_no_larger(threads, held)
+    }
+
+    still_held = kept.union(@pinned_by_unmet(held))
+    if still_held == held { return held }
+    held = still_held
+  }
+}
+
+// Returns the threads that are pinned by the requests that can't be met without those in `held`.
+fn Scheduler.pinned_by_unmet(self, held: ThreadSet) -> ThreadSet {
+  claim every thread: Thread { result.has(thread) == @waits_on(thread, held) }
+
+  var pinned = no_threads
+  for waiter in @queue.nested {
+    if not @fits_beside(waiter.ask, held) { pinned = pinned.union(waiter.ask.ancestors) }
+  }
+
+  pinned
+}
+
+// Finds a nested request among the `candidates` that the oldest can't do without, and that can
+// start now. The others are left waiting, the longest first, since they could take the threads that
+// such a request needs.
+fn Scheduler.find_unblocker(self, oldest: Ask, candidates: [Waiter], now: Micros) -> Waiter? {
+  proved require @has_no_deadlock() and oldest.needed <= @size
+  claim if result is some(found) {
+    candidates.has(found) and @can_unblock(found, oldest, now)
+  } else if candidates == @queue.nested {
+    not @is_stuck(oldest) or @queue.nested.any(waiter => @awaits_working_teams(waiter.ask))
+  }
+
+  prove every threads: ThreadSet {
+    if threads.is_within(no_threads) { threads.count() == 0 }
+  } by {
+    thread_set.part_is_no_larger(threads, no_threads)
+  }
+
+  prove @queue.nested.any(waiter => not @is_stuck(waiter.ask))
+    or @is_deadlocked(pinned_by(@queue.nested), no_threads)
+  if candidates.all(waiter => waiter.ask.needed > @idle.count()) { return none }
+  by_length = @queue.nested.sorted_by(waiter => waiter.ask.end(now))
+  var kept = no_threads
+  for at, waiter in reverse by_length {
+    invariant @can_do_without(kept, oldest)
+    invariant every next in by_length[..at] { @is_pinned_by_no_shorter(kept, next.ask, now) }
+    invariant every done in by_length[at..] {
+      done.ask.ancestors.is_within(kept) or @lacks_threads(done, now) or not candidates.has(done)
+    }
+
+    more = kept.union(waiter.ask.ancestors)
+    if @fits_beside(oldest, @held_for_good(more)) {
+      kept = more
+    } else if candidates.has(waiter) and @has_threads_for(waiter, @queue.nested, now) {
+      return waiter
+    }
+  }
+
+  prove every waiter in @queue.nested {
+    every job: Ask {
+      if @awaits_teams_around(job, waiter.ask) { not @is_stuck(waiter.ask) }
+    }
+  }
+
+  prove if candidates == @queue.nested {
+    every waiter in @queue.nested {
+      waiter.ask.ancestors.is_within(kept) or @lacks_threads(waiter, now)
+    }
+  }
+
+  prove candidates != @queue.nested
+    or @queue.nested.any(waiter => @awaits_working_teams(waiter.ask))
+    or @is_deadlocked(pinned_by(@queue.nested), kept)
+  none
+}

@@ -1,0 +1,98 @@
+// How the nested requests under one outside team share its spare threads. A younger one gives way
+// to an older one that's short of them, or a stream of small jobs could starve a large one.
+
+part of scheduler
+
+// Whether a nested request's minimum is idle, and isn't being gathered for an older one under its
+// outside team. It only gives way to one that can be met once that team's nested teams have ended,
+// leaving out those that have one of the `waiting` requests in them. So that's never a deadlock.
+fn Scheduler.has_threads_for(self, job: Waiter, waiting: [Waiter], now: Micros) -> Bool {
+  claim if result and (every waiter in waiting { @queue.nested.has(waiter) }) {
+    not @lacks_threads(job, now)
+  } by {
+    thread_set.part_is_no_larger(
+      pinned_by(waiting).union(held_by_other_teams(job.ask, @leases)),
+      pinned_by(@queue.nested).union(held_by_other_teams(job.ask, @leases)),
+    )
+  }
+
+  claim if not result and waiting == @queue.nested { @lacks_threads(job, now) }
+  claim result
+    or job.ask.needed > @idle.count()
+    or @queue.nested.any(elder => @competes_with(job, elder, now))
+
+  idle_count = @idle.count()
+  if job.ask.needed == 0 { return true }
+  if job.ask.needed > idle_count { return false }
+  held = pinned_by(waiting).union(held_by_other_teams(job.ask, @leases))
+  not @queue.nested.any(
+    other => @fits_beside(other.ask, held) and @keeps_short(job, other, idle_count, now)
+  )
+}
+
+// Whether `other` is an older request under `job`'s outside team, which needs more than
+// `idle_count` threads, and which `job` could delay.
+fn Scheduler.keeps_short(self, job: Waiter, other: Waiter, idle_count: Int, now: Micros) -> Bool {
+  claim if idle_count == @idle.count() { result == @competes_with(job, other, now) }
+
+  other.ticket < job.ticket
+    and other.ask.needed > idle_count
+    and other.ask.ancestors.overlaps(job.ask.ancestors)
+    and not @ends_before(job.ask, other.ask, now)
+}
+
+// Returns the threads that are lent under any outside team but the one that a request is nested in.
+fn held_by_other_teams(ask: Ask, leases: [Lease]) -> ThreadSet {
+  claim every thread: Thread {
+    result.has(thread) == leases.any(
+      lease => lease.grant.lent.has(thread) and not ask.ancestors.overlaps(lease.grant.family)
+    )
+  }
+
+  var held = no_threads
+  for lease in leases {
+    if not ask.ancestors.overlaps(lease.grant.family) { held = held.union(lease.grant.lent) }
+  }
+
+  held
+}
+
+// Returns `job`, unless it would take threads from an older request under its outside team that can
+// now go first too. Otherwise that one could lose its threads each time that they had been
+// gathered.
+fn Scheduler.first_in_line(self, job: Waiter, oldest: Ask, now: Micros) -> Waiter {
+  proved require oldest.needed <= @size
+  claim result == job or @can_unblock(result, oldest, now)
+
+  if job.ask.needed == 0 { return job }
+  var first = job
+  while @find_ready_elder(first, oldest, now) is some(elder) { first = elder }
+
+  first
+}
+
+// Finds the first older request under `job`'s outside team that `job` would leave short of threads,
+// and that the oldest can't do without.
+fn Scheduler.find_ready_elder(self, job: Waiter, oldest: Ask, now: Micros) -> Waiter? {
+  proved require oldest.needed <= @size
+  claim if result is some(found) { @can_unblock(found, oldest, now) }
+
+  idle_count = @idle.count()
+  elders = @queue.nested.filter(
+    other => other.ask.needed <= idle_count
+      and @keeps_short(job, other, idle_count - job.ask.wanted, now)
+  )
+  if elders.is_empty() or @find_deadlocked() is not none { return none }
+  if @find_unblocker(oldest, elders, now) is none { return none }
+
+  // Those that have been giving way still do, since `job` needn't wait.
+  others = @queue.nested.filter(other => other.ticket != job.ticket)
+  for elder in elders {
+    if @has_threads_for(elder, others, now)
+        and @find_unblocker(oldest, [elder], now) is some(found) {
+      return found
+    }
+  }
+
+  none
+}
