@@ -278,12 +278,8 @@ pub fn Scheduler.next(edit self, now: Micros) -> Decision? {
     return @lend(oldest, now, none)
   }
 
-  // The youngest may have just arrived, and isn't waiting if it's about to be started or refused.
-  // So a request that would have to give way but for that one is put off until that's known.
-  nested_jumper = @find_nested_jumper(oldest.ask, @queue.nested, now)
-  if nested_jumper is not none
-      and @find_nested_jumper(oldest.ask, @queue.nested[..@queue.nested.size - 1], now)
-        is some(jumper) {
+  nested_jumper = @find_nested_jumper(oldest.ask, now)
+  if nested_jumper is some(:ready(jumper)) {
     first = @first_in_line(jumper, oldest.ask, now)
     prove @may_go_first(first, oldest.ask, now)
     return @lend_ahead_of(oldest, first, now)
@@ -302,7 +298,9 @@ pub fn Scheduler.next(edit self, now: Micros) -> Decision? {
 
   if @find_deadlocked() is some(at) { return :refuse(@queue.take_nested(at).ticket, :deadlock) }
 
-  chosen = nested_jumper else {
+  chosen = if nested_jumper is some(:put_off(jumper)) {
+    jumper
+  } else {
     if @fits_beside(oldest.ask, pinned) { return none }
 
     // The oldest can't start until some nested request has been dealt with.

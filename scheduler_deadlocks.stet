@@ -101,7 +101,7 @@ fn Scheduler.find_unblocker(self, oldest: Ask, candidates: [Waiter], now: Micros
     more = kept.union(waiter.ask.ancestors)
     if @fits_beside(oldest, @held_for_good(more)) {
       kept = more
-    } else if candidates.has(waiter) and @has_threads_for(waiter, @queue.nested, now) {
+    } else if candidates.has(waiter) and @has_threads_for(waiter, now) {
       return waiter
     }
   }

@@ -3,29 +3,35 @@
 
 part of scheduler
 
-// Whether a nested request's minimum is idle, and isn't being gathered for an older one under its
-// outside team. It only gives way to one that can be met once that team's nested teams have ended,
-// leaving out those that have one of the `waiting` requests in them. So that's never a deadlock.
-fn Scheduler.has_threads_for(self, job: Waiter, waiting: [Waiter], now: Micros) -> Bool {
-  claim if result and (every waiter in waiting { @queue.nested.has(waiter) }) {
-    not @lacks_threads(job, now)
-  } by {
-    thread_set.part_is_no_larger(
-      pinned_by(waiting).union(held_by_other_teams(job.ask, @leases)),
-      pinned_by(@queue.nested).union(held_by_other_teams(job.ask, @leases)),
-    )
+// Whether a nested request's minimum is idle, and isn't being gathered for an older one.
+fn Scheduler.has_threads_for(self, job: Waiter, now: Micros) -> Bool {
+  claim result == not @lacks_threads(job, now)
+
+  job.ask.needed == 0
+    or (job.ask.needed <= @idle.count() and not @gives_way(job, pinned_by(@queue.nested), now))
+}
+
+// Whether `job` would have to give way if `leaver` weren't waiting. The team that `leaver` is in
+// could then end, and so there might be enough threads to come for an older request.
+fn Scheduler.gives_way_without(self, job: Waiter, leaver: Waiter, now: Micros) -> Bool {
+  claim if result { @queue.nested.any(elder => @competes_with(job, elder, now)) }
+
+  if job.ask.needed == 0 { return false }
+  var pinned = no_threads
+  for other in @queue.nested {
+    if other.ticket != leaver.ticket { pinned = pinned.union(other.ask.ancestors) }
   }
 
-  claim if not result and waiting == @queue.nested { @lacks_threads(job, now) }
-  claim result
-    or job.ask.needed > @idle.count()
-    or @queue.nested.any(elder => @competes_with(job, elder, now))
+  @gives_way(job, pinned, now)
+}
 
+// Whether `job` has to leave the idle threads for an older request. It only does so for one that
+// can be met once their outside team's nested teams have ended, leaving out those that are `pinned`
+// by a waiting request. So giving way is never a deadlock.
+fn Scheduler.gives_way(self, job: Waiter, pinned: ThreadSet, now: Micros) -> Bool {
   idle_count = @idle.count()
-  if job.ask.needed == 0 { return true }
-  if job.ask.needed > idle_count { return false }
-  held = pinned_by(waiting).union(held_by_other_teams(job.ask, @leases))
-  not @queue.nested.any(
+  held = pinned.union(held_by_other_teams(job.ask, @leases))
+  @queue.nested.any(
     other => @fits_beside(other.ask, held) and @keeps_short(job, other, idle_count, now)
   )
 }
@@ -86,9 +92,8 @@ fn Scheduler.find_ready_elder(self, job: Waiter, oldest: Ask, now: Micros) -> Wa
   if @find_unblocker(oldest, elders, now) is none { return none }
 
   // Those that have been giving way still do, since `job` needn't wait.
-  others = @queue.nested.filter(other => other.ticket != job.ticket)
   for elder in elders {
-    if @has_threads_for(elder, others, now)
+    if not @gives_way_without(elder, job, now)
         and @find_unblocker(oldest, [elder], now) is some(found) {
       return found
     }

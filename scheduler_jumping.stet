@@ -3,29 +3,42 @@
 
 part of scheduler
 
-// Finds a nested request that can start ahead of the oldest. One that needs no threads always can,
-// since it can make do with its own.
-fn Scheduler.find_nested_jumper(self, oldest: Ask, waiting: [Waiter], now: Micros) -> Waiter? {
-  proved require every waiter in waiting { @queue.nested.has(waiter) }
-  claim if result is some(found) {
-    @queue.nested.has(found)
-      and not @lacks_threads(found, now)
-      and (found.ask.needed == 0
-        or @needs_ancestors_of(oldest, found.ask)
-        or @delays_nobody(found.ask, oldest, now))
+// A nested request that can start ahead of the oldest. It's `put_off` if it would have to give way
+// but for the youngest nested request, which may be about to jump or be refused. That's so whether
+// the youngest has just arrived or has been waiting.
+type NestedJumper = ready(Waiter) | put_off(Waiter)
+
+// Finds the first that's ready, or else the first that's put off. One that needs no threads is
+// always ready, since it can make do with its own.
+fn Scheduler.find_nested_jumper(self, oldest: Ask, now: Micros) -> NestedJumper? {
+  claim if result is some(:ready(found) | :put_off(found)) {
+    @queue.nested.has(found) and @is_nested_jumper(found, oldest, now)
   } else {
+    every waiter in @queue.nested { not @is_nested_jumper(waiter, oldest, now) }
+  }
+
+  claim if result is some(:put_off(_)) {
     every waiter in @queue.nested {
-      waiter.ask.needed > 0
-        and not (@has_threads_for(waiter, waiting, now) and @may_jump(waiter.ask, oldest, now))
+      not @is_nested_jumper(waiter, oldest, now)
+        or (waiter.ask.needed > 0
+          and @queue.nested.any(elder => @competes_with(waiter, elder, now)))
     }
   }
 
-  @queue.nested.first_where(
-    waiter => waiter.ask.needed == 0
-      or (waiter.ask.needed <= @idle.count()
-        and @may_jump(waiter.ask, oldest, now)
-        and @has_threads_for(waiter, waiting, now))
-  )
+  youngest = try @queue.nested.last()
+  idle_count = @idle.count()
+  var put_off: Waiter? = none
+  for job in @queue.nested {
+    if job.ask.needed == 0 { return :ready(job) }
+    if job.ask.needed <= idle_count
+        and @may_jump(job.ask, oldest, now)
+        and @has_threads_for(job, now) {
+      if not @gives_way_without(job, youngest, now) { return :ready(job) }
+      if put_off is none { put_off = job }
+    }
+  }
+
+  :put_off(try put_off)
 }
 
 // Removes the first outside request that's short enough to start ahead of the oldest.
@@ -131,7 +144,7 @@ fn Scheduler.would_overstay(
   @leases.any(
     job => job.passed == oldest.ticket
       and job.grant.lent.overlaps(waiter.ask.ancestors)
-      and if @has_threads_for(waiter, @queue.nested, now) {
+      and if @has_threads_for(waiter, now) {
         not @may_jump(waiter.ask, oldest.ask, now)
       } else {
         waiter.ask.needed > @idle.union(held_within(job.grant, @leases).without(pinned)).count()

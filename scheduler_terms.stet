@@ -149,6 +149,13 @@ spec fn Scheduler.can_unblock(self, job: Waiter, oldest: Ask, now: Micros) -> Bo
   @queue.nested.has(job) and not @lacks_threads(job, now) and @is_way_out(job.ask, oldest, now)
 }
 
+spec fn Scheduler.is_nested_jumper(self, job: Waiter, oldest: Ask, now: Micros) -> Bool {
+  not @lacks_threads(job, now)
+    and (job.ask.needed == 0
+      or @needs_ancestors_of(oldest, job.ask)
+      or @delays_nobody(job.ask, oldest, now))
+}
+
 spec fn Scheduler.may_go_first(self, job: Waiter, oldest: Ask, now: Micros) -> Bool {
   @queue.nested.has(job)
     and (every other in @queue.nested { other.ticket != job.ticket or other == job })
