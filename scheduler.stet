@@ -301,10 +301,7 @@ pub fn Scheduler.next(edit self, now: Micros) -> Decision? {
   chosen = if nested_jumper is some(:put_off(jumper)) {
     jumper
   } else {
-    if @fits_beside(oldest.ask, pinned) { return none }
-
-    // The oldest can't start until some nested request has been dealt with.
-    try @find_unblocker(oldest.ask, @queue.nested, now)
+    try @find_unblocker(oldest.ask, now)
   }
 
   first = @first_in_line(chosen, oldest.ask, now)

@@ -69,15 +69,42 @@ fn Scheduler.pinned_by_unmet(self, held: ThreadSet) -> ThreadSet {
   pinned
 }
 
-// Finds a nested request among the `candidates` that the oldest can't do without, and that can
-// start now. The others are left waiting, the longest first, since they could take the threads that
-// such a request needs.
-fn Scheduler.find_unblocker(self, oldest: Ask, candidates: [Waiter], now: Micros) -> Waiter? {
+// Finds a nested request that the oldest can't do without, and that can start now.
+fn Scheduler.find_unblocker(self, oldest: Ask, now: Micros) -> Waiter? {
   proved require @has_no_deadlock() and oldest.needed <= @size
   claim if result is some(found) {
-    candidates.has(found) and @can_unblock(found, oldest, now)
-  } else if candidates == @queue.nested {
+    @can_unblock(found, oldest, now)
+  } else {
     not @is_stuck(oldest) or @queue.nested.any(waiter => @awaits_working_teams(waiter.ask))
+  }
+
+  if @fits_beside(oldest, pinned_by(@queue.nested)) { return none }
+  prove @queue.nested.any(waiter => not @is_stuck(waiter.ask))
+    or @is_deadlocked(pinned_by(@queue.nested), no_threads)
+  if @queue.nested.all(waiter => waiter.ask.needed > @idle.count()) { return none }
+  needed = @needed_by(oldest, now)
+  if needed.first_where(waiter => @has_threads_for(waiter, now)) is some(found) { return found }
+
+  prove every waiter in @queue.nested {
+    every job: Ask {
+      if @awaits_teams_around(job, waiter.ask) { not @is_stuck(waiter.ask) }
+    }
+  }
+
+  none
+}
+
+// Returns the nested requests that have to be served before the oldest can be. As many as possible
+// are left waiting, the longest first, since they could take the threads that the others need.
+fn Scheduler.needed_by(self, oldest: Ask, now: Micros) -> List<Waiter> {
+  proved require @has_no_deadlock() and oldest.needed <= @size
+  claim every job in result { @queue.nested.has(job) and @is_way_out(job.ask, oldest, now) }
+
+  // The oldest can do without the teams of all the rest.
+  claim any rest: ThreadSet {
+    @can_do_without(rest, oldest) and every waiter in @queue.nested {
+      waiter.ask.ancestors.is_within(rest) or result.has(waiter)
+    }
   }
 
   prove every threads: ThreadSet {
@@ -86,40 +113,25 @@ fn Scheduler.find_unblocker(self, oldest: Ask, candidates: [Waiter], now: Micros
     thread_set.part_is_no_larger(threads, no_threads)
   }
 
-  prove @queue.nested.any(waiter => not @is_stuck(waiter.ask))
-    or @is_deadlocked(pinned_by(@queue.nested), no_threads)
-  if candidates.all(waiter => waiter.ask.needed > @idle.count()) { return none }
   by_length = @queue.nested.sorted_by(waiter => waiter.ask.end(now))
-  var kept = no_threads
+  var kept = no_threads, needed = List<Waiter>()
   for at, waiter in reverse by_length {
     invariant @can_do_without(kept, oldest)
     invariant every next in by_length[..at] { @is_pinned_by_no_shorter(kept, next.ask, now) }
     invariant every done in by_length[at..] {
-      done.ask.ancestors.is_within(kept) or @lacks_threads(done, now) or not candidates.has(done)
+      done.ask.ancestors.is_within(kept) or needed.has(done)
     }
 
+    invariant every job in needed { @queue.nested.has(job) and @is_way_out(job.ask, oldest, now) }
+
+    // The first test only saves time.
     more = kept.union(waiter.ask.ancestors)
-    if @fits_beside(oldest, @held_for_good(more)) {
+    if @fits_beside(oldest, more) and @fits_beside(oldest, @held_for_good(more)) {
       kept = more
-    } else if candidates.has(waiter) and @has_threads_for(waiter, now) {
-      return waiter
+    } else {
+      needed.push(waiter)
     }
   }
 
-  prove every waiter in @queue.nested {
-    every job: Ask {
-      if @awaits_teams_around(job, waiter.ask) { not @is_stuck(waiter.ask) }
-    }
-  }
-
-  prove if candidates == @queue.nested {
-    every waiter in @queue.nested {
-      waiter.ask.ancestors.is_within(kept) or @lacks_threads(waiter, now)
-    }
-  }
-
-  prove candidates != @queue.nested
-    or @queue.nested.any(waiter => @awaits_working_teams(waiter.ask))
-    or @is_deadlocked(pinned_by(@queue.nested), kept)
-  none
+  needed
 }

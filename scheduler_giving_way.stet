@@ -15,6 +15,7 @@ fn Scheduler.has_threads_for(self, job: Waiter, now: Micros) -> Bool {
 // could then end, and so there might be enough threads to come for an older request.
 fn Scheduler.gives_way_without(self, job: Waiter, leaver: Waiter, now: Micros) -> Bool {
   claim if result { @queue.nested.any(elder => @competes_with(job, elder, now)) }
+  claim result or job.ask.needed > @idle.count() or not @lacks_threads(job, now)
 
   if job.ask.needed == 0 { return false }
   var pinned = no_threads
@@ -22,6 +23,10 @@ fn Scheduler.gives_way_without(self, job: Waiter, leaver: Waiter, now: Micros) -
     if other.ticket != leaver.ticket { pinned = pinned.union(other.ask.ancestors) }
   }
 
+  proof thread_set.part_is_no_larger(
+    pinned.union(held_by_other_teams(job.ask, @leases)),
+    pinned_by(@queue.nested).union(held_by_other_teams(job.ask, @leases)),
+  )
   @gives_way(job, pinned, now)
 }
 
@@ -89,15 +94,8 @@ fn Scheduler.find_ready_elder(self, job: Waiter, oldest: Ask, now: Micros) -> Wa
       and @keeps_short(job, other, idle_count - job.ask.wanted, now)
   )
   if elders.is_empty() or @find_deadlocked() is not none { return none }
-  if @find_unblocker(oldest, elders, now) is none { return none }
+  needed = @needed_by(oldest, now)
 
   // Those that have been giving way still do, since `job` needn't wait.
-  for elder in elders {
-    if not @gives_way_without(elder, job, now)
-        and @find_unblocker(oldest, [elder], now) is some(found) {
-      return found
-    }
-  }
-
-  none
+  elders.first_where(elder => needed.has(elder) and not @gives_way_without(elder, job, now))
 }
