@@ -1,7 +1,8 @@
 // Decides who gets which threads, and when. It's plain data with no waits, so tests can step
 // through it.
 //
-// After any change, call `next` until it returns none.
+// After any change, call `next` until it returns none. `choose` has the order in which that tries
+// things, and the parts have the rules for each.
 
 part scheduler_deadlocks, scheduler_giving_way, scheduler_jumping, scheduler_terms
 
@@ -121,9 +122,59 @@ pub fn Scheduler.release(edit self, ticket: Ticket) -> ignorable ThreadSet {
   lent
 }
 
-// Starts the oldest request if there are enough threads for it. Until there are, the idle ones are
-// kept for it, and only lent to a request that won't delay it. The passing of time never lets a
-// request jump, or leaves the queue stuck, so there's no need for a timer.
+// What's to be done next. A request that starts may have been cut down to its minimum, and `passed`
+// is for its lease.
+type Choice = start(Waiter, passed: Ticket?) | refuse(Waiter, Refusal)
+
+// Tries each way of moving the queue on, in order. Until the oldest request can start, the idle
+// threads are kept for it, and only lent to a request that won't delay it.
+fn Scheduler.choose(self, now: Micros) -> Choice? {
+  // 1. The oldest starts.
+  oldest = try @queue.oldest()
+  if oldest.ask.needed <= @idle.count() { return :start(oldest, none) }
+
+  // 2. A nested request jumps, unless it's put off until step 6.
+  jumper = @find_nested_jumper(oldest.ask, now)
+  if jumper is some(:ready(job)) { return @send_ahead(job, oldest, now) }
+
+  // 3. An outside request jumps.
+  if @find_outside_jumper(oldest.ask, now) is some(job) { return :start(job, oldest.ticket) }
+
+  // 4. A request is refused, since its wait could make a job that has jumped late.
+  if @find_overstaying(oldest, now) is some(job) { return :refuse(job, :would_delay) }
+
+  // 5. A request is refused, since it could never be met.
+  if @find_deadlocked() is some(job) { return :refuse(job, :deadlock) }
+
+  // 6. The request that was put off jumps after all.
+  if jumper is some(:put_off(job)) { return @send_ahead(job, oldest, now) }
+
+  // 7. A nested request goes first, since the oldest can't start until it has been served.
+  @send_ahead(try @find_unblocker(oldest.ask, now), oldest, now)
+}
+
+// Chooses to start a nested request ahead of the oldest, or else one that's before it in line. If
+// that could hold up another team, or an older request under its own, it gets just its minimum.
+fn Scheduler.send_ahead(self, chosen: Waiter, oldest: Waiter, now: Micros) -> Choice {
+  proved require oldest.ask.needed <= @size and @may_go_first(chosen, oldest.ask, now)
+
+  job = @first_in_line(chosen, oldest.ask, now)
+  prove @may_go_first(job, oldest.ask, now)
+
+  // One that declared no length, and goes first only to unblock the oldest, may still wait later.
+  may_jump = @may_jump(job.ask, oldest.ask, now)
+  is_by_length = @fits_beside(oldest.ask, oldest.ask.ancestors.union(job.ask.ancestors))
+    and (job.ask.length is not none or may_jump)
+  is_limited = job.ask.wanted > job.ask.needed
+    and ((job.ask.needed == 0 and not may_jump)
+      or @would_hold_up_a_team(job.ask, oldest.ask, now)
+      or @queue.nested.any(other => @keeps_short(job, other, @idle.count(), now)))
+  ask = if is_limited { Ask { ..job.ask, wanted: job.ask.needed } } else { job.ask }
+  :start(Waiter { ..job, ask }, if is_by_length { oldest.ticket } else { none })
+}
+
+// Makes the decision that `choose` finds, if there is one. The passing of time never lets a request
+// jump, or leaves the queue stuck, so there's no need for a timer.
 pub fn Scheduler.next(edit self, now: Micros) -> Decision? {
   // A team is lent only idle threads, and as many as it asked for.
   claim if result is some(:start(grant)) {
@@ -272,63 +323,20 @@ pub fn Scheduler.next(edit self, now: Micros) -> Decision? {
     }
   }
 
-  oldest = try @queue.oldest()
-  if oldest.ask.needed <= @idle.count() {
-    @queue.withdraw(oldest.ticket)
-    return @lend(oldest, now, none)
+  match try @choose(now) {
+    :start(waiter, passed) => {
+      @queue.withdraw(waiter.ticket)
+      :start(@lend(waiter, now, passed))
+    }
+    :refuse(waiter, reason) => {
+      @queue.withdraw(waiter.ticket)
+      :refuse(waiter.ticket, reason)
+    }
   }
-
-  nested_jumper = @find_nested_jumper(oldest.ask, now)
-  if nested_jumper is some(:ready(jumper)) {
-    first = @first_in_line(jumper, oldest.ask, now)
-    prove @may_go_first(first, oldest.ask, now)
-    return @lend_ahead_of(oldest, first, now)
-  }
-
-  if @take_outside_jumper(oldest.ask, now) is some(jumper) {
-    return @lend(jumper, now, oldest.ticket)
-  }
-
-  pinned = pinned_by(@queue.nested)
-  if @leases.any(job => job.passed == oldest.ticket)
-      and @queue.nested.find_where(waiter => @would_overstay(waiter, oldest, pinned, now))
-        is some(at) {
-    return :refuse(@queue.take_nested(at).ticket, :would_delay)
-  }
-
-  if @find_deadlocked() is some(at) { return :refuse(@queue.take_nested(at).ticket, :deadlock) }
-
-  chosen = if nested_jumper is some(:put_off(jumper)) {
-    jumper
-  } else {
-    try @find_unblocker(oldest.ask, now)
-  }
-
-  first = @first_in_line(chosen, oldest.ask, now)
-  prove @may_go_first(first, oldest.ask, now)
-  @lend_ahead_of(oldest, first, now)
-}
-
-// Starts a nested request. If it could hold up another team, or an older request under its own, it
-// gets just the threads that it needs.
-fn Scheduler.lend_ahead_of(edit self, oldest: Waiter, jumper: Waiter, now: Micros) -> Decision {
-  proved require @queue.nested.has(jumper)
-
-  // One that declared no length, and goes first only to unblock the oldest, may still wait later.
-  may_jump = @may_jump(jumper.ask, oldest.ask, now)
-  is_by_length = @fits_beside(oldest.ask, oldest.ask.ancestors.union(jumper.ask.ancestors))
-    and (jumper.ask.length is not none or may_jump)
-  is_limited = jumper.ask.wanted > jumper.ask.needed
-    and ((jumper.ask.needed == 0 and not may_jump)
-      or @would_hold_up_a_team(jumper.ask, oldest.ask, now)
-      or @queue.nested.any(other => @keeps_short(jumper, other, @idle.count(), now)))
-  ask = if is_limited { Ask { ..jumper.ask, wanted: jumper.ask.needed } } else { jumper.ask }
-  @queue.withdraw(jumper.ticket)
-  @lend(Waiter { ..jumper, ask }, now, if is_by_length { oldest.ticket } else { none })
 }
 
 // The lowest threads go first, so that the same few are reused while they're still awake.
-fn Scheduler.lend(edit self, waiter: Waiter, now: Micros, passed: Ticket?) -> Decision {
+fn Scheduler.lend(edit self, waiter: Waiter, now: Micros, passed: Ticket?) -> Grant {
   proved require @is_about_to_start(waiter.ticket)
 
   lent = @idle.lowest(waiter.ask.wanted)
@@ -337,7 +345,7 @@ fn Scheduler.lend(edit self, waiter: Waiter, now: Micros, passed: Ticket?) -> De
   grant = Grant { ticket: waiter.ticket, lent, family, ends_by: due else waiter.ask.ends_by }
   @idle = @idle.without(lent)
   @leases.push(Lease { grant, due, passed })
-  :start(grant)
+  grant
 }
 
 // Whether there are enough threads for a request if those in `held` aren't available.

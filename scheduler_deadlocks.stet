@@ -18,15 +18,15 @@ fn pinned_by(waiters: [Waiter]) -> ThreadSet {
 
 // Finds the youngest request that could never be met. A deadlock is found as soon as it forms, so
 // that's the one that caused it.
-fn Scheduler.find_deadlocked(self) -> Size? {
-  claim if result is some(at) {
-    at < @queue.nested.size and @is_youngest_in_deadlock(@queue.nested[at])
+fn Scheduler.find_deadlocked(self) -> Waiter? {
+  claim if result is some(found) {
+    @queue.nested.has(found) and @is_youngest_in_deadlock(found)
   } else {
     @has_no_deadlock()
   }
 
   lost = @held_for_good(no_threads)
-  @queue.nested.find_last_where(waiter => not @fits_beside(waiter.ask, lost))
+  @queue.nested.last_where(waiter => not @fits_beside(waiter.ask, lost))
 }
 
 // Returns the threads that would still be pinned once every request that can be met has been, if

@@ -41,19 +41,16 @@ fn Scheduler.find_nested_jumper(self, oldest: Ask, now: Micros) -> NestedJumper?
   :put_off(try put_off)
 }
 
-// Removes the first outside request that's short enough to start ahead of the oldest.
-fn Scheduler.take_outside_jumper(edit self, oldest: Ask, now: Micros) -> Waiter? {
+// Finds the first outside request that's short enough to start ahead of the oldest.
+fn Scheduler.find_outside_jumper(self, oldest: Ask, now: Micros) -> Waiter? {
   proved require oldest.needed + oldest.ancestors.count() <= @size
   claim if result is some(found) {
-    (old @queue).has(found)
+    @queue.has(found)
       and found.ask.ancestors == no_threads
-      and @queue.has_lost_only(found.ticket, old @queue)
       and found.ask.needed <= @idle.count()
       and found.ask.length is not none
       and not @needs_ancestors_of(oldest, found.ask)
-      and (old self).delays_nobody(found.ask, oldest, now)
-  } else {
-    identical(self, old self)
+      and @delays_nobody(found.ask, oldest, now)
   }
 
   idle_count = @idle.count()
@@ -62,7 +59,6 @@ fn Scheduler.take_outside_jumper(edit self, oldest: Ask, now: Micros) -> Waiter?
   longest = try @longest_jump(shortest, oldest, now)
   jumper = try @queue.first_outside(idle_count, longest)
   proof shorter_jobs_may_jump(self, jumper.ask, outside_job(longest), oldest, now)
-  @queue.withdraw(jumper.ticket)
   jumper
 }
 
@@ -129,6 +125,13 @@ fn held_until_end_of(job: Ask, other: Ask, leases: [Lease], now: Micros) -> Thre
   }
 
   held
+}
+
+// Finds the first nested request whose wait could make a job that has passed the oldest late.
+fn Scheduler.find_overstaying(self, oldest: Waiter, now: Micros) -> Waiter? {
+  if not @leases.any(job => job.passed == oldest.ticket) { return none }
+  pinned = pinned_by(@queue.nested)
+  @queue.nested.first_where(waiter => @would_overstay(waiter, oldest, pinned, now))
 }
 
 // Whether a request that can't start yet is inside a job that passed the oldest by its length, and

@@ -159,11 +159,7 @@ spec fn Scheduler.is_nested_jumper(self, job: Waiter, oldest: Ask, now: Micros) 
 spec fn Scheduler.may_go_first(self, job: Waiter, oldest: Ask, now: Micros) -> Bool {
   @queue.nested.has(job)
     and (every other in @queue.nested { other.ticket != job.ticket or other == job })
-    and not @lacks_threads(job, now)
-    and (job.ask.needed == 0
-      or @needs_ancestors_of(oldest, job.ask)
-      or @delays_nobody(job.ask, oldest, now)
-      or @is_way_out(job.ask, oldest, now))
+    and (@is_nested_jumper(job, oldest, now) or @can_unblock(job, oldest, now))
 }
 
 spec fn Scheduler.delays_nobody(self, job: Ask, oldest: Ask, now: Micros) -> Bool {

@@ -109,7 +109,7 @@ pub fn Queue.first_outside(self, threads: Size, longest: Micros) -> Waiter? {
   Waiter { ticket, ask: @outside.get(ticket) else panic("each length is a waiting request's") }
 }
 
-pub fn Queue.take_nested(edit self, at: Size) -> Waiter {
+fn Queue.take_nested(edit self, at: Size) -> Waiter {
   require at < @nested.size
   claim result == (old @nested)[at] and @has_lost_only(result.ticket, old self)
 
