@@ -79,6 +79,7 @@ fn Scheduler.find_unblocker(self, oldest: Ask, now: Micros) -> Waiter? {
   }
 
   if @fits_beside(oldest, pinned_by(@queue.nested)) { return none }
+  proof thread_set.part_is_no_larger(pinned_by(@queue.nested), no_threads)
   prove @queue.nested.any(waiter => not @is_stuck(waiter.ask))
     or @is_deadlocked(pinned_by(@queue.nested), no_threads)
   if @queue.nested.all(waiter => waiter.ask.needed > @idle.count()) { return none }
@@ -88,6 +89,17 @@ fn Scheduler.find_unblocker(self, oldest: Ask, now: Micros) -> Waiter? {
   prove every waiter in @queue.nested {
     every job: Ask {
       if @awaits_teams_around(job, waiter.ask) { not @is_stuck(waiter.ask) }
+    }
+  }
+
+  prove every waiter in @queue.nested { not needed.has(waiter) or @lacks_threads(waiter, now) }
+  prove @queue.nested.any(waiter => @awaits_working_teams(waiter.ask))
+    or every waiter in @queue.nested { not needed.has(waiter) or @is_stuck(waiter.ask) }
+  prove @queue.nested.any(waiter => @awaits_working_teams(waiter.ask)) or every rest: ThreadSet {
+    if (every waiter in @queue.nested {
+      waiter.ask.ancestors.is_within(rest) or needed.has(waiter)
+    }) {
+      @is_deadlocked(pinned_by(@queue.nested), rest)
     }
   }
 
