@@ -287,21 +287,23 @@ pub fn Scheduler.next(edit self, now: Micros) -> Decision? {
     }
   }
 
-  // Nor is one left waiting or refused beside enough idle threads, if it would delay nobody. One
-  // that could only delay an older request under its outside team isn't refused for that, and only
-  // waits if it has to give way.
-  claim if result is not some(:start(_)) and (old @queue).oldest() is some(first) {
-    every waiter in old @queue.nested {
-      waiter.ask.needed > @idle.count()
-        or not (old self).delays_nobody(waiter.ask, first.ask, now)
-        or (result != some(:refuse(waiter.ticket, :would_delay))
-          and (old @queue.nested).any(elder => (old self).competes_with(waiter, elder, now)))
-    }
-  }
-
+  // Nor is one left waiting beside enough idle threads if it would delay nobody, unless it has to
+  // give way.
   claim if result is none and @queue.oldest() is some(first) {
     every waiter in @queue.nested {
       @lacks_threads(waiter, now) or not @delays_nobody(waiter.ask, first.ask, now)
+    }
+  }
+
+  // Such a request is never refused as one that would delay. Another is only refused ahead of it if
+  // it competes with an older request under its own outside team.
+  claim if result is some(:refuse(ticket, reason)) and (old @queue).oldest() is some(first) {
+    every waiter in old @queue.nested {
+      if waiter.ask.needed <= @idle.count()
+          and (old self).delays_nobody(waiter.ask, first.ask, now) {
+        (ticket != waiter.ticket or reason is not :would_delay)
+          and (old @queue.nested).any(elder => (old self).competes_with(waiter, elder, now))
+      }
     }
   }
 
