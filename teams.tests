@@ -3,6 +3,7 @@
 
 import cores
 import sim
+import ./support/requests { exactly }
 
 // A simulated spin gives way to the other threads 144 times, and then sleeps. A lag is how many
 // times the thread that it's waiting for gives way first.
@@ -86,8 +87,6 @@ Spin is Job {
     "done"
   }
 }
-
-fn exactly(size: Size) -> Request { Request { minimum: size, preferred: size } }
 
 fn spin(step: Step, lag: Int) -> Spin { Spin { step, lag, alarm: tasks.Notify.new() } }
 

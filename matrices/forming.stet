@@ -2,6 +2,7 @@
 
 import cores
 import teams { Caller, Member, Pool, Request }
+import ../support/requests { exactly }
 
 type Probe =
   | nothing
@@ -35,8 +36,6 @@ Probe is teams.Job {
     }
   }
 }
-
-fn exactly(size: Size) -> Request { Request { minimum: size, preferred: size } }
 
 // Returns the microseconds for each of `times` repeats, from the middle of five runs.
 fn micros_each<E>(times: Int, repeat: fn(Int) fails E) -> F64 fails E {

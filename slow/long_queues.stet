@@ -9,6 +9,7 @@ import cores
 import random
 import tasks
 import teams { Caller, Member, Pool, Request }
+import ../support/requests { exactly }
 
 const crowd = 100_000
 const unhurried = Request { preferred: 1 }
@@ -47,10 +48,6 @@ Chore is teams.Job {
 
     began
   }
-}
-
-fn exactly(size: Size, length: teams.Length? = none) -> Request {
-  Request { minimum: size, preferred: size, length }
 }
 
 // Returns when the team began.

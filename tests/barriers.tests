@@ -1,6 +1,7 @@
 import sim
 import tasks
-import teams { Caller, Failed, Member, Pool, Request }
+import teams { Caller, Failed, Member, Pool }
+import ../support/requests { exactly }
 import ./helpers { serve }
 
 // Counts arrivals at each of a team's rounds, without the package's help.
@@ -59,8 +60,6 @@ Drill is teams.Job {
     member.rank
   }
 }
-
-fn exactly(size: Size) -> Request { Request { minimum: size, preferred: size } }
 
 with Arrivals = Counts {}, Pool = teams.new<Drill>(5)
 

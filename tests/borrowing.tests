@@ -3,7 +3,8 @@
 import random
 import sim
 import tasks
-import teams { Caller, Member, Pool, Request }
+import teams { Caller, Member, Pool }
+import ../support/requests { exactly }
 import ./helpers { serve }
 
 // Each member works for `before`, asks for the `nested` team, and works for `after` even if that's
@@ -31,10 +32,6 @@ Errand is teams.Job {
     _ = tasks.sleep(@after)
     diary
   }
-}
-
-fn exactly(size: Size, length: teams.Length?) -> Request {
-  Request { minimum: size, preferred: size, length }
 }
 
 data Arrival { at: Duration, size: Size, length: teams.Length?, job: Errand }

@@ -1,6 +1,7 @@
 import sim
 import tasks
 import teams { Caller, Member, Pool, Request }
+import ../support/requests { exactly }
 import ./helpers { serve }
 
 // Counts the nested jobs that have run.
@@ -62,8 +63,6 @@ Slow is teams.Job {
     "done"
   }
 }
-
-fn exactly(size: Size) -> Request { Request { minimum: size, preferred: size } }
 
 with Progress = Tally {}, Pool = teams.new<Slow>(3)
 

@@ -1,8 +1,8 @@
 // A routine can't choose the size of its team, so it has to hear of a deadline at any size.
 
 import tasks
-import teams { Caller, Member, Pool, Request }
-import ./helpers { serve }
+import teams { Member, Pool, Request }
+import ./helpers { run }
 
 // Works past its deadline, and then makes one of these calls.
 type Overdue = barrier | share | split | nest | each_piece | gather | fold
@@ -29,14 +29,12 @@ Overdue is teams.Job {
   }
 }
 
-fn run(size: Size, job: Overdue) {
-  _ = serve((caller: Caller<Overdue>) => caller.run(Request { preferred: size }, job))
-}
-
 with Pool = teams.new<Overdue>(3)
 
-test "a team of one hears of its deadline at a barrier" { expect run(1, :barrier) fails :canceled }
+test "a team of one hears of its deadline at a barrier" {
+  expect run<Overdue>(1, :barrier) fails :canceled
+}
 
 test "each call that might wait reports a deadline, however much of the pool its team has" {
-  expect run(each(1..=3), each(Overdue.all)) fails :canceled
+  expect run<Overdue>(each(1..=3), each(Overdue.all)) fails :canceled
 }

@@ -2,8 +2,9 @@
 
 import sim
 import tasks
-import teams { Caller, Failed, Member, Piece, Pool, Request }
-import ./helpers { serve }
+import teams { Failed, Member, Piece, Pool }
+import ../support/requests { exactly }
+import ./helpers { Form, run }
 
 // `delays` is how long each piece takes.
 type Sums =
@@ -15,8 +16,6 @@ type Sums =
   | nested(size: Size)
   | forms(List<Form>)
   | endless(Form)
-
-type Form = plain | gathering | folding
 
 fn index_sum(piece: Piece<Sums>) -> List<F64> {
   var sum = 0
@@ -113,14 +112,8 @@ Sums is teams.Job {
   }
 }
 
-fn exactly(size: Size) -> Request { Request { minimum: size, preferred: size } }
-
-fn run(size: Size, job: Sums) -> List<List<F64>> {
-  serve((caller: Caller<Sums>) => caller.run(exactly(size), job))
-}
-
 fn expect_everywhere(size: Size, job: Sums, expected: List<F64>) {
-  expect simulate(only: [], () => run(size, job)) == List.filled(size, expected)
+  expect simulate(only: [], () => run<Sums>(size, job)) == List.filled(size, expected)
 }
 
 with Pool = teams.new<Sums>(4)
@@ -136,9 +129,9 @@ test "a piece size above the count gives one piece" {
 
 test "a count of 0 runs no piece, and gives no results or the starting value" {
   size = each(1..=4)
-  expect run(size, :own_indexes(0, 1)).flatten().is_empty()
-  expect run(size, :gather(0, 1)).flatten().is_empty()
-  expect run(size, :fold(0, 1)) == List.filled(size, [-1.0])
+  expect run<Sums>(size, :own_indexes(0, 1)).flatten().is_empty()
+  expect run<Sums>(size, :gather(0, 1)).flatten().is_empty()
+  expect run<Sums>(size, :fold(0, 1)) == List.filled(size, [-1.0])
 }
 
 test "a fold begins with its starting value, and combines in order of piece" {
@@ -149,7 +142,7 @@ test "a sum of floats is the same in a team of any size, whichever piece ends fi
   sim.set_max_delay(0ms)
   size = each(1..=4)
   delays: List<Int> = [each(0..4), each(0..4), each(0..4), each(0..4)]
-  expect run(size, :add([1e16, 1.0, -1e16, 1.0], delays)) == List.filled(size, [1.0])
+  expect run<Sums>(size, :add([1e16, 1.0, -1e16, 1.0], delays)) == List.filled(size, [1.0])
 }
 
 type Small = Int where 0 <= it <= 20
@@ -162,13 +155,13 @@ test "the members' own variables see every index once between them" (
 ) {
   seen = simulate(
     only: [],
-    () => run(size, :own_indexes(count, 1 + extra)).flatten().sorted_by(index => index),
+    () => run<Sums>(size, :own_indexes(count, 1 + extra)).flatten().sorted_by(index => index),
   )
   expect seen == List.filled_by(count, index => F64(index))
 }
 
 test "each subteam has a loop of its own, and the whole team's still works" {
-  expect simulate(only: [], () => run(4, :by_halves))
+  expect simulate(only: [], () => run<Sums>(4, :by_halves))
     == [[4950.0, 10.0], [45.0, 10.0], [4950.0, 10.0], [45.0, 10.0]]
 }
 
@@ -181,7 +174,7 @@ test "a team that's nested in a piece has loops of its own" {
 test "no piece runs if members differ in form" {
   (usual, odd) = (each(Form.all), each(Form.all))
   if usual != odd {
-    _ = simulate(only: [], () => run(3, :forms([usual, usual, odd])))
+    _ = simulate(only: [], () => run<Sums>(3, :forms([usual, usual, odd])))
   }
 }
 

@@ -3,8 +3,9 @@
 
 import random
 import tasks
-import teams { Caller, Failed, Member, Pool, Request }
-import ./helpers { serve }
+import teams { Failed, Member, Pool }
+import ../support/requests { exactly }
+import ./helpers { agreed }
 
 type Call = barrier | share | split | each_piece | gather | fold
 
@@ -69,32 +70,24 @@ fn count_for_a_while(edit member: Member<Script>) -> Int fails teams.Error | Fai
   member.share(ran).value.sum(indexes => indexes.size)
 }
 
-fn exactly(size: Size) -> Request { Request { minimum: size, preferred: size } }
-
-// Every member has to see the same.
-fn run(size: Size, steps: List<Step>) -> List<Text> {
-  values = serve((caller: Caller<Script>) => caller.run(exactly(size), Script { steps }))
-  expect values.all(endings => endings == values[0])
-  values[0]
-}
-
 with Pool = teams.new<Script>(4)
 
 test "a team whose loop was canceled can't share a partial answer" {
-  expect run(each(2, 1), [:count_for_a_while]) fails :member_left
+  expect agreed(each(2, 1), Script { steps: [:count_for_a_while] }) fails :member_left
 }
 
 test "no team meets once its members have given up" {
   size = each(2, 1)
   steps: List<Step> = [:caught([:give_up(each(Call.all))]), :caught([:call(each(Call.all))])]
-  expect run(size, steps) == ["canceled", "member_left"]
-  expect run(1, [:nested(size, steps)]) == ["canceled", "member_left"]
-  expect run(size, [:in_subteam(steps)]) == ["canceled", "member_left"]
+  expect agreed(size, Script { steps }) == ["canceled", "member_left"]
+  expect agreed(1, Script { steps: [:nested(size, steps)] }) == ["canceled", "member_left"]
+  expect agreed(size, Script { steps: [:in_subteam(steps)] }) == ["canceled", "member_left"]
 }
 
 test "giving up in a subteam or a nested team leaves the outer team able to meet" {
   inner: Step = each(:in_subteam([:give_up(:barrier)]), :nested(1, [:give_up(:barrier)]))
-  expect run(each(2, 1), [:caught([inner]), :caught([:call(:barrier)])]) == ["canceled", "done"]
+  expect agreed(each(2, 1), Script { steps: [:caught([inner]), :caught([:call(:barrier)])] })
+    == ["canceled", "done"]
 }
 
 fn random_steps(edit rng: random.Rng, depth: Int) -> List<Step> {
@@ -114,5 +107,5 @@ fn random_steps(edit rng: random.Rng, depth: Int) -> List<Step> {
 test "each call of any script ends the same way in a team of any size" (seed: u32) {
   var rng = random.new(seed)
   steps = random_steps(edit rng, 0)
-  expect run(1, steps) == run(2 + rng.below(3), steps)
+  expect agreed(1, Script { steps }) == agreed(2 + rng.below(3), Script { steps })
 }

@@ -1,6 +1,7 @@
 import tasks
 import teams { Caller, Failed, Member, Pool, Request }
-import ./helpers { serve }
+import ../support/requests { exactly }
+import ./helpers { run, serve }
 import ./plans { Plan, play }
 
 type Nest =
@@ -50,47 +51,41 @@ fn size_granted(edit member: Member<Nest>, request: Request) -> Int {
   sizes.size
 }
 
-fn exactly(size: Size) -> Request { Request { minimum: size, preferred: size } }
-
-fn run(size: Size, job: Nest) -> List<Int> {
-  serve((caller: Caller<Nest>) => caller.run(exactly(size), job))
-}
-
 with Pool = teams.new<Nest>(4)
 
 test "a nested team is its requester and the idle threads" {
-  expect run(1, :each_asks(Request { preferred: 9 })) == [4]
-  expect run(1, :each_asks(Request { preferred: 2 })) == [2]
-  expect run(1, :each_asks(Request { preferred: 1 })) == [1]
-  expect run(4, :each_asks(Request { preferred: 4 })) == [1, 1, 1, 1]
+  expect run<Nest>(1, :each_asks(Request { preferred: 9 })) == [4]
+  expect run<Nest>(1, :each_asks(Request { preferred: 2 })) == [2]
+  expect run<Nest>(1, :each_asks(Request { preferred: 1 })) == [1]
+  expect run<Nest>(4, :each_asks(Request { preferred: 4 })) == [1, 1, 1, 1]
 }
 
 test "a minimum that needs the ancestors' threads is refused" {
-  expect run(3, :each_asks(exactly(3))) == [0, 0, 0]
-  expect run(4, :each_asks(exactly(2))) == [0, 0, 0, 0]
+  expect run<Nest>(3, :each_asks(exactly(3))) == [0, 0, 0]
+  expect run<Nest>(4, :each_asks(exactly(2))) == [0, 0, 0, 0]
 
   // A grandparent's threads count too.
-  expect run(2, :first_asks(exactly(2), Box.of(:each_asks(exactly(3))))) == [0, 0]
-  expect run(2, :first_asks(exactly(2), Box.of(:each_asks(exactly(2))))) == [2, 0]
+  expect run<Nest>(2, :first_asks(exactly(2), Box.of(:each_asks(exactly(3))))) == [0, 0]
+  expect run<Nest>(2, :first_asks(exactly(2), Box.of(:each_asks(exactly(2))))) == [2, 0]
 }
 
 test "members take turns with the spare threads" {
-  expect simulate(only: [], () => run(2, :each_asks(exactly(3)))) == [3, 3]
+  expect simulate(only: [], () => run<Nest>(2, :each_asks(exactly(3)))) == [3, 3]
 }
 
 test "a subteam's ancestors include the rest of its team" {
-  expect simulate(only: [], () => run(3, :halves_ask(exactly(2)))) == [2, 2, 2]
-  expect run(3, :halves_ask(exactly(3))) == [0, 0, 0]
+  expect simulate(only: [], () => run<Nest>(3, :halves_ask(exactly(2)))) == [2, 2, 2]
+  expect run<Nest>(3, :halves_ask(exactly(3))) == [0, 0, 0]
 }
 
 test "a nested team's failure passes up through its parent" {
   rank = each(0..3)
   simulate(only: [], () => {
-    expect run(2, :first_asks(exactly(3), Box.of(:fail_at(rank)))) fails Failed {
+    expect run<Nest>(2, :first_asks(exactly(3), Box.of(:fail_at(rank)))) fails Failed {
       problem: "singular",
     }
 
-    expect run(4, :report_size) == [4, 4, 4, 4]
+    expect run<Nest>(4, :report_size) == [4, 4, 4, 4]
   })
 }
 

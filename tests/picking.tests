@@ -2,8 +2,8 @@
 
 import sim
 import tasks
-import teams { Caller, Failed, Member, Piece, Pool, Request }
-import ./helpers { serve }
+import teams { Failed, Member, Piece, Pool }
+import ./helpers { Form, agreed, run }
 
 // Every piece and every member returns a list of numbers.
 type Picking =
@@ -16,8 +16,6 @@ type Picking =
   | failing
   | by_halves
   | disagreeing(Form)
-
-type Form = plain | gathering | folding
 
 fn sum_over(piece: Piece<Picking>, term: fn(Int) -> Int) -> Int {
   var sum = 0
@@ -100,72 +98,61 @@ Picking is teams.Job {
   }
 }
 
-fn run(size: Size, job: Picking) -> List<List<Int>> {
-  serve((caller: Caller<Picking>) => caller.run(Request { minimum: size, preferred: size }, job))
-}
-
-// Returns what every member got, which has to be the same.
-fn agreed(size: Size, job: Picking) -> List<Int> {
-  values = run(size, job)
-  expect values == List.filled(size, values[0])
-  values[0]
-}
-
 with Pool = teams.new<Picking>(4)
 
 test "each index of a small count is a piece" {
   size = each(1..=4)
-  expect simulate(only: [], () => agreed(size, :squares(5))) == [0, 1, 4, 9, 16]
+  expect simulate(only: [], () => agreed<Picking>(size, :squares(5))) == [0, 1, 4, 9, 16]
 }
 
 test "with no piece size and a count of 0, no piece runs" {
   size = each(1..=4)
-  expect agreed(size, :own_indexes(0)).is_empty()
-  expect agreed(size, :squares(0)).is_empty()
-  expect agreed(size, :index_sum(0)) == no_pieces
+  expect agreed<Picking>(size, :own_indexes(0)).is_empty()
+  expect agreed<Picking>(size, :squares(0)).is_empty()
+  expect agreed<Picking>(size, :index_sum(0)) == no_pieces
 }
 
 test "a large count makes at least eight pieces for each member, and at most 1,000" {
-  tally = agreed(4, :index_sum(1_000_000))
+  tally = agreed<Picking>(4, :index_sum(1_000_000))
   expect tally[0] == 499_999_500_000 and 32 <= tally[1] <= 1000
 }
 
 test "the largest team gets at least 256 pieces" with Pool = teams.new<Picking>(255) {
-  tally = agreed(255, :index_sum(1_000_000))
+  tally = agreed<Picking>(255, :index_sum(1_000_000))
   expect tally[0] == 499_999_500_000 and 256 <= tally[1] <= 1000
 }
 
 test "the largest count makes at most 1,000 pieces" {
-  tally = agreed(2, :index_count(9_223_372_036_854_775_807))
+  tally = agreed<Picking>(2, :index_count(9_223_372_036_854_775_807))
   expect tally[0] == 9_223_372_036_854_775_807 and 16 <= tally[1] <= 1000
 }
 
 test "a plain loop that picks its piece size runs every index once" {
   count = each(1, 511, 512, 513, 10_000)
-  expect run(each(1..=4), :own_indexes(count)).flatten().sorted()
+  expect run<Picking>(each(1..=4), :own_indexes(count)).flatten().sorted()
     == List.filled_by(count, index => index)
 }
 
 test "a team of any size gets the same pieces" {
   count = each(9, 100, 1000, 1_000_003, Int.max_value())
-  expect agreed(each(2..=4), :firsts(count)) == agreed(1, :firsts(count))
+  expect agreed<Picking>(each(2..=4), :firsts(count)) == agreed<Picking>(1, :firsts(count))
 }
 
 test "uneven work evens out, where equal shares would take over 218 s" {
   sim.set_max_delay(0ms)
-  expect 499_500 / 4 <= agreed(4, :uneven)[0] <= 150_000
+  expect 499_500 / 4 <= agreed<Picking>(4, :uneven)[0] <= 150_000
 }
 
 test "every member gets the lowest index that fails, and a barrier then succeeds" {
-  _ = simulate(only: [], () => run(4, :failing))
+  _ = simulate(only: [], () => run<Picking>(4, :failing))
 }
 
 test "one subteam can leave the piece size out while another gives one" {
-  expect simulate(only: [], () => run(4, :by_halves)).map(tally => tally[0])
+  expect simulate(only: [], () => run<Picking>(4, :by_halves)).map(tally => tally[0])
     == [49_995_000, 45, 49_995_000, 45]
 }
 
 test "no piece runs if only some members give a piece size" {
   form = each(Form.all)
-  _ = simulate(only: [], () => run(3, :disagreeing(form)))
+  _ = simulate(only: [], () => run<Picking>(3, :disagreeing(form)))
 }

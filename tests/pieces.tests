@@ -2,7 +2,8 @@
 
 import sim
 import tasks
-import teams { Caller, Failed, Member, Piece, Pool, Request }
+import teams { Caller, Failed, Member, Piece, Pool }
+import ../support/requests { exactly }
 import ./helpers { serve }
 
 // A piece works for `time`. Then it runs a nested team that works for 5 s, if it `nests` one of
@@ -97,8 +98,6 @@ Script is teams.Job {
     "done"
   }
 }
-
-fn exactly(size: Size) -> Request { Request { minimum: size, preferred: size } }
 
 // Expects the same journal and values in any order of threads.
 fn expect_play(size: Size, job: Script, journal: [Str], afterward: [Text]) {

@@ -3,6 +3,7 @@
 import sim
 import tasks
 import teams { Caller, Member, Pool, Request }
+import ../support/requests { exactly }
 import ./helpers { serve }
 import ./plans { Plan, play }
 
@@ -34,8 +35,6 @@ fn Times.note_over(edit self) { @is_over = true }
 fn Times.read(self) -> Times { self }
 
 fn now() -> Int { Clock.monotonic_micros() / 1000 }
-
-fn exactly(size: Size) -> Request { Request { minimum: size, preferred: size } }
 
 Role is teams.Job {
   Value = ()

@@ -2,7 +2,8 @@
 
 import sim
 import tasks
-import teams { Caller, Member, Pool, Request }
+import teams { Caller, Member, Pool }
+import ../support/requests { exactly }
 import ./helpers { serve }
 
 // Counts the members that have begun and ended, in the teams of callers that may be stopped.
@@ -38,8 +39,6 @@ Job is teams.Job {
     member.rank
   }
 }
-
-fn exactly(size: Size) -> Request { Request { minimum: size, preferred: size } }
 
 fn haul_under(memory: Int, caller: Caller<Job>, items: Size) {
   tasks.isolated(limits: tasks.Limits { memory }, () => {

@@ -1,5 +1,5 @@
-import teams { Caller, Failed, Member, Pool, Request }
-import ./helpers { serve }
+import teams { Failed, Member, Pool }
+import ./helpers { run }
 
 type Split = by_color(List<Int>) | halve | twice | one_fails
 
@@ -41,10 +41,6 @@ fn sizes_on_the_way_down(edit member: Member<Split>) -> List<Int> {
   [size] + below
 }
 
-fn run(size: Size, job: Split) -> List<List<Int>> {
-  serve((caller: Caller<Split>) => caller.run(Request { minimum: size, preferred: size }, job))
-}
-
 with Pool = teams.new<Split>(8)
 
 type Color = Int where -1 <= it <= 2
@@ -53,22 +49,22 @@ type Colors = List<Color> where 1 <= it.size <= 8
 test "a subteam is those that chose one color, in order" (chosen: Colors) {
   colors = chosen.map(color => Int(color))
   ranks = List.filled_by(colors.size, rank => rank)
-  expect run(colors.size, :by_color(colors))
+  expect run<Split>(colors.size, :by_color(colors))
     == colors.map(color => ranks.filter(rank => colors[rank] == color))
 }
 
 test "subteams split again, and their parents' barriers still work" {
-  expect simulate(only: [], () => run(5, :halve))
+  expect simulate(only: [], () => run<Split>(5, :halve))
     == [[5, 2, 1], [5, 2, 1], [5, 3, 1], [5, 3, 2, 1], [5, 3, 2, 1]]
 }
 
 test "a team splits into rows, and then into columns" {
-  expect simulate(only: [], () => run(4, :twice))
+  expect simulate(only: [], () => run<Split>(4, :twice))
     == [[0, 1, 0, 2], [0, 1, 1, 3], [2, 3, 0, 2], [2, 3, 1, 3]]
 }
 
 test "a failure in a subteam reaches the caller" {
   simulate(only: [], () => {
-    expect run(4, :one_fails) fails Failed { problem: "singular" }
+    expect run<Split>(4, :one_fails) fails Failed { problem: "singular" }
   })
 }
