@@ -200,8 +200,8 @@ The program panics if a thread comes to one barrier twice, if it's sent a second
   - A member uses the rank, the ancestors and the due time that it was sent, in a subteam too, and a member that asks for a nested team takes its rank 0.
   - `share` and `split` pass on the member's own value or color, and use what comes back.
   - No two running teams or callers are mistaken for each other, and each team's result is left for its own caller, and turned into the right values or failure.
-- **A team of one.** It has nobody to wait for, so it bypasses the proved barrier. tests/giving_up.tests checks that giving up has the same effect there as in a larger team.
+- **A team of one.** It has nobody to wait for, so it bypasses the proved barrier. tests/cancels/any_team_size.tests checks that giving up has the same effect there as in a larger team.
 - **What happens over time.** Teams get as many idle threads as they prefer unless that could hold up another, a request gets the threads that younger ones left for it, short outside jobs do get to jump, and oldest first, one refusal ends a deadlock, a team that bypasses the queue changes nothing for the others, and every request is served or refused in the end. A plain model checks each of the queue's decisions. The oldest starts on time if jobs keep to their lengths, but that's tested in simulated time, where deciding costs nothing. scheduler.tests has requests jump and leave a queue of 200,000, and slow/long_queues.stet times that on real threads.
 - **Waiting, failures and cancels.** teams.tests sets threads spinning, and wakes or cancels them at each kind of wait, in many simulated orders. A canceled leader that waits over 5 s for its team, and its other tasks, are only tested on real threads.
-- **A member's part in a loop.** It plans the loop from just the count and any piece size that it was called with, so that a team of any size gets the same pieces. It runs each piece that it's given on the right range, hands back how that ended, stops when it's canceled, folds the results in order, and is never left hanging. tests/pieces.tests, tests/gathering.tests and tests/picking.tests try those, most in many simulated orders. test/long_loops.stet runs millions of pieces on real threads, and watches the memory of a plain loop, and of a fold that picks its piece size. test/meeting_in_piece.sh checks that the compiler refuses a piece that meets its team.
-- **Stopped callers.** tests/stopping.tests stops one at each of its calls to the pool. Scripts in test/ stop them with real limits, and check that the values they leave behind are freed.
+- **A member's part in a loop.** It plans the loop from just the count and any piece size that it was called with, so that a team of any size gets the same pieces. It runs each piece that it's given on the right range, hands back how that ended, stops when it's canceled, folds the results in order, and is never left hanging. The tests in tests/loops/ try those, most in many simulated orders. test/long_loops.stet runs millions of pieces on real threads, and watches the memory of a plain loop, and of a fold that picks its piece size. test/meeting_in_piece.sh checks that the compiler refuses a piece that meets its team.
+- **Stopped callers.** tests/cancels/stopped_callers.tests stops one at each of its calls to the pool. Scripts in test/ stop them with real limits, and check that the values they leave behind are freed.

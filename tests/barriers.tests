@@ -1,3 +1,5 @@
+// A team's barriers and shares, and how they fail.
+
 import sim
 import tasks
 import teams { Caller, Failed, Member, Pool }

@@ -1,3 +1,5 @@
+// Teams that are asked for from outside: their sizes, ranks, values and failures.
+
 import tasks
 import teams { Caller, Failed, Member, Pool, Request }
 import ./helpers { serve }

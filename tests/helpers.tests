@@ -1,3 +1,5 @@
+// What the tests of the whole package share. timetable.tests has a player for those about timing.
+
 import cores
 import teams { Caller, Failed, Job }
 import ../support/requests { exactly }

@@ -1,8 +1,10 @@
+// Teams that are asked for from inside another, and the threads that they can have.
+
 import tasks
 import teams { Caller, Failed, Member, Pool, Request }
 import ../support/requests { exactly }
 import ./helpers { run, serve }
-import ./plans { Plan, play }
+import ./timetable { Plan, play }
 
 type Nest =
   | report_size

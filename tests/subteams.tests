@@ -1,3 +1,5 @@
+// Splitting a team by color.
+
 import teams { Failed, Member, Pool }
 import ./helpers { run }
 

@@ -3,8 +3,8 @@
 import sim
 import tasks
 import teams { Caller, Member, Pool }
-import ../support/requests { exactly }
-import ./helpers { serve }
+import ../../support/requests { exactly }
+import ../helpers { serve }
 
 // Counts the members that have begun and ended, in the teams of callers that may be stopped.
 locked port Roll = Counts { begin, end, totals }

@@ -1,7 +1,8 @@
 // A team is due when its length has passed since it started, whenever and however that was. It's
 // never due after its ancestors.
 
-import ./plans { Plan, play }
+import teams
+import ../timetable { Plan, honest, play, play_outside }
 
 test "a short job jumps in a program that has been idle for a while" {
   expect play(4, [
@@ -91,4 +92,11 @@ test "a request inherits just its ancestors' time, whichever member makes it" {
   other = Plan { size: 4, length: other_length, work: other_length }
   starts = play(held + 5, [Plan { at: 1s, size: 4 }, other, family])
   expect starts.last() == (start, 2)
+}
+
+test "a nested team of one lets others jump by the length that it declares" {
+  (length, start) = each<(teams.Length?, Int)>((20s, 2), (none, 21))
+  first = Plan { size: 2, nested: List.filled(2, Plan { size: 1, length, work: 20s }) }
+  expect play_outside(4, [first, honest(1s, 4, 1s), honest(2s, 1, 5s)])
+    == [(0, none), (20, none), (start, none)]
 }

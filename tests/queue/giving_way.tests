@@ -1,11 +1,12 @@
-// Rank 0 asks for a large nested team, while the rest of its team runs one small job after another.
+// Younger nested requests give way to an older one under their own outside team. In most of these,
+// rank 0 asks for a large nested team while the rest of its team runs one small job after another.
 
 import sim
 import tasks
 import teams { Caller, Member, Pool, Request }
-import ../support/requests { exactly }
-import ./helpers { serve }
-import ./plans { Plan, play }
+import ../../support/requests { exactly }
+import ../helpers { serve }
+import ../timetable { Plan, play }
 
 // The `team` and its `rivals` start at 0, and the oldest is asked for at 0.12 s. The large team has
 // 3 members, is asked for at 0.22 s and takes 4 s. Ranks 1 and 2 begin 50 ms apart, and each runs

@@ -1,6 +1,6 @@
 // Short outside jobs borrow the threads that are being gathered for the oldest team.
 
-import ./plans { Plan, honest, play }
+import ../timetable { Plan, honest, play }
 
 test "short jobs use the threads that are gathered for a large team, which starts on time" {
   expect play(4, [

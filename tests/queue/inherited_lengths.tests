@@ -1,6 +1,6 @@
 // An inner routine that declares no length is covered by those of the teams that it's in.
 
-import ./plans { Plan, play }
+import ../timetable { Plan, play }
 
 test "a job that has jumped the queue can nest a team with no length" {
   long = Plan { size: 2, length: 100s, work: 100s }

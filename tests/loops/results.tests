@@ -3,8 +3,8 @@
 import sim
 import tasks
 import teams { Failed, Member, Piece, Pool }
-import ../support/requests { exactly }
-import ./helpers { Form, run }
+import ../../support/requests { exactly }
+import ../helpers { Form, run }
 
 // `delays` is how long each piece takes.
 type Sums =

@@ -2,7 +2,7 @@
 
 import random
 import teams
-import ./plans { Plan, play, start_of }
+import ../timetable { Plan, play, start_of }
 
 // Arrives within 5 s of `earliest`, and takes just as long as it declares.
 fn short_job(edit rng: random.Rng, earliest: Duration) -> Plan {

@@ -2,8 +2,8 @@
 // none of the scheduler's reasoning: it works out when each thread could be free, and compares.
 
 import random
-import ../scheduler { Ask, Grant, Micros, Scheduler, open_ended }
-import ../thread_set { ThreadCount, ThreadSet, no_threads }
+import ../../scheduler { Ask, Grant, Micros, Scheduler, open_ended }
+import ../../thread_set { ThreadCount, ThreadSet, no_threads }
 
 const never_time = 1_000_000
 

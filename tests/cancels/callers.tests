@@ -1,8 +1,10 @@
+// Outside callers that give up, and what becomes of their teams when the pool then closes.
+
 import sim
 import tasks
 import teams { Caller, Member, Pool, Request }
-import ../support/requests { exactly }
-import ./helpers { serve }
+import ../../support/requests { exactly }
+import ../helpers { serve }
 
 // Counts the nested jobs that have run.
 locked port Progress = Tally { add, count }
@@ -12,14 +14,7 @@ type Tally { jobs: Int = 0 }
 fn Tally.add(edit self) { @jobs += 1 }
 fn Tally.count(self) -> Int { @jobs }
 
-type Slow =
-  | nap(Duration)
-  | impatient_barrier(late_by: Duration)
-  | impatient_request
-  | unwanted_requests
-  | endless_barriers
-  | endless_nesting
-  | ten_jobs
+type Slow = nap(Duration) | unwanted_requests | endless_barriers | endless_nesting | ten_jobs
 
 Slow is teams.Job {
   Value = Text
@@ -28,16 +23,6 @@ Slow is teams.Job {
   fn run(self, edit member: Member<Slow>) -> Text {
     match self {
       :nap(length) => _ = tasks.sleep(length)
-      :impatient_barrier(late_by) => {
-        if member.rank == 2 { _ = tasks.sleep(late_by) }
-        limit = if member.rank == 0 { 1s } else { 1h }
-        tasks.limit_waits(limit, () => member.barrier()) catch e { return e.name }
-      }
-      :impatient_request => {
-        _ = tasks.sleep(100ms)
-        expect tasks.limit_waits(1s, () => member.run(exactly(2), :nap(0s))) fails :canceled
-        _ = member.run(exactly(2), :nap(0s))
-      }
       :unwanted_requests => {
         _ = tasks.sleep(100ms)
 
@@ -91,31 +76,6 @@ test "an abandoned team keeps its threads until it ends, and the pool waits for 
   })
 
   expect (Clock.monotonic() - zero).seconds() == 10
-}
-
-test "a member that gives up at a barrier breaks it for the others" {
-  values = serve((caller: Caller<Slow>) => caller.run(exactly(3), :impatient_barrier(5s)))
-  expect values == ["canceled", "member_left", "member_left"]
-}
-
-test "a barrier that fills as a member gives up passes for all or for none" {
-  simulate(only: [], () => serve((caller: Caller<Slow>) => {
-    values = caller.run(exactly(3), :impatient_barrier(1s))
-    expect values == ["done", "done", "done"]
-      or values == ["canceled", "member_left", "member_left"]
-    expect caller.run(exactly(3), :nap(0s)).size == 3
-  }))
-}
-
-test "a member can give up on a nested request, and ask again" {
-  (_, values) = serve(
-    (caller: Caller<Slow>) => tasks.all(
-      () => caller.run(exactly(2), :nap(10s)),
-      () => caller.run(exactly(1), :impatient_request),
-    )
-  )
-
-  expect values == ["done"]
 }
 
 test "a deadline around the pool ends all its teams, and it can be served again" {

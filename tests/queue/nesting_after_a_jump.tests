@@ -1,8 +1,8 @@
-// Where jumping the queue meets nesting.
+// What a job that has jumped the queue may wait for, when it asks for nested teams.
 
 import random
 import teams
-import ./plans { Plan, honest, play_outside }
+import ../timetable { Plan, honest, play_outside }
 
 // Each member asks for the `inner` team at its time, and then works for 2 s even if that's refused.
 // The length allows for a wait of 1 s, and for the inner teams to take turns.
@@ -40,13 +40,6 @@ test "a job that didn't jump can wait, whatever length it declared" {
   first = nesting(0s, 1, honest(1s, 3, 5s))
   expect play_outside(4, [honest(0s, 2, 20s), first, honest(500ms, 4, 1s)])
     == [(0, none), (0, none), (27, none)]
-}
-
-test "a nested team of one lets others jump by the length that it declares" {
-  (length, start) = each<(teams.Length?, Int)>((20s, 2), (none, 21))
-  first = Plan { size: 2, nested: List.filled(2, Plan { size: 1, length, work: 20s }) }
-  expect play_outside(4, [first, honest(1s, 4, 1s), honest(2s, 1, 5s)])
-    == [(0, none), (20, none), (start, none)]
 }
 
 test "later jobs that keep to their lengths never change when the oldest starts" (seed: u32) {

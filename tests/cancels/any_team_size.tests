@@ -1,11 +1,11 @@
-// A routine can't choose the size of its team, so giving up has to have the same effect at any
-// size.
+// A routine can't choose the size of its team, so it has to hear of a deadline at any size, and
+// giving up has to have the same effect.
 
 import random
 import tasks
-import teams { Failed, Member, Pool }
-import ../support/requests { exactly }
-import ./helpers { agreed }
+import teams { Failed, Member, Pool, Request }
+import ../../support/requests { exactly }
+import ../helpers { agreed, run }
 
 type Call = barrier | share | split | each_piece | gather | fold
 
@@ -70,7 +70,41 @@ fn count_for_a_while(edit member: Member<Script>) -> Int fails teams.Error | Fai
   member.share(ran).value.sum(indexes => indexes.size)
 }
 
+// Works past its deadline, and then makes one of these calls.
+type Overdue = barrier | share | split | nest | each_piece | gather | fold
+
+Overdue is teams.Job {
+  Value = ()
+  Problem = ()
+
+  fn run(self, edit member: Member<Overdue>) {
+    // This is rank 0 of a nested team that shouldn't have started.
+    if tasks.is_canceled() { return }
+    tasks.limit_waits(1s, () => {
+      _ = tasks.sleep(1h)
+      match self {
+        :barrier => member.barrier()
+        :share => _ = member.share(())
+        :split => member.split(0, (edit _) => {})
+        :nest => _ = member.run(Request { preferred: 2 }, :barrier)
+        :each_piece => member.each_piece(0, 1, (edit _) => {})
+        :gather => _ = member.gather(0, 1, (edit _) => ())
+        :fold => _ = member.fold(0, 1, 0, (total, _) => total, (edit _) => ())
+      }
+    })
+  }
+}
+
 with Pool = teams.new<Script>(4)
+
+test "a team of one hears of its deadline at a barrier" with Pool = teams.new<Overdue>(3) {
+  expect run<Overdue>(1, :barrier) fails :canceled
+}
+
+test "each call that might wait reports a deadline, however much of the pool its team has"
+    with Pool = teams.new<Overdue>(3) {
+  expect run<Overdue>(each(1..=3), each(Overdue.all)) fails :canceled
+}
 
 test "a team whose loop was canceled can't share a partial answer" {
   expect agreed(each(2, 1), Script { steps: [:count_for_a_while] }) fails :member_left

@@ -3,8 +3,8 @@
 import sim
 import tasks
 import teams { Caller, Failed, Member, Piece, Pool }
-import ../support/requests { exactly }
-import ./helpers { serve }
+import ../../support/requests { exactly }
+import ../helpers { serve }
 
 // A piece works for `time`. Then it runs a nested team that works for 5 s, if it `nests` one of
 // that size, and then it fails, if it has a `problem`.

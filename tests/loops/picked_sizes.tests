@@ -3,7 +3,7 @@
 import sim
 import tasks
 import teams { Failed, Member, Piece, Pool }
-import ./helpers { Form, agreed, run }
+import ../helpers { Form, agreed, run }
 
 // Every piece and every member returns a list of numbers.
 type Picking =
