@@ -156,7 +156,7 @@ test "it's no deadlock if the oldest needs the threads of either of two waiting 
   expect pool.starts() == [(large, 3)]
 }
 
-test "the shorter of those goes first, even if it has to wait for threads" {
+test "the shorter of two requests that could unblock the oldest goes first, even if it must wait" {
   var pool = Scheduler.new(4)
   first = pool.start(1)
   second = pool.start(1)
@@ -216,7 +216,7 @@ test "nothing jumps if a team with no declared length could let the oldest start
   expect pool.starts() == []
 }
 
-test "a nested job can jump by its length too" {
+test "a nested job can jump by its length" {
   var pool = Scheduler.new(5)
   parent = pool.start(1)
   _ = pool.start(2, length: 100)

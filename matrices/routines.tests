@@ -33,7 +33,7 @@ fn solve_on(
   }
 }
 
-test "it finds the solutions, and the same ones on any number of threads" {
+test "the solver finds the solutions, and the same ones on any number of threads" {
   size = each(0, 1, 17, 97)
   solutions = List.filled_by(2, at => random_matrix(size, at))
   systems = List.filled_by(2, at => {

@@ -56,7 +56,7 @@ test "a caller that runs out of memory costs the pool no threads" {
   })
 }
 
-test "its team runs whole or not at all, wherever the memory runs out" {
+test "a caller's team starts whole or not at all, wherever the caller's memory runs out" {
   sim.allow_panics(1)
   serve((caller: Caller<Job>) => {
     haul_under(each(1..=24) << 18, caller, 100_000)

@@ -136,7 +136,7 @@ test "every member gets the failure of the lowest piece, and the team can still 
   expect_play(2, :report(two_failures(), none), journal, ["done", "done"])
 }
 
-test "a team of one gets the same failure" {
+test "a team of one gets the failure of its lowest piece, and can still meet" {
   expect_play(
     1,
     :report(two_failures(), none),
@@ -200,7 +200,7 @@ test "once a member is canceled, nobody takes another piece" {
   expect_play(2, :report(pieces, :deadline(5s)), journal, ["member_left", "member_left"])
 }
 
-test "a team of one that's canceled fails too, even in its last piece" {
+test "a team of one that's canceled fails, even in its last piece" {
   pieces = List.filled(each(1, 100), Work { time: 10s })
   journal = ["piece 0 at 0", "rank 0 canceled at 5"]
   expect_play(1, :report(pieces, :deadline(5s)), journal, ["member_left"])

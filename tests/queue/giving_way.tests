@@ -104,24 +104,24 @@ test "small jobs do without the threads that their own team's request is short o
   expect (times.large, times.oldest, times.small_waits) == (300, 4300, 0)
 }
 
-test "small jobs that go on until that request has run don't hang, whatever their minimum" {
+test "small jobs don't starve their own team's large request, whatever their minimum" {
   times = Scene { small: Request { minimum: each(1, 2), preferred: 2, length: 110ms } }.times()
   expect times.large == 300
   expect times.oldest is some(start) and start <= 4500
 }
 
-test "nor do they if they make requests of their own that don't have to wait" {
+test "small jobs don't starve a large request by making requests that needn't wait" {
   times = Scene { small: exactly(2), inner: Request { minimum: each(1, 2), preferred: 2 } }.times()
   expect (times.large, times.oldest) == (300, 4400)
 }
 
 // The rival's request has no length, so it's the one that's left waiting.
-test "nor if the oldest could use the threads of either their team or another that's waiting" {
+test "small jobs don't starve a large request if another waiting team could unblock the oldest" {
   times = Scene { small: exactly(2), rivals: [(exactly(3), :nest(130ms))] }.times()
   expect (times.large, times.oldest) == (300, 4400)
 }
 
-test "nor if a third team's length then lets them jump" {
+test "small jobs don't starve a large request when a third team's length lets them jump" {
   times = Scene {
     team: exactly(3),
     oldest_size: 6,
@@ -156,7 +156,8 @@ test "a younger request doesn't wait for one that needs another team's threads" 
   ]) == [(0, 2), (100, 3), (3, members), (0, 2), (110, 5)]
 }
 
-test "nor for one that needs the threads of a nested team in which a request is waiting" {
+// A team is stalled while a request in it is waiting.
+test "a younger request doesn't wait for one that needs the threads of a stalled nested team" {
   stalled = Plan { size: 2, nested: [Plan { at: 2s, size: 4, work: 1s }] }
   older = Plan { at: 3s, size: 4, work: 10s }
   expect play(8, [

@@ -29,7 +29,7 @@ test "a request ends by the sooner of its own length and its team's" {
   expect play(5, [long, brief, Plan { at: 1s, size: 3 }])[2] == (start, 2)
 }
 
-test "a request that passes by an inherited length can't wait for other teams either" {
+test "a request that passes by an inherited length can't wait for other teams" {
   inner = Plan { at: 2s, size: 2, nested: [Plan { size: 2 }] }
   plans = [
     Plan { size: 2, length: 100s, work: 100s },
@@ -47,7 +47,7 @@ test "an inherited length picks which request unblocks the oldest, and that one 
   expect starts[3..5] == [(3, 2), (10, 2)] and starts.last() == (10, 3)
 }
 
-test "a piece's request passes by its team's length too, until that team is overdue" {
+test "a piece's request passes by its team's length, until that team is overdue" {
   (at, nested_start, oldest_start) = each((2s, 2, 3), (12s, 1000, 1000))
   long = Plan { size: 2, length: 1000s, work: 1000s }
   brief = Plan { size: 2, length: 10s, nested: [Plan { at, size: 2, work: 1s }], is_loop: true }

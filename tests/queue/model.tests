@@ -373,7 +373,9 @@ type SmallPool = Int where 1 <= it <= 9
 
 test "every decision keeps the rules" (seed: u32, size: SmallPool) { _ = play(seed, size, 150) }
 
-test "so does each one while many teams' nested requests wait behind a large team" (seed: u32) {
+test "decisions keep the rules while many teams' nested requests wait behind a large team" (
+  seed: u32,
+) {
   var rng = random.new(seed), world = World { scheduler: Scheduler.new(12) }
   while world.idle_count() > 4 {
     world.ask(none, 1, 1 + rng.below(3), none)
@@ -390,7 +392,7 @@ test "so does each one while many teams' nested requests wait behind a large tea
   world.wind_down(edit rng)
 }
 
-test "so does each one while a team's own nested requests compete for its spare threads" (
+test "decisions keep the rules while a team's own nested requests compete for its spare threads" (
   seed: u32,
 ) {
   var rng = random.new(seed), world = World { scheduler: Scheduler.new(9) }
@@ -423,7 +425,7 @@ test "so does each one while a team's own nested requests compete for its spare 
   world.wind_down(edit rng)
 }
 
-test "so does each one while jobs join, jump and leave a longer queue" (seed: u32) {
+test "decisions keep the rules while jobs join, jump and leave a longer queue" (seed: u32) {
   var rng = random.new(seed), world = World { scheduler: Scheduler.new(6) }
   world.ask(none, 2, 2, 40)
   world.ask(none, 6, 6, none)
@@ -444,7 +446,7 @@ test "so does each one while jobs join, jump and leave a longer queue" (seed: u3
   world.wind_down(edit rng)
 }
 
-test "long runs keep them too, and include jumps and both kinds of refusal" {
+test "long runs keep the rules, and include jumps and both kinds of refusal" {
   world = play(7, each(4, 8, 70), 4000)
   expect world.jumps > 20 and world.deadlocks > 0 and world.overstays > 0
 }

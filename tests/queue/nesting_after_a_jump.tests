@@ -17,20 +17,20 @@ test "a job that has jumped the queue can't wait for another team's threads" {
     == [(0, none), (20, none), (2, :would_delay)]
 }
 
-test "nor can it wait behind the team that it passed, once its length no longer covers that" {
+test "a job that has jumped can't wait behind the team that it passed, once it's overdue" {
   (before, refusal) = each<(Duration, teams.Error?)>((1s, none), (9s, :would_delay))
   jumper = nesting(2s, 1, Plan { at: before, size: 2, work: 5s })
   expect play_outside(6, [honest(0s, 3, 20s), honest(0s, 1, 50s), honest(1s, 5, 1s), jumper])
     == [(0, none), (0, none), (20, none), (2, refusal)]
 }
 
-test "its own nested teams can take turns" {
+test "the nested teams of a job that has jumped can take turns" {
   jumper = nesting(2s, 2, honest(1s, 2, 5s))
   expect play_outside(5, [honest(0s, 2, 20s), honest(1s, 5, 1s), jumper])
     == [(0, none), (20, none), (2, none)]
 }
 
-test "it can wait like any other once the team that it passed has started" {
+test "a job that has jumped can wait like any other once the team that it passed has started" {
   early = Plan { size: 2, length: 20s, work: 2500ms }
   jumper = nesting(2s, 1, honest(1s, 3, 5s))
   expect play_outside(4, [early, honest(1s, 3, 9s), jumper]) == [(0, none), (2, none), (2, none)]
