@@ -80,9 +80,6 @@ fn Member.results_of(
   results
 }
 
-// How a piece failed.
-type Failure<J: Job> = failed(J.Problem) | stopped(Error)
-
 fn Member.run_loop(
   edit self,
   plan: Plan,
@@ -101,11 +98,8 @@ fn Member.run_loop(
     @meet(:barrier)
   }
 
-  :piece_failed(failure) = verdict else return verdict
-  match failure.value {
-    :failed(problem) => fail Failed { problem }
-    :stopped(error) => fail error
-  }
+  if verdict is :piece_failed(failure) { failure.value.raise() }
+  verdict
 }
 
 // Runs pieces until there are no more for this member. One that's canceled doesn't hand in its
@@ -120,13 +114,8 @@ fn Member.run_pieces(
   var last: Ended<J.Value, Failure<J>>? = none
   while tasks.may_wait() and next_piece(last.take()) is some(number) {
     (piece.first, piece.end) = plan.range_of(number)
-    ending = body(edit piece) catch failure {
-      match take failure {
-        Error(error) => :failed(:stopped(error))
-        Failed(failed) => :failed(:failed(failed.problem))
-      }
-    }
-
+    ending =
+      catching<J, Ending<J.Value, Failure<J>>>(() => body(edit piece), (take why) => :failed(why))
     last = Ended { number, ending }
   }
 

@@ -5,7 +5,7 @@
 
 pub module
 
-part desk, forming, pieces, stations, workers
+part desk, forming, outcomes, pieces, stations, workers
 
 import tasks
 import ./loops { Ended, Ending, Loop, Plan }
@@ -270,27 +270,4 @@ fn Member.stand_in(self, team: Team, rank: Size) -> Member<J> {
 // routine stops would depend on how many threads it happened to get.
 fn fail_if_canceled() fails Error {
   if not tasks.may_wait() { fail Error.canceled }
-}
-
-// How one member's run of the job ended.
-type Outcome<J: Job> = returned(J.Value) | failed(J.Problem) | stopped(Error)
-
-// Returns the members' values, or fails as the lowest rank that failed did. A member that was only
-// stranded by another's failure doesn't hide that failure.
-fn values_of<J: Job>(take outcomes: List<Outcome<J>>) -> List<J.Value>
-    fails Error | Failed<J.Problem> {
-  var values = List<J.Value>()
-  size = outcomes.size
-  values.reserve(size)
-  for outcome in take outcomes {
-    match take outcome {
-      :returned(value) => values.push(value)
-      :failed(problem) => fail Failed { problem }
-      :stopped(:member_left) => {}
-      :stopped(error) => fail error
-    }
-  }
-
-  if values.size < size { fail Error.member_left }
-  values
 }

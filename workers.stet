@@ -73,7 +73,8 @@ fn take_part<J: Job>(
 ) -> List<Outcome<J>>? {
   Charter { team, family, ends_by, .. } = charter
   var member = Member<J> { rank, size: team.size, team, family, ends_by, mailbox }
-  outcome = run_job(edit member, job)
+  outcome =
+    catching<J, Outcome<J>>(() => :returned(job.run(edit member)), (take why) => :failed(why))
   mailbox = member.mailbox
   leave<J>(member.attendee(), outcome)
 }
@@ -172,17 +173,6 @@ fn receive_or<J: Job>(edit mailbox: Mailbox, hasten: fn()) -> Letter<J> {
   }
 }
 
-fn run_job<J: Job>(edit member: Member<J>, job: J) -> Outcome<J> {
-  value = job.run(edit member) catch failure {
-    return match take failure {
-      Error(error) => :stopped(error)
-      Failed(failed) => :failed(failed.problem)
-    }
-  }
-
-  :returned(value)
-}
-
 fn Member.attendee(self) -> Attendee {
   Attendee { team: @team, rank: @rank, thread: @mailbox.thread }
 }
@@ -278,7 +268,7 @@ fn obey<J: Job>(take order: Order<J>) {
     :start(grant, :outside(address, job)) => form_outside_team(grant, address, job)
     :start(grant, :nested(requester)) => Pool<J>.post(mailbox_of(requester), :granted(grant))
     :refuse(:outside(address, _), error) =>
-      Pool<J>.deliver(out_tray, address, [:stopped(error)], false)
+      Pool<J>.deliver(out_tray, address, [:failed(:error(error))], false)
     :refuse(:nested(requester), error) => Pool<J>.post(mailbox_of(requester), :refused(error))
     :stop(threads) => for thread in copy threads { Pool<J>.post(mailbox_of(thread), :stop) }
   }
