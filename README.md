@@ -171,7 +171,7 @@ A request's *ancestors* are the teams that it's nested in. A team is *due* when 
 - Each thread that's lent to a team is sent one rank. The ranks are distinct and consecutive. They start from 0, or from 1 in a nested team, whose rank 0 is the member that asked.
 - Given the same list of everyone's colors, members that chose one color get the same subteam, with distinct and consecutive ranks in their old order.
 
-**Barriers, in a team of two or more** (meetings.stet, teams.stet, workers.stet)
+**Barriers, in a team of two or more** (meetings.stet, attending.stet, letters.stet, teams.stet)
 - A barrier, share or split opens exactly when as many threads have come as the team has members, all with the same call, and nobody has left or given up.
 - `member.barrier` only succeeds once it has been told that a barrier opened.
 - A share or a split hands out just what was brought to it, in order of rank. So does the end of a team, with its members' values and failures.

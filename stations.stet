@@ -59,16 +59,6 @@ pub port Pool<J: Job> {
   internal leave(station: Int, who: Attendee, take outcome: Outcome<J>?) -> Departure<Outcome<J>>
 }
 
-// A thread waits for one thing at a time, so it's never sent a second letter before it has taken
-// the first.
-type Letter<J: Job> =
-  | start(Charter, rank: Size, J)
-  | granted(Grant)
-  | refused(Error)
-  | verdict(Verdict<J.Value, Failure<J>>)
-  | report(List<Outcome<J>>)
-  | stop
-
 // Each station uses only the fields for its role. The rest keep it off its neighbors' cache lines.
 // Those that every barrier uses come first, where they're quickest.
 pub locked type Station<J: Job> {

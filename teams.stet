@@ -5,7 +5,7 @@
 
 pub module
 
-part desk, forming, outcomes, pieces, stations, workers
+part attending, desk, forming, letters, orders, outcomes, pieces, stations, workers
 
 import tasks
 import ./loops { Ended, Ending, Loop, Plan }
@@ -194,6 +194,20 @@ fn Member.ask_for(edit self, request: Request) -> Grant? fails Error {
   }
 
   await_grant<J>(edit @mailbox, ask)
+}
+
+fn await_grant<J: Job>(edit mailbox: Mailbox, ask: Ask) -> Grant fails Error {
+  match Pool<J>.submit(front_desk, ask, mailbox.thread) {
+    :granted(grant, _) => grant
+    :queued(ticket, orders) => {
+      carry_out(orders)
+      match receive_or<J>(edit mailbox, () => carry_out(Pool<J>.withdraw(front_desk, ticket))) {
+        :granted(grant) => grant
+        :refused(error) => fail error
+        else => panic("a request is either granted or refused")
+      }
+    }
+  }
 }
 
 // Waits until every member of the team has called this. It fails, and doesn't hang, if one never
