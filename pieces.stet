@@ -85,19 +85,7 @@ fn Member.run_loop(
   plan: Plan,
   body: fn(edit Piece<J>) -> Ending<J.Value, Failure<J>> fails Error | Failed<J.Problem>,
 ) -> Verdict<J.Value, Failure<J>> fails Error | Failed<J.Problem> {
-  verdict = if @size == 1 {
-    @meet_alone()
-    var own = Loop<J.Value, Failure<J>>.new(plan)
-    @run_pieces(plan, body, (take last) => own.next_piece(last))
-    @meet_alone()
-    meetings.verdict_on(own)
-  } else {
-    team = copy @team
-    _ = @meet(:start_loop(plan))
-    @run_pieces(plan, body, (take last) => Pool<J>.next_piece(room_of(team.home), team, last))
-    @meet(:barrier)
-  }
-
+  verdict = @attend_loop(plan, body)
   if verdict is :piece_failed(failure) { failure.value.raise() }
   verdict
 }

@@ -165,6 +165,8 @@ pub unique type Member<J: Job> {
 pub fn Member.run(edit self, request: Request, take job: J) -> List<J.Value>
     fails Error | Failed<J.Problem> uses Pool, tasks {
   grant = @ask_for(request) else {
+    // The scheduler has no record of this team, so it has no ticket of its own. Its parent's is
+    // never read, since a team of one opens no meeting, and this one has no threads to give back.
     team = Team { ..@team, home: @mailbox.thread, size: 1 }
     return [@as_member_of(team, 0, (edit alone) => job.run(edit alone))]
   }
@@ -223,18 +225,13 @@ pub fn Member.barrier(edit self) fails Error uses Pool, tasks {
       }
   }
 
-  if @size == 1 { @meet_alone() } else { _ = @meet(:barrier) }
+  _ = @attend(:barrier)
 }
 
 // A barrier to which each member brings a value. Returns all of them, in order of rank.
 pub fn Member.share(edit self, take value: J.Value) -> Frozen<List<J.Value>> fails Error
     uses Pool, tasks {
-  if @size == 1 {
-    @meet_alone()
-    return Frozen.of([value])
-  }
-
-  :shared(values) = @meet(:share(value)) else panic("a round's offers are of one kind")
+  :shared(values) = @attend(:share(value)) else panic("a round's offers are of one kind")
   values
 }
 
@@ -246,20 +243,7 @@ pub fn Member.split<J: Job, R: Owned, E>(
   color: Int,
   body: fn(edit Member<J>) -> R fails E,
 ) -> R fails Error | E uses Pool, tasks {
-  if @size == 1 {
-    @meet_alone()
-    return @as_member_of(@team, 0, body)
-  }
-
-  :split(choices) = @meet(:split(color)) else panic("a round's offers are of one kind")
-  place = @attendee().in_subteam(choices.value)
-  value = @as_member_of(place.team, place.rank, body) catch e {
-    _ = leave<J>(place, none)
-    fail e
-  }
-
-  _ = leave<J>(place, none)
-  value
+  @attend_split(color, body)
 }
 
 // Runs `body` in a team that has no threads but this team's.
