@@ -58,7 +58,7 @@ Each member gets a copy of the job, so keep large data in a `Frozen`. demo/main.
 - **The queue.** Teams start oldest first, and idle threads are gathered for the oldest. A job that declares a `length`, as in `Request { preferred: 2, length: 5ms }`, borrows them if it will end before the oldest could start. That goes by the lengths that the running teams declared, so declare those too. An inner routine needn't know its length to jump, since it counts as ending when the first of the teams that it's in is due.
 - **What a jump can't foresee.** It's judged by the lengths that have been declared and the requests that have been made by then. If a team first asks for a nested minimum afterward, it may have to wait for the job that jumped, and the oldest may then start late. A routine that has to end on time should nest with a minimum of 1, or ask for all its threads at the start and `split` them. And if a team ends well before it's due, the oldest still waits for the jobs that jumped.
 - **Nesting.** A nested request with a minimum of 1 never waits, and takes the threads that are to spare. A larger one may wait for other teams. One that goes ahead of the oldest gets just its minimum if it could hold up another team's nested request, or an older one under its own outside team that's short of threads. With a minimum over 1, it also waits for that older one, if the team's own nested teams will free enough for it. A request fails with `:too_large` if it needs its ancestors' threads, and with `:deadlock` if requests are waiting for each other's. Inside a job that has jumped the queue by its length, declared or inherited, it fails with `:would_delay` if it would wait for anything but that job's own nested teams, or such an older request.
-- **Failures.** If a member ends early, the others' barriers fail with `:member_left`, and the caller gets the failure that caused it. A wait that's canceled or runs out of time fails with `:canceled`. A limit on CPU time or memory, as in `tasks.isolated`, may stop a caller anywhere in `caller.run`. Its team then runs whole or never starts, and the pool carries on.
+- **Failures.** If a member ends early, the others' barriers fail with `:member_left`, and the caller gets the failure that caused it. A wait that's canceled or runs out of time fails with `:canceled`. A limit on CPU time or memory, as in `tasks.isolated`, may stop a caller anywhere in `caller.run`. Its team then starts with all its members or never starts, and the pool carries on. A pool that's closing fails such a team's further requests for threads.
 - **A canceled leader.** A cancel or a limit around `member.run` reaches only rank 0, which still waits for the rest of its team. Stet lets a canceled task in a package sleep for just 5 s more. After that the leader keeps a core busy until its team has ended, and the runtime logs warnings. Its other tasks keep running, so one of them can tell the team to stop. Don't put `teams.work` inside `tasks.isolated`, where the runtime would stop such a thread.
 
 ### Shared loops

@@ -120,8 +120,11 @@ pub unique type Caller<J: Job> {}
 //
 // A caller that's canceled fails at once. If its team has started, that runs on until it ends.
 //
-// A limit on CPU time or memory may stop a caller at any point. Its team then runs whole, or never
-// starts.
+// A limit on CPU time or memory may stop a caller at any point. Its team then starts with all its
+// members, or never starts.
+//
+// Either way, the pool closes when `serve`'s body returns. It waits for such a team, but fails the
+// team's further requests for threads with `:canceled`, which may cut its work short.
 pub fn Caller.run(self, request: Request, take job: J) -> List<J.Value>
     fails Error | Failed<J.Problem> uses Pool, tasks {
   // A caller can be stopped between any two steps, so nobody is left relying on it for news.
@@ -159,9 +162,12 @@ pub unique type Member<J: Job> {
 } where rank < size
 
 // Runs a job on a nested team, as `Caller.run` does. This member's thread is the new team's rank 0,
-// so a request with a minimum of 1 never waits and is never refused. A larger one may wait for
-// other teams, but it's refused if it would have to wait for the teams that it's nested in, or if
-// its wait could make a job that has jumped the queue late.
+// so a request with a minimum of 1 never waits and is never refused.
+//
+// A larger one may wait for other teams. It may also give way, which is to wait beside idle threads
+// that are being gathered for an older request under the same outside team. It's refused if it
+// would have to wait for the teams that it's nested in, if it would be in a deadlock, or if its
+// wait could make a job that has jumped the queue late.
 pub fn Member.run(edit self, request: Request, take job: J) -> List<J.Value>
     fails Error | Failed<J.Problem> uses Pool, tasks {
   grant = @ask_for(request) else {
