@@ -1,8 +1,8 @@
 // Stands in for a library's other routines: teams that do a little uneven work between meetings.
 
 import random
-import teams { Failed, Member, Request }
-import ./routines { Band, Routine, Singular }
+import teams { Failed, Member }
+import ../support/requests { exactly }
 
 const max_depth = 3
 const rounds = 4
@@ -16,51 +16,58 @@ pub type Drill =
   | team(seed: Int, depth: Int, spare: Size)
   | chore(micros: Int)
 
-// Returns how many teams this member asked for, with those that they asked for.
-// allow(may-not-terminate): the depth goes up to `max_depth`.
-pub fn Drill.run(self, edit member: Member<Routine>) -> Int fails teams.Error | Failed<Singular> {
-  var formed = 0
-  match self {
-    :series(count, spare) => {
-      var rng = random.new(count)
-      while formed < count { formed += nest(edit member, edit rng, 1, spare) }
-    }
-    :team(seed, depth, spare) => {
-      // The members agree on what they draw from `plan`.
-      var plan = random.new(seed), own = random.new(seed + 1 + member.rank)
-      for round in 0..rounds { work_and_meet(edit member, edit own, round) }
-      if plan.below(10) == 0 {
-        member.split(member.rank % 2, (edit half) => work_and_meet(edit half, edit own, 1))
-      }
+// What a member shares or returns. `formed` is how many teams it asked for, with those that they
+// asked for.
+pub data Progress { rank: Int, results: List<F64> = [], formed: Int = 0 }
 
-      if depth < max_depth and spare > 0 and plan.below(member.size) == member.rank {
-        formed += nest(edit member, edit own, depth + 1, spare)
+pub Drill is teams.Job {
+  Value = Progress
+  Problem = ()
+
+  // allow(may-not-terminate): the depth goes up to `max_depth`.
+  fn run(self, edit member: Member<Drill>) -> Progress {
+    var formed = 0
+    match self {
+      :series(count, spare) => {
+        var rng = random.new(count)
+        while formed < count { formed += nest(edit member, edit rng, 1, spare) }
+      }
+      :team(seed, depth, spare) => {
+        // The members agree on what they draw from `plan`.
+        var plan = random.new(seed), own = random.new(seed + 1 + member.rank)
+        for round in 0..rounds { work_and_meet(edit member, edit own, round) }
+        if plan.below(10) == 0 {
+          member.split(member.rank % 2, (edit half) => work_and_meet(edit half, edit own, 1))
+        }
+
+        if depth < max_depth and spare > 0 and plan.below(member.size) == member.rank {
+          formed += nest(edit member, edit own, depth + 1, spare)
+        }
+      }
+      :chore(micros) => {
+        if compute(micros) < 0.0 { panic("the work was wrong") }
+        member.barrier()
       }
     }
-    :chore(micros) => {
-      if compute(micros) < 0.0 { panic("the work was wrong") }
-      member.barrier()
-    }
+
+    Progress { rank: member.rank, formed }
   }
-
-  formed
 }
 
-fn nest(edit member: Member<Routine>, edit rng: random.Rng, depth: Int, spare: Size) -> Int
-    fails teams.Error | Failed<Singular> {
+fn nest(edit member: Member<Drill>, edit rng: random.Rng, depth: Int, spare: Size) -> Int
+    fails teams.Error | Failed<()> {
   lent = if spare == 0 { 0 } else { 1 + rng.below(spare) }
   drill = Drill.team(rng.below(1 << 60), depth, spare - lent)
-  request = Request { minimum: lent + 1, preferred: lent + 1 }
-  1 + member.run(request, :drill(drill)).sum(band => band.first_row)
+  1 + member.run(exactly(lent + 1), drill).sum(progress => progress.formed)
 }
 
 // Even rounds end with a barrier, and odd ones with a share.
-fn work_and_meet(edit member: Member<Routine>, edit rng: random.Rng, round: Int) {
+fn work_and_meet(edit member: Member<Drill>, edit rng: random.Rng, round: Int) {
   value = compute(1 + rng.below(50))
   if value < 0.0 { panic("the work was wrong") }
   if round % 2 == 0 { return member.barrier() }
-  for rank, band in member.share(Band { first_row: member.rank, cells: [value] }).value {
-    if band.first_row != rank or band.cells[0] < 0.0 { panic("a share was wrong") }
+  for rank, progress in member.share(Progress { rank: member.rank, results: [value] }).value {
+    if progress.rank != rank or progress.results[0] < 0.0 { panic("a share was wrong") }
   }
 }
 

@@ -2,7 +2,6 @@
 // machine is: each asks for the team that it could use, and works with the one that it gets.
 
 import teams { Failed, Member, Request }
-import ./drills { Drill }
 
 // A square matrix, row by row.
 pub data Matrix { size: Size, cells: List<F64> } where cells.size == size * size
@@ -25,20 +24,18 @@ pub type Routine =
   | solve_all(Frozen<List<System>>, widest: Size, Sharing)
   | invert(Frozen<Matrix>)
   | multiply(Frozen<Matrix>, Frozen<Matrix>)
-  | drill(Drill)
 
 pub Routine is teams.Job {
   Value = Band
   Problem = Singular
 
-  // allow(may-not-terminate): `solve_all` nests only the next two, and a drill's depth is limited.
+  // allow(may-not-terminate): `solve_all` nests only the other two routines.
   fn run(self, edit member: Member<Routine>) -> Band {
     match self {
       :solve_all(systems, widest, :by_loop) => solve_by_loop(edit member, systems.value, widest)
       :solve_all(systems, widest, :equal_shares) => solve_share(edit member, systems.value, widest)
       :invert(a) => invert_band(edit member, a.value)
       :multiply(a, b) => multiply_band(member, a.value, b.value)
-      :drill(drill) => Band { first_row: drill.run(edit member), cells: [] }
     }
   }
 }
