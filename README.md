@@ -1,41 +1,52 @@
 # teams
-A shared pool that lends whole teams of threads to nested numerical routines. A routine asks for a minimum and a preferred size, and gets ranked members with a private barrier, who can share out a loop, split into subteams or ask for teams of their own. However deep that goes, no more threads work than the pool has.
+When one parallel routine calls another, and each starts threads of its own, a program soon has far more threads than cores. This package gives such routines one pool to share. A routine asks for a *team* with a minimum and a preferred size, and gets ranked members that start together. They have a private barrier, and can share out a loop, split into subteams or ask for *nested* teams of their own. However deep that goes, no more threads work than the pool has.
 
-## Using it
-Add the package with `stet add PATH acme/teams`, and write `may use Clock, tasks` under its entry in package.stet.
+## A first program
+Add the package with `stet add PATH acme/teams`, and write `may use Clock, tasks` under its entry in package.stet. This program adds up a multiplication table. One team shares out the rows, and each of its members asks for a nested team to add up a row.
 
 ```stet
 import cores
 import acme/teams { Caller, Member, Request }
 
 // Each routine that uses the pool is a case of one type.
-type Routine = outer | inner
+type Routine = sum_table(size: Int) | sum_row(row: Int, size: Int)
 
 Routine is teams.Job {
   Value = Int   // What each member returns.
   Problem = ()  // The job's own failure, which it raises with `fail teams.Failed { problem }`.
 
-  // allow(may-not-terminate): an inner team asks for no others.
+  // allow(may-not-terminate): a row's team asks for no others.
   fn run(self, edit member: Member<Routine>) -> Int {
+    var sum = 0
     match self {
-      :outer => member.run(Request { minimum: 3, preferred: 8 }, :inner)[0]
-      :inner => member.share(member.rank).value.sum()
+      :sum_table(size) => for row in member.rank..size by member.size {
+        // The minimum is 1, so this never waits. It gets whichever threads are to spare.
+        sum += member.run(Request { preferred: 4 }, :sum_row(row, size)).sum()
+      }
+      :sum_row(row, size) => for column in member.rank..size by member.size { sum += row * column }
     }
+
+    sum
   }
 }
 
 fn main() {
   with teams.Pool = teams.new<Routine>(4) {
-    values = teams.serve(
+    sums = teams.serve(
       count => cores.each(count, teams.work<Routine>),  // A package can't start threads itself.
-      (caller: Caller<Routine>) => caller.run(Request { preferred: 2 }, :outer),
+      (caller: Caller<Routine>) => caller.run(Request { preferred: 2 }, :sum_table(100)),
     )
 
-    Console.print("{values}")  // [3, 3]: the two inner teams take turns with the spare threads.
+    Console.print("{sums.sum()}")  // 24502500
   }
 }
 ```
 
+Save it as main.stet, and run it with `stet run main.stet`. Each member works out its part from its rank and the size of its team, so the answer is the same however many threads each team gets. Write your own routines in that way, and any number of callers can run them at once.
+
+Each member gets a copy of the job, so keep large data in a `Frozen`. demo/main.stet shows that, and a split.
+
+## The calls
 | Call | What it does |
 |-|-|
 | `teams.new<Job>(size)` | Makes a pool of 1 to 255 threads. |
@@ -53,15 +64,9 @@ fn main() {
 | `piece.first`, `piece.end` | Give a piece's indexes, from `first` up to but not including `end`. |
 | `piece.run(request, job)` | Runs a nested team from inside a piece, as `member.run` does. |
 
-Each member gets a copy of the job, so keep large data in a `Frozen`. demo/main.stet shows that, and a split.
+If a member ends early, the others' barriers fail with `:member_left`, and the caller gets the failure that caused it. Members that make different calls at one meeting all get `:mismatch`. A wait that's canceled or runs out of time fails with `:canceled`.
 
-- **The queue.** Teams start oldest first, and idle threads are gathered for the oldest. A job that declares a `length`, as in `Request { preferred: 2, length: 5ms }`, borrows them if it will end before the oldest could start. That goes by the lengths that the running teams declared, so declare those too. An inner routine needn't know its length to jump, since it counts as ending when the first of the teams that it's in is due.
-- **What a jump can't foresee.** It's judged by the lengths that have been declared and the requests that have been made by then. If a team first asks for a nested minimum afterward, it may have to wait for the job that jumped, and the oldest may then start late. A routine that has to end on time should nest with a minimum of 1, or ask for all its threads at the start and `split` them. And if a team ends well before it's due, the oldest still waits for the jobs that jumped.
-- **Nesting.** A nested request with a minimum of 1 never waits, and takes the threads that are to spare. A larger one may wait for other teams. One that goes ahead of the oldest gets just its minimum if it could hold up another team's nested request, or an older one under its own outside team that's short of threads. With a minimum over 1, it also waits for that older one, if the team's own nested teams will free enough for it. A request fails with `:too_large` if it needs its ancestors' threads, and with `:deadlock` if requests are waiting for each other's. Inside a job that has jumped the queue by its length, declared or inherited, it fails with `:would_delay` if it would wait for anything but that job's own nested teams, or such an older request.
-- **Failures.** If a member ends early, the others' barriers fail with `:member_left`, and the caller gets the failure that caused it. A wait that's canceled or runs out of time fails with `:canceled`. A limit on CPU time or memory, as in `tasks.isolated`, may stop a caller anywhere in `caller.run`. Its team then starts with all its members or never starts, and the pool carries on. A pool that's closing fails such a team's further requests for threads.
-- **A canceled leader.** A cancel or a limit around `member.run` reaches only rank 0, which still waits for the rest of its team. Stet lets a canceled task in a package sleep for just 5 s more. After that the leader keeps a core busy until its team has ended, and the runtime logs warnings. Its other tasks keep running, so one of them can tell the team to stop. Don't put `teams.work` inside `tasks.isolated`, where the runtime would stop such a thread.
-
-### Shared loops
+## Shared loops
 Equal shares only suit even work, and a sum of each member's part changes with the size of the team. A shared loop has neither fault. Every member calls it, and whoever is free takes the next piece.
 
 ```stet
@@ -89,6 +94,48 @@ Whether or not you give a size, a loop works the same way:
 - **Meeting.** No piece starts until the whole team has called the loop, and it returns when all of them have ended. Members that differ in form, count or piece size, or that make another call, all get `:mismatch`. So do members of which only some give a piece size, even if it's the one that the loop would pick.
 - **Failures.** Once a piece fails, no more are handed out, and those under way run to their end. Every member gets the failure of the lowest piece that failed, and the team can still meet.
 - **Cancels.** A member that's canceled gets `:canceled` when its piece ends, and from then on nobody takes another. The others get `:member_left`, as at a barrier, each without waiting for any piece but its own.
+
+## Who gets the threads
+Teams start oldest first, and idle threads are gathered for the oldest request until there are enough for its minimum. If every nested request has a minimum of 1 and you declare no lengths, that's nearly all that you need to know.
+
+**A short job can jump the queue.** A request may declare the longest that its job will take, as in `Request { preferred: 2, length: 5ms }`. It then borrows the idle threads if it will end before the oldest could start. The pool judges that by when the running teams are *due*, which is when their own declared lengths run out, so declare those too. A length includes the team's waits for its nested teams. An inner routine needn't know its length to jump, since it counts as ending when the first of its *ancestors* is due. Those are the teams that it's nested in.
+
+**A nested request with a minimum of 1 never waits, and is never refused.** It takes the threads that are to spare. A request with a larger minimum may wait for other teams. Either kind can go ahead of the oldest, if it's short enough or the oldest needs its ancestors' threads. It gets just its minimum if more could hold up another team's nested request, or an older one under its own outside team that's short of threads.
+
+**A younger nested request gives way to an older one** under the same outside team. If its minimum is over 1, it waits beside the idle threads for as long as that team's own nested teams are going to free enough for the older one.
+
+**A nested minimum that can't be met is refused,** and the request is never given fewer members.
+
+| Error | When a request gets it |
+|-|-|
+| `:too_large` | It needs more threads than the pool has, or some that its ancestors hold. |
+| `:deadlock` | It and other requests would wait for each other's threads forever. |
+| `:would_delay` | It's inside a job that has jumped by its length, declared or inherited, and the team that was passed is still waiting. It would have to wait for something other than that job's own nested teams, or an older request that it gives way to. |
+
+## Limits
+### Lengths and waiting
+- **Lengths are taken on trust.** Nothing stops a job that overruns, and the oldest team then starts late. Declare the longest that a job can take with its minimum of members.
+- **A generous length lets long jobs jump.** If a team declares an hour and ends after 3 s, a job of 50 minutes may have jumped, and the oldest still waits for it. Small nested jobs that declare more than their team has left can also keep an older request short of threads until that team is due. Keep lengths close to the truth, and leave out one that you can't estimate.
+- **A jump can't foresee later requests.** It's judged by the lengths that have been declared and the requests that have been made by then. If a team first asks for a nested minimum afterward, it may have to wait for the job that jumped, and the oldest may then start late. A routine that has to end on time should nest with a minimum of 1, or ask for all its threads at the start and `split` them.
+- **A team with no length can keep another's nested request waiting beside idle threads.** It might end at any moment, so those threads are kept for the oldest for as long as it runs. Declare a length for each team that runs long, or nest with a minimum of 1.
+- **A nested minimum can be too large on an idle pool, and be served on a busy one.** A team that prefers the whole pool gets it when the pool is idle, which leaves nothing for its nested teams. Have it prefer few enough members to leave room, or nest with a minimum of 1.
+
+### Cancels and deadlines
+- **A caller's deadline doesn't stop its team.** The caller gets `:canceled` at once, but a team that has started runs on, and `serve` waits for it. To stop the work, put `tasks.limit_waits` inside the job, or around `serve`.
+- **A pool that's closing can cut a team short.** The pool closes when `serve`'s body returns. If a team's caller was canceled or stopped, its further requests for threads then fail with `:canceled`, and nobody is told. If the work has to be finished, have the body wait for it.
+- **A limit on CPU time or memory may stop a caller anywhere in `caller.run`,** as one in `tasks.isolated` does. Its team then starts with all its members or never starts, and the pool carries on. Don't take a stopped call to mean that the job didn't run.
+- **A cancel or a limit around `member.run` reaches only rank 0,** which still waits for the rest of its team. Stet lets a canceled task in a package sleep for just 5 s more. After that the leader keeps a core busy until its team has ended, and the runtime logs warnings. Its other tasks keep running, so have one of them tell the team to stop, or put the limit inside the nested job.
+- **Don't put `teams.work` inside `tasks.isolated`.** The runtime would stop a canceled thread that had to wait for over 5 s in that way. Isolate the callers instead.
+- **A deadline around `serve` can make it take far longer, if the pool has more threads than cores.** From 5 s after the cancel, each thread that's waiting for the rest of its team keeps a core busy, and slows those that are still working. Give the pool no more threads than cores, or put the deadline inside the job.
+- **A panic in a job ends the program.** Report a failure that you expect with `fail teams.Failed { problem }`.
+
+### Ports and results
+- **A `with` around `member.run` reaches only rank 0, and one around `caller.run` reaches no member.** The other members use the providers that are around `serve`. Provide a port there, or inside the job's own `run`, or pass the value in the job.
+- **A fold isn't repeatable if its pieces depend on a nested team's size,** since that varies with how busy the pool is. Adding up the floats that a nested team's members return is one way to depend on it. Have the nested team fold too, and use rank 0's value.
+
+### CPU time and delays
+- **A waiting thread spins for up to a millisecond before it sleeps,** so a busy pool uses all the CPU time of its cores. It stops spinning while it seems to have more threads than cores. Use a smaller pool to leave room for other work.
+- **While the queue is long, outside callers are woken in rounds,** so one may get its values about half a millisecond after its team has ended. If that matters, run a series of small routines from one member.
 
 ## Speed
 `stet build matrices/main.stet -o tmp/matrices && tmp/matrices` times the pool, and then solves batches of linear systems with a parallel routine that calls two others. The outer one hands out the systems by a gathering loop. These are the middle of nine runs on a noisy virtual machine with four cores, where the microseconds vary threefold between runs.
@@ -123,7 +170,7 @@ A loop costs about two barriers, and each piece takes its team's lock once. That
 
 A team of four folds ten million cheap terms in 0.006 s and 13 MB if the loop picks its piece size, just as with a size of 40,000. With a size of 1 it takes 1.2 s and 164 MB.
 
-`stet build matrices/load.stet -o tmp/load && tmp/load` times a library's heavy use of one pool. These are the middle of seven runs on the same machine, and most of each time is the jobs' own work.
+`stet build matrices/load.stet -o tmp/load && tmp/load` times a library's heavy use of a pool. These are the middle of seven runs on the same machine, and most of each time is the jobs' own work.
 
 | Load | Seconds |
 |-|-|
@@ -131,23 +178,33 @@ A team of four folds ten million cheap terms in 0.006 s and 13 MB if the loop pi
 | 100,000 nested teams, with four rounds of 1 to 50 microseconds of work | 16.3 |
 | 100,000 requests from 100 callers at once | 1.38 |
 
-The pool trades two things for that speed:
-- **A waiting thread spins for up to a millisecond** before it sleeps, so a busy pool uses all the CPU time of its cores. It stops spinning while it seems to have more threads than cores.
-- **While the queue is long, outside callers are woken in rounds,** so one may get its values about half a millisecond after its team has ended.
-
 Jumping or leaving the queue costs about the same however long it is. 100,000 empty jobs take about half a second to jump, with or without another 100,000 waiting ahead of them. slow/long_queues.stet times that, and needs four idle cores.
 
-## What's proved and what's tested
-The proofs are about the pool's bookkeeping: who is lent which threads, when a barrier opens and which piece comes next. They hold for any pool and any requests, but each covers one step at a time. That real threads carry out those steps rightly, in whatever order they run, is only tested. So is the time that anything really takes, since the rules on the queue go by declared lengths alone.
+## Working on the package
+Run `stet test` as you work. A change is finished when `stet prove --thorough` and `stet test --thorough --scripts` pass. NOTES.md has the rules that must always hold, and the finer ones that this page leaves out.
 
-A request's *ancestors* are the teams that it's nested in. A team is *due* when its declared length runs out.
+| Files | What they hold |
+|-|-|
+| teams.stet, pieces.stet | These have the calls that users make. teams.stet names the other parts of its module, which run the threads. |
+| scheduler.stet and its parts | They decide who gets which threads. Start at `Scheduler.choose`. |
+| meetings.stet, loops.stet, tray.stet | They keep the state of barriers, loops and callers' results, as plain data. |
+| X_terms.stet | These define the terms that a module's claims use. |
+| X.tests | These test one module from the inside. |
+| tests/ | These test the whole package in simulated time, with folders for the queue, loops and cancels. The queue's also has a plain model of the scheduler. |
+| test/, slow/ | These are scripts that need real threads or the compiler. Run those in slow/ by hand. |
+| demo/, matrices/, support/ | These are an example, the benchmarks, and a helper that they share with the tests. |
+
+## What's proved and what's tested
+In short, it's proved that no thread is lent twice, that a team's ranks are distinct and consecutive, that no request waits for its ancestors' threads, and that by the declared lengths a job which jumps doesn't delay the oldest.
+
+The proofs are about the pool's bookkeeping: who is lent which threads, when a barrier opens and which piece comes next. They hold for any pool and any requests, but each covers one step at a time. That real threads carry out those steps rightly, in whatever order they run, is only tested. So is the time that anything really takes, since the rules on the queue go by declared lengths alone.
 
 ### Proved
 **Threads** (scheduler.stet)
 - Each of the pool's threads is either idle or lent to exactly one team, and no other thread is lent.
 - A team is lent only idle threads, no fewer than it needs and no more than it prefers.
 
-**The queue** (waiters.stet, lengths.stet, scheduler.stet, desk.stet)
+**The queue** (waiters.stet, lengths.stet, scheduler.stet and its parts, desk.stet)
 - A request stays in the queue, unchanged, until it's started, refused or withdrawn.
 - The oldest request starts whenever enough threads are idle.
 - Given a number of threads and a length, the queue finds the oldest outside request that fits both. That it's given the longest length which could jump is only tested.
@@ -160,7 +217,7 @@ A request's *ancestors* are the teams that it's nested in. A team is *due* when 
 - A request counts as ending when its own length runs out, or when the first of its ancestors is due, if that's sooner and hasn't gone by. Each decision uses the clock's latest reading.
 - A team's length counts from when it's lent its threads, and it's never due after its ancestors. A team that declared no length is never due.
 
-**Nesting** (scheduler.stet, teams.stet)
+**Nesting** (scheduler.stet and its parts, teams.stet)
 - A request is refused as too large exactly when it needs more threads than its ancestors leave. So no waiting request needs their threads.
 - Once enough threads are idle for it, a nested request isn't left behind an oldest request that needs its ancestors' threads. Nor is it left waiting, or refused with `:would_delay`, if it's short enough to jump. In both cases, it does wait while it's giving way.
 - The queue never holds back or refuses a nested request with a minimum of 1.
@@ -205,3 +262,4 @@ The program panics if a thread comes to one barrier twice, if it's sent a second
 - **Waiting, failures and cancels.** teams.tests sets threads spinning, and wakes or cancels them at each kind of wait, in many simulated orders. A canceled leader that waits over 5 s for its team, and its other tasks, are only tested on real threads.
 - **A member's part in a loop.** It plans the loop from just the count and any piece size that it was called with, so that a team of any size gets the same pieces. It runs each piece that it's given on the right range, hands back how that ended, stops when it's canceled, folds the results in order, and is never left hanging. The tests in tests/loops/ try those, most in many simulated orders. test/long_loops.stet runs millions of pieces on real threads, and watches the memory of a plain loop, and of a fold that picks its piece size. test/meeting_in_piece.sh checks that the compiler refuses a piece that meets its team.
 - **Stopped callers.** tests/cancels/stopped_callers.tests stops one at each of its calls to the pool. Scripts in test/ stop them with real limits, and check that the values they leave behind are freed.
+- **This page.** test/first_program.sh runs the first program, alone and with two callers at once. Tests in tests/ show most of the limits, but not those on CPU time.
