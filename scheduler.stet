@@ -129,6 +129,11 @@ type Choice = start(Waiter, passed: Ticket?) | refuse(Waiter, Refusal)
 // Tries each way of moving the queue on, in order. Until the oldest request can start, the idle
 // threads are kept for it, and only lent to a request that won't delay it.
 fn Scheduler.choose(self, now: Micros) -> Choice? {
+  // It only chooses a request that's waiting.
+  claim if result is some(:start(chosen, _) | :refuse(chosen, _)) {
+    @any_waiter(waiter => waiter.ticket == chosen.ticket)
+  }
+
   // 1. The oldest starts.
   oldest = try @queue.oldest()
   if oldest.ask.needed <= @idle.count() { return :start(oldest, none) }
