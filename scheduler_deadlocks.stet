@@ -86,12 +86,6 @@ fn Scheduler.find_unblocker(self, oldest: Ask, now: Micros) -> Waiter? {
   needed = @needed_by(oldest, now)
   if needed.first_where(waiter => @has_threads_for(waiter, now)) is some(found) { return found }
 
-  prove every waiter in @queue.nested {
-    every job: Ask {
-      if @awaits_teams_around(job, waiter.ask) { not @is_stuck(waiter.ask) }
-    }
-  }
-
   prove every waiter in @queue.nested { not needed.has(waiter) or @lacks_threads(waiter, now) }
   prove @queue.nested.any(waiter => @awaits_working_teams(waiter.ask))
     or every waiter in @queue.nested { not needed.has(waiter) or @is_stuck(waiter.ask) }
