@@ -100,9 +100,9 @@ Teams start oldest first, and idle threads are gathered for the oldest request u
 
 **A short job can jump the queue.** A request may declare the longest that its job will take, as in `Request { preferred: 2, length: 5ms }`. It then borrows the idle threads if it will end before the oldest could start. The pool judges that by when the running teams are *due*, which is when their own declared lengths run out, so declare those too. A length includes the team's waits for its nested teams. An inner routine needn't know its length to jump, since it counts as ending when the first of its *ancestors* is due. Those are the teams that it's nested in.
 
-**A nested request with a minimum of 1 never waits, and is never refused.** It takes the threads that are to spare. A request with a larger minimum may wait for other teams. Either kind can go ahead of the oldest, if it's short enough or the oldest needs its ancestors' threads. It gets just its minimum if more could hold up another team's nested request, or an older one under its own outside team that's short of threads.
+**A nested request with a minimum of 1 never waits, and is never refused.** It takes the threads that are to spare. A request with a larger minimum may wait for other teams. Either kind can go ahead of the oldest, if it's short enough or the oldest needs its ancestors' threads. It gets just its minimum if it could hold up another team's nested request, or an older one under its own outside team that's short of threads.
 
-**A younger nested request gives way to an older one** under the same outside team. If its minimum is over 1, it waits beside the idle threads for as long as that team's own nested teams are going to free enough for the older one.
+**A younger nested request gives way to an older one** under the same outside team, if it could delay that one. If its minimum is over 1, it waits beside the idle threads for as long as that team's own nested teams are going to free enough for the older one.
 
 **A nested minimum that can't be met is refused,** and the request is never given fewer members.
 
@@ -195,7 +195,7 @@ Run `stet test` as you work. A change is finished when `stet prove --thorough` a
 | demo/, matrices/, support/ | These are an example, the benchmarks, and a helper that they share with the tests. |
 
 ## What's proved and what's tested
-In short, it's proved that no thread is lent twice, that a team's ranks are distinct and consecutive, that no request waits for its ancestors' threads, and that by the declared lengths a job which jumps doesn't delay the oldest.
+In short, it's proved that no thread is lent to two teams, that the ranks which a team is sent are distinct and consecutive, and that no request is queued if it needs its ancestors' threads. It's also proved that a job only jumps if the oldest couldn't start before it ends, going by what has been declared and asked for by then.
 
 The proofs are about the pool's bookkeeping: who is lent which threads, when a barrier opens and which piece comes next. They hold for any pool and any requests, but each covers one step at a time. That real threads carry out those steps rightly, in whatever order they run, is only tested. So is the time that anything really takes, since the rules on the queue go by declared lengths alone.
 
