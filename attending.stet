@@ -1,7 +1,7 @@
 // A member's side of its team's meeting, whose other side is in meetings.stet.
 //
 // A team of one has nobody to wait for, so it opens no meeting and takes no lock. Each way to
-// attend begins with a shortcut for it, which keeps its calls to a few nanoseconds. No other file
+// attend begins with a shortcut for it, since the common path would slow it. No other file
 // treats it differently.
 
 part of teams

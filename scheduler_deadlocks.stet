@@ -83,8 +83,8 @@ fn Scheduler.find_unblocker(self, oldest: Ask, now: Micros) -> Waiter? {
   prove @queue.nested.any(waiter => not @is_stuck(waiter.ask))
     or @is_deadlocked(pinned_by(@queue.nested), no_threads)
   if @queue.nested.all(waiter => waiter.ask.needed > @idle.count()) { return none }
-  needed = @needed_by(oldest, now)
-  if needed.first_where(waiter => @has_threads_for(waiter, now)) is some(found) { return found }
+  needed = @needed_by(oldest, now, :first_ready)
+  if needed.last() is some(last) and @has_threads_for(last, now) { return last }
 
   prove every waiter in @queue.nested { not needed.has(waiter) or @lacks_threads(waiter, now) }
   prove @queue.nested.any(waiter => @awaits_working_teams(waiter.ask))
@@ -100,18 +100,27 @@ fn Scheduler.find_unblocker(self, oldest: Ask, now: Micros) -> Waiter? {
   none
 }
 
+// How far to go on listing requests. Each costs a search, so it's worth stopping early.
+type Until = first_ready | the_end
+
 // Returns the nested requests that have to be served before the oldest can be. As many as possible
 // are left waiting, the longest first, since they could take the threads that the others need.
-fn Scheduler.needed_by(self, oldest: Ask, now: Micros) -> List<Waiter> {
+fn Scheduler.needed_by(self, oldest: Ask, now: Micros, until: Until) -> List<Waiter> {
   proved require @has_no_deadlock() and oldest.needed <= @size
   claim every job in result { @queue.nested.has(job) and @is_way_out(job.ask, oldest, now) }
 
-  // The oldest can do without the teams of all the rest.
-  claim any rest: ThreadSet {
-    @can_do_without(rest, oldest) and every waiter in @queue.nested {
-      waiter.ask.ancestors.is_within(rest) or result.has(waiter)
-    }
+  // Only the last can be ready, if the list was to stop there.
+  claim if until is :first_ready {
+    every job in result { @lacks_threads(job, now) or result.last() == job }
   }
+
+  // Unless it did stop, the oldest can do without the teams of all the rest.
+  claim (until is :first_ready and result.last() is some(last) and not @lacks_threads(last, now))
+    or any rest: ThreadSet {
+      @can_do_without(rest, oldest) and every waiter in @queue.nested {
+        waiter.ask.ancestors.is_within(rest) or result.has(waiter)
+      }
+    }
 
   prove every threads: ThreadSet {
     if threads.is_within(no_threads) { threads.count() == 0 }
@@ -129,6 +138,7 @@ fn Scheduler.needed_by(self, oldest: Ask, now: Micros) -> List<Waiter> {
     }
 
     invariant every job in needed { @queue.nested.has(job) and @is_way_out(job.ask, oldest, now) }
+    invariant until is :the_end or every job in needed { @lacks_threads(job, now) }
 
     // The first test only saves time.
     more = kept.union(waiter.ask.ancestors)
@@ -136,6 +146,7 @@ fn Scheduler.needed_by(self, oldest: Ask, now: Micros) -> List<Waiter> {
       kept = more
     } else {
       needed.push(waiter)
+      if until is :first_ready and @has_threads_for(waiter, now) { return needed }
     }
   }
 

@@ -94,7 +94,7 @@ fn Scheduler.find_ready_elder(self, job: Waiter, oldest: Ask, now: Micros) -> Wa
       and @keeps_short(job, other, idle_count - job.ask.wanted, now)
   )
   if elders.is_empty() or @find_deadlocked() is not none { return none }
-  needed = @needed_by(oldest, now)
+  needed = @needed_by(oldest, now, :the_end)
 
   // Those that have been giving way still do, since `job` needn't wait.
   elders.first_where(elder => needed.has(elder) and not @gives_way_without(elder, job, now))
