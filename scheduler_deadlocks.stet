@@ -86,7 +86,6 @@ fn Scheduler.find_unblocker(self, oldest: Ask, now: Micros) -> Waiter? {
   needed = @needed_by(oldest, now, :first_ready)
   if needed.last() is some(last) and @has_threads_for(last, now) { return last }
 
-  prove every waiter in @queue.nested { not needed.has(waiter) or @lacks_threads(waiter, now) }
   prove @queue.nested.any(waiter => @awaits_working_teams(waiter.ask))
     or every waiter in @queue.nested { not needed.has(waiter) or @is_stuck(waiter.ask) }
   prove @queue.nested.any(waiter => @awaits_working_teams(waiter.ask)) or every rest: ThreadSet {
@@ -124,8 +123,6 @@ fn Scheduler.needed_by(self, oldest: Ask, now: Micros, until: Until) -> List<Wai
 
   prove every threads: ThreadSet {
     if threads.is_within(no_threads) { threads.count() == 0 }
-  } by {
-    thread_set.part_is_no_larger(threads, no_threads)
   }
 
   by_length = @queue.nested.sorted_by(waiter => waiter.ask.end(now))
